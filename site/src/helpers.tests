@@ -1,0 +1,23 @@
+import ./sheet { Cell }
+import ./trail { Trail }
+
+// The upper point of the sheet that this wedge makes has these letters, at these (q, r):
+//
+//   q = 0, r = -8 to 0     S N O W F L A K E
+//   q = 1, r = -7 to -2    W I N T E R
+//   q = 2, r = -6 to -4    I C E
+pub const sample_letters = "snowflakewinterice"
+
+pub fn at(q: Int, r: Int) -> Cell { sheet.cell_at(q, r) else panic("that's off the sheet") }
+
+pub fn trail_through(places: [(Int, Int)]) -> Trail {
+  Trail.through(places.map(((q, r)) => at(q, r))) else panic("that isn't a trail")
+}
+
+// SNOW hangs from the tip, and FLAKE goes on from there to the middle.
+pub fn snow() -> Trail { trail_through([(0, -8), (0, -7), (0, -6), (0, -5)]) }
+pub fn flake() -> Trail { trail_through([(0, -4), (0, -3), (0, -2), (0, -1), (0, 0)]) }
+
+// LEE is three different wedge letters. AREA leaves one spine, and ends on the next one's A.
+pub fn lee() -> Trail { trail_through([(0, -3), (1, -3), (2, -4)]) }
+pub fn area() -> Trail { trail_through([(0, -2), (1, -2), (2, -3), (2, -2)]) }
