@@ -1,5 +1,7 @@
+import ./paper { Paper }
 import ./sheet { Cell }
 import ./trail { Trail }
+import ./wedge { Wedge }
 
 // The upper point of the sheet that this wedge makes has these letters, at these (q, r):
 //
@@ -21,3 +23,9 @@ pub fn flake() -> Trail { trail_through([(0, -4), (0, -3), (0, -2), (0, -1), (0,
 // LEE is three different wedge letters. AREA leaves one spine, and ends on the next one's A.
 pub fn lee() -> Trail { trail_through([(0, -3), (1, -3), (2, -4)]) }
 pub fn area() -> Trail { trail_through([(0, -2), (1, -2), (2, -3), (2, -2)]) }
+
+pub fn paper_with(trails: [Trail]) -> Paper {
+  var paper = Paper(Wedge(sample_letters))
+  for trail in trails { paper.trace(trail) }
+  paper
+}

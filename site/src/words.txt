@@ -366,8 +366,8 @@ flirting flirts flit flits flitted flitting float floated floating floats flock 
 flocks floe floes flood flooded flooding floods floor floored flooring floors flop flopped flopping
 flops flora floral floss flossed flosses flossing flour floured flouring flours flow flowed flower
 flowered flowering flowers flowing flown flows flu flue flues fluff fluffed fluffing fluffs fluffy
-fluid fluids flung flurried flurries flurry flurrying flush flushed flushes flushing flute flutes
-flutter fluttered fluttering flutters flux fly flyer flyers flying
+fluid fluids fluke flukes flung flurried flurries flurry flurrying flush flushed flushes flushing
+flute flutes flutter fluttered fluttering flutters flux fly flyer flyers flying
 foal foals foam foamed foaming foams foamy focus focused focuses focusing foe foes fog fogged
 foggier foggiest fogging foggy fogs fogy foil foiled foiling foils foist foisted foisting foists
 fold folded folder folders folding folds folk folks follies follow followed following follows folly
