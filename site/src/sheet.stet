@@ -39,10 +39,21 @@ pub fn cell_at(column: Int, row: Int) -> Cell? {
   if is_on_sheet(q, r) { Cell { q, r } } else { none }
 }
 
-fn list_cells() -> List<Cell> {
+// Call this in place of reading `cells` where a proof has to know that none is left out.
+pub fn list_cells() -> List<Cell> {
+  claim every cell: Cell { result.has(cell) }
+
   var found = List<Cell>()
   for q in -radius..=radius {
+    invariant every done: Cell {
+      if done.q < q { found.has(done) }
+    }
+
     for r in -radius..=radius {
+      invariant every done: Cell {
+        if done.q < q or (done.q == q and done.r < r) { found.has(done) }
+      }
+
       if cell_at(q, r) is some(cell) { found.push(cell) }
     }
   }

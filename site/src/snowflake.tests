@@ -1,0 +1,23 @@
+import ./helpers { area, flake, paper_with, snow }
+
+test "with no words, nothing is left" {
+  snowflake = Snowflake(paper_with([]))
+  expect snowflake.cells.is_empty() and snowflake.reach() == 0
+}
+
+test "a word on one point leaves six separate tips" {
+  snowflake = Snowflake(paper_with([snow()]))
+  expect snowflake.cells.size == 24 and snowflake.reach() == 8
+  expect snowflake.pieces().size == 6 and not snowflake.is_whole()
+}
+
+test "a word through the middle joins them" {
+  snowflake = Snowflake(paper_with([snow(), flake()]))
+  expect snowflake.cells.size == 49 and snowflake.is_whole()
+}
+
+test "a wreath is whole without the middle" {
+  snowflake = Snowflake(paper_with([area()]))
+  expect not snowflake.cells.has(sheet.middle)
+  expect snowflake.cells.size == 24 and snowflake.is_whole() and snowflake.reach() == 3
+}
