@@ -1,0 +1,15 @@
+import ./helpers { area, flake, paper_with, snow }
+import ./sheet
+
+expect word_points(area()) == 2 + 2
+expect Score(paper_with([])).total() == 0
+expect Score(paper_with([snow()])) == Score { for_words: 2, for_reach: 0 }
+expect Score(paper_with([flake()])) == Score { for_words: 4, for_reach: 20 }
+expect Score(paper_with([snow(), flake(), area()])).total() == 2 + 4 + 4 + 40
+expect rank(24) == "First frost" and rank(25) == "Flurry" and rank(200) == "Blizzard"
+
+test "longer words score more" {
+  spine = List.filled_by(9, slot => sheet.wedge_cell(slot))
+  points = [3, 4, 5, 6, 7, 8, 9].filter_map(size => Trail.through(spine[..size])).map(word_points)
+  expect points == [1, 2, 4, 7, 11, 16, 16]
+}
