@@ -102,6 +102,8 @@ pub fn wedge_cell(slot: Slot) -> Cell {
   }
 }
 
+pub fn Cell.is_on_wedge(self) -> Bool { wedge_cell(@slot()) == self }
+
 // Symmetries 0 to 5 turn the sheet clockwise by sixths. The rest first flip it left to right.
 pub fn Cell.image(self, symmetry: Symmetry) -> Cell {
   (q, r) = if symmetry < 6 { (@q, @r) } else { (-@q, @q + @r) }

@@ -3,6 +3,11 @@ import ./sheet { Cell, Slot, slot_count }
 
 pub type Letter = u8 where 'a' <= it <= 'z'
 
+// The letter that a key such as "a" or "A" writes.
+pub fn letter_of(key: Str) -> Letter? {
+  if key.size == 1 { Letter.of(key.lower_ascii()[0]) } else { none }
+}
+
 // This stands for a slot with no letter, where a wedge is written as text.
 const blank = '_'
 

@@ -1,0 +1,41 @@
+// Where the cells are drawn, in SVG units. The middle cell is at the origin.
+import math { tau }
+import ./sheet { Cell }
+
+// This is the distance from a cell's center to its corners.
+pub const cell_radius = 20.0
+
+// This is the distance between the centers of two cells that touch.
+pub const step = cell_radius * 3.0.sqrt()
+
+pub const sheet_width = 540.0
+pub const sheet_height = 610.0
+
+pub data Point { x: F64, y: F64 }
+
+pub fn center(cell: Cell) -> Point {
+  Point { x: 1.5 * cell_radius * F64(cell.q), y: step * (F64(cell.r) + F64(cell.q) / 2.0) }
+}
+
+// A bearing is in degrees, clockwise from straight up.
+pub fn Point.moved(self, bearing: Int, distance: F64) -> Point {
+  angle = F64(bearing) * tau / 360.0
+  Point { x: @x + distance * angle.sin(), y: @y - distance * angle.cos() }
+}
+
+pub fn line(points: [Point]) -> Text {
+  if points.is_empty() { return "" }
+  "M" + points.map(point => "{point.x.to_fixed(1)} {point.y.to_fixed(1)}").join("L")
+}
+
+pub fn hexagon(around: Point, radius: F64) -> Text {
+  line(List.filled_by(6, corner => around.moved(30 + 60 * corner, radius))) + "Z"
+}
+
+pub fn tile(cell: Cell) -> Text { hexagon(center(cell), cell_radius - 0.9) }
+
+// The twelve folds run out from the middle, by turns to a point and to the notch between two.
+pub fn fold(index: Int) -> Text {
+  start = center(sheet.middle)
+  line([start, start.moved(30 * index, if index % 2 == 0 { 304.0 } else { 196.0 })])
+}

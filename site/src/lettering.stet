@@ -1,0 +1,151 @@
+// The first stage, in which the player writes on the folded wedge.
+import icons { Icon }
+import ./game
+import ./layout
+import ./samples
+import ./sheet { Slot, slot_count, wedge_cell }
+import ./tiles { Capital, Folds, capital_at }
+import ./wedge { Letter, Wedge }
+
+const key_rows = ["qwertyuiop", "asdfghjkl", "zxcvbnm"]
+
+var selected: Slot = 0
+
+fn move_by(slots: Int) { @selected = (@selected + slots).floor_mod(slot_count) }
+
+fn write(letter: Letter) {
+  game.write(@selected, letter)
+  move_by(1)
+}
+
+// As in a crossword, this clears the selected cell, or the one before it if that's already blank.
+fn erase() {
+  if game.letters.letter_at(wedge_cell(@selected)) is none { move_by(-1) }
+  game.write(@selected, none)
+}
+
+fn start_over(letters: Wedge) {
+  game.start_over(letters)
+  @selected = 0
+}
+
+pub fn press_key(key: Str) {
+  if wedge.letter_of(key) is some(letter) {
+    write(letter)
+
+    // Otherwise a space between two words would press whichever button was clicked last.
+    Window.focus("wedge")
+  }
+
+  if key is "Backspace" | "Delete" { erase() }
+}
+
+pub view Lettering() {
+  <div class="workbench pair">
+    <figure><FoldedWedge/><figcaption>"Folded"</figcaption></figure>
+    <figure>
+      <Preview/>
+      <figcaption id="hidden-count" role="status">
+        "Unfolded, it hides " <strong>{game.hidden_words.size.with_noun("word", "words")}</strong>
+      </figcaption>
+    </figure>
+  </div>
+  <aside class="panel">
+    <hgroup>
+      <h2>"Letter the wedge"</h2>
+      <p>
+        "Each letter is mirrored all round the sheet. Keep these, or pick a cell and write your own. "
+        "Then hunt for words, and snip away the rest to make a winter card."
+      </p>
+    </hgroup>
+    <Keys/>
+    <div class="buttons">
+      <button on.click={start_over(samples.after(game.letters))}>
+        <Icon name={icons.shuffle}/>"Other letters"
+      </button>
+      <button on.click={start_over(Wedge())}><Icon name={icons.eraser}/>"Blank wedge"</button>
+    </div>
+  </aside>
+}
+
+view FoldedWedge() {
+  <svg
+    id="wedge"
+    viewBox="-34 -312 144 352"
+    role="listbox"
+    aria-label="The folded wedge"
+    aria-activedescendant="slot-{@selected}"
+    tabindex="0"
+    on.keydown.up.prevent={move_by(-1)}
+    on.keydown.left.prevent={move_by(-1)}
+    on.keydown.down.prevent={move_by(1)}
+    on.keydown.right.prevent={move_by(1)}
+  >
+    outline = List
+      .filled_by(slot_count, slot => layout.hexagon(layout.center(wedge_cell(slot)), 21.0))
+      .join("")
+    for layer in reverse 0..4 {
+      <path
+        class="layer"
+        d={outline}
+        transform="translate({3 * layer} {2 * layer})"
+        style.--layer={layer}
+      />
+    }
+    for slot in 0..slot_count {
+      <path
+        id="slot-{slot}"
+        class="tile"
+        d={layout.tile(wedge_cell(slot))}
+        role="option"
+        aria-label="Cell {slot + 1}: {capital_at(game.letters, wedge_cell(slot)) else "blank"}"
+        aria-selected={slot == @selected}
+        on.click={@selected = slot}
+      />
+    }
+    <g aria-hidden="true">
+      <Folds count={2}/>
+      for slot in 0..slot_count {
+        <Capital letters={game.letters} cell={wedge_cell(slot)} class="inked"/>
+      }
+    </g>
+  </svg>
+}
+
+view Preview() {
+  <svg id="preview" viewBox="-270 -305 540 610" role="img" aria-label="The sheet as it will unfold">
+    for i, cell in sheet.cells key i {
+      <path
+        class="tile"
+        class.kept={cell.is_on_wedge()}
+        class.lit={cell.slot() == @selected}
+        d={layout.tile(cell)}
+      />
+    }
+    <Folds/>
+    for i, cell in sheet.cells key i {
+      <Capital
+        letters={game.letters}
+        cell={cell}
+        class.inked={cell.is_on_wedge() or cell.slot() == @selected}
+      />
+    }
+  </svg>
+}
+
+view Keys() {
+  <div class="keys" role="group" aria-label="Letters">
+    for row in key_rows {
+      <div>
+        for letter in row.bytes.filter_map(byte => Letter.of(byte)) {
+          <button on.click={write(letter)}>{"{Char(letter)}".upper_ascii()}</button>
+        }
+        if row == key_rows[2] {
+          <button class="erase" aria-label="Erase" on.click={erase()}>
+            <Icon name={icons.delete}/>
+          </button>
+        }
+      </div>
+    }
+  </div>
+}

@@ -1,0 +1,54 @@
+import test_tabs { BrowserTab, css, open_tab }
+
+with test_tabs
+
+fn wedge_text(tab: BrowserTab) -> Text { tab.texts(css("#wedge text")).join("") }
+
+test "the page opens on a lettered wedge" {
+  tab = open_tab("/")
+  expect wedge_text(tab) == "SNOWFLAKEWINTERICE"
+  expect tab.count(css("#preview text")) == 145
+}
+
+test "a new letter shows in each of its copies" {
+  tab = open_tab("/")
+  tab.click(css("#slot-8"))
+  expect tab.count(css("#preview .lit")) == 1
+  tab.press("q")
+  expect tab.count(css("#preview .lit")) == 12
+  tab.click("Z")
+  expect wedge_text(tab) == "SNOWFLAKQZINTERICE"
+  shown = tab.texts(css("#preview text"))
+  expect shown.count(letter => letter == "Q") == 1 and shown.count(letter => letter == "Z") == 12
+}
+
+test "the count of hidden words follows the letters" {
+  tab = open_tab("/")
+  tab.click("Blank wedge")
+  expect tab.texts(css("#hidden-count strong")) == ["0 words"]
+  tab.click(css("#slot-6"))
+  for key in ["t", "shift+o"] { tab.press(key) }
+  expect tab.texts(css("#hidden-count strong")) == ["2 words"]
+}
+
+test "erasing works backward, and other keys write nothing" {
+  tab = open_tab("/")
+  tab.click("Blank wedge")
+  for key in ["a", "b", "7", "space", "ctrl+c", "c", "backspace"] { tab.press(key) }
+  expect wedge_text(tab) == "AB"
+  tab.click("Erase")
+  expect wedge_text(tab) == "A"
+}
+
+test "the arrow keys go round the wedge" {
+  tab = open_tab("/")
+  tab.press_in(css("#wedge"), "up")
+  for key in ["x", "y"] { tab.press(key) }
+  expect wedge_text(tab) == "YNOWFLAKEWINTERICX"
+}
+
+test "there are other letters to start from" {
+  tab = open_tab("/")
+  tab.click("Other letters")
+  expect wedge_text(tab) == "EVERGREENCAROLSTEA"
+}
