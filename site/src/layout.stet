@@ -39,3 +39,27 @@ pub fn fold(index: Int) -> Text {
   start = center(sheet.middle)
   line([start, start.moved(30 * index, if index % 2 == 0 { 304.0 } else { 196.0 })])
 }
+
+fn Point.distance_to(self, other: Point) -> F64 { (other.x - @x).hypot(other.y - @y) }
+
+pub fn cell_near(point: Point, within: F64 = cell_radius) -> Cell? {
+  nearest = try sheet.cells.min_by(cell => center(cell).distance_to(point))
+  if center(nearest).distance_to(point) <= within { nearest } else { none }
+}
+
+// A drag has to come this near to a cell's center, so that it doesn't catch one by the corner.
+const drag_radius = 14.0
+
+// The cells that a drag passes through. A quick one can cross several between two events.
+pub fn cells_along(from: Point, to: Point) -> List<Cell> {
+  stops = (from.distance_to(to) / 6.0).ceil().to_int_clamped(1, 200)
+  var crossed = List<Cell>()
+  for stop in 1..=stops {
+    share = F64(stop) / F64(stops)
+    point = Point { x: from.x + share * (to.x - from.x), y: from.y + share * (to.y - from.y) }
+    cell = cell_near(point, within: drag_radius) else continue
+    if crossed.last() != cell { crossed.push(cell) }
+  }
+
+  crossed
+}

@@ -1,0 +1,33 @@
+import ./helpers { at, snow }
+
+test "taps build a word, and a second tap on the last cell ends it" {
+  var gesture = Gesture {}
+  for cell in snow().cells { gesture.press(cell) }
+  expect gesture == Gesture { trail: snow(), ends_on_release: false }
+  gesture.press(at(0, -5))
+  expect gesture == Gesture { trail: snow(), ends_on_release: true }
+}
+
+test "a tap on the trail goes back, and one far away starts again" {
+  var gesture = Gesture { trail: snow() }
+  gesture.press(at(0, -7))
+  expect gesture.trail.cells == [at(0, -8), at(0, -7)] and not gesture.ends_on_release
+  gesture.press(at(0, 0))
+  expect gesture.trail.cells == [at(0, 0)]
+}
+
+test "a wobble inside one cell is still a tap" {
+  var gesture = Gesture {}
+  gesture.press(at(0, 0))
+  gesture.drag(at(0, 0))
+  expect not gesture.ends_on_release
+}
+
+test "a drag can't loop back onto its trail, but can unwind it" {
+  var gesture = Gesture {}
+  gesture.press(at(0, 0))
+  for cell in [at(0, -1), at(1, -1), at(0, 0)] { gesture.drag(cell) }
+  expect gesture.trail.cells == [at(0, 0), at(0, -1), at(1, -1)] and gesture.ends_on_release
+  gesture.drag(at(0, -1))
+  expect gesture.trail.cells == [at(0, 0), at(0, -1)]
+}

@@ -1,0 +1,18 @@
+import ./helpers { at, snow }
+
+expect line([center(at(0, -8)), center(at(2, -1))]) == "M0.0 -277.1L60.0 0.0"
+expect cell_near(Point { x: 250.0, y: 0.0 }) is none
+expect cells_along(center(at(0, -8)), center(at(0, -5))) == snow().cells
+
+test "cells are drawn side by side just when they touch" {
+  for a in sheet.cells {
+    expect cell_near(center(a).moved(40, 16.0)) == a
+    for b in sheet.cells {
+      expect a.touches(b) == (1.0 < center(a).distance_to(center(b)) < step + 1.0)
+    }
+  }
+}
+
+test "a drag along the edge between two cells takes neither" {
+  expect cells_along(center(at(0, 0)), center(at(2, -1))) == [at(0, 0), at(2, -1)]
+}
