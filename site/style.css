@@ -36,7 +36,7 @@ body { background: var(--night) }
   min-height: 4.25rem;
 }
 
-h1, h2 { margin: 0; font-weight: 500; letter-spacing: 0 }
+h1, h2 { margin: 0; font-family: var(--font-heading); font-weight: 500; letter-spacing: 0 }
 h1 { display: flex; align-items: center; gap: 0.5rem; font-size: 1.45rem; white-space: nowrap }
 h1 svg { color: var(--candle) }
 h2 { font-size: 1.9rem }
@@ -65,6 +65,12 @@ button.onward { min-height: 3rem; font-size: 1.05rem }
 .buttons { display: flex; flex-wrap: wrap; gap: 0.5rem }
 .buttons > * { flex: 1 1 auto }
 
+nav { display: flex; justify-content: center; gap: 0.25rem }
+.step { color: var(--frost); font-size: 1rem }
+.step span { width: 1.5rem; border-radius: 50%; background: var(--hairline); font-size: 0.8rem; line-height: 1.5rem }
+.step[aria-current="step"] { color: var(--paper) }
+.step[aria-current="step"] span { color: var(--ink); background: var(--candle); font-weight: 700 }
+
 /* The paper */
 
 .workbench svg[viewBox^="-"] { display: block; overflow: visible; user-select: none; -webkit-user-select: none }
@@ -81,10 +87,13 @@ button.onward { min-height: 3rem; font-size: 1.05rem }
 }
 
 .capital.inked { fill: var(--ink) }
-.fold { stroke: #7fb2f5; stroke-width: 0.9; stroke-dasharray: 3 3; opacity: 0.6; pointer-events: none }
+.fold { stroke: #7fb2f5; stroke-width: 1.1; stroke-dasharray: 4 3; opacity: 0.75; pointer-events: none }
+
+@keyframes appear { from { opacity: 0 } }
 
 @media (max-width: 56rem) {
   .page > header { grid-template-columns: 1fr auto; min-height: 3.25rem; padding-block: 0.5rem }
+  nav { grid-area: 2 / 1 / 3 / 3 }
   h1 { font-size: 1.2rem }
   h2 { font-size: 1.5rem }
   main { grid-template-columns: minmax(0, 36rem); place-content: start center; min-height: 0 }

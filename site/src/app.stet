@@ -1,16 +1,35 @@
 import icons { Icon }
+import ./game { Stage }
+import ./hunt { Hunt }
 import ./lettering { Lettering }
 
 fn press_key(event: KeyEvent) {
   if event.in_text_field or event.ctrl or event.meta or event.alt { return }
-  lettering.press_key(event.key)
+  if game.stage == :folded { lettering.press_key(event.key) }
 }
 
 view Page() {
   <div class="page dark" on.keydown={press_key(event)}>
     <header>
       <h1><Icon name={icons.snowflake}/>"The Lettered Snowflake"</h1>
+      <nav aria-label="Stages">
+        <Step stage={:folded} label="Letter" on.choose={game.fold()}/>
+        <Step stage={:unfolded} label="Trace" on.choose={game.unfold()}/>
+      </nav>
     </header>
-    <main><Lettering/></main>
+    <main>
+      if game.stage == :folded { <Lettering/> } else { <Hunt/> }
+    </main>
   </div>
+}
+
+view Step(stage: Stage, label: Str, on.choose) {
+  <button
+    class="ghost step"
+    aria-label={label}
+    aria-current={if game.stage == stage { "step" } else { "false" }}
+    on.click={on.choose()}
+  >
+    <span>"{Int(stage) + 1}"</span>{label}
+  </button>
 }

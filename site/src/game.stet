@@ -1,12 +1,18 @@
 // The paper that the player is working on. Every change to it goes through this file.
-import ./paper { Paper }
+import ./paper { Paper, Word }
 import ./samples
 import ./search
 import ./sheet { Slot }
+import ./snowflake { Snowflake }
+import ./trail { Trail }
 import ./wedge { Letter, Wedge }
 
+pub type Stage = folded | unfolded | snipped
+
+pub var stage = Stage.folded
 pub var current = Paper(samples.first())
 pub live letters = @current.wedge
+pub live flake = Snowflake(@current)
 pub live hidden_words = search.hidden_words(@letters)
 
 fn change_to(next: Paper) { @current = next }
@@ -16,5 +22,16 @@ pub fn write(slot: Slot, letter: Letter?) {
   next.write(slot, letter)
   change_to(next)
 }
+
+pub fn trace(trail: Trail) -> Word {
+  var next = copy @current
+  word = next.trace(trail)
+  change_to(next)
+  word
+}
+
+pub fn fold() { @stage = :folded }
+
+pub fn unfold() { @stage = :unfolded }
 
 pub fn start_over(start: Wedge) { change_to(Paper(start)) }

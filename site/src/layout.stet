@@ -10,6 +10,7 @@ pub const step = cell_radius * 3.0.sqrt()
 
 pub const sheet_width = 540.0
 pub const sheet_height = 610.0
+pub const sheet_view_box = "{-sheet_width / 2.0} {-sheet_height / 2.0} {sheet_width} {sheet_height}"
 
 pub data Point { x: F64, y: F64 }
 
@@ -62,4 +63,25 @@ pub fn cells_along(from: Point, to: Point) -> List<Cell> {
   }
 
   crossed
+}
+
+// A leaf is the paper between two folds. The wedge is leaf 0, and the rest count from there,
+// clockwise to 5 and counterclockwise to -6. A cell on a fold goes with the leaf nearer the wedge.
+pub data Leaf { key number: Int, cells: List<Cell> }
+
+pub const leaves: List<Leaf> = List.filled_by(12, i => Leaf {
+  number: i - 6,
+  cells: sheet.cells.filter(cell => leaf_of(cell) == i - 6),
+})
+
+fn leaf_of(cell: Cell) -> Int {
+  if cell.is_on_wedge() { return 0 }
+  point = center(cell)
+  folds_passed = point.x.atan2(-point.y) * 12.0 / tau
+  (folds_passed * 0.999).floor().to_int_clamped(-6, 5)
+}
+
+// The bearing of the fold that this leaf swings open on.
+pub fn Leaf.hinge(self) -> Int {
+  30 * if @number < 0 { @number + 1 } else { @number }
 }

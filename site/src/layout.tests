@@ -16,3 +16,10 @@ test "cells are drawn side by side just when they touch" {
 test "a drag along the edge between two cells takes neither" {
   expect cells_along(center(at(0, 0)), center(at(2, -1))) == [at(0, 0), at(2, -1)]
 }
+
+test "each cell is on one leaf, and no leaf has two copies of a letter" {
+  expect leaves.sum(leaf => leaf.cells.size) == 145
+  for leaf in leaves {
+    expect Set.of(leaf.cells.map(cell => Int(cell.slot()))).size == leaf.cells.size
+  }
+}

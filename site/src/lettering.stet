@@ -65,6 +65,9 @@ pub view Lettering() {
       </button>
       <button on.click={start_over(Wedge())}><Icon name={icons.eraser}/>"Blank wedge"</button>
     </div>
+    <button class="primary onward" on.click={game.unfold()}>
+      <Icon name={icons.unfold_horizontal}/>"Unfold the sheet"
+    </button>
   </aside>
 }
 
@@ -113,7 +116,12 @@ view FoldedWedge() {
 }
 
 view Preview() {
-  <svg id="preview" viewBox="-270 -305 540 610" role="img" aria-label="The sheet as it will unfold">
+  <svg
+    id="preview"
+    viewBox={layout.sheet_view_box}
+    role="img"
+    aria-label="The sheet as it will unfold"
+  >
     for i, cell in sheet.cells key i {
       <path
         class="tile"

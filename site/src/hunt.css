@@ -1,0 +1,25 @@
+/* The height is fixed so that the sheet never moves under a finger. */
+.word-bar {
+  display: flex;
+  flex-wrap: wrap;
+  align-items: center;
+  place-content: center;
+  gap: 0 0.75rem;
+  width: 100%;
+  height: 3.9rem;
+}
+
+.word-bar p { margin: 0 }
+
+#spelled {
+  max-width: calc(100% - 10rem);
+  overflow: hidden;
+  color: var(--candle);
+  font: 600 1.7rem / 1.2 var(--font-heading);
+  letter-spacing: 0.08em;
+  text-overflow: ellipsis;
+}
+
+#remark { flex-basis: 100%; color: var(--frost); line-height: 1.3; text-align: center }
+#remark.glad { color: var(--pine) }
+#remark.sorry { color: var(--berry) }

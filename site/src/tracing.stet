@@ -1,0 +1,95 @@
+// The word that's being traced, and what the page has to say about it.
+import ./game
+import ./gesture { Gesture }
+import ./layout { Point }
+import ./paper { Refusal, Word }
+import ./score
+import ./sheet { Cell }
+import ./word_list
+
+pub type Tone = calm | glad | sorry
+pub data Remark { text: Text = "", tone: Tone = :calm }
+
+// This is the pointer that's tracing. Any other finger is ignored until it lifts.
+data Hold { pointer: Int, at: Point }
+
+var stroke = Gesture {}
+var hold: Hold? = none
+pub var remark = Remark {}
+
+pub live trail = @stroke.trail
+pub live spelled = game.letters.read_along(@trail.cells) else ""
+pub live is_new_word = word_list.has(@spelled) and not game.current.has_found(@spelled)
+
+pub fn clear() {
+  @stroke = Gesture {}
+  @hold = none
+  @remark = Remark {}
+}
+
+fn has_letter(cell: Cell) -> Bool { game.letters.letter_at(cell) is not none }
+
+pub fn press(pointer: Int, at: Point) {
+  if @hold is some(other) and other.pointer != pointer { return }
+  cell = layout.cell_near(at) else return clear()
+  if not has_letter(cell) {
+    @remark = Remark { text: "That cell is blank. Fold the sheet to letter it.", tone: :sorry }
+    return
+  }
+
+  @hold = Hold { pointer, at }
+  @remark = Remark {}
+  @stroke.press(cell)
+}
+
+pub fn drag(pointer: Int, to: Point) {
+  held = @hold else return
+  if held.pointer != pointer { return }
+  for cell in layout.cells_along(held.at, to) {
+    if has_letter(cell) { @stroke.drag(cell) }
+  }
+
+  @hold = Hold { pointer, at: to }
+}
+
+pub fn release(pointer: Int) {
+  if @hold?.pointer != pointer { return }
+  @hold = none
+  if @stroke.ends_on_release { finish() }
+}
+
+pub fn cancel(pointer: Int) {
+  if @hold?.pointer == pointer { clear() }
+}
+
+pub fn finish() {
+  (traced, text) = (copy @trail, copy @spelled)
+  clear()
+  if traced.cells.size <= 1 { return }
+  @remark = praise(game.trace(traced)) catch refusal {
+    Remark { text: explain(refusal, text.upper_ascii()), tone: :sorry }
+  }
+}
+
+fn praise(word: Word) -> Remark {
+  echoes = word.trail.echoes()
+  detail = if echoes > 0 {
+    ", with {echoes.with_noun("mirrored letter", "mirrored letters")}"
+  } else {
+    ""
+  }
+
+  Remark {
+    text: "{word.text.upper_ascii()} scores {score.word_points(word.trail)}{detail}.",
+    tone: :glad,
+  }
+}
+
+fn explain(refusal: Refusal, text: Str) -> Text {
+  match refusal {
+    :unlisted if text.size < word_list.shortest =>
+      "A word needs at least {word_list.shortest} letters."
+    :unlisted => "{text} isn't in the word list."
+    :already_found => "You have {text} already, and a word scores only once."
+  }
+}

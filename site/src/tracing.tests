@@ -1,0 +1,72 @@
+import test_tabs { css, open_tab }
+import ./helpers { area, at, snow, trail_through }
+import ./playing { open_unfolded, shown, start_drag, tap }
+
+with test_tabs
+
+test "a drag lights its cells and their copies, and letting go keeps the word" {
+  tab = open_unfolded()
+  start_drag(tab, [at(0, -8), at(0, -5)])
+  expect shown(tab, "#spelled") == "SNOW"
+  expect tab.count(css(".tile.lit")) == 4 and tab.count(css(".tile.mirrored")) == 20
+  expect tab.attribute(css(".trail"), "d") == "M0.0 -277.1L0.0 -242.5L0.0 -207.8L0.0 -173.2"
+  tab.pointer_up()
+  expect shown(tab, "#remark") == "SNOW scores 2."
+  expect tab.count(css(".tile.kept")) == 24 and tab.count(css(".tile.lit")) == 0
+}
+
+test "a word can be tapped out across a fold" {
+  tab = open_unfolded()
+  tap(tab, area().cells)
+  expect shown(tab, ".word-bar .primary") == "Keep +4"
+  if each(true, false) { tab.click("Keep word") } else { tap(tab, [at(2, -2)]) }
+  expect shown(tab, "#remark") == "AREA scores 4, with 1 mirrored letter."
+}
+
+test "a word can't come back to the cell that it began on" {
+  tab = open_unfolded()
+  start_drag(tab, [at(0, -2), at(1, -2), at(1, -3), at(0, -2)])
+  expect shown(tab, "#spelled") == "ARE"
+}
+
+test "each kind of mistake is explained, and keeps no paper" {
+  tab = open_unfolded()
+  playing.drag(tab, trail_through([(0, -7), (0, -6)]))
+  expect shown(tab, "#remark") == "A word needs at least 3 letters."
+  playing.drag(tab, trail_through([(0, -5), (0, -4), (0, -3)]))
+  expect shown(tab, "#remark") == "WFL isn't in the word list."
+  playing.drag(tab, snow())
+  playing.drag(tab, trail_through([(0, 8), (0, 7), (0, 6), (1, 6)]))
+  expect shown(tab, "#remark") == "You have SNOW already, and a word scores only once."
+  expect tab.count(css(".tile.kept")) == 24
+}
+
+test "a blank cell can't be traced" {
+  tab = open_tab("/")
+  tab.click("Erase")
+  tab.click("Unfold the sheet")
+  tap(tab, [at(0, -8)])
+  expect shown(tab, "#remark") == "That cell is blank. Fold the sheet to letter it."
+  start_drag(tab, [at(0, -6), at(0, -8)])
+  expect shown(tab, "#spelled") == "ON"
+}
+
+test "a second finger doesn't disturb the first" {
+  tab = open_unfolded()
+  tab.finger_down(css("#sheet"), 0.0, -277.0)
+  tab.finger_down(css("#sheet"), 0.0, 100.0, finger: 2)
+  tab.finger_move(css("#sheet"), 0.0, 170.0, finger: 2)
+  tab.finger_up(finger: 2)
+  tab.finger_move(css("#sheet"), 0.0, -173.0)
+  tab.finger_up()
+  expect shown(tab, "#remark") == "SNOW scores 2."
+}
+
+test "folding the sheet drops a half-traced word" {
+  tab = open_unfolded()
+  tap(tab, snow().cells[..2])
+  expect shown(tab, "#spelled") == "SN"
+  tab.click("Letter")
+  tab.click("Trace")
+  expect shown(tab, "#spelled") == ""
+}
