@@ -6,6 +6,7 @@
 }
 
 .tile { cursor: pointer; animation: settle 0.7s 1s backwards }
+.tile.loose { fill: #f7cfd0 }
 .tile.mirrored { fill: #dccba6 }
 
 .trail {
@@ -17,6 +18,7 @@
   pointer-events: none;
 }
 
+.recalled { stroke: #6fb1f7 }
 .folds { animation: appear 0.7s 1s backwards }
 
 /* Each leaf starts face down on its neighbor, and flips over the fold between them. */

@@ -11,15 +11,17 @@ fn point_of(event: PointerEvent) -> Point {
 }
 
 // A cell is lit if it's on the trail, and mirrored if one of its copies is.
-type Shade = lit | mirrored | kept | scrap
+type Shade = lit | mirrored | loose | kept | scrap
 
 fn shade_of(cell: Cell) -> Shade {
   if tracing.trail.cells.has(cell) { return :lit }
   if tracing.trail.cells.any(traced => traced.slot() == cell.slot()) { return :mirrored }
+  if game.loose_cells.has(cell) { return :loose }
   if game.flake.cells.has(cell) { :kept } else { :scrap }
 }
 
-pub view Board() {
+// `recalled` is a found word whose trail should be shown.
+pub view Board(recalled: Text?) {
   task start_afresh {
     restart on game.letters
 
@@ -45,6 +47,9 @@ pub view Board() {
     <g aria-hidden="true">
       <g class="folds"><Folds/></g>
       <path class="trail" d={layout.line(tracing.trail.cells.map(layout.center))}/>
+      if game.current.words.first_where(word => word.text == recalled) is some(word) {
+        <path class="trail recalled" d={layout.line(word.trail.cells.map(layout.center))}/>
+      }
       for leaf in layout.leaves {
         <Unfolding leaf={leaf}>
           for i, cell in leaf.cells key i {

@@ -1,6 +1,7 @@
 // The paper that the player is working on. Every change to it goes through this file.
 import ./paper { Paper, Word }
 import ./samples
+import ./score { Score }
 import ./search
 import ./sheet { Slot }
 import ./snowflake { Snowflake }
@@ -13,6 +14,9 @@ pub var stage = Stage.folded
 pub var current = Paper(samples.first())
 pub live letters = @current.wedge
 pub live flake = Snowflake(@current)
+pub live is_whole = @flake.is_whole()
+pub live loose_cells = @flake.loose_cells()
+pub live points = Score(@current)
 pub live hidden_words = search.hidden_words(@letters)
 
 fn change_to(next: Paper) { @current = next }
@@ -28,6 +32,12 @@ pub fn trace(trail: Trail) -> Word {
   word = next.trace(trail)
   change_to(next)
   word
+}
+
+pub fn rub_out(word: Str) {
+  var next = copy @current
+  next.rub_out(word)
+  change_to(next)
 }
 
 pub fn fold() { @stage = :folded }

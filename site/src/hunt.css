@@ -23,3 +23,10 @@
 #remark { flex-basis: 100%; color: var(--frost); line-height: 1.3; text-align: center }
 #remark.glad { color: var(--pine) }
 #remark.sorry { color: var(--berry) }
+
+.finds { display: grid; align-content: start; gap: 0.6rem; height: clamp(7rem, 100dvh - 35rem, 20rem); overflow-y: auto }
+
+@media (max-width: 56rem) {
+  .finds { order: 1; height: auto }
+  hgroup { order: 2 }
+}

@@ -3,10 +3,13 @@ import icons { Icon }
 import ./board { Board }
 import ./game
 import ./score
+import ./tally { FoundWords, Scoring, Tally, Wholeness }
 import ./tracing
 
 pub view Hunt() {
-  <div class="workbench"><WordBar/><Board/></div>
+  var pointed_at: Text? = none
+
+  <div class="workbench"><WordBar/><Board recalled={@pointed_at}/></div>
   <aside class="panel">
     <hgroup>
       <h2>"Trace words"</h2>
@@ -15,6 +18,13 @@ pub view Hunt() {
         "again. Only the cells that your words touch, and their reflections, survive the scissors."
       </p>
     </hgroup>
+    <Tally/>
+    <div class="finds">
+      if game.current.words.is_empty() { <p>"Your words will gather here."</p> }
+      <Wholeness/>
+      <FoundWords pointed_at={edit @pointed_at}/>
+    </div>
+    <Scoring/>
   </aside>
 }
 

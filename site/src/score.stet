@@ -19,6 +19,8 @@ pub fn word_points(trail: Trail) -> Int {
   points_for_length(trail.cells.size) + points_per_echo * trail.echoes()
 }
 
+pub fn reach_points(snowflake: Snowflake) -> Int { points_per_ring * snowflake.reach() }
+
 pub data Score { for_words: Int, for_reach: Int }
 
 // Loose scraps don't reach anywhere, so only a snowflake that's in one piece scores for that.
@@ -26,7 +28,7 @@ pub fn Score.new(paper: Paper) -> Score {
   snowflake = Snowflake(paper)
   Score {
     for_words: paper.words.sum(word => word_points(word.trail)),
-    for_reach: if snowflake.is_whole() { points_per_ring * snowflake.reach() } else { 0 },
+    for_reach: if snowflake.is_whole() { reach_points(snowflake) } else { 0 },
   }
 }
 

@@ -44,3 +44,9 @@ pub fn Snowflake.reach(self) -> Int {
 
   @cells.map(cell => cell.ring()).max() else 0
 }
+
+// The cells that aren't on the main piece. If several pieces tie for largest, there's no main one.
+pub fn Snowflake.loose_cells(self) -> List<Cell> {
+  all = @pieces()
+  all.filter(piece => all.count(other => other.size >= piece.size) > 1).flat_map(piece => piece)
+}

@@ -12,7 +12,7 @@ test "a drag lights its cells and their copies, and letting go keeps the word" {
   expect tab.attribute(css(".trail"), "d") == "M0.0 -277.1L0.0 -242.5L0.0 -207.8L0.0 -173.2"
   tab.pointer_up()
   expect shown(tab, "#remark") == "SNOW scores 2."
-  expect tab.count(css(".tile.kept")) == 24 and tab.count(css(".tile.lit")) == 0
+  expect tab.count(css(".tile.loose")) == 24 and tab.count(css(".tile.lit")) == 0
 }
 
 test "a word can be tapped out across a fold" {
@@ -38,7 +38,7 @@ test "each kind of mistake is explained, and keeps no paper" {
   playing.drag(tab, snow())
   playing.drag(tab, trail_through([(0, 8), (0, 7), (0, 6), (1, 6)]))
   expect shown(tab, "#remark") == "You have SNOW already, and a word scores only once."
-  expect tab.count(css(".tile.kept")) == 24
+  expect tab.count(css(".tile.loose")) == 24
 }
 
 test "a blank cell can't be traced" {

@@ -1,0 +1,50 @@
+.tally {
+  display: grid;
+  grid-template-columns: repeat(3, 1fr);
+  gap: 0;
+  margin: 0;
+  padding-block: 0.75rem;
+  border-block: 1px solid var(--hairline);
+  text-align: center;
+}
+
+dt, dd { margin: 0; color: var(--frost); font-size: 0.82rem }
+dt { font-size: 0.72rem; letter-spacing: 0.12em; text-transform: uppercase }
+dt + dd { color: var(--paper); font: 500 2.2rem / 1.15 var(--font-heading) }
+#total { color: var(--candle) }
+
+#wholeness { display: flex; align-items: center; gap: 0.5rem; min-height: 1.5rem; color: var(--pine) }
+#wholeness.apart { color: var(--berry) }
+
+.words {
+  display: flex;
+  flex-wrap: wrap;
+  align-content: start;
+  gap: 0.35rem;
+  margin: 0;
+  padding: 0;
+  list-style: none;
+}
+
+li {
+  display: flex;
+  align-items: center;
+  gap: 0.35rem;
+  margin: 0;
+  padding-left: 0.7rem;
+  border-radius: 1rem;
+  background: var(--veil);
+  cursor: default;
+  animation: appear 0.4s;
+}
+
+li:hover { background: var(--hairline) }
+li b { font: 600 0.9rem var(--font-heading); letter-spacing: 0.04em }
+li small { color: var(--candle) }
+li button { width: 1.8rem; min-height: 1.8rem; margin-left: -0.25rem; padding: 0; border-radius: 50%; color: var(--frost) }
+
+details { padding: 0; border: 0; color: var(--frost); font-size: 0.88rem }
+
+@media (max-width: 56rem) {
+  details { order: 3 }
+}

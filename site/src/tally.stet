@@ -1,0 +1,78 @@
+// The score so far, and the words that earned it.
+import icons { Icon }
+import ./game
+import ./score
+
+pub view Tally() {
+  <dl class="tally">
+    <div>
+      <dt>"Words"</dt>
+      <dd id="word-points">"{game.points.for_words}"</dd>
+      <dd id="found">"{game.current.words.size} of {game.hidden_words.size} found"</dd>
+    </div>
+    <div>
+      <dt>"Reach"</dt>
+      <dd id="reach-points">"{game.points.for_reach}"</dd>
+      <dd id="reach">
+        if game.is_whole {
+          "{game.flake.reach().with_noun("step", "steps")} × {score.points_per_ring}"
+        } else {
+          "{score.reach_points(game.flake)} once joined"
+        }
+      </dd>
+    </div>
+    <div>
+      <dt>"Score"</dt>
+      <dd id="total">"{game.points.total()}"</dd>
+      <dd id="rank">{score.rank(game.points.total())}</dd>
+    </div>
+  </dl>
+}
+
+pub view Wholeness() {
+  <p id="wholeness" role="status" class.apart={not game.is_whole}>
+    if not game.is_whole {
+      <Icon name={icons.unlink}/>
+      "In {game.flake.pieces().size} pieces so far. The pink cells are loose."
+    } else if not game.current.words.is_empty() {
+      <Icon name={icons.link}/>
+      "It holds together in one piece."
+    }
+  </p>
+}
+
+// `pointed_at` is the word that the pointer or the focus is on.
+pub view FoundWords(edit pointed_at: Text?) {
+  <ul class="words" aria-label="Your words" tabindex="-1">
+    for word in game.current.words.reversed() {
+      <li on.pointerenter={@pointed_at = word.text} on.pointerleave={@pointed_at = none}>
+        <b>{word.text.upper_ascii()}</b>
+        <small>"{score.word_points(word.trail)}"</small>
+        <button
+          class="ghost"
+          aria-label="Rub out {word.text}"
+          on.focus={@pointed_at = word.text}
+          on.blur={@pointed_at = none}
+          on.click={
+            @pointed_at = none
+            game.rub_out(word.text)
+          }
+        >
+          <Icon name={icons.x}/>
+        </button>
+      </li>
+    }
+  </ul>
+}
+
+pub view Scoring() {
+  <details>
+    <summary>"How it's scored"</summary>
+    <p>
+      "Words of 3, 4, 5, 6 and 7 letters score 1, 2, 4, 7 and 11, and longer ones 16. A word gains "
+      "{score.points_per_echo} each time it meets a mirrored copy of a letter it has used. Reach is "
+      "{score.points_per_ring} for each step from the middle to your farthest cell, so long as the "
+      "snowflake is in one piece."
+    </p>
+  </details>
+}

@@ -1,0 +1,43 @@
+import test_tabs { css }
+import ./helpers { area, flake, snow }
+import ./playing { drag, open_unfolded, shown }
+
+with test_tabs
+
+test "the figures follow the words" {
+  tab = open_unfolded()
+  expect shown(tab, ".tally dd") == "0 | 0 of 49 found | 0 | 0 steps × 5 | 0 | First frost"
+  expect shown(tab, "#wholeness") == ""
+
+  drag(tab, snow())
+  expect shown(tab, ".tally dd") == "2 | 1 of 49 found | 0 | 40 once joined | 2 | First frost"
+  expect shown(tab, "#wholeness") == "In 6 pieces so far. The pink cells are loose."
+
+  drag(tab, area())
+  expect shown(tab, "#wholeness") == "In 7 pieces so far. The pink cells are loose."
+  expect tab.count(css(".tile.kept")) == 24 and tab.count(css(".tile.loose")) == 24
+  expect tab.count(css("#cell_0_8.loose")) == 1
+
+  drag(tab, flake())
+  expect shown(tab, ".tally dd") == "10 | 3 of 49 found | 40 | 8 steps × 5 | 50 | Flurry"
+  expect shown(tab, "#wholeness") == "It holds together in one piece."
+  expect shown(tab, ".words b, .words small") == "FLAKE | 4 | AREA | 4 | SNOW | 2"
+  expect tab.count(css(".tile.kept")) == 67 and tab.count(css(".tile.loose")) == 0
+}
+
+test "a word that's traced twice scores once" {
+  tab = open_unfolded()
+  for _ in 0..2 { drag(tab, flake()) }
+  expect shown(tab, "#total") == "24"
+}
+
+test "pointing at a word shows its trail, and rubbing it out frees its cells" {
+  tab = open_unfolded()
+  drag(tab, snow())
+  drag(tab, flake())
+  tab.hover(css(".words b", text: "SNOW"))
+  expect tab.attribute(css(".recalled"), "d") == "M0.0 -277.1L0.0 -242.5L0.0 -207.8L0.0 -173.2"
+  tab.click("Rub out snow")
+  expect shown(tab, ".words b") == "FLAKE" and shown(tab, "#total") == "24"
+  expect tab.count(css(".tile.kept")) == 25 and tab.count(css(".recalled")) == 0
+}
