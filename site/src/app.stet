@@ -6,6 +6,7 @@ import ./lettering { Lettering }
 fn press_key(event: KeyEvent) {
   if event.in_text_field or event.ctrl or event.meta or event.alt { return }
   if game.stage == :folded { lettering.press_key(event.key) }
+  if game.stage == :unfolded { hunt.press_key(event.key) }
 }
 
 view Page() {

@@ -18,6 +18,9 @@
   pointer-events: none;
 }
 
+.cursor { fill: none; stroke-width: 3 }
+#sheet:focus-visible { outline: none }
+#sheet:focus-visible .cursor { stroke: #ee9d2b }
 .recalled { stroke: #6fb1f7 }
 .folds { animation: appear 0.7s 1s backwards }
 

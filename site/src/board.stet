@@ -34,6 +34,18 @@ pub view Board(recalled: Text?) {
     role="listbox"
     aria-label="The unfolded sheet"
     aria-multiselectable="true"
+    aria-activedescendant="cell_{tracing.cursor.q}_{tracing.cursor.r}"
+    tabindex="0"
+    on.keydown.up.prevent={tracing.move_cursor(
+      sheet.cell_at(tracing.cursor.q, tracing.cursor.r - 1)
+    )}
+    on.keydown.down.prevent={tracing.move_cursor(
+      sheet.cell_at(tracing.cursor.q, tracing.cursor.r + 1)
+    )}
+    on.keydown.left.prevent={tracing.move_cursor(layout.beside(tracing.cursor, -1))}
+    on.keydown.right.prevent={tracing.move_cursor(layout.beside(tracing.cursor, 1))}
+    on.keydown.space.prevent={tracing.tap_cursor()}
+    on.keydown.enter={tracing.finish()}
     on.pointerdown={if event.button == 0 { tracing.press(event.id, point_of(event)) }}
     on.pointermove={tracing.drag(event.id, point_of(event))}
     on.pointerup={tracing.release(event.id)}
@@ -57,6 +69,7 @@ pub view Board(recalled: Text?) {
           }
         </Unfolding>
       }
+      <path class="cursor" d={layout.tile(tracing.cursor)}/>
     </g>
   </svg>
 }

@@ -5,6 +5,19 @@ import ./game
 import ./score
 import ./tally { FoundWords, Scoring, Tally, Wholeness }
 import ./tracing
+import ./wedge
+
+pub fn press_key(key: Str) {
+  if wedge.letter_of(key) is some(letter) {
+    tracing.type_letter(letter)
+
+    // Otherwise Enter would press whichever button was clicked last.
+    Window.focus("sheet")
+  }
+
+  if key == "Backspace" { tracing.step_back() }
+  if key == "Escape" { tracing.clear() }
+}
 
 pub view Hunt() {
   var pointed_at: Text? = none
@@ -48,7 +61,7 @@ view WordBar() {
       if not tracing.remark.text.is_empty() {
         {tracing.remark.text}
       } else if tracing.spelled.is_empty() {
-        "Drag across the letters, or tap them in turn."
+        "Drag across a word, tap its letters in turn, or type it."
       }
     </p>
   </div>

@@ -85,3 +85,9 @@ fn leaf_of(cell: Cell) -> Int {
 pub fn Leaf.hinge(self) -> Int {
   30 * if @number < 0 { @number + 1 } else { @number }
 }
+
+// Where the left or right arrow leads. Columns are staggered, so it zigzags to stay level.
+pub fn beside(cell: Cell, across: Int) -> Cell? {
+  options = cell.neighbors().filter(other => other.q == cell.q + across).sorted_by(other => other.r)
+  if cell.q % 2 == 0 { options.last() } else { options.first() }
+}

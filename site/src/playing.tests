@@ -35,3 +35,14 @@ pub fn drag(tab: BrowserTab, trail: Trail) {
 }
 
 pub fn shown(tab: BrowserTab, selector: Str) -> Text { tab.texts(css(selector)).join(" | ") }
+
+pub fn type_keys(tab: BrowserTab, letters: Str) {
+  for letter in letters.chars { tab.press("{letter}") }
+}
+
+pub fn type_words(tab: BrowserTab, words: Str) {
+  for word in words.words() {
+    type_keys(tab, word)
+    tab.press("enter")
+  }
+}

@@ -16,3 +16,16 @@ test "every trail that's found spells its word" {
   expect ["snowflake", "winter", "ice", "area"].all(word => hidden.has(word))
   for word, trails in hidden { expect trails.all(trail => wedge.spells(trail.cells, word)) }
 }
+
+test "every hidden word can be typed" {
+  letters = Wedge(sample_letters)
+  hidden = hidden_words(letters)
+  for word, _ in hidden {
+    var trail = Trail()
+    for letter in word.bytes.filter_map(byte => Letter.of(byte)) {
+      trail = follow(trail, letter, letters, hidden) else panic("the trail was lost")
+    }
+
+    expect letters.spells(trail.cells, word)
+  }
+}

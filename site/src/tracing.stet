@@ -4,7 +4,9 @@ import ./gesture { Gesture }
 import ./layout { Point }
 import ./paper { Refusal, Word }
 import ./score
+import ./search
 import ./sheet { Cell }
+import ./wedge { Letter }
 import ./word_list
 
 pub type Tone = calm | glad | sorry
@@ -13,8 +15,12 @@ pub data Remark { text: Text = "", tone: Tone = :calm }
 // This is the pointer that's tracing. Any other finger is ignored until it lifts.
 data Hold { pointer: Int, at: Point }
 
+// The space bar taps as a pointer does, with an id that no real one has.
+const keyboard = -2
+
 var stroke = Gesture {}
 var hold: Hold? = none
+pub var cursor = sheet.middle
 pub var remark = Remark {}
 
 pub live trail = @stroke.trail
@@ -39,6 +45,7 @@ pub fn press(pointer: Int, at: Point) {
 
   @hold = Hold { pointer, at }
   @remark = Remark {}
+  @cursor = cell
   @stroke.press(cell)
 }
 
@@ -92,4 +99,29 @@ fn explain(refusal: Refusal, text: Str) -> Text {
     :unlisted => "{text} isn't in the word list."
     :already_found => "You have {text} already, and a word scores only once."
   }
+}
+
+pub fn type_letter(letter: Letter) {
+  next = search.follow(@trail, letter, game.letters, game.hidden_words) else {
+    typed = "{@spelled}{Char(letter)}".upper_ascii()
+    @remark = Remark { text: "No word on this sheet starts with {typed}.", tone: :sorry }
+    return
+  }
+
+  @cursor = next.cells.last() else @cursor
+  @stroke = Gesture { trail: next }
+  @remark = Remark {}
+}
+
+pub fn step_back() {
+  @stroke.trail.step_back()
+  @cursor = @trail.cells.last() else @cursor
+  @remark = Remark {}
+}
+
+pub fn move_cursor(to: Cell?) { @cursor = to else @cursor }
+
+pub fn tap_cursor() {
+  press(keyboard, layout.center(@cursor))
+  release(keyboard)
 }

@@ -70,3 +70,23 @@ test "folding the sheet drops a half-traced word" {
   tab.click("Trace")
   expect shown(tab, "#spelled") == ""
 }
+
+test "typing traces a word, and a slip can be taken back" {
+  tab = open_unfolded()
+  playing.type_keys(tab, "winz")
+  expect shown(tab, "#spelled") == "WIN"
+  expect shown(tab, "#remark") == "No word on this sheet starts with WINZ."
+  for key in ["c", "backspace", "t", "e", "r", "enter"] { tab.press(key) }
+  expect shown(tab, "#remark") == "WINTER scores 7."
+  for key in ["s", "escape", "enter"] { tab.press(key) }
+  expect shown(tab, "#spelled") == "" and shown(tab, ".words b") == "WINTER"
+}
+
+test "the arrows and the space bar choose a word's cells exactly" {
+  tab = open_unfolded()
+  tab.focus(css("#sheet"))
+  for key in "up up space right space right space down space".words() { tab.press(key) }
+  expect tab.attribute(css("#sheet"), "aria-activedescendant") == "cell_2_-2"
+  tab.press("enter")
+  expect shown(tab, ".words b") == "AREA"
+}
