@@ -20,6 +20,7 @@
   text-overflow: ellipsis;
 }
 
+#spelled s { color: var(--berry) }
 #remark { flex-basis: 100%; color: var(--frost); line-height: 1.3; text-align: center }
 #remark.glad { color: var(--pine) }
 #remark.sorry { color: var(--berry) }

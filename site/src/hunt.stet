@@ -42,12 +42,14 @@ pub view Hunt() {
 }
 
 view WordBar() {
+  live has_begun = not (tracing.spelled + tracing.stray).is_empty()
+
   <div class="word-bar">
-    if not tracing.spelled.is_empty() {
+    if @has_begun {
       <button class="icon ghost" aria-label="Clear the trail" on.click={tracing.clear()}>
         <Icon name={icons.x}/>
       </button>
-      <p id="spelled">{tracing.spelled.upper_ascii()}</p>
+      <p id="spelled">{tracing.spelled.upper_ascii()}<s>{tracing.stray.upper_ascii()}</s></p>
       <button
         class.primary={tracing.is_new_word}
         aria-label="Keep word"
@@ -60,7 +62,7 @@ view WordBar() {
     <p id="remark" class={tracing.remark.tone.name} role="status">
       if not tracing.remark.text.is_empty() {
         {tracing.remark.text}
-      } else if tracing.spelled.is_empty() {
+      } else if not @has_begun {
         "Drag across a word, tap its letters in turn, or type it."
       }
     </p>

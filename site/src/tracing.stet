@@ -23,13 +23,20 @@ var hold: Hold? = none
 pub var cursor = sheet.middle
 pub var remark = Remark {}
 
+// These are the letters that were typed after the trail ran out. If they were dropped, typing TREE
+// could keep TEE.
+pub var stray = ""
+
 pub live trail = @stroke.trail
 pub live spelled = game.letters.read_along(@trail.cells) else ""
-pub live is_new_word = word_list.has(@spelled) and not game.current.has_found(@spelled)
+
+pub live is_new_word =
+  @stray.is_empty() and word_list.has(@spelled) and not game.current.has_found(@spelled)
 
 pub fn clear() {
   @stroke = Gesture {}
   @hold = none
+  @stray = ""
   @remark = Remark {}
 }
 
@@ -46,6 +53,7 @@ pub fn press(pointer: Int, at: Point) {
   @hold = Hold { pointer, at }
   @remark = Remark {}
   @cursor = cell
+  @stray = ""
   @stroke.press(cell)
 }
 
@@ -70,6 +78,13 @@ pub fn cancel(pointer: Int) {
 }
 
 pub fn finish() {
+  if not @stray.is_empty() {
+    reason = dead_end()
+    clear()
+    @remark = reason
+    return
+  }
+
   (traced, text) = (copy @trail, copy @spelled)
   clear()
   if traced.cells.size <= 1 { return }
@@ -102,21 +117,32 @@ fn explain(refusal: Refusal, text: Str) -> Text {
 }
 
 pub fn type_letter(letter: Letter) {
-  next = search.follow(@trail, letter, game.letters, game.hidden_words) else {
-    typed = "{@spelled}{Char(letter)}".upper_ascii()
-    @remark = Remark { text: "No word on this sheet starts with {typed}.", tone: :sorry }
-    return
+  if @stray.is_empty()
+      and search.follow(@trail, letter, game.letters, game.hidden_words) is some(next) {
+    @stroke = Gesture { trail: next }
+  } else {
+    @stray.push(letter)
   }
 
-  @cursor = next.cells.last() else @cursor
-  @stroke = Gesture { trail: next }
-  @remark = Remark {}
+  after_typing()
 }
 
 pub fn step_back() {
-  @stroke.trail.step_back()
+  if @stray.is_empty() { @stroke.trail.step_back() } else { @stray.truncate(@stray.size - 1) }
+  after_typing()
+}
+
+fn after_typing() {
   @cursor = @trail.cells.last() else @cursor
-  @remark = Remark {}
+  @remark = if @stray.is_empty() { Remark {} } else { dead_end() }
+}
+
+fn dead_end() -> Remark {
+  typed = (@spelled + @stray).upper_ascii()
+  Remark {
+    text: "No word on this sheet starts with {typed.first_bytes(@spelled.size + 1)}.",
+    tone: :sorry,
+  }
 }
 
 pub fn move_cursor(to: Cell?) { @cursor = to else @cursor }

@@ -74,9 +74,9 @@ test "folding the sheet drops a half-traced word" {
 test "typing traces a word, and a slip can be taken back" {
   tab = open_unfolded()
   playing.type_keys(tab, "winz")
-  expect shown(tab, "#spelled") == "WIN"
+  expect shown(tab, "#spelled") == "WINZ" and shown(tab, "#spelled s") == "Z"
   expect shown(tab, "#remark") == "No word on this sheet starts with WINZ."
-  for key in ["c", "backspace", "t", "e", "r", "enter"] { tab.press(key) }
+  for key in ["backspace", "c", "backspace", "t", "e", "r", "enter"] { tab.press(key) }
   expect shown(tab, "#remark") == "WINTER scores 7."
   for key in ["s", "escape", "enter"] { tab.press(key) }
   expect shown(tab, "#spelled") == "" and shown(tab, ".words b") == "WINTER"
@@ -89,4 +89,11 @@ test "the arrows and the space bar choose a word's cells exactly" {
   expect tab.attribute(css("#sheet"), "aria-activedescendant") == "cell_2_-2"
   tab.press("enter")
   expect shown(tab, ".words b") == "AREA"
+}
+
+test "a typed word that isn't on the sheet doesn't turn into one that is" {
+  tab = open_unfolded()
+  playing.type_words(tab, "snowy tree")
+  expect shown(tab, "#remark") == "No word on this sheet starts with TR."
+  expect shown(tab, "#found") == "0 of 49 found"
 }
