@@ -25,7 +25,7 @@ pub view Board(recalled: Text?) {
   task start_afresh {
     restart on game.letters
 
-    tracing.clear()
+    tracing.reset()
   }
 
   <svg
@@ -68,6 +68,12 @@ pub view Board(recalled: Text?) {
             <Capital letters={game.letters} cell={cell} class.inked={shade_of(cell) != :scrap}/>
           }
         </Unfolding>
+      }
+      if tracing.hint is some(hint) {
+        for i, cell in hint.word.trail.cells[..hint.letters_shown] key i {
+          center = layout.center(cell)
+          <circle class="hinted" cx={center.x} cy={center.y} r="15"/>
+        }
       }
       <path class="cursor" d={layout.tile(tracing.cursor)}/>
     </g>

@@ -37,6 +37,11 @@ pub view Hunt() {
       <Wholeness/>
       <FoundWords pointed_at={edit @pointed_at}/>
     </div>
+    <div class="buttons">
+      <button class="onward" on.click={tracing.give_hint()}>
+        <Icon name={icons.lightbulb}/>"Hint"
+      </button>
+    </div>
     <Scoring/>
   </aside>
 }

@@ -1,6 +1,7 @@
 // The word that's being traced, and what the page has to say about it.
 import ./game
 import ./gesture { Gesture }
+import ./hints { Hint }
 import ./layout { Point }
 import ./paper { Refusal, Word }
 import ./score
@@ -20,6 +21,7 @@ const keyboard = -2
 
 var stroke = Gesture {}
 var hold: Hold? = none
+var last_hint: Hint? = none
 pub var cursor = sheet.middle
 pub var remark = Remark {}
 
@@ -28,6 +30,13 @@ pub var remark = Remark {}
 pub var stray = ""
 
 pub live trail = @stroke.trail
+
+pub live hint: Hint? = if game.current.has_found(@last_hint?.word.text else "") {
+  none
+} else {
+  @last_hint
+}
+
 pub live spelled = game.letters.read_along(@trail.cells) else ""
 
 pub live is_new_word =
@@ -150,4 +159,22 @@ pub fn move_cursor(to: Cell?) { @cursor = to else @cursor }
 pub fn tap_cursor() {
   press(keyboard, layout.center(@cursor))
   release(keyboard)
+}
+
+// Each call gives away one more letter of the same word, until that word is found.
+pub fn give_hint() {
+  word = @hint?.word else hints.best_word(game.current, game.hidden_words) else {
+    @remark = Remark { text: "There are no more words on this sheet." }
+    return
+  }
+
+  next = Hint { word, letters_shown: min((@hint?.letters_shown else 0) + 1, word.text.size) }
+  clear()
+  @remark = Remark { text: "Start from the green ring: {next.pattern()}" }
+  @last_hint = next
+}
+
+pub fn reset() {
+  clear()
+  @last_hint = none
 }

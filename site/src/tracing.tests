@@ -97,3 +97,21 @@ test "a typed word that isn't on the sheet doesn't turn into one that is" {
   expect shown(tab, "#remark") == "No word on this sheet starts with TR."
   expect shown(tab, "#found") == "0 of 49 found"
 }
+
+test "a hint gives away a letter at a time, and goes when its word is found" {
+  tab = open_unfolded()
+  for _ in 0..2 { tab.click("Hint") }
+  expect shown(tab, "#remark") == "Start from the green ring: S N · · · · · · ·"
+  expect tab.count(css(".hinted")) == 2
+  for _ in 0..9 { tab.click("Hint") }
+  expect tab.count(css(".hinted")) == 9
+  playing.type_words(tab, "snowflake")
+  expect tab.count(css(".hinted")) == 0
+}
+
+test "a hint doesn't outlast its letters" {
+  tab = open_unfolded()
+  for button in ["Hint", "Letter", "Blank wedge", "Trace", "Hint"] { tab.click(button) }
+  expect tab.count(css(".hinted")) == 0
+  expect shown(tab, "#remark") == "There are no more words on this sheet."
+}
