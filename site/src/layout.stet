@@ -41,7 +41,7 @@ pub fn fold(index: Int) -> Text {
   line([start, start.moved(30 * index, if index % 2 == 0 { 304.0 } else { 196.0 })])
 }
 
-fn Point.distance_to(self, other: Point) -> F64 { (other.x - @x).hypot(other.y - @y) }
+pub fn Point.distance_to(self, other: Point) -> F64 { (other.x - @x).hypot(other.y - @y) }
 
 pub fn cell_near(point: Point, within: F64 = cell_radius) -> Cell? {
   nearest = try sheet.cells.min_by(cell => center(cell).distance_to(point))
