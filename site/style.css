@@ -54,6 +54,10 @@ main {
 .panel p { margin: 0; color: var(--frost) }
 .panel hgroup p { margin-top: 0.4rem; font-size: 0.95rem; line-height: 1.5 }
 
+dialog { border: 1px solid var(--hairline); color: var(--paper); background: var(--ink) }
+dialog h2 { margin-bottom: 1.25rem; font-size: 1.5rem }
+dialog p { color: var(--frost) }
+
 /* Buttons */
 
 button { border-color: var(--hairline); color: var(--paper); background: var(--veil); touch-action: manipulation }
@@ -61,6 +65,7 @@ button.ghost { border-color: transparent; background: none }
 button:hover:enabled { background: var(--hairline) }
 button.primary { border-color: transparent; color: var(--ink); background: var(--candle); font-weight: 600 }
 button.primary:hover:enabled { background: #ffdc96 }
+button.danger { color: var(--berry) }
 button.onward { min-height: 3rem; font-size: 1.05rem }
 .buttons { display: flex; flex-wrap: wrap; gap: 0.5rem }
 .buttons > * { flex: 1 1 auto }

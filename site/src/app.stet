@@ -1,7 +1,15 @@
 import icons { Icon }
+import widgets/dialog
+import ./finishing { Finishing }
 import ./game { Stage }
 import ./hunt { Hunt }
 import ./lettering { Lettering }
+import ./snowflake { Snowflake }
+
+// No cut leaves separate pieces unless the player was warned, and agreed.
+claim before game.snip() {
+  Snowflake.is_whole returned true or dialog.confirm returned true
+}
 
 fn press_key(event: KeyEvent) {
   if event.in_text_field or event.ctrl or event.meta or event.alt { return }
@@ -16,11 +24,17 @@ view Page() {
       <nav aria-label="Stages">
         <Step stage={:folded} label="Letter" on.choose={game.fold()}/>
         <Step stage={:unfolded} label="Trace" on.choose={game.unfold()}/>
+        <Step stage={:snipped} label="Snip" on.choose={game.ask_to_snip()}/>
       </nav>
     </header>
     <main>
-      if game.stage == :folded { <Lettering/> } else { <Hunt/> }
+      match game.stage {
+        :folded => <Lettering/>
+        :unfolded => <Hunt/>
+        :snipped => <Finishing/>
+      }
     </main>
+    <dialog.ConfirmDialog/>
   </div>
 }
 
@@ -29,6 +43,7 @@ view Step(stage: Stage, label: Str, on.choose) {
     class="ghost step"
     aria-label={label}
     aria-current={if game.stage == stage { "step" } else { "false" }}
+    disabled={stage == :snipped and game.current.words.is_empty()}
     on.click={on.choose()}
   >
     <span>"{Int(stage) + 1}"</span>{label}

@@ -1,4 +1,6 @@
 // The paper that the player is working on. Every change to it goes through this file.
+import widgets/dialog
+import ./design { Design }
 import ./paper { Paper, Word }
 import ./samples
 import ./score { Score }
@@ -12,6 +14,8 @@ pub type Stage = folded | unfolded | snipped
 
 pub var stage = Stage.folded
 pub var current = Paper(samples.first())
+pub var look = Design {}
+
 pub live letters = @current.wedge
 pub live flake = Snowflake(@current)
 pub live is_whole = @flake.is_whole()
@@ -45,3 +49,26 @@ pub fn fold() { @stage = :folded }
 pub fn unfold() { @stage = :unfolded }
 
 pub fn start_over(start: Wedge) { change_to(Paper(start)) }
+
+pub fn restyle(next: Design) { @look = next }
+
+pub action ask_to_snip() {
+  skip if running
+
+  if @stage == :snipped or @current.words.is_empty() { return }
+  if @flake.is_whole() or await accepts_pieces() { snip() }
+}
+
+fn accepts_pieces() -> Bool {
+  await dialog.confirm(
+    "It would fall into {@flake.pieces().size} pieces",
+    detail: "A snowflake in pieces scores nothing for its reach. Trace a word that joins them, "
+      + "or rub out the words that are loose.",
+    accept: "Snip anyway",
+    decline: "Not yet",
+    is_destructive: true,
+  )
+}
+
+// The claim in app.stet says when this may be called.
+pub fn snip() { @stage = :snipped }

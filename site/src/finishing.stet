@@ -1,0 +1,50 @@
+// The last stage, in which the player words the card.
+import icons { Icon }
+import ./card { Card }
+import ./design { Colors, Design, max_line_length }
+import ./game
+import ./tally { Tally }
+
+pub view Finishing() {
+  <div class="workbench"><Card paper={game.current} look={game.look}/></div>
+  <aside class="panel">
+    <h2>"Your winter card"</h2>
+    <Tally/>
+    <label>
+      "Greeting"
+      <input
+        maxlength={max_line_length}
+        value={game.look.greeting}
+        on.input={game.restyle(Design { ..game.look, greeting: value })}
+      />
+    </label>
+    <label>
+      "Signed"
+      <input
+        maxlength={max_line_length}
+        placeholder="With love from…"
+        value={game.look.signature}
+        on.input={game.restyle(Design { ..game.look, signature: value })}
+      />
+    </label>
+    <Swatches/>
+    <button class="ghost" on.click={game.unfold()}>
+      <Icon name={icons.arrow_left}/>"Trace more words"
+    </button>
+  </aside>
+}
+
+view Swatches() {
+  <div class="swatches" role="group" aria-label="Colors">
+    for colors in Colors.all {
+      <button
+        class="ghost"
+        aria-pressed={colors == game.look.colors}
+        on.click={game.restyle(Design { ..game.look, colors })}
+      >
+        <span style.background-color={colors.glow}></span>
+        {colors.label}
+      </button>
+    }
+  </div>
+}
