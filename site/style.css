@@ -70,6 +70,7 @@ button.onward { min-height: 3rem; font-size: 1.05rem }
 .buttons { display: flex; flex-wrap: wrap; gap: 0.5rem }
 .buttons > * { flex: 1 1 auto }
 
+.history { display: flex; justify-content: end }
 nav { display: flex; justify-content: center; gap: 0.25rem }
 .step { color: var(--frost); font-size: 1rem }
 .step span { width: 1.5rem; border-radius: 50%; background: var(--hairline); font-size: 0.8rem; line-height: 1.5rem }

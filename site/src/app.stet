@@ -1,5 +1,7 @@
 import icons { Icon }
 import widgets/dialog
+import widgets/shortcuts
+import widgets/tooltips
 import ./finishing { Finishing }
 import ./game { Stage }
 import ./hunt { Hunt }
@@ -11,7 +13,24 @@ claim before game.snip() {
   Snowflake.is_whole returned true or dialog.confirm returned true
 }
 
+type Command = undo | redo
+
+const commands = [
+  shortcuts.Command { id: Command.undo, label: "Undo", keys: "mod+z" },
+  shortcuts.Command { id: Command.redo, label: "Redo", keys: "mod+shift+z" },
+]
+
+var listener = shortcuts.Listener()
+
 fn press_key(event: KeyEvent) {
+  match @listener.press(event, commands) {
+    some(:undo) => game.undo_change()
+    some(:redo) => game.redo_change()
+    none => type_on_paper(event)
+  }
+}
+
+fn type_on_paper(event: KeyEvent) {
   if event.in_text_field or event.ctrl or event.meta or event.alt { return }
   if game.stage == :folded { lettering.press_key(event.key) }
   if game.stage == :unfolded { hunt.press_key(event.key) }
@@ -26,6 +45,26 @@ view Page() {
         <Step stage={:unfolded} label="Trace" on.choose={game.unfold()}/>
         <Step stage={:snipped} label="Snip" on.choose={game.ask_to_snip()}/>
       </nav>
+      <div class="history">
+        <button
+          class="ghost icon"
+          aria-label="Undo"
+          data-tip="Undo"
+          disabled={not game.can_undo}
+          on.click={game.undo_change()}
+        >
+          <Icon name={icons.undo_2}/>
+        </button>
+        <button
+          class="ghost icon"
+          aria-label="Redo"
+          data-tip="Redo"
+          disabled={not game.can_redo}
+          on.click={game.redo_change()}
+        >
+          <Icon name={icons.redo_2}/>
+        </button>
+      </div>
     </header>
     <main>
       match game.stage {
@@ -35,6 +74,7 @@ view Page() {
       }
     </main>
     <dialog.ConfirmDialog/>
+    <tooltips.Tooltips/>
   </div>
 }
 

@@ -1,4 +1,5 @@
 // The paper that the player is working on. Every change to it goes through this file.
+import extra/undo { History }
 import widgets/dialog
 import ./design { Design }
 import ./paper { Paper, Word }
@@ -15,6 +16,7 @@ pub type Stage = folded | unfolded | snipped
 pub var stage = Stage.folded
 pub var current = Paper(samples.first())
 pub var look = Design {}
+var history = History<Paper>.new()
 
 pub live letters = @current.wedge
 pub live flake = Snowflake(@current)
@@ -22,8 +24,30 @@ pub live is_whole = @flake.is_whole()
 pub live loose_cells = @flake.loose_cells()
 pub live points = Score(@current)
 pub live hidden_words = search.hidden_words(@letters)
+pub live can_undo = @history.can_undo()
+pub live can_redo = @history.can_redo()
 
-fn change_to(next: Paper) { @current = next }
+// A snowflake that has changed has to be cut again, and may need the warning this time.
+fn put_down(next: Paper) {
+  @current = next
+  if @stage == :snipped { unfold() }
+}
+
+fn change_to(next: Paper) {
+  if next == @current { return }
+  @history.record(@current)
+  put_down(next)
+}
+
+pub fn undo_change() {
+  var next = copy @current
+  if @history.undo(edit next) { put_down(next) }
+}
+
+pub fn redo_change() {
+  var next = copy @current
+  if @history.redo(edit next) { put_down(next) }
+}
 
 pub fn write(slot: Slot, letter: Letter?) {
   var next = copy @current

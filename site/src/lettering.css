@@ -16,6 +16,9 @@ figcaption strong { color: var(--candle) }
 #wedge .tile[aria-selected="true"] { fill: var(--candle) }
 .layer { fill: hsl(215 52% calc(83% - var(--layer) * 14%)) }
 
+/* Its room is kept, so that the keys stay still when it appears. */
+#lost { min-height: 4rem; color: var(--berry) }
+
 .keys { display: grid; gap: 5px }
 .keys div { display: flex; justify-content: center; gap: 4px }
 
@@ -33,5 +36,6 @@ figcaption strong { color: var(--candle) }
 /* On a phone, the keys go right under the wedge that they write on. */
 @media (max-width: 56rem) {
   .pair { grid-template-columns: 1fr 1.7fr; width: 100% }
+  #lost { min-height: 0 }
   hgroup { order: 1 }
 }
