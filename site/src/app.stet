@@ -83,7 +83,7 @@ view Step(stage: Stage, label: Str, on.choose) {
     class="ghost step"
     aria-label={label}
     aria-current={if game.stage == stage { "step" } else { "false" }}
-    disabled={stage == :snipped and game.current.words.is_empty()}
+    disabled={stage == :snipped and not game.can_snip}
     on.click={on.choose()}
   >
     <span>"{Int(stage) + 1}"</span>{label}

@@ -1,7 +1,10 @@
 // The paper that the player is working on. Every change to it goes through this file.
+import json { Json }
+import storage
 import extra/undo { History }
 import widgets/dialog
 import ./design { Design }
+import ./notation
 import ./paper { Paper, Word }
 import ./samples
 import ./score { Score }
@@ -13,10 +16,22 @@ import ./wedge { Letter, Wedge }
 
 pub type Stage = folded | unfolded | snipped
 
-pub var stage = Stage.folded
-pub var current = Paper(samples.first())
-pub var look = Design {}
+// The paper is kept in the form that notation.stet writes.
+data Saved is Json { paper: Text = "", stage: Stage = :folded, look: Design = Design {} }
+
 var history = History<Paper>.new()
+
+live saved = storage.slot("snowflake", Saved {}, on.outside_change: follow_other_tab())
+live written = @saved.value.paper
+
+pub live current = notation.decode(@written) else Paper(samples.first())
+pub live look = @saved.value.look
+pub live can_snip = not @current.words.is_empty()
+
+pub live stage = match @saved.value.stage {
+  :snipped if not @can_snip => Stage.unfolded
+  else => @saved.value.stage
+}
 
 pub live letters = @current.wedge
 pub live flake = Snowflake(@current)
@@ -27,10 +42,17 @@ pub live hidden_words = search.hidden_words(@letters)
 pub live can_undo = @history.can_undo()
 pub live can_redo = @history.can_redo()
 
+fn follow_other_tab() {
+  @history.clear()
+  ask_to_snip.stop()
+}
+
 // A snowflake that has changed has to be cut again, and may need the warning this time.
 fn put_down(next: Paper) {
-  @current = next
-  if @stage == :snipped { unfold() }
+  @saved.change(it => {
+    it.paper = notation.encode(next)
+    if it.stage == :snipped { it.stage = :unfolded }
+  })
 }
 
 fn change_to(next: Paper) {
@@ -68,18 +90,18 @@ pub fn rub_out(word: Str) {
   change_to(next)
 }
 
-pub fn fold() { @stage = :folded }
+pub fn fold() { @saved.change(it => it.stage = :folded) }
 
-pub fn unfold() { @stage = :unfolded }
+pub fn unfold() { @saved.change(it => it.stage = :unfolded) }
 
 pub fn start_over(start: Wedge) { change_to(Paper(start)) }
 
-pub fn restyle(next: Design) { @look = next }
+pub fn restyle(next: Design) { @saved.change(it => it.look = copy next) }
 
 pub action ask_to_snip() {
   skip if running
 
-  if @stage == :snipped or @current.words.is_empty() { return }
+  if @stage == :snipped or not @can_snip { return }
   if @flake.is_whole() or await accepts_pieces() { snip() }
 }
 
@@ -95,4 +117,4 @@ fn accepts_pieces() -> Bool {
 }
 
 // The claim in app.stet says when this may be called.
-pub fn snip() { @stage = :snipped }
+pub fn snip() { @saved.change(it => it.stage = :snipped) }

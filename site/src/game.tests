@@ -1,4 +1,4 @@
-import test_tabs { css }
+import test_tabs { css, open_blank_tab, open_tab }
 import ./playing { open_unfolded, shown, type_words }
 
 with test_tabs
@@ -35,4 +35,46 @@ test "undo can't break a finished snowflake without the warning" {
   expect tab.count(css("#card")) == 1
   tab.click("Undo")
   expect tab.count(css("#card")) == 0 and shown(tab, ".words b") == "SNOW"
+}
+
+test "a reload keeps the letters, the words and the card" {
+  tab = open_unfolded()
+  type_words(tab, "snow flake")
+  tab.reload()
+  expect shown(tab, ".words b") == "FLAKE | SNOW"
+  tab.click("Snip")
+  tab.type("Signed", "Ada")
+  tab.reload()
+  expect shown(tab, "#wording text")
+    == "Warm winter wishes | Ada | FLAKE · SNOW | 2 words · reach 8 · 46 points"
+}
+
+test "two tabs share one paper, and neither can undo the other's word" {
+  first = open_unfolded()
+  type_words(first, "snow")
+  second = open_tab("/")
+  type_words(second, "flake")
+  expect first.is_disabled("Undo")
+  type_words(first, "area")
+  expect shown(second, ".words b") == "AREA | FLAKE | SNOW"
+}
+
+test "a warning goes if another tab changes the snowflake that it was about" {
+  first = open_unfolded()
+  type_words(first, "snow")
+  first.click("Snip")
+  expect first.is_visible("Snip anyway")
+  open_tab("/").click("Rub out snow")
+  expect not first.is_visible("Snip anyway")
+}
+
+test "the game plays on when it can't save, or can't read what was saved" {
+  tab = open_blank_tab()
+  tab.store(:local, "snowflake", each("nonsense", `{"paper":"?","stage":"snipped"}`))
+  tab.set_storage_full(true)
+  tab.visit("/")
+  expect tab.count(css("#card")) == 0
+  tab.click("Trace")
+  type_words(tab, "snow flake")
+  expect shown(tab, "#total") == "46"
 }

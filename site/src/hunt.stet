@@ -41,11 +41,7 @@ pub view Hunt() {
       <button class="onward" on.click={tracing.give_hint()}>
         <Icon name={icons.lightbulb}/>"Hint"
       </button>
-      <button
-        class="primary onward"
-        disabled={game.current.words.is_empty()}
-        on.click={game.ask_to_snip()}
-      >
+      <button class="primary onward" disabled={not game.can_snip} on.click={game.ask_to_snip()}>
         <Icon name={icons.scissors}/>"Snip it out"
       </button>
     </div>

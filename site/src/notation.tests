@@ -1,0 +1,29 @@
+import ./helpers { paper_with, sample_letters, snow }
+import ./search
+
+expect encode(paper_with([snow()])) == "snowflakewinterice-iaibicid"
+expect decode("") is none and decode("snow-iaibicid") is none
+
+test "a word that breaks a rule is left out" {
+  // These are SNOW again, AREA with one A, a SOW that jumps, an unlisted SNO, and some nonsense.
+  forged = each("iqipioin", "igjgjfig", "iaicid", "iaibic", "iai", "zz", "é", "")
+  expect decode("{sample_letters}-iaibicid-{forged}") == paper_with([snow()])
+}
+
+test "a paper reads back as it was written" (picks: List<u8>, blank: sheet.Slot) {
+  var paper = paper_with([])
+  for pick in picks {
+    _ = paper.trace(sample_trails[Int(pick) % sample_trails.size]) catch _ { continue }
+  }
+
+  paper.write(blank, none)
+  expect decode(encode(paper)) == paper
+}
+
+test "no text makes the reader panic" (text: Text) {
+  _ = decode(text)
+  expect decode("{sample_letters}-{text}") is not none
+}
+
+const sample_trails: List<Trail> =
+  search.hidden_words(Wedge(sample_letters)).values().flat_map(trails => trails)
