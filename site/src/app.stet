@@ -6,6 +6,7 @@ import ./finishing { Finishing }
 import ./game { Stage }
 import ./hunt { Hunt }
 import ./lettering { Lettering }
+import ./sending { ReceivedCard }
 import ./snowflake { Snowflake }
 
 // No cut leaves separate pieces unless the player was warned, and agreed.
@@ -23,6 +24,7 @@ const commands = [
 var listener = shortcuts.Listener()
 
 fn press_key(event: KeyEvent) {
+  if sending.has_card_address { return }
   match @listener.press(event, commands) {
     some(:undo) => game.undo_change()
     some(:redo) => game.redo_change()
@@ -40,34 +42,11 @@ view Page() {
   <div class="page dark" on.keydown={press_key(event)}>
     <header>
       <h1><Icon name={icons.snowflake}/>"The Lettered Snowflake"</h1>
-      <nav aria-label="Stages">
-        <Step stage={:folded} label="Letter" on.choose={game.fold()}/>
-        <Step stage={:unfolded} label="Trace" on.choose={game.unfold()}/>
-        <Step stage={:snipped} label="Snip" on.choose={game.ask_to_snip()}/>
-      </nav>
-      <div class="history">
-        <button
-          class="ghost icon"
-          aria-label="Undo"
-          data-tip="Undo"
-          disabled={not game.can_undo}
-          on.click={game.undo_change()}
-        >
-          <Icon name={icons.undo_2}/>
-        </button>
-        <button
-          class="ghost icon"
-          aria-label="Redo"
-          data-tip="Redo"
-          disabled={not game.can_redo}
-          on.click={game.redo_change()}
-        >
-          <Icon name={icons.redo_2}/>
-        </button>
-      </div>
+      if not sending.has_card_address { <Toolbar/> }
     </header>
     <main>
       match game.stage {
+        _ if sending.has_card_address => <ReceivedCard/>
         :folded => <Lettering/>
         :unfolded => <Hunt/>
         :snipped => <Finishing/>
@@ -75,6 +54,34 @@ view Page() {
     </main>
     <dialog.ConfirmDialog/>
     <tooltips.Tooltips/>
+  </div>
+}
+
+view Toolbar() {
+  <nav aria-label="Stages">
+    <Step stage={:folded} label="Letter" on.choose={game.fold()}/>
+    <Step stage={:unfolded} label="Trace" on.choose={game.unfold()}/>
+    <Step stage={:snipped} label="Snip" on.choose={game.ask_to_snip()}/>
+  </nav>
+  <div class="history">
+    <button
+      class="ghost icon"
+      aria-label="Undo"
+      data-tip="Undo"
+      disabled={not game.can_undo}
+      on.click={game.undo_change()}
+    >
+      <Icon name={icons.undo_2}/>
+    </button>
+    <button
+      class="ghost icon"
+      aria-label="Redo"
+      data-tip="Redo"
+      disabled={not game.can_redo}
+      on.click={game.redo_change()}
+    >
+      <Icon name={icons.redo_2}/>
+    </button>
   </div>
 }
 

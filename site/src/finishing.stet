@@ -3,6 +3,7 @@ import icons { Icon }
 import ./card { Card }
 import ./design { Colors, Design, max_line_length }
 import ./game
+import ./sending { SendButtons }
 import ./tally { Tally }
 
 pub view Finishing() {
@@ -28,6 +29,7 @@ pub view Finishing() {
       />
     </label>
     <Swatches/>
+    <SendButtons/>
     <button class="ghost" on.click={game.unfold()}>
       <Icon name={icons.arrow_left}/>"Trace more words"
     </button>

@@ -1,0 +1,102 @@
+// Sending a card, and opening one that was sent.
+import browser
+import icons { Icon }
+import router
+import url
+import widgets/dialog
+import ./card { Card }
+import ./game
+import ./link { Gift }
+import ./score { Score }
+
+live query = url.parse(router.url)?.query else ""
+pub live has_card_address = url.find_param(@query, "card") is not none
+
+fn link_to_card() -> Text {
+  gift = Gift { paper: game.current, look: game.look }
+  "{window.location.origin}{window.location.pathname}?{gift.query()}"
+}
+
+type Copying = idle | copied | refused(address: Text)
+
+pub view SendButtons() {
+  var copying = Copying.idle
+
+  // A link that was copied earlier has the old wording.
+  task forget_link {
+    restart on game.look
+
+    @copying = :idle
+  }
+
+  action copy_link() {
+    skip if running
+
+    address = link_to_card()
+    @copying = if await Clipboard.write(address) { :copied } else { :refused(address) }
+  }
+
+  <div class="buttons">
+    <button class="primary onward" on.click={copy_link()}>
+      <Icon name={icons.link}/>"Copy link"
+    </button>
+  </div>
+  <p id="copying" role="status">
+    match @copying {
+      :idle => "The link holds the whole card."
+      :copied => "Copied. Paste it to a friend."
+      :refused(address) => <label>
+        "Your browser wouldn't copy it, so here it is." <input readonly value={address}/>
+      </label>
+    }
+  </p>
+}
+
+fn close_card() { router.push("?") }
+
+action take_on(gift: Gift) {
+  skip if running
+
+  if game.letters != gift.paper.wedge {
+    if game.can_snip and not await agrees_to_replace() { return }
+    game.start_over(gift.paper.wedge)
+  }
+
+  game.unfold()
+  close_card()
+}
+
+fn agrees_to_replace() -> Bool {
+  await dialog.confirm(
+    "Replace your own snowflake?",
+    detail: "These letters will take the place of yours, and of the words that you've found.",
+    accept: "Replace it",
+    is_destructive: true,
+  )
+}
+
+// Looking at someone's card leaves the player's own paper as it was.
+pub view ReceivedCard() {
+  if link.gift_in(@query) is some(gift) {
+    <div class="workbench"><Card paper={gift.paper} look={gift.look}/></div>
+    <aside class="panel">
+      <hgroup>
+        <h2>"A card for you"</h2>
+        <p>
+          "This snowflake was cut from a word hunt. Its maker traced words on a mirrored sheet of "
+          "letters, snipped away the rest, and scored "
+          <b id="to-beat">"{Score(gift.paper).total()}"</b>
+          ". Can you do better?"
+        </p>
+      </hgroup>
+      <button class="primary onward" on.click={take_on(gift)}>"Hunt on the same sheet"</button>
+      <button class="onward" on.click={close_card()}>"Make my own"</button>
+    </aside>
+  } else {
+    <div class="workbench">
+      <h2>"This card melted on the way"</h2>
+      <p>"Part of its link is missing, so ask for it to be sent again."</p>
+      <button class="primary onward" on.click={close_card()}>"Make my own"</button>
+    </div>
+  }
+}

@@ -1,0 +1,49 @@
+import test_tabs { css, open_tab }
+import ./playing { open_unfolded, shown, type_words }
+
+with test_tabs
+
+// This card has the one word GREEN, from the spine's fifth cell to the middle.
+const green_card = "/?card=evergreencarolstea-ieifigihii&greeting=Hello"
+
+test "a friend who opens the link sees the same card, and can hunt on its sheet" {
+  tab = open_tab("/")
+  for button in ["Other letters", "Trace"] { tab.click(button) }
+  type_words(tab, "evergreen")
+  tab.click("Snip")
+  tab.type("Signed", "Jo & Zoë")
+  tab.click("Cranberry")
+  tab.click("Copy link")
+  expect shown(tab, "#copying") == "Copied. Paste it to a friend."
+
+  friend = open_tab("/?{tab.copied()?.cut('?').1 else ""}", browser: "friend")
+  expect shown(friend, "#card text") == shown(tab, "#card text")
+  expect friend.attribute(css("stop:first-child"), "stop-color") == "#b02a42"
+  expect shown(friend, "#to-beat") == "56"
+  friend.click("Hunt on the same sheet")
+  type_words(friend, "carols")
+  expect shown(friend, ".words b") == "CAROLS"
+
+  tab.click("Spruce")
+  expect shown(tab, "#copying") == "The link holds the whole card."
+}
+
+test "someone's card replaces the player's words only if they agree" {
+  tab = open_unfolded()
+  type_words(tab, "snow")
+  tab.click("Letter")
+  tab.visit(green_card)
+  tab.press("x")
+  for button in ["Hunt on the same sheet", "Cancel", "Make my own", "Trace"] { tab.click(button) }
+  expect shown(tab, ".words b") == "SNOW"
+  tab.back()
+  for button in ["Hunt on the same sheet", "Replace it"] { tab.click(button) }
+  expect shown(tab, "#found") == "0 of 90 found"
+}
+
+test "a damaged link says so" {
+  tab = open_tab("/?card=evergre")
+  expect tab.is_visible("This card melted on the way")
+  tab.click("Make my own")
+  expect tab.is_visible("Letter the wedge")
+}
