@@ -108,3 +108,10 @@ nav { display: flex; justify-content: center; gap: 0.25rem }
 @media (prefers-reduced-motion: reduce) {
   * { animation: none !important; transition: none !important }
 }
+
+/* A card is printed by itself. */
+@media print {
+  body:has(#card), .page:has(#card) { min-height: 0; background: white }
+  .page:has(#card) :is(header, .panel) { display: none }
+  main:has(#card) { display: block; min-height: 0 }
+}

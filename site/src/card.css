@@ -19,3 +19,8 @@
 }
 
 @keyframes trim { from { opacity: 1 } }
+
+@media print {
+  #card { width: 5in; border-radius: 0; box-shadow: none }
+  .falling, .trimmed { visibility: hidden }
+}

@@ -17,6 +17,12 @@ fn link_to_card() -> Text {
   "{window.location.origin}{window.location.pathname}?{gift.query()}"
 }
 
+fn download_card() {
+  picture = document.query_selector("#card") else return
+  markup = XMLSerializer().serialize_to_string(picture)
+  Files.download(Files.from_bytes("snowflake.svg", "image/svg+xml", markup))
+}
+
 type Copying = idle | copied | refused(address: Text)
 
 pub view SendButtons() {
@@ -40,6 +46,8 @@ pub view SendButtons() {
     <button class="primary onward" on.click={copy_link()}>
       <Icon name={icons.link}/>"Copy link"
     </button>
+    <button class="onward" on.click={download_card()}><Icon name={icons.download}/>"Save"</button>
+    <button class="onward" on.click={Window.print()}><Icon name={icons.printer}/>"Print"</button>
   </div>
   <p id="copying" role="status">
     match @copying {

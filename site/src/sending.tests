@@ -47,3 +47,15 @@ test "a damaged link says so" {
   tab.click("Make my own")
   expect tab.is_visible("Letter the wedge")
 }
+
+test "the card is saved as an SVG file that stands by itself" {
+  tab = open_unfolded()
+  type_words(tab, "flake")
+  tab.click("Snip")
+  tab.type("Greeting", "Ice & <snow>")
+  tab.click("Save")
+  [file] = tab.downloads() else panic("there should be one file")
+  markup = file.text()
+  expect file.name == "snowflake.svg" and markup.contains(`xmlns="http://www.w3.org/2000/svg"`)
+  expect markup.contains("Ice &amp; &lt;snow&gt;") and markup.contains(`stop-color="#2a5aa3"`)
+}
