@@ -38,7 +38,7 @@ test "someone's card replaces the player's words only if they agree" {
   expect shown(tab, ".words b") == "SNOW"
   tab.back()
   for button in ["Hunt on the same sheet", "Replace it"] { tab.click(button) }
-  expect shown(tab, "#found") == "0 of 90 found"
+  expect shown(tab, "#found") == "0 of 96 found"
 }
 
 test "a damaged link says so" {

@@ -6,11 +6,11 @@ with test_tabs
 
 test "the figures follow the words" {
   tab = open_unfolded()
-  expect shown(tab, ".tally dd") == "0 | 0 of 49 found | 0 | 0 steps × 5 | 0 | First frost"
+  expect shown(tab, ".tally dd") == "0 | 0 of 52 found | 0 | 0 steps × 5 | 0 | First frost"
   expect shown(tab, "#wholeness") == ""
 
   drag(tab, snow())
-  expect shown(tab, ".tally dd") == "2 | 1 of 49 found | 0 | 40 once joined | 2 | First frost"
+  expect shown(tab, ".tally dd") == "2 | 1 of 52 found | 0 | 40 once joined | 2 | First frost"
   expect shown(tab, "#wholeness") == "In 6 pieces so far. The pink cells are loose."
 
   drag(tab, area())
@@ -19,7 +19,7 @@ test "the figures follow the words" {
   expect tab.count(css("#cell_0_8.loose")) == 1
 
   drag(tab, flake())
-  expect shown(tab, ".tally dd") == "10 | 3 of 49 found | 40 | 8 steps × 5 | 50 | Flurry"
+  expect shown(tab, ".tally dd") == "10 | 3 of 52 found | 40 | 8 steps × 5 | 50 | Flurry"
   expect shown(tab, "#wholeness") == "It holds together in one piece."
   expect shown(tab, ".words b, .words small") == "FLAKE | 4 | AREA | 4 | SNOW | 2"
   expect tab.count(css(".tile.kept")) == 67 and tab.count(css(".tile.loose")) == 0

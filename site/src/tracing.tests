@@ -95,7 +95,7 @@ test "a typed word that isn't on the sheet doesn't turn into one that is" {
   tab = open_unfolded()
   playing.type_words(tab, "snowy tree")
   expect shown(tab, "#remark") == "No word on this sheet starts with TR."
-  expect shown(tab, "#found") == "0 of 49 found"
+  expect shown(tab, "#found") == "0 of 52 found"
 }
 
 test "a hint gives away a letter at a time, and goes when its word is found" {

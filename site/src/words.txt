@@ -1,49 +1,51 @@
 aback abate abated abates abating abbey abbeys abed abet abide abided abides abiding able abler
-ablest ably aboard abode abodes about above abroad absent abuse abused abuses abusing abyss
-accept accepted accepting accepts access accessed accesses accessing ace aced aces ache ached aches
-aching acid acids acing acorn acorns acre acres acrid across act acted acting action actions active
-actor actors acts actual acute
+ablest ably aboard abode abodes abort aborted aborting aborts about above abroad abs absent abuse
+abused abuses abusing abyss
+accept accepted accepting accepts access accessed accesses accessing account accounted accounting
+accounts ace aced aces ache ached aches aching acid acids acing acorn acorns acre acres acrid across
+act acted acting action actions active actor actors acts actual acute
 adage adages adapt adapted adapting adapts add added adder adders adding address addressed addresses
 addressing adds adept adieu adjust adjusted adjusting adjusts admire admired admires admiring admit
 admits admitted admitting ado adopt adopted adopting adopts adore adored adores adoring adorn
-adorned adorning adorns adrift adult adults advent advents advise advised advises advising
-aeon aerial aerie
+adorned adorning adorns adrift ads adult adults advance advanced advances advancing advent advents
+advise advised advises advising
+aeon aeons aerial aerie
 afar affect affected affecting affects afford afforded affording affords afire afloat afoot afraid
-aft after
+afro aft after
 again against agape agate age aged agenda agendas agent agents ages agile aging aglow ago agog agony
 agree agreed agreeing agrees
-aha ahead ahem ahoy
+aha ahead ahem ahoy ahs
 aid aide aided aides aiding aids ail ailed ailing ails aim aimed aiming aims air aired airing airs
 airy aisle aisles
 ajar
 akin
 alarm alarmed alarming alarms alas album albums alder alders ale alee alert alerted alerting alerts
-ales algae alias aliases alibi alibis alien aliens alight alighted alighting alights align aligned
-aligning aligns alike alit alive all allay allayed allaying allays alley alleys allies allot allots
-allotted allotting allow allowed allowing allows alloy alloys allude alluded alludes alluding allure
-allured allures alluring ally almond almonds almost alms aloe aloes aloft aloha alone along aloof
-aloud alp alpha alpine alps already also altar altars alter altered altering alters alto altos
-always
+ales alga algae alias aliases alibi alibis alien aliens alight alighted alighting alights align
+aligned aligning aligns alike alit alive all allay allayed allaying allays alley alleys allies allot
+allots allotted allotting allow allowed allowing allows alloy alloys allude alluded alludes alluding
+allure allured allures alluring ally almond almonds almost alms aloe aloes aloft aloha alone along
+aloof aloud alp alpha alpine alps already also alt altar altars alter altered altering alters alto
+altos alum always
 amass amassed amasses amassing amaze amazed amazes amazing amber amble ambled ambles ambling amen
-amend amended amending amends amens amid amidst amiss amity amok among amount amounts ample amuse
-amused amuses amusing
+amend amended amending amends amens amid amidst amiss amity amok among amount amounts amp ample
+amuse amused amuses amusing
 anchor anchored anchoring anchors ancient and anew angel angels anger angered angering angers angle
 angled angles angling angrier angriest angry animal animals animate animated animates animating
-anise ankle ankles anneal annealed annealing anneals annex annoy annoyed annoying annoys annual
-anode anodes anoint anointed anointing anoints anon another answer answered answering answers ant
-ante antenna antennas anti antic antics antler antlered antlers ants anvil anvils any anymore anyone
-anyway
+anise ankh ankhs ankle ankles anneal annealed annealing anneals annex annoy annoyed annoying annoys
+annual anode anodes anoint anointed anointing anoints anon another answer answered answering answers
+ant ante antenna antennas anti antic antics antler antlered antlers ants anvil anvils any anymore
+anyone anyway
 aorta aortas
 apace apart ape apes apex appeal appealed appealing appeals appear appeared appearing appears
-appease appeased appeases appeasing apple apples applied applies apply applying apron aprons apse
-apses apt
+appease appeased appeases appeasing apple apples applied applies apply applying approve approved
+approves approving apron aprons apse apses apt
 aqua
 arc arcade arcades arced arch arched arches arching arcing arcs arctic ardent ardor are area areas
-arena arenas argue argued argues arguing aria arias arid arise arisen arises arising ark arks arm
-armada armadas armed armies arming armor armors arms army aroma aromas arose around arouse aroused
-arouses arousing arrange arranged arranges arranging array arrayed arraying arrays arrest arrested
-arresting arrests arrive arrived arrives arriving arrow arrows arsenal arsenals arson art artist
-artists artless arts arty
+arena arenas argue argued argues arguing aria arias arid aril arils arise arisen arises arising ark
+arks arm armada armadas armed armies arming armor armors arms army aroma aromas arose around arouse
+aroused arouses arousing arrange arranged arranges arranging array arrayed arraying arrays arrest
+arrested arresting arrests arrive arrived arrives arriving arrow arrows arsenal arsenals arson art
+artist artists artless arts arty
 ascend ascended ascending ascends ascent ascents ash ashen ashes ashore ashy aside asides ask asked
 askew asking asks asleep asp aspen aspens aspire aspired aspires aspiring asps assail assailed
 assailing assails assassin assassins assemble assembled assembles assembling assent assented
@@ -58,72 +60,75 @@ attests attic attics attire attired attires attiring attract attracted attractin
 attuned attunes attuning
 audio audit auk auks aunt aunts aura aural auras aurora auroras austere author authors auto autos
 autumn autumns
-avail avalanche avalanches avenge avenged avenges avenging avenue avenues avert averted averting
-averts avian avid avoid avoided avoiding avoids
+avail avalanche avalanches avenge avenged avenges avenging avenue avenues aver avert averted
+averting averts avian avid avoid avoided avoiding avoids avow
 await awaited awaiting awaits awake awaken awakened awakening awakens awakes awaking award awarded
 awarding awards aware awash away awe awed awes awful awing awoke awry
-axe axed axes axing axis axle axles
+axe axed axes axing axis axle axles axon axons
 aye ayes
 azure
 baa babble babbled babbles babbling babe babes babies baby back backed backing backs bacon bad bade
 badge badger badgers badges badly baffle baffled baffles baffling bag bagel bagels bagged bagging
 baggy bags bah bail bailed bailing bails bait baited baiting baits bake baked baker bakers bakes
-baking balance balanced balances balancing bald bale bales ball ballad ballads ballet ballets
-balloon balloons ballot ballots balls balm balms balmy balsa ban banal banana bananas band bandit
-bandits bands bane banes bang banged banging bangs banish banished banishes banishing banjo banjos
-bank banked banker bankers banking banks banned banner banners banning banquet banquets bans banter
-bantered bantering banters bar barb barbs bard bards bare bared barely barer bares barest barge
-barges baring bark barked barking barks barn barns baron barons barred barrel barrels barren barring
-bars barter bartered bartering barters basal base based baser bases basest bash bashed bashes
-bashing basic basil basin basing basins basis bask basked basket baskets basking basks bass basses
-baste basted bastes basting bat batch batches bath bathe bathed bathes bathing baths baton batons
-bats batted batten battened battening battens batter battered batteries battering batters battery
-batting battle battled battles battling bauble baubles bawl bawled bawling bawls bay bays bazaar
-bazaars
+baking balance balanced balances balancing bald bale bales balk balked balking balks ball ballad
+ballads ballet ballets balloon balloons ballot ballots balls balm balms balmy balsa ban banal banana
+bananas band bandit bandits bands bane banes bang banged banging bangs banish banished banishes
+banishing banjo banjos bank banked banker bankers banking banks banned banner banners banning
+banquet banquets bans banter bantered bantering banters bar barb barbs bard bards bare bared barely
+barer bares barest barge barges baring bark barked barking barks barn barns baron barons barred
+barrel barrels barren barring bars barter bartered bartering barters basal base based baser bases
+basest bash bashed bashes bashing basic basil basin basing basins basis bask basked basket baskets
+basking basks bass basses baste basted bastes basting bat batch batches bath bathe bathed bathes
+bathing baths baton batons bats batted batten battened battening battens batter battered batteries
+battering batters battery batting battle battled battles battling bauble baubles bawl bawled bawling
+bawls bay bays bazaar bazaars
 beach beaches beacon beacons bead beaded beading beads beady beagle beagles beak beaker beakers
 beaks beam beamed beaming beams bean beanie beanies beans bear beard beards bearer bearers bearing
 bears beast beasts beat beaten beater beaters beating beats beauty beaver beavers became because
-beckon beckoned beckoning beckons become bed bedded bedding bedroom bedrooms beds bee beech beeches
-beef beefy been beep beeps beer beers bees beet beetle beetles beets before beg began begged begging
-begin beginning begins begs begun behave behaved behaves behaving behind behold beige being beings
-belch belched belches belching belief beliefs believe believed believes believing bell belle belles
-bellies bellow bellowed bellowing bellows bells belly belong below belt belted belting belts bench
-benches bend bending bends beneath bent berate berated berates berating beret berets berries berry
-berth berthed berthing berths bes beside besides best bet beta betray betrayed betraying betrays
-bets better betting between beware beyond
-bias biases bib bibs bid bidding bids big bigger biggest bike biked bikes biking bile bill billed
-billing bills bin bind binding binds bingo bins birch birches bird birds birth births biscuit
-biscuits bison bit bite bites biting bits bitten bitter
-blab blabbed blabbing blabs black blacker blackest blade blades blame blamed blames blaming bland
-blander blandest blank blanket blankets blanks blare blared blares blaring blast blasted blasting
-blasts blaze blazed blazes blazing bleak bleaker bleakest bleat bleated bleating bleats bled bleed
-bleeding bleeds blend blended blending blends bless blessed blesses blessing blew blind blinded
-blinding blinds blink blinked blinking blinks blip blips bliss blizzard blizzards bloat bloated
-bloating bloats blob blobs block blocked blocking blocks blond blood bloods bloom bloomed blooming
-blooms blossom blossoms blot blots blotted blotting blow blowing blown blows blue blues bluff
-bluffed bluffing bluffs blunt blunted blunter bluntest blunting blunts blur blurred blurring blurs
-blurt blurted blurting blurts blush blushed blushes blushing bluster blustered blustering blusters
+beckon beckoned beckoning beckons become becomes becoming bed bedded bedding bedroom bedrooms beds
+bee beech beeches beef beefy been beep beeps beer beers bees beet beetle beetles beets before beg
+began begged begging begin beginning begins begs begun behave behaved behaves behaving behind behold
+beholding beholds beige being beings belch belched belches belching belie belied belief beliefs
+belies believe believed believes believing beliing bell belle belles bellies bellow bellowed
+bellowing bellows bells belly belong below belt belted belting belts bench benches bend bending
+bends beneath bent berate berated berates berating beret berets berries berry berth berthed berthing
+berths bes beside besides best bet beta betray betrayed betraying betrays bets better betting
+between bevy beware beyond
+bias biases bib bibs bid bidding bide bided bides biding bids big bigger biggest bike biked bikes
+biking bile bill billed billing bills bin bind binding binds bingo bins bio birch birches bird birds
+birth births biscuit biscuits bison bit bite bites biting bits bitten bitter
+blab blabbed blabbing blabs black blacker blackest blade blades blah blame blamed blames blaming
+bland blander blandest blank blanket blankets blanks blare blared blares blaring blast blasted
+blasting blasts blaze blazed blazes blazing bleak bleaker bleakest bleat bleated bleating bleats
+bled bleed bleeding bleeds blend blended blending blends bless blessed blesses blessing blew blind
+blinded blinding blinds blink blinked blinking blinks blip blips bliss blizzard blizzards bloat
+bloated bloating bloats blob blobs bloc block blocked blocking blocks blocs blond blood bloods bloom
+bloomed blooming blooms blossom blossoms blot blots blotted blotting blow blowing blown blows blue
+blues bluff bluffed bluffing bluffs blunt blunted blunter bluntest blunting blunts blur blurred
+blurring blurs blurt blurted blurting blurts blush blushed blushes blushing bluster blustered
+blustering blusters
 boa boar board boarded boarding boards boars boas boast boasted boasting boasts boat boated boating
 boats bob bobbed bobbin bobbing bobbins bobble bobbled bobbles bobbling bobs bobsled bobsleds bode
-bodies body bog bogged bogging bogs bogus boil boiled boiler boilers boiling boils bold bolder
-boldest bolt bolted bolting bolts bomb bombed bombing bombs bonbon bonbons bond bonded bonding bonds
-bone bones bonfire bonfires bonnet bonnets bonus bony boo booed booing book booked booking books
-boom boomed booming booms boon boons boos boost boosted boosting boosts boot booted booth booths
-booting boots booty border bordered bordering borders bore bored bores boring born borne borrow
-borrowed borrowing borrows boss bossed bosses bossing bossy bot both bother bothered bothering
-bothers bots bottle bottled bottles bottling bottom bottoms bough boughs bought bounce bounced
-bounces bouncing bound bounded bounding bounds bout bouts bow bowed bowing bowl bowled bowling bowls
-bows box boxed boxes boxing boy boys
+boded bodes bodies boding body bog bogged bogging bogs bogus boil boiled boiler boilers boiling
+boils bold bolder boldest boll bolls bolo bolos bolt bolted bolting bolts bomb bombed bombing bombs
+bonbon bonbons bond bonded bonding bonds bone bones bonfire bonfires bonnet bonnets bonus bony boo
+booed booing book booked booking books boom boomed booming booms boon boons boos boost boosted
+boosting boosts boot booted booth booths booting boots booty bop border bordered bordering borders
+bore bored bores boring born borne borrow borrowed borrowing borrows boss bossed bosses bossing
+bossy bot both bother bothered bothering bothers bots bottle bottled bottles bottling bottom bottoms
+bough boughs bought bounce bounced bounces bouncing bound bounded bounding bounds bout bouts bow
+bowed bowing bowl bowled bowling bowls bows box boxed boxes boxing boy boys bozo
 bra brace braced braces bracing brag bragged bragging brags braid braided braiding braids brain
 brains brake braked brakes braking bran branch branched branches branching brand branded branding
 brands bras brass brasses brat brats brave braved braver braves bravest braving bray brayed braying
 brays bread breads break breaking breaks breath breaths bred breed breeding breeds breeze breezed
 breezes breezing brew brewed brewing brews briar bribe bribed bribes bribing brick bricks bride
-brides bridge bridged bridges bridging brie brief briefer briefest bright brighten brightened
-brightening brightens brighter brightest brim brimmed brimming brims brine brines bring bringing
-brings brink brinks briny brisk brisker briskest broad broader broadest broil broiled broiling
-broils broke broken bronze brood brooded brooding broods brook brooks broom brooms broth brother
-brothers broths brow brown browned browning browns brows brush brushed brushes brushing brute brutes
+brides bridge bridged bridges bridging brie brief briefer briefest brig bright brighten brightened
+brightening brightens brighter brightest brigs brim brimmed brimming brims brine brines bring
+bringing brings brink brinks briny brisk brisker briskest bro broad broader broadest broil broiled
+broiling broils broke broken bronze brood brooded brooding broods brook brooks broom brooms broth
+brother brothers broths brow brown browned browning browns brows brr brush brushed brushes brushing
+brute brutes
 bubble bubbled bubbles bubbling buck bucked bucket buckets bucking buckle buckled buckles buckling
 bucks bud budded buddies budding buddy budge budged budges budging buds buff buffed buffet buffets
 buffing buffs bug bugged buggies bugging buggy bugle bugles bugs build building builds built bulb
@@ -135,20 +140,21 @@ bursting bursts bury burying bus buses bush bushes bushy busier busiest bust bus
 bustling busts busy but butter buttered buttering butters button buttoned buttoning buttons buy
 buyer buyers buying buys buzz buzzed buzzes buzzing
 bye byes byte bytes
-cab cabbage cabbages cabin cabinet cabinets cabins cable cables cabs cacao cacaos cackle cackled
-cackles cackling cacti cactus cad cadet cadets cads cafe cafes cage caged cages caging cake caked
-cakes caking call called calling calls calm calmed calmer calmest calming calms calves cam came
-camel camels cameo cameos camera cameras camp camped camping camps cams can canal canals canaries
-canary cancel canceled canceling cancels candies candle candles candy cane canes cannon cannons
-cannot canny canoe canoes cans canvas canvases canyon canyons cap cape caper capers capes capped
-capping caps captain captains car caramel caramels carat carats caravan caravans card cardinal
-cardinals cards care cared career careers careful careless carer carers cares caress caressed
-caresses caressing cargo cargos caribou caribous caring carol carols carp carpet carpeted carpeting
-carpets carps carried carrier carriers carries carrot carrots carry carrying cars cart carted
-carting carton cartons cartoon cartoons carts carve carved carves carving case cases cash cashed
-cashes cashing casino casinos cask casks cassette cassettes cast casting castle castles casts casual
-cat catch catches catching cater catered catering caters cats cattle caught cause caused causes
-causing cave caved cavern caverns caves caving
+cab cabbage cabbages cabin cabinet cabinets cabins cable cables cabs cacao cacaos cache cached
+caches caching cackle cackled cackles cackling cacti cactus cad cadet cadets cads cafe cafes cage
+caged cages caging cake caked cakes caking call called caller callers calling calls calm calmed
+calmer calmest calming calms calves cam came camel camels cameo cameos camera cameras camp camped
+camping camps cams can canal canals canaries canary cancel canceled canceling cancels candies candle
+candles candy cane caned canes caning cannon cannons cannot canny canoe canoes cans canvas canvases
+canyon canyons cap cape caper capers capes capped capping caps captain captains capture captured
+captures capturing car caramel caramels carat carats caravan caravans card cardinal cardinals cards
+care cared career careers careful careless carer carers cares caress caressed caresses caressing
+cargo cargos caribou caribous caring carol carols carp carpet carpeted carpeting carpets carps
+carried carrier carriers carries carrot carrots carry carrying cars cart carted carting carton
+cartons cartoon cartoons carts carve carved carves carving case cases cash cashed cashes cashing
+casino casinos cask casks cassette cassettes cast casting castle castles casts casual cat catch
+catches catching cater catered catering caters cats cattle caught cause caused causes causing cave
+caved cavern caverns caves caving caw cawed cawing caws
 cease ceased ceases ceasing cedar cedars cede ceded cedes ceding cell cellar cellars cello cellos
 cells cement cements cent center centered centering centers centre centres cents cereal cereals
 certain
@@ -163,44 +169,47 @@ cherished cherishes cherishing cherries cherry chess chest chestnut chestnuts ch
 chewing chews chewy chic chick chicken chickens chicks chide chided chides chiding chief chiefs
 child children chili chilis chill chilled chillier chilliest chilling chills chilly chime chimed
 chimes chiming chimney chimneys chin china chinned chinning chins chip chipped chipping chips chirp
-chirped chirping chirps chisel chiseled chiseling chisels chive chives chocolate chocolates choir
-choirs choke choked chokes choking chomp chomped chomping chomps choose chooses choosing chop
-chopped chopping chops chord chords chore chores chorus choruses chose chosen chuckle chuckled
-chuckles chuckling chug chugged chugging chugs chum chums chunk chunks churn churned churning churns
+chirped chirping chirps chisel chiseled chiseling chisels chive chives chocolate chocolates choice
+choices choir choirs choke choked chokes choking chomp chomped chomping chomps choose chooses
+choosing chop chopped chopping chops chord chords chore chores chorus choruses chose chosen chuckle
+chuckled chuckles chuckling chug chugged chugging chugs chum chums chunk chunks churn churned
+churning churns
 cider ciders cinder cinders cinema cinemas cinnamon circle circled circles circling circus circuses
 cite cited cites cities citing city civic civil
 clad claim claimed claiming claims clam clamp clamped clamping clamps clams clan clang clanged
 clanging clangs clank clanked clanking clanks clans clap clapped clapping claps clash clashed
 clashes clashing clasp clasped clasping clasps class classes clatter clattered clattering clatters
 claw clawed clawing claws clay clays clean cleaned cleaner cleanest cleaning cleans clear cleared
-clearer clearest clearing clears cleat cleats clef clefs clerk clerks clever click clicked clicking
-clicks client clients cliff cliffs climb climbed climbing climbs cling clinging clings clink clinked
-clinking clinks clip clipped clipping clips cloak cloaked cloaking cloaks clock clocked clocking
-clocks clod clods clog clogged clogging clogs clone cloned clones cloning close closed closer closes
-closest closet closets closing clot cloth clothe clothed clothes clothing cloths clots clotted
-clotting cloud clouded clouding clouds cloudy clove clover clovers cloves clown clowned clowning
-clowns club clubbed clubbing clubs cluck clucked clucking clucks clue clued clues cluing clump
-clumps clung
+clearer clearest clearing clears cleat cleats clef clefs clerk clerks clever clew click clicked
+clicking clicks client clients cliff cliffs climb climbed climbing climbs cling clinging clings
+clink clinked clinking clinks clip clipped clipping clips cloak cloaked cloaking cloaks clock
+clocked clocking clocks clod clods clog clogged clogging clogs clone cloned clones cloning close
+closed closer closes closest closet closets closing clot cloth clothe clothed clothes clothing
+cloths clots clotted clotting cloud clouded clouding clouds cloudy clove clover clovers cloves clown
+clowned clowning clowns club clubbed clubbing clubs cluck clucked clucking clucks clue clued clues
+cluing clump clumps clung
 coach coached coaches coaching coal coals coarse coast coasted coasting coasts coat coated coating
 coats coax coaxed coaxes coaxing cob cobble cobbled cobbles cobbling cobra cobras cobs cocoa cocoas
-cocoon cocoons cod coda coddle coddled coddles coddling code coded codes coding cods coffee coffees
-cog cogs coil coiled coiling coils coin coined coining coins cola colas cold colder coldest collar
-collars collect collected collecting collects colon colons color colored coloring colors colour
-coloured colouring colours colt colts column columns coma comb combed combing combs come comedies
-comedy comes comet comets comfort comforted comforting comforts comfy comic comics coming comma
-commas commit commits committed committing common con concert concerts condor condors cone cones
-conifer conifers connect connected connecting connects conned conning cons consent consented
-consenting consents consist consisted consisting consists console consoled consoles consoling
-contain contained containing contains contented contest contested contesting contests coo cooed
-cooing cook cooked cookie cookies cooking cooks cool cooled cooler coolers coolest cooling cools
-coop coops coos coot coots cop cope coped copes copied copies coping copper coppers cops copy
+cocoon cocoons cod coda coddle coddled coddles coddling code coded codes coding cods coed coeds
+coffee coffees cog cogs coil coiled coiling coils coin coined coining coins cola colas cold colder
+coldest collar collars collect collected collecting collects colon colons color colored coloring
+colors colour coloured colouring colours colt colts column columns coma comb combed combing combs
+come comedies comedy comes comet comets comfort comforted comforting comforts comfy comic comics
+coming comma command commands commas comment commented commenting comments commit commits committed
+committing common compare compared compares comparing con concert concerts condor condors cone cones
+confirm confirmed confirming confirms conifer conifers connect connected connecting connects conned
+conning cons consent consented consenting consents consist consisted consisting consists console
+consoled consoles consoling contain contained containing contains contented contest contested
+contesting contests control controled controling controls convert converted converting converts coo
+cooed cooing cook cooked cookie cookies cooking cooks cool cooled cooler coolers coolest cooling
+cools coop coops coos coot coots cop cope coped copes copied copies coping copper coppers cops copy
 copying coral corals cord cords core cores corgi corgis cork corked corking corks corn corner
-cornered cornering corners corns corny correct corrected correcting corrects cosier cosiest cosmos
-cost costing costs cosy cot cots cottage cottages cotton cottons couch couches cough coughed
-coughing coughs could count counted counties counting counts county couple couples course courses
-court courted courting courts cousin cousins cove cover covered covering covers coves covet coveted
-coveting covets cow cower cowered cowering cowers cowl cowls cows coy coyly coyote coyotes cozier
-coziest cozy
+cornered cornering corners corns corny correct corrected correcting corrects cosh cosier cosiest
+cosmos cost costing costs cosy cot cots cottage cottages cotton cottons couch couches cough coughed
+coughing coughs could count counted counties counting counts county coup couple couples course
+courses court courted courting courts cousin cousins cove cover covered covering covers coves covet
+coveted coveting covets cow cower cowered cowering cowers cowl cowls cows coy coyly coyote coyotes
+cozier coziest cozy
 crab crabs crack cracked cracker crackers cracking crackle crackled crackles crackling cracks cradle
 cradled cradles cradling craft crafted crafting crafts crag crags cram crammed cramming cramp
 cramped cramping cramps crams cranberries cranberry crane craned cranes craning crank cranked
@@ -213,59 +222,63 @@ crests crew crews crib cribs cried cries crime crimes crimp crimped crimping cri
 crispest crispy critic critics croak croaked croaking croaks crocus crocuses crook crooks croon
 crooned crooning croons crop cropped cropping crops cross crossed crosses crossing crow crowd
 crowded crowding crowds crown crowned crowning crowns crows crude cruder crudest cruel crumb crumbs
-crunch crunched crunches crunching crush crushed crushes crushing crust crusts crusty cry crying
-crystal crystals
-cub cube cubes cubic cubs cuddle cuddled cuddles cuddling cue cued cues cuff cuffs cuing cult cults
-cup cupped cupping cups cur curb curbed curbing curbs curd curds cure cured cures curing curio
-curios curl curled curling curls curly curries curry curs curse cursed curses cursing curt curve
-curved curves curving cushion cushions cusp cusps cut cute cuter cutest cuts cutting
+crunch crunched crunches crunching crush crushed crushes crushing crust crusts crusty crux cry
+crying crystal crystals
+cub cube cubes cubic cubs cuddle cuddled cuddles cuddling cue cued cues cuff cuffs cuing cull culled
+culling culls cult cults cup cupped cupping cups cur curb curbed curbing curbs curd curds cure cured
+cures curing curio curios curl curled curling curls curly current currents curries curry curs curse
+cursed curses cursing curt curve curved curves curving cushion cushions cusp cusps custom customs
+cut cute cuter cutest cuts cutting
 cycle cycled cycles cycling
-dab dabbed dabbing dabble dabbled dabbles dabbling dabs dad daddies daddy dads daft dagger daggers
-daily dairies dairy daisies daisy dale dales dallied dallies dally dallying dam damage damaged
-damages damaging dame dames dammed damming damp dampen dampened dampening dampens damper dampest
-dams dance danced dancer dancers dances dancing danger dangers dangle dangled dangles dangling dank
-dapple dappled dapples dappling dare dared dares daring dark darken darkened darkening darkens
-darker darkest darn darned darning darns dart darted darting darts dash dashed dashes dashing data
-date dated dates dating daub daubed daubing daubs daunt daunted daunting daunts dawdle dawdled
-dawdles dawdling dawn dawned dawning dawns day days daze dazed dazes dazing dazzle dazzled dazzles
-dazzling
+czar
+dab dabbed dabbing dabble dabbled dabbles dabbling dabs dace dad daddies daddy dads daft dagger
+daggers daily dairies dairy dais daisies daisy dale dales dallied dallies dally dallying dam damage
+damaged damages damaging dame dames dammed damming damp dampen dampened dampening dampens damper
+dampest dams dance danced dancer dancers dances dancing danger dangers dangle dangled dangles
+dangling dank dapple dappled dapples dappling dare dared dares daring dark darken darkened darkening
+darkens darker darkest darn darned darning darns dart darted darting darts dash dashed dashes
+dashing data date dated dates dating daub daubed daubing daubs daunt daunted daunting daunts dawdle
+dawdled dawdles dawdling dawn dawned dawning dawns day days daze dazed dazes dazing dazzle dazzled
+dazzles dazzling
 dead deaden deadened deadening deadens deader deadest deadly deaf deafen deafened deafening deafens
 deafer deafest deal dealer dealers dealing deals dealt dean deans dear dearer dearest dearly death
 deaths debate debated debates debating debt debts decade decades decal decals decay decayed decaying
 decays december decent decide decided decides deciding deck decked decking decks declare declared
-declares declaring decode decoded decodes decoding decor decorate decorated decorates decorating
-decoy decoys decree decreed decreeing decrees dedicate dedicated dedicates dedicating deduce deduced
-deduces deducing deed deeds deem deemed deeming deems deep deepen deepened deepening deepens deeper
-deepest deeply deer defeat defeated defeating defeats defend defended defending defends defer
-deferred deferring defers defied defies define defined defines defining deflate deflated deflates
-deflating defrost defrosted defrosting defrosts deft defy defying degree degrees deities deity delay
-delayed delaying delays delete deleted deletes deleting deli delight delighted delighting delights
-deliver delivered delivering delivers dell dells delta deltas delude deluded deludes deluding delve
-delved delves delving demand demanded demanding demands demo demon demons demos den denied denies
-denim denote denoted denotes denoting dens dense denser densest dent dental dented denting dentist
-dentists dents deny denying depart departed departing departs depend depended depending depends
-depot depots depth depths deride derided derides deriding derive derived derives deriving descend
-descended descending descends desert deserted deserting deserts deserve deserved deserves deserving
-design designed designing designs desire desired desires desiring desist desisted desisting desists
-desk desks dessert desserts destroy destroyed destroying destroys detail detailed detailing details
-detain detained detaining detains detect detected detecting detects deter deterred deterring deters
-detest detested detesting detests device devices devil devils devote devoted devotes devoting dew
-dewy
+declares declaring decline declined declines declining decode decoded decodes decoding decor
+decorate decorated decorates decorating decoy decoys decree decreed decreeing decrees dedicate
+dedicated dedicates dedicating deduce deduced deduces deducing deed deeds deem deemed deeming deems
+deep deepen deepened deepening deepens deeper deepest deeply deer defeat defeated defeating defeats
+defend defended defending defends defer deferred deferring defers defied defies define defined
+defines defining deflate deflated deflates deflating defrost defrosted defrosting defrosts deft defy
+defying degree degrees deign deigned deigning deigns deities deity delay delayed delaying delays
+delete deleted deletes deleting deli delight delighted delighting delights delis deliver delivered
+delivering delivers dell dells delta deltas delude deluded deludes deluding delve delved delves
+delving demand demanded demanding demands demo demon demons demos demote demoted demotes demoting
+den denied denies denim denote denoted denotes denoting dens dense denser densest dent dental dented
+denting dentist dentists dents deny denying depart departed departing departs depend depended
+depending depends deploy deployed deploying deploys depot depots depth depths deride derided derides
+deriding derive derived derives deriving descend descended descending descends desert deserted
+deserting deserts deserve deserved deserves deserving design designed designing designs desire
+desired desires desiring desist desisted desisting desists desk desks dessert desserts destroy
+destroyed destroying destroys detail detailed detailing details detain detained detaining detains
+detect detected detecting detects deter deterred deterring deters detest detested detesting detests
+device devices devil devils devote devoted devotes devoting dew dewy
 dial dials diamond diamonds diaries diary dice diced dices dicing dictate dictated dictates
 dictating did die died dies diesel diesels diet diets differ differed differing differs dig digging
 digit digits digs dilate dilated dilates dilating dill dills dilute diluted dilutes diluting dim
-dime dimes dimmed dimmer dimmest dimming dims din dine dined diner diners dines ding dining dinner
-dinners dins diode diodes dip dipped dipping dips dire direct directed directing directs direr
-direst dirt dirtier dirtiest dirty disc discs dish dishes disk disks dissent dissented dissenting
-dissents distant ditch ditched ditches ditching ditties ditto ditty diva divas dive dived diver
-divers dives divide divided divides dividing divine diving dizzier dizziest dizzy
-dock docked docking docks doctor doctors dodge dodged dodges dodging dodo dodos doe doer does dog
-dogs doing dole doled doles doling doll dollar dollars dolls dolly dolt dolts dome domes don donate
-donated donates donating done dong donkey donkeys donned donning donor donors dons donut donuts
-doodle doodled doodles doodling doom doomed dooming dooms door doors dory dose dosed doses dosing
-dot dote doted dotes doting dots dotted dotting dotty double doubled doubles doubling doubt doubted
-doubting doubts dough doughs dour douse doused douses dousing dove doves down downs downy doze dozed
-dozen dozens dozes dozing
+dime dimes dimmed dimmer dimmest dimming dims din dinar dinars dine dined diner diners dines ding
+dinged dinging dings dining dinner dinners dins dint dints diode diodes dip dipped dipping dips dire
+direct directed directing directs direr direst dirt dirtier dirtiest dirty dis disc discs dish
+dishes disk disks dissent dissented dissenting dissents distant ditch ditched ditches ditching
+dither dithered dithering dithers ditties ditto ditty diva divas dive dived diver divers dives
+divide divided divides dividing divine diving dizzier dizziest dizzy
+doc dock docked docking docks doctor doctors dodge dodged dodges dodging dodo dodos doe doer doers
+does dog dogs doing dole doled doles doling doll dollar dollars dolls dolly dolt dolts dome domes
+don donate donated donates donating done dong donkey donkeys donned donning donor donors dons donut
+donuts doodle doodled doodles doodling doom doomed dooming dooms door doors dope doped dopes doping
+dork dory dose dosed doses dosing dot dote doted dotes doting dots dotted dotting dotty double
+doubled doubles doubling doubt doubted doubting doubts dough doughs dour douse doused douses dousing
+dove doves down downs downy doze dozed dozen dozens dozes dozing
 drab draft drafted drafting drafts drag dragged dragging dragon dragons drags drain drained draining
 drains drake drakes dram drama dramas drams drank drape draped drapes draping drat draw drawer
 drawers drawing drawl drawled drawling drawls drawn draws dread dreaded dreading dreads dream
@@ -286,210 +299,225 @@ each eager eagle eagles ear earl earlier earliest earls early earmuff earmuffs e
 earners earnest earning earns earring earrings ears earth earths earthy ease eased easel easels
 eases easier easiest easily easing east eastern easy eat eaten eater eaters eating eats eave eaves
 ebb ebbed ebbing ebbs ebony
-echo echoed echoes echoing
+echo echoed echoes echoing eco
 eddies eddy edge edged edges edging edgy edit edited editing editor editors edits
 eel eels eerie eerier eeriest eerily
 effect effects effort efforts
 egg egged egging eggs ego egos
 eider eight eighteen eights eighty either
 eject ejected ejecting ejects
-eke
-elapse elapsed elapses elapsing elate elated elates elating elbow elbows elder elderly elders eldest
-elect elected electing elects elegies elegy element elements elevate elevated elevates elevating
-eleven elevens elf elfin elite elites elk elks ell ells elm elms elope eloped elopes eloping else
-elude eluded eludes eluding elves
+eke eked ekes eking
+eland elands elapse elapsed elapses elapsing elate elated elates elating elbow elbows elder elderly
+elders eldest elect elected electing elects elegies elegy element elements elevate elevated elevates
+elevating eleven elevens elf elfin elite elites elk elks ell ells elm elms elope eloped elopes
+eloping else elude eluded eludes eluding elves
 email emailed emailing emails emanate emanated emanates emanating embark embarked embarking embarks
-embed embedded embedding embeds ember embers emerald emeralds emerge emerged emerges emerging emit
-emits emitted emitting emote emoted emotes emoting emptied empties empty emptying emu emus
+embed embedded embedding embeds ember embers emerald emeralds emerge emerged emerges emerging emir
+emit emits emitted emitting emo emote emoted emotes emoting emptied empties empty emptying emu emus
 enable enabled enables enabling enact enacted enacting enacts enamel enchant enchanted enchanting
 enchants encode encoded encodes encoding encore encores end endear endeared endearing endears ended
-ending endless endow endowed endowing endows ends endure endured endures enduring enemies enemy
-energies energy engage engaged engages engaging engine engines enjoy enjoyed enjoying enjoys enlist
-enlisted enlisting enlists enmity ennui enough enrage enraged enrages enraging ensue ensued ensues
-ensuing ensure ensured ensures ensuring entail entailed entailing entails enter entered entering
-enters entertain entertained entertaining entertains entice enticed entices enticing entire entity
-entreat entreated entreating entreats entree entrees entries entry envied envies envy envying
+ending endless endorse endorsed endorses endorsing endow endowed endowing endows ends endure endured
+endures enduring enemies enemy energies energy engage engaged engages engaging engine engines enjoy
+enjoyed enjoying enjoys enlist enlisted enlisting enlists enmity ennui enough enrage enraged enrages
+enraging enrol ensue ensued ensues ensuing ensure ensured ensures ensuring entail entailed entailing
+entails enter entered entering enters entertain entertained entertaining entertains entice enticed
+entices enticing entire entity entreat entreated entreating entreats entree entrees entries entry
+envied envies envy envying
 eon eons
 epic epics
 equal equals equip equipped equipping equips
-era eras erase erased erases erasing erect erected erecting erects ergo ermine ermines erode eroded
-erodes eroding err errand errands errant erred erring error errors errs erst erupt erupted erupting
-erupts
+era eras erase erased erases erasing ere erect erected erecting erects ergo ermine ermines erne
+ernes erode eroded erodes eroding err errand errands errant erred erring error errors errs erst
+erupt erupted erupting erupts
 escape escaped escapes escaping escort escorted escorting escorts espy essay essays essence essences
 estate estates esteem esteemed esteeming esteems ester esters estimate estimated estimates
 estimating
-etch etched etches etching eternal eternity ether ethic ethos
+eta etch etched etches etching eternal eternity ether ethic ethos
 euro euros
 evade evaded evades evading eve even evening evenings evens event events ever evergreen evergreens
 every eves evict evicted evicting evicts evil evils evoke evoked evokes evoking
-ewe ewes
-exact exalt exalted exalting exalts exam exams exceed exceeded exceeding exceeds excel excelled
-excelling excels except excite excited excites exciting excuse excused excuses excusing exert
-exerted exerting exerts exhale exhaled exhales exhaling exile exiled exiles exiling exist existed
-existing exists exit exits expand expanded expanding expands expect expected expecting expects expel
-expelled expelling expels expert explore explored explores exploring extend extended extending
-extends extra extras exult exulted exulting exults
+ewe ewer ewes
+exact exactly exalt exalted exalting exalts exam example examples exams exceed exceeded exceeding
+exceeds excel excelled excelling excels except excite excited excites exciting excuse excused
+excuses excusing exert exerted exerting exerts exhale exhaled exhales exhaling exile exiled exiles
+exiling exist existed existing exists exit exits expand expanded expanding expands expect expected
+expecting expects expel expelled expelling expels expert expire expired expires expiring explore
+explored explores exploring export exported exporting exports extend extended extending extends
+extra extras exult exulted exulting exults
 eye eyed eyeing eyelet eyelets eyelid eyelids eyes
-fable fables fabric fabrics face faced faces facet facets facing fact facts fad fade faded fades
-fading fads fail failed failing fails faint fainted fainter faintest fainting faints fair fairer
-fairest fairies fairy faith faiths fake faked fakes faking fall fallen falling falls false falter
-faltered faltering falters fame families family famous fan fancier fanciest fancy fang fangs fanned
-fanning fans far fare fared fares faring farm farmed farmer farmers farming farms fast fasted fasten
-fastened fastening fastens faster fastest fasting fasts fat fatal fate fates father fathered
-fathering fathers fats fatten fattened fattening fattens fatter fattest fatty fault faults favor
-favored favoring favors fawn fawned fawning fawns
+fable fables fabric fabrics face faced faces facet facets facing fact factor factors facts fad fade
+faded fades fading fads fail failed failing fails failure failures faint fainted fainter faintest
+fainting faints fair fairer fairest fairies fairy faith faiths fake faked fakes faking fall fallen
+falling falls false falter faltered faltering falters fame families family famous fan fancier
+fanciest fancy fang fangs fanned fanning fans far fare fared fares faring farm farmed farmer farmers
+farming farms fast fasted fasten fastened fastening fastens faster fastest fasting fasts fat fatal
+fate fates father fathered fathering fathers fats fatten fattened fattening fattens fatter fattest
+fatty fault faults faun fauns faux favor favored favoring favors fawn fawned fawning fawns fax faze
 fear feared fearing fearless fears feast feasted feasting feasts feat feather feathered feathering
-feathers feats fed fee feed feeder feeders feeding feeds feel feeler feelers feeling feels fees feet
-feign feigned feigning feigns feint feints feline fell felled felling fellow fellows fells felt fen
-fence fenced fences fencing fend fended fender fenders fending fends fennel fennels fens feral fern
-ferns ferret ferrets ferried ferries ferry ferrying fester festered festering festers festival
-festivals festive feta fetch fetched fetches fetching fete fetes fetter fettered fettering fetters
-feud feuds fever fevers few fewer fewest fey fez
-fib fibbed fibbing fiber fibers fibs fiddle fiddled fiddles fiddling field fielded fielding fields
-fiend fiends fierce fiercer fiercest fiery fifteen fifth fifths fifty fig fight fighting fights figs
-figure figured figures figuring file filed files filing fill filled fillet fillets filling fills
-film filmed filming films filmy filter filtered filtering filters filth fin final finale finales
-finch finches find finding finds fine fined finer fines finest finger fingers fining finish finished
-finishes finishing finite fins fir fire fired firelight fireplace fireplaces fires fireside
-firesides firewood firing firm firmer firmest firs first fish fished fishes fishing fishy fist fists
-fit fits fitted fitter fittest fitting fix fixed fixes fixing fizz fizzed fizzes fizzing fizzle
-fizzled fizzles fizzling fizzy
+feathers feats feature featured features featuring fed fee feed feeder feeders feeding feeds feel
+feeler feelers feeling feels fees feet feign feigned feigning feigns feint feints feline fell felled
+felling fellow fellows fells felt fen fence fenced fences fencing fend fended fender fenders fending
+fends fennel fennels fens feral fern ferns ferret ferrets ferried ferries ferry ferrying fest fester
+festered festering festers festival festivals festive feta fetch fetched fetches fetching fete feted
+fetes feting fetter fettered fettering fetters feud feuds fever fevers few fewer fewest fey fez
+fiat fib fibbed fibbing fiber fibers fibs fiddle fiddled fiddles fiddling fief fiefs field fielded
+fielding fields fiend fiends fierce fiercer fiercest fiery fife fifes fifteen fifth fifths fifty fig
+fight fighting fights figs figure figured figures figuring filch filched filches filching file filed
+files filing fill filled fillet fillets filling fills film filmed filming films filmy filter
+filtered filtering filters filth fin final finale finales finch finches find finding finds fine
+fined finer fines finest finger fingers fining finish finished finishes finishing finite fins fir
+fire fired firelight fireplace fireplaces fires fireside firesides firewood firing firm firmer
+firmest firs first fish fished fishes fishing fishy fist fists fit fits fitted fitter fittest
+fitting five fives fix fixed fixes fixing fizz fizzed fizzes fizzing fizzle fizzled fizzles fizzling
+fizzy
 fjord fjords
-flag flagged flagging flags flail flailed flailing flails flair flake flaked flakes flaking flaky
-flame flamed flames flaming flank flanked flanking flanks flannel flannels flap flapped flapping
-flaps flare flared flares flaring flash flashed flashes flashing flask flasks flat flats flatten
-flattened flattening flattens flatter flattered flattering flatters flaw flaws flax flea fleas fleck
-flecked flecking flecks fled flee fleece fleeced fleeces fleecing fleeing flees fleet fleets flesh
-flew flex flexed flexes flexing flick flicked flicker flickered flickering flickers flicking flicks
-flier fliers flies flight flights fling flinging flings flip flipped flipping flips flirt flirted
-flirting flirts flit flits flitted flitting float floated floating floats flock flocked flocking
-flocks floe floes flood flooded flooding floods floor floored flooring floors flop flopped flopping
-flops flora floral floss flossed flosses flossing flour floured flouring flours flow flowed flower
-flowered flowering flowers flowing flown flows flu flue flues fluff fluffed fluffing fluffs fluffy
-fluid fluids fluke flukes flung flurried flurries flurry flurrying flush flushed flushes flushing
-flute flutes flutter fluttered fluttering flutters flux fly flyer flyers flying
+flab flag flagged flagging flags flail flailed flailing flails flair flak flake flaked flakes
+flaking flaky flame flamed flames flaming flan flank flanked flanking flanks flannel flannels flans
+flap flapped flapping flaps flare flared flares flaring flash flashed flashes flashing flask flasks
+flat flats flatten flattened flattening flattens flatter flattered flattering flatters flaw flawed
+flawing flaws flax flay flayed flaying flays flea fleas fleck flecked flecking flecks fled flee
+fleece fleeced fleeces fleecing fleeing flees fleet fleets flesh flew flex flexed flexes flexing
+flick flicked flicker flickered flickering flickers flicking flicks flier fliers flies flight
+flights fling flinging flings flip flipped flipping flips flirt flirted flirting flirts flit flits
+flitted flitting float floated floating floats flock flocked flocking flocks floe floes flog flood
+flooded flooding floods floor floored flooring floors flop flopped flopping flops flora floral floss
+flossed flosses flossing flour floured flouring flours flow flowed flower flowered flowering flowers
+flowing flown flows flu flub flue flues fluff fluffed fluffing fluffs fluffy fluid fluids fluke
+flukes flung flurried flurries flurry flurrying flush flushed flushes flushing flute flutes flutter
+fluttered fluttering flutters flux fly flyer flyers flying
 foal foals foam foamed foaming foams foamy focus focused focuses focusing foe foes fog fogged
 foggier foggiest fogging foggy fogs fogy foil foiled foiling foils foist foisted foisting foists
 fold folded folder folders folding folds folk folks follies follow followed following follows folly
 fond fonder fondest font fonts food foods fool fooled fooling fools foot for forage foraged forages
-foraging force forced forces forcing ford forded fording fords fore foresee forest forester
-foresters forests forever forge forged forges forget forging forgot fork forked forking forks form
-formal formed former forming forms fort forte forth forts forty forum forums foster fostered
-fostering fosters foul fouled fouling fouls found founded founding founds fourth fowl fowls fox
-foxes
+foraging force forced forces forcing ford forded fording fords fore foreign foresee forest forester
+foresters forests forever forge forged forges forget forgeting forgets forging forgot fork forked
+forking forks form formal formed former forming forms fort forte forth forts forty forum forums
+foster fostered fostering fosters foul fouled fouling fouls found founded founding founds four fours
+fourth fowl fowls fox foxes
 frail frame framed frames framing frank fraud fray frays freak freaks free freed freeing freely
 freer frees freest freeze freezer freezers freezes freezing fresh freshen freshened freshening
 freshens fresher freshest fret frets fretted fretting friar friars fridge fridges fried friend
-friends fries frigid frill frills fringe fringed fringes fringing fro frock frocks frog frogs from
-frond fronds front fronts frost frostbite frosted frostier frostiest frosting frosts frosty froth
-frothed frothing froths frown frowned frowning frowns froze frozen fruit fruits fry frying
+friends fries frigid frill frills fringe fringed fringes fringing fritter frittered frittering
+fritters fro frock frocks frog frogs from frond fronds front fronts frost frostbite frosted frostier
+frostiest frosting frosts frosty froth frothed frothing froths frown frowned frowning frowns froze
+frozen fruit fruits fry frying
 fudge fudges fuel fueled fueling fuels full fuller fullest fully fumble fumbled fumbles fumbling
 fume fumed fumes fuming fun fund funded funding funds fungi funk funnier funniest funny fur furies
 furl furled furling furls furrow furrows furry furs further fury fuse fused fuses fusing fuss fussed
-fusses fussing fussy future futures fuzzy
-gable gables gag gagged gagging gags gaily gain gained gaining gains gait gaits gal gala galas
-galaxies galaxy gale gales gallop galloped galloping gallops gals gamble gambled gambles gambling
-game games gander ganders gang gangs gannet gannets gap gape gaped gapes gaping gaps garage garages
-garden gardened gardening gardens gargle gargled gargles gargling garland garlands garner garnered
-garnering garners garnet garnets garret garrets garter garters gas gases gash gashed gashes gashing
-gasp gasped gasping gasps gate gates gather gathered gathering gathers gauge gauged gauges gauging
-gaunt gauze gave gaze gazed gazes gazing
-gear geared gearing gears gecko geckos gee geese gel gelled gelling gels gem gems gene generate
-generated generates generating genes genie genies genre genres genteel gentle gentler gentlest
-gently genus germ germs get gets getting geyser geysers
+fusses fussing fussy future futures fuzz fuzzy
+gab gable gables gad gaff gaffs gag gaga gagged gagging gags gaily gain gained gaining gains gait
+gaits gal gala galas galaxies galaxy gale gales gall galled galling gallop galloped galloping
+gallops galls gals gamble gambled gambles gambling game games gamy gander ganders gang gangs gannet
+gannets gap gape gaped gapes gaping gaps garage garages garb garden gardened gardening gardens
+gargle gargled gargles gargling garland garlands garner garnered garnering garners garnet garnets
+garret garrets garter garters gas gases gash gashed gashes gashing gasp gasped gasping gasps gate
+gates gather gathered gathering gathers gauge gauged gauges gauging gaunt gauze gave gawk gawked
+gawking gawks gaze gazed gazes gazing
+gear geared gearing gears gecko geckos gee geek geeks geese gel gelled gelling gels gem gems gene
+generate generated generates generating genes genie genies genre genres gent genteel gentle gentler
+gentlest gently gents genus germ germs get gets getting geyser geysers
 ghost ghosts
 giant giants giddy gift gifted gifting gifts gig giggle giggled giggles giggling gigs gild gilded
-gilding gilds gill gills gin ginger gingerbread gins girl girls girth give given gives giving
+gilding gilds gill gills gilt gin ginger gingerbread gins gird girded girding girds girl girls girth
+gist give given gives giving
 glacier glaciers glad glade glades glance glanced glances glancing gland glands glare glared glares
 glaring glass glasses glassy glaze glazed glazes glazing gleam gleamed gleaming gleams glean gleaned
-gleaning gleans glee glen glens glide glided glider gliders glides gliding glimmer glimmered
+gleaning gleans glee glen glens glib glide glided glider gliders glides gliding glimmer glimmered
 glimmering glimmers glint glinted glinting glints glisten glistened glistening glistens glitter
 glittered glittering glitters gloat gloated gloating gloats glob globe globes globs gloom gloomy
-glory gloss glossy glove gloves glow glowed glowing glows glue glued glues gluing glum
+glory gloss glossy glove gloves glow glowed glower glowered glowering glowers glowing glows glue
+glued glues gluing glum glut glyph glyphs
 gnat gnats gnaw gnawed gnawing gnaws gnome gnomes gnu gnus
 goad goaded goading goads goal goals goat goats gob gobble gobbled gobbles gobbling goblet goblets
 goblin goblins god gods goes going gold golden golds golf gone gong gongs goo good goodness goods
-gooey goose gore gorge gorged gorges gorging gory gossip gossiped gossiping gossips got gotten gouge
-gouged gouges gouging gourd gourds gown gowns
+gooey goof goon goons goose gore gored gores gorge gorged gorges gorging goring gory gosh gossip
+gossiped gossiping gossips got gotten gouge gouged gouges gouging gourd gourds gown gowns
 grab grabbed grabbing grabs grace graced graces gracing grade graded grades grading graft grafted
 grafting grafts grain grains gram grams grand grander grandest granite granites grant granted
 granting grants grape grapes graph graphs grasp grasped grasping grasps grass grassy grate grated
-grates grating grave graver gravest gravy gray grayer grayest graze grazed grazes grazing grease
-greased greases greasing great greater greatest green greener greenery greenest greet greeted
-greeting greetings greets grew grey greyer greyest grid griddle griddles grids grief grieve grieved
-grieves grieving grill grilled grilling grills grim grime grimy grin grind grinding grinds grinned
-grinning grins grip gripe griped gripes griping gripped gripping grips grit grits gritted gritting
-gritty groan groaned groaning groans groom groomed grooming grooms grope groped gropes groping gross
-grotto grottos ground grounds group grouped grouping groups grove grow growing growl growled
-growling growls grown grows grub grubs gruel gruff grunt grunted grunting grunts
-guard guarded guarding guards guess guessed guesses guessing guest guests guide guided guides
+grates grating grave graver gravest gravy gray grayer grayest grays graze grazed grazes grazing
+grease greased greases greasing great greater greatest green greener greenery greenest greet greeted
+greeting greetings greets grew grey greyer greyest greys grid griddle griddles grids grief grieve
+grieved grieves grieving grill grilled grilling grills grim grime grimy grin grind grinding grinds
+grinned grinning grins grip gripe griped gripes griping gripped gripping grips grit grits gritted
+gritting gritty groan groaned groaning groans grog groom groomed grooming grooms grope groped gropes
+groping gross grotto grottos ground grounds group grouped grouping groups grove grow growing growl
+growled growling growls grown grows grub grubs gruel gruff grunt grunted grunting grunts
+guard guarded guarding guards guess guessed guesses guessing guest guests guff guide guided guides
 guiding guild guilds guilt guitar guitars gulf gulfs gull gullies gulls gully gulp gulped gulping
 gulps gum gummed gumming gums gun guns guru gurus gush gushed gushes gushing gust gusted gustier
 gustiest gusting gusto gusts gusty gut guts gutted gutter gutters gutting guy guys
 gym gyms
-habit habits hack hacked hacking hacks had hag hags hail hailed hailing hails hailstone hailstones
-hair hairs hairy hale half hall halls halo halos halt halted halting halts halve halves ham hamlet
-hamlets hammer hammered hammering hammers hamper hampers hams hand handed handier handiest handing
-handle handled handles handling hands handy hang hangar hangars hanger hangers hanging hangs happen
-happened happening happens happier happiest happy harass harassed harasses harassing harbor harbors
-hard harden hardened hardening hardens harder hardest hardier hardiest hardly hardy hare hares harm
-harmed harming harmless harms harness harnessed harnesses harnessing harp harps harsh harsher
-harshest hart harts harvest harvested harvesting harvests has hassle hassled hassles hassling hasten
-hastened hastening hastens hastier hastiest hasty hat hatch hatched hatches hatching hate hated
-hates hath hating hatred hats hatter hatters haul hauled hauling hauls haunt haunted haunting haunts
-haven havens hawk hawks hay haze hazel hazels hazes hazier haziest hazy
+habit habits hack hacked hacking hacks had haft hafts hag hags hail hailed hailing hails hailstone
+hailstones hair hairs hairy hale half halfway hall halls halo halos halt halted halting halts halve
+halves ham hamlet hamlets hammer hammered hammering hammers hamper hampers hams hand handed handier
+handiest handing handle handled handles handling hands handy hang hangar hangars hanger hangers
+hanging hangs happen happened happening happens happier happiest happy harass harassed harasses
+harassing harbor harbors hard harden hardened hardening hardens harder hardest hardier hardiest
+hardly hardy hare hares hark harked harking harks harm harmed harming harmless harms harness
+harnessed harnesses harnessing harp harps harsh harsher harshest hart harts harvest harvested
+harvesting harvests has hash hashed hashes hashing hassle hassled hassles hassling hasten hastened
+hastening hastens hastier hastiest hasty hat hatch hatched hatches hatching hate hated hates hath
+hating hatred hats hatter hatters haul hauled hauling hauls haunt haunted haunting haunts have haven
+havens haves having haw hawk hawks hay haze hazel hazels hazes hazier haziest hazy
 head headed header headers heading heads heal healed healer healers healing heals health heap heaped
 heaping heaps hear hearing hears heart hearth hearths heartless hearts hearty heat heated heater
 heaters heath heaths heating heats heave heaved heaven heavens heaves heavier heaviest heaving heavy
-heckle heckled heckles heckling hedge hedged hedges hedging heed heeded heeding heedless heeds heel
-heels heft height heights heir heirs held hell hello hellos helm helmet helmets helms help helped
-helper helpers helping helpless helps hem hemmed hemming hemp hems hen hence hens her herb herbal
-herbs herd herded herding herds here herein hereto hermit hermits heroes heron herons hers herself
-hesitate hesitated hesitates hesitating hew hex hexed hexes hexing hey
-hibernate hibernated hibernates hibernating hid hidden hide hides hiding high higher highest hike
-hiked hikes hiking hill hills hillside hillsides hilly hilt hilts him himself hinder hindered
+heck heckle heckled heckles heckling hedge hedged hedges hedging heed heeded heeding heedless heeds
+heel heeled heeling heels heft hefted hefting hefts height heights heir heirs held hell hello hellos
+helm helmet helmets helms help helped helper helpers helping helpless helps hem hemmed hemming hemp
+hems hen hence hens her herb herbal herbs herd herded herding herds here herein hereto hermit
+hermits heroes heron herons hers herself hesitate hesitated hesitates hesitating hew hewn hex hexed
+hexes hexing hey
+hibernate hibernated hibernates hibernating hid hidden hide hides hiding hie high higher highest
+hike hiked hikes hiking hill hills hillside hillsides hilly hilt hilts him himself hinder hindered
 hindering hinders hinge hinged hinges hinging hint hinted hinting hints hip hippo hippos hips hire
 hired hires hiring his hiss hissed hisses hissing history hit hitch hitched hitches hitching hits
 hitting hive hives
 hmm
-hoar hoard hoarded hoarding hoards hoarse hoary hob hobbies hobble hobbled hobbles hobbling hobby
-hobs hockey hoe hoes hog hogged hogging hogs hoist hoisted hoisting hoists hold holding holds hole
-holes holiday holidays holler hollered hollering hollers hollies hollow hollowed hollowing hollows
-holly holy home homes homey hone honed hones honest honey honeys honing honk honked honking honks
-honor honored honoring honors hood hoodie hoodies hoods hoof hoofs hook hooked hooking hooks hoop
-hoops hoot hooted hooting hoots hooves hop hope hoped hopes hoping hopped hopping hops horde hordes
-horn hornet hornets horns horror horrors horse horses hose hosed hoses hosing host hosted hostel
-hostels hosting hosts hot hotel hotels hotter hottest hound hounded hounding hounds hour hours house
-housed houses housing hover hovered hovering hovers how however howl howled howling howls
+hoar hoard hoarded hoarding hoards hoarse hoary hoax hoaxed hoaxes hoaxing hob hobbies hobble
+hobbled hobbles hobbling hobby hobo hobs hock hockey hocks hoe hoed hoeing hoes hog hogged hogging
+hogs hoist hoisted hoisting hoists hold holding holds hole holes holiday holidays holler hollered
+hollering hollers hollies hollow hollowed hollowing hollows holly holy home homes homey hon hone
+honed hones honest honey honeys honing honk honked honking honks honor honored honoring honors hood
+hoodie hoodies hoods hoof hoofed hoofing hoofs hook hooked hooking hooks hoop hoops hoot hooted
+hooting hoots hooves hop hope hoped hopes hoping hopped hopping hops horde hordes horn hornet
+hornets horns horror horrors horse horses hose hosed hoses hosing host hosted hostel hostels hosting
+hosts hot hotel hotels hotter hottest hound hounded hounding hounds hour hours house housed houses
+housing hover hovered hovering hovers how however howl howled howling howls
 hub hubs huddle huddled huddles huddling hue hues huff huffed huffing huffs hug huge huger hugest
-hugged hugging hugs huh hulk hulks hull hulls hum human humans humble humid hummed humming humor
-humored humoring humors hump humps hums hung hunger hungered hungering hungers hungry hunk hunks
-hunt hunted hunter hunters hunting hunts hurdle hurdled hurdles hurdling hurl hurled hurling hurls
-hurried hurries hurry hurrying hurt hurting hurtle hurtled hurtles hurtling hurts hush hushed hushes
-hushing husk huskies husks husky hustle hustled hustles hustling hut huts
-hyena hyenas hymn hymns hype
-ibex ibis
-ice iceberg icebergs iced ices icicle icicles icier iciest icily icing icings icon icons icy
+hugged hugging hugs huh hula hulk hulks hull hulls hum human humans humble humid hummed humming
+humor humored humoring humors hump humps hums hundred hundreds hung hunger hungered hungering
+hungers hungry hunk hunks hunt hunted hunter hunters hunting hunts hurdle hurdled hurdles hurdling
+hurl hurled hurling hurls hurried hurries hurry hurrying hurt hurting hurtle hurtled hurtles
+hurtling hurts hush hushed hushes hushing husk huskies husks husky hustle hustled hustles hustling
+hut huts
+hyena hyenas hymn hymns hype hyped hypes hyping
+iamb
+ibex ibis ibises
+ice iceberg icebergs iced ices icicle icicles icier iciest icily icing icings ick icky icon icons
+icy
 idea ideal ideals ideas idiom idioms idiot idiots idle idled idler idlers idles idlest idling idol
-idols
-iffy
+idols ids
+iffy ifs
 igloo igloos ignite ignited ignites igniting ignore ignored ignores ignoring
 ilk ill illness ills
 image images imagine imagined imagines imagining imitate imitated imitates imitating immune imp
-implied implies imply implying impose imposed imposes imposing impress impressed impresses
-impressing imps
-inane inch inched inches inching indeed indent indented indenting indents index indexed indexes
-indexing indoor indoors inept inert inertia infant infants infer inferred inferring infers infest
-infested infesting infests info inform informed informing informs inhale inhaled inhales inhaling
-inherit inherited inheriting inherits initial initials initiate initiated initiates initiating ink
-inked inking inks inky inland inlet inlets inmate inmates inn innate inner inns input inputs insane
-insect insects insert inserted inserting inserts inside insides insist insisted insisting insists
-inspire inspired inspires inspiring install installed installing installs instant instants instead
-instep insteps insult insulted insulting insults insure insured insures insuring intact intend
-intended intending intends intense intent inter interest interested interesting interests interior
-intern internal interned interning interns interred interring inters into intone intoned intones
-intoning invent invented inventing invents invert inverted inverting inverts invest invested
-investing invests invite invited invites inviting
+implied implies imply implying import imported importing imports impose imposed imposes imposing
+impress impressed impresses impressing imps
+inane inch inched inches inching include included includes including indeed indent indented
+indenting indents index indexed indexes indexing indoor indoors inept inert inertia infant infants
+infer inferred inferring infers infest infested infesting infests info inform informed informing
+informs inhale inhaled inhales inhaling inherit inherited inheriting inherits initial initials
+initiate initiated initiates initiating ink inked inking inks inky inland inlay inlays inlet inlets
+inmate inmates inn innate inner inns input inputs ins insane insect insects insert inserted
+inserting inserts inset inside insides insist insisted insisting insists inspire inspired inspires
+inspiring install installed installing installs instant instants instead instep insteps insult
+insulted insulting insults insure insured insures insuring intact intend intended intending intends
+intense intent inter interest interested interesting interests interior intern internal interned
+interning interns interred interring inters into intone intoned intones intoning invent invented
+inventing invents invert inverted inverting inverts invest invested investing invests invite invited
+invites inviting
 ion ions iota iotas
 irate ire iris irises irk irked irking irks iron ironed ironies ironing irons irony irritate
 irritated irritates irritating
@@ -497,325 +525,349 @@ island islands isle isles islet islets isolate isolated isolates isolating issue
 issuing
 itch itched itches itching item items iterate iterated iterates iterating its itself
 ivies ivories ivory ivy
-jab jabbed jabbing jabs jacket jackets jade jaded jades jail jailed jailing jails jam jammed jamming
-jams jangle jangled jangles jangling january jar jarred jarring jars jaw jaws jay jays jazz
+jab jabbed jabbing jabs jacket jackets jade jaded jades jail jailed jailing jails jam jamb jambs
+jammed jamming jams jangle jangled jangles jangling january jar jarred jarring jars jaw jaws jay
+jays jazz
 jeans jeep jeeps jeer jeered jeering jeers jellies jelly jerk jerked jerking jerks jersey jerseys
 jest jested jester jesters jesting jests jet jets jetted jetties jetting jetty jewel jewels
-jig jigged jigging jiggle jiggled jiggles jiggling jigs jilt jilted jilting jilts jingle jingled
-jingles jingling jinx
-job jobs jog jogged jogging jogs join joined joining joins joint joints joke joked joker jokers
+jibe jig jigged jigging jiggle jiggled jiggles jiggling jigs jilt jilted jilting jilts jingle
+jingled jingles jingling jinx jive
+job jobs jock jog jogged jogging jogs join joined joining joins joint joints joke joked joker jokers
 jokes joking jollier jolliest jolly jolt jolted jolting jolts jostle jostled jostles jostling jot
-jots jotted jotting joust jousted jousting jousts joy joys
-judge judged judges judging jug juggle juggled juggles juggling jugs juice juices juicy jumble
+jots jotted jotting joust jousted jousting jousts jowl joy joys
+judge judged judges judging judo jug juggle juggled juggles juggling jugs juice juices juicy jumble
 jumbled jumbles jumbling jumbo jump jumped jumper jumpers jumping jumps jumpy jungle jungles junk
-juries juror jurors jury just jut juts jutted jutting
-kale karma kayak kayaks
+juries juror jurors jury just jut jute juts jutted jutting
+kale karma kart karts kayak kayaks
 kebab kebabs keel keels keen keener keenest keep keeper keepers keeping keeps keg kegs kelp ken
-kennel kennels kept kernel kernels kettle kettles key keys
+kennel kennels kept kerb kernel kernels kettle kettles key keys
 khaki
 kick kicked kicking kicks kid kidded kidding kids kill killed killing kills kiln kilns kilt kilts
-kin kind kinder kindest kindle kindled kindles kindling kindly king kingdom kingdoms kings kink
-kinks kiss kissed kisses kissing kit kitchen kitchens kite kites kits kitten kittens kitties kitty
-kiwi kiwis
-knack knacks knead kneaded kneading kneads knee kneel kneeling kneels knees knelt knew knife knit
-knits knitted knitting knob knobs knock knocked knocking knocks knoll knolls knot knots knotted
-knotting know knowing known knows
-koala koalas
+kin kind kinder kindest kindle kindled kindles kindling kindly kinds king kingdom kingdoms kings
+kink kinked kinking kinks kiosk kiosks kiss kissed kisses kissing kit kitchen kitchens kite kites
+kith kits kitten kittens kitties kitty kiwi kiwis
+knack knacks knead kneaded kneading kneads knee kneel kneeling kneels knees knell knells knelt knew
+knife knit knits knitted knitting knob knobs knock knocked knocking knocks knoll knolls knot knots
+knotted knotting know knowing known knows
+koala koalas koi
 lab label labeled labeling labels labor labored laboring labors labs lace laced laces lacier laciest
 lacing lack lacked lacking lacks lacy lad ladder ladders laden ladies ladle ladled ladles ladling
-lads lady lag lager lagers lagged lagging lagoon lagoons lags laid lain lair lairs lake lakes lamb
-lambs lame lament lamented lamenting laments lamer lamest lamp lamps lance lanced lances lancing
-land landed landing lands lane lanes lank lanky lantern lanterns lap lapel lapels lapped lapping
-laps lapse lapsed lapses lapsing larch larches lard larder larders lards large larger largest lark
-larks larva laser lasers lash lashed lashes lashing lass lasses lasso lassos last lasted lasting
-lasts latch latched latches latching late lately latent later lateral latest lathe lather lathered
-lathering lathers lathes latte latter lattes lattice lattices laugh laughed laughing laughs launch
-launched launches launching lava law lawn lawns laws lawyer lawyers lax lay layer layered layering
-layers laying lays laze lazed lazes lazier laziest lazing lazy
-lea lead leaden leader leaders leading leads leaf leafier leafiest leafless leafy league leagues
-leak leaked leaking leaks lean leaned leaner leanest leaning leans leant leap leaped leaping leaps
-leapt learn learned learner learners learning learns learnt leas lease leased leases leash leashed
-leashes leashing leasing least leave leaven leavened leavening leavens leaves leaving led ledge
-ledger ledgers ledges lee leech leeches leek leeks leer leered leering leers leery lees left leg
-legal legend legends legs lei leis lemon lemonade lemonades lemons lemur lemurs lend lender lenders
-lending lends length lengths lens lenses lent lentil lentils less lessen lessened lessening lessens
-lesser lesson lessons lest let lethal lets letter lettered lettering letters letting lettuce
-lettuces level leveled leveling levels lever levered levering levers
-liar liars lick licked licking licks lid lids lie lied lien liens lies lieu life lifeless lift
-lifted lifting lifts light lighted lighter lightest lighting lights like liked likely liken likened
-likening likens likes liking lilac lilacs lilies lilt lilts lily limb limbs lime limes limit limited
+lads lady lag lager lagers lagged lagging lagoon lagoons lags laid lain lair lairs lake lakes lama
+lamas lamb lambs lame lament lamented lamenting laments lamer lamest lamp lamps lance lanced lances
+lancing land landed landing lands lane lanes lank lanky lantern lanterns lap lapel lapels lapped
+lapping laps lapse lapsed lapses lapsing larch larches lard larded larder larders larding lards
+large larger largest lark larks larva laser lasers lash lashed lashes lashing lass lasses lasso
+lassos last lasted lasting lasts latch latched latches latching late lately latent later lateral
+latest lath lathe lather lathered lathering lathers lathes latte latter lattes lattice lattices
+laugh laughed laughing laughs launch launched launches launching lava law lawn lawns laws lawyer
+lawyers lax lay layer layered layering layers laying lays laze lazed lazes lazier laziest lazing
+lazy
+lea lead leaden leader leaders leading leads leaf leafed leafier leafiest leafing leafless leafs
+leafy league leagues leak leaked leaking leaks lean leaned leaner leanest leaning leans leant leap
+leaped leaping leaps leapt learn learned learner learners learning learns learnt leas lease leased
+leases leash leashed leashes leashing leasing least leave leaven leavened leavening leavens leaves
+leaving led ledge ledger ledgers ledges lee leech leeched leeches leeching leek leeks leer leered
+leering leers leery lees left leg legal legend legends legs lei leis lemon lemonade lemonades lemons
+lemur lemurs lend lender lenders lending lends length lengths lens lenses lent lentil lentils less
+lessee lessees lessen lessened lessening lessens lesser lesson lessons lest let lethal lets letter
+lettered lettering letters letting lettuce lettuces level leveled leveling levels lever levered
+levering levers lewd
+liaise liaised liaises liaising liar liars libraries library lick licked licking licks lid lido
+lidos lids lie lied lien liens lies lieu life lifeless lifer lifers lift lifted lifting lifts light
+lighted lighter lightest lighting lights like liked likely liken likened likening likens likes
+liking lilac lilacs lilies lilt lilted lilting lilts lily limb limbs lime limes limit limited
 limiting limits limp limped limping limps limy line linear lined linen linens liner liners lines
 linger lingered lingering lingers lining linings link linked linking links lint lion lions lip lips
-liquid lisp lisped lisping lisps list listed listen listened listener listeners listening listens
-listing lists lit liter literal liters lithe litre litres litter littered littering litters little
-littler littlest live lived livelier liveliest lively liver livers lives livid living lizard lizards
+liquid lira liras lisp lisped lisping lisps list listed listen listened listener listeners listening
+listens listing lists lit lite liter literal liters lithe litre litres litter littered littering
+litters little littler littlest live lived livelier liveliest lively liver livers lives livid living
+lizard lizards
 llama llamas
-load loaded loading loads loaf loafed loafing loafs loam loan loaned loaning loans loath loaves lob
-lobbed lobbies lobbing lobby lobe lobes lobs local locals locate located locates locating loch lock
-locked locker lockers locket lockets locking locks lode lodes lodge lodged lodges lodging loft lofts
-lofty log logged logging logic logo logos logs loin loins loiter loitered loitering loiters loll
-lolled lolling lolls lone lonelier loneliest lonely loner loners long longed longer longest longing
-longs look looked looking looks loom loomed looming looms loon loons loop looped looping loops loopy
-loose loosen loosened loosening loosens looser loosest loot looted looting loots lop lope loped
-lopes loping lopped lopping lops lord lordly lords lore lose loser losers loses losing loss losses
-lost lot lotion lotions lots lotus lotuses loud louder loudest lounge lounged lounges lounging lousy
-lout louts love loved lovelier loveliest lovely lover lovers loves loving low lower lowered lowering
-lowers lowest lowly lox loyal
+load loaded loading loads loaf loafed loafing loafs loam loams loan loaned loaning loans loath
+loaves lob lobbed lobbies lobbing lobby lobe lobes lobs local locals locate located locates locating
+loch loches lock locked locker lockers locket lockets locking locks loco lode lodes lodge lodged
+lodges lodging loft lofted lofting lofts lofty log logged logging logic logo logos logs loin loins
+loiter loitered loitering loiters loll lolled lolling lolls lone lonelier loneliest lonely loner
+loners long longed longer longest longing longs loo look looked looking looks loom loomed looming
+looms loon loons loop looped looping loops loopy loose loosed loosen loosened loosening loosens
+looser looses loosest loosing loot looted looting loots lop lope loped lopes loping lopped lopping
+lops lord lordly lords lore lose loser losers loses losing loss losses lost lot lotion lotions lots
+lotus lotuses loud louder loudest lounge lounged lounges lounging lousy lout louts love loved
+lovelier loveliest lovely lover lovers loves loving low lower lowered lowering lowers lowest lowly
+lox loyal
 lucid luck luckier luckiest lucky lug luge luges lugged lugging lugs lull lullabies lullaby lulled
 lulling lulls lump lumped lumping lumps lumpy lunar lunch lunched lunches lunching lung lunge lunged
 lunges lunging lungs lurch lurched lurches lurching lure lured lures luring lurk lurked lurking
-lurks lush lusher lushest lute lutes
+lurks lush lusher lushest lust lusted lusting lusts lute lutes luxe
 lye lying lynx lynxes lyre lyres lyric
-mad madam madams madden maddened maddening maddens madder made magi magic magma magnet magnets maid
-maiden maidens maids mail mailed mailing mails maim maimed maiming maims main mainly mains maize
-major make makes making male males mall mallet mallets malls malt malts mama mammal mammals mammoth
-man manage managed manages managing mane manes manger mangers mangle mangled mangles mangling mango
-mania manly manna manned manner manners manning manor manors mans manse manses mantel mantels mantle
-mantles many map maple maples mapped mapping maps mar marble marbles march marched marches marching
-mare mares margin margins marina marinas marine marines mark marked marker markers market markets
-marking marks maroon maroons marred married marries marring marrow marry marrying mars marsh marshes
-mart marten martens marts marvel marveled marveling marvels mash mashed mashes mashing mask masked
-masking masks mason masons mass masses mast master mastered mastering masters masts mat match
-matched matches matching mate mated mates mating mats matte matted matter mattered mattering matters
-matting mattress mattresses mature matured matures maturing maul mauled mauling mauls may maybe
-mayor mayors maze mazes
+mace maces machine machines macro macros mad madam madams madden maddened maddening maddens madder
+made magi magic magma magnet magnets maid maiden maidens maids mail mailed mailing mails maim maimed
+maiming maims main mainly mains maize major make maker makers makes making male males mall mallet
+mallets malls malt malts mama mammal mammals mammoth man manage managed manages managing mane manes
+manger mangers mangle mangled mangles mangling mango mania manly manna manned manner manners manning
+manor manors mans manse manses mantel mantels mantle mantles many map maple maples mapped mapping
+maps mar marble marbles march marched marches marching mare mares margin margins marina marinas
+marine marines mark marked marker markers market markets marking marks maroon maroons marred married
+marries marring marrow marry marrying mars marsh marshes mart marten martens marts marvel marveled
+marveling marvels mash mashed mashes mashing mask masked masking masks mason masons mass masses mast
+master mastered mastering masters masts mat match matched matches matching mate mated mates math
+mating mats matte matted matter mattered mattering matters matting mattress mattresses mature
+matured matures maturing maul mauled mauling mauls max may maybe mayo mayor mayors maze mazes
 mead meadow meadows meads meal meals mealy mean meander meandered meandering meanders meaner meanest
 meaning meanings means meant measure measured measures measuring meat meats meaty medal medals
 meddle meddled meddles meddling media meditate meditated meditates meditating medley medleys meek
-meeker meekest meet meeting meets meld melded melding melds melee melees mellow mellowed mellowing
-mellows melodies melody melon melons melt melted melting melts member members meme memo memories
-memory memos men menace menaces mend mended mending mends mental mention mentioned mentioning
-mentions mentor mentored mentoring mentors menu menus meow meowed meowing meows mercies mercy mere
-merely merge merged merges merging merit merited meriting merits merrier merriest merry mesa mesas
-mesh meshed meshes meshing message messages messier messiest messy met metal metals mete meted
-meteor meteors meter meters metes method methods meting metre metres metro metros mettle mew mewed
-mewing mews
-mica mice mid middle middles midnight midnights midst midwinter mien might mighty migrate migrated
-migrates migrating mild milder mildest mile miles milk milked milking milks milky mill milled miller
-millers milling million millions mills mime mimed mimes mimic miming mince minced minces mincing
-mind minded minding minds mine mined miner mineral minerals miners mines mingle mingled mingles
-mingling mini minimal minimum mining minister ministers mink minks minnow minnows minor minors mint
-minted minting mints minty minus minute minutes mire mired mires miring mirror mirrored mirroring
-mirrors mirth miser misers miss missed misses missing mission missions mist misted mistier mistiest
-misting mistletoe mists misty mite mites mitt mitten mittens mitts mix mixed mixer mixers mixes
-mixing
-moan moaned moaning moans moat moats mob mobbed mobbing mobs mock mocked mocking mocks mode model
-modeled modeling models modem modems modern modes modest moist moisten moistened moistening moistens
-moister moistest molar molars mold molded molding molds mole moles molt molted molten molting molts
-mom moment moments moms money monk monkey monkeys monks monster monsters month months moo mood moods
-moody mooed mooing moon moonbeam moonlight moonlit moons moor moored mooring moors moos moose moot
-mop mope moped mopes moping mopped mopping mops moral morals more morning mornings morsel morsels
-mortal mosaic mosaics moss mosses mossy most mostly mote motel motels motes moth mother mothered
-mothering mothers moths motif motifs motion motions motor motors motto mottoes mottos mound mounds
-mount mountain mountains mounted mounting mounts mourn mourned mourning mourns mouse mouth mouths
-move moved mover movers moves movie movies moving mow mowed mower mowers mowing mows
-much muck mud muddied muddies muddle muddled muddles muddling muddy muddying muff muffin muffins
-muffle muffled muffles muffling muffs mug mugged mugging mugs mule mules mull mulled mulling mulls
-mum mumble mumbled mumbles mumbling mummies mummy mums munch munched munches munching mural murals
-murk murky murmur murmured murmuring murmurs muscle muscles muse mused muses museum museums mushy
-music musing musk mussel mussels must muster mustered mustering musters musty mutate mutated mutates
-mutating mute muted mutes muting mutter muttered muttering mutters mutton mutual
+meeker meekest meet meeting meets meh meld melded melding melds melee melees mellow mellowed
+mellowing mellows melodies melody melon melons melt melted melting melts member members meme memo
+memories memory memos men menace menaces mend mended mending mends mental mention mentioned
+mentioning mentions mentor mentored mentoring mentors menu menus meow meowed meowing meows mercies
+mercy mere merely meres merge merged merges merging merit merited meriting merits merrier merriest
+merry mesa mesas mesh meshed meshes meshing message messages messier messiest messy met metal metals
+mete meted meteor meteors meter meters metes method methods meting metre metres metro metros mettle
+mew mewed mewing mewl mewled mewling mewls mews
+mic mica mice mid middle middles midi midnight midnights midst midwinter mien miens might mighty
+migrate migrated migrates migrating mild milder mildest mile miles milk milked milking milks milky
+mill milled miller millers milling million millions mills mime mimed mimes mimic miming mince minced
+minces mincing mind minded minding minds mine mined miner mineral minerals miners mines mingle
+mingled mingles mingling mini minimal minimum mining minister ministers mink minks minnow minnows
+minor minors mint minted minting mints minty minus minute minutes mire mired mires miring mirror
+mirrored mirroring mirrors mirth miser misers miss missed misses missing mission missions mist
+mistake mistakes mistaking misted mistier mistiest misting mistletoe mists misty mite miter miters
+mites mitre mitres mitt mitten mittens mitts mix mixed mixer mixers mixes mixing
+moan moaned moaning moans moat moats mob mobbed mobbing mobs mock mocked mocking mocks mod mode
+model modeled modeling models modem modems modern modes modest moist moisten moistened moistening
+moistens moister moistest mojo molar molars mold molded molding molds mole moles moll molls molt
+molted molten molting molts mom moment moments moms money monk monkey monkeys monks mono monster
+monsters month months moo mood moods moody mooed mooing moon moonbeam moonlight moonlit moons moor
+moored mooring moors moos moose moot mooted mooting moots mop mope moped mopes moping mopped mopping
+mops moral morals more morning mornings morsel morsels mortal mosaic mosaics mosh moshed moshes
+moshing moss mosses mossy most mostly mote motel motels motes moth mother mothered mothering mothers
+moths motif motifs motion motions motor motors motto mottoes mottos moult moulted moulting moults
+mound mounds mount mountain mountains mounted mounting mounts mourn mourned mourning mourns mouse
+mouth mouths move moved mover movers moves movie movies moving mow mowed mower mowers mowing mows
+much muck mucked mucking mucks mud muddied muddies muddle muddled muddles muddling muddy muddying
+muff muffin muffins muffle muffled muffles muffling muffs mug mugged mugging mugs mule mules mull
+mulled mulling mulls mum mumble mumbled mumbles mumbling mummies mummy mums munch munched munches
+munching mural murals murk murky murmur murmured murmuring murmurs muscle muscles muse mused muses
+museum museums mush mushy music musing musk mussel mussels must muster mustered mustering musters
+musty mutate mutated mutates mutating mute muted mutes muting mutt mutter muttered muttering mutters
+mutton mutts mutual
 myrrh myself myth myths
-naan nab nabbed nabbing nabs nag nagged nagging nags nail nailed nailing nails naive naked name
+naan nab nabbed nabbing nabs nag nagged nagging nags nah nail nailed nailing nails naive naked name
 named names naming nan nannies nanny nans nap nape napes napkin napkins napped napping naps narrate
 narrated narrates narrating narrow narrowed narrowing narrows nary nasal nastier nastiest nasty
-natal nation nations native natives natty natural nature natures naval nave naves navies navy nay
-near nearby neared nearer nearest nearing nearly nears neat neaten neatened neatening neatens neater
-neatest neatly neatness neck necks nectar nectars nee need needed needier neediest needing needle
-needled needles needless needling needs needy negate negated negates negating neither neon neons
-nephew nephews nerve nerves nest nested nesting nestle nestled nestles nestling nests net nether
-nets netted netting nettle nettled nettles nettling never new newer newest newly news newt newts
-next
+natal nation nations native natives natter nattered nattering natters natty natural nature natures
+naval nave naves navies navy nay
+neap near nearby neared nearer nearest nearing nearly nears neat neaten neatened neatening neatens
+neater neatest neatly neatness neck necks nectar nectars nee need needed needier neediest needing
+needle needled needles needless needling needs needy negate negated negates negating neither neon
+neons nephew nephews nerd nerds nerdy nerve nerves nest nested nesting nestle nestled nestles
+nestling nests net nether nets netted netting nettle nettled nettles nettling network networks never
+new newer newest newly news newt newts next
 nib nibble nibbled nibbles nibbling nibs nice nicely nicer nicest niche niches nick nicked nickel
 nickels nicking nicks niece nieces nifty nigh night nights nil nine nines nineteen ninety ninja
-ninjas ninth ninths nip nipped nipping nippy nips nit nits
-noble nobler noblest nobly nobody nod nodded nodding node nodes nods noise noiseless noises noisier
-noisiest noisy nomad nomads none nonsense noodle noodles nook nooks noon noons noose nooses nope nor
-norm normal norms north northern nose nosed noses nosing nosy not notate notated notates notating
-notch notches note noted notes nothing notice noticed notices noticing noting notion notions noun
-nouns nova novas novel novels now nowhere
-nub nubs nude nudge nudged nudges nudging nugget nuggets null numb number numbered numbering numbers
-nun nuns nurse nursed nurses nursing nurture nurtured nurtures nurturing nut nutmeg nutmegs nuts
-nutty nuzzle nuzzled nuzzles nuzzling
+ninjas ninth ninths nip nipped nipping nippy nips nit nitpick nitpicked nitpicking nitpicks nitro
+nits
+noble nobler noblest nobly nobody nod nodded nodding node nodes nods noel noir noise noiseless
+noises noisier noisiest noisy nomad nomads none nonsense noodle noodles nook nooks noon noons noose
+nooses nope nor norm normal norms north northern nose nosed noses nosh noshes nosing nosy not notate
+notated notates notating notch notches note noted notes nothing notice noticed notices noticing
+noting notion notions noun nouns nova novas novel novels now nowhere nowt
+nth
+nub nubs nude nudge nudged nudges nudging nugget nuggets nuke nuked nukes nuking null numb number
+numbered numbering numbers nun nuns nurse nursed nurses nursing nurture nurtured nurtures nurturing
+nut nutmeg nutmegs nuts nutty nuzzle nuzzled nuzzles nuzzling
 nylon nylons
 oaf oafs oak oaken oaks oar oars oases oasis oat oaten oath oaths oats
-obese obey obeyed obeying obeys obit object objects oboe oboes observe observed observes observing
-obsess obsessed obsesses obsessing obtain obtained obtaining obtains
+obese obey obeyed obeying obeys obi obit object objects oboe oboes observe observed observes
+observing obsess obsessed obsesses obsessing obtain obtained obtaining obtains
 occur occurred occurring occurs ocean oceans ochre octet octets
 odd odder oddest oddly odds ode odes odor odors
 off offend offended offending offends offer offered offering offers office offices oft often
 ogle ogled ogles ogling ogre ogres
-ohm ohms oho
-oil oiled oilier oiliest oiling oils oily
-okay okra
-old olden older oldest olive olives
+ohm ohms oho ohs
+oil oiled oiler oilier oiliest oiling oils oily
+okapi okapis okay okra
+old olden older oldest ole olio olive olives
 omega omelet omelets omen omens omit omits omitted omitting
 once one oneness ones ongoing onion onions online only onset onsets onshore onto onus onyx
-ooh oops ooze oozed oozes oozing
+ooh oops ooze oozed oozes oozing oozy
 opal opals opaque open opened opening opens opera operas operate operated operates operating opine
-opinion oppose opposed opposes opposing opt opted optic opting option options opts
-oracle oracles oral orange oranges orb orbit orbited orbiting orbits orbs orca ordain ordained
-ordaining ordains ordeal ordeals order ordered ordering orders ore ores organ organs orient oriented
-orienting orients origin origins oriole orioles ornament ornaments ornate
-other otter otters
-ouch ought ounce ounces our ours out outdo outdoor outdoors outer outfit outfits outlet outlets
-outran outrun outs outset outsets outside
+opinion oppose opposed opposes opposing ops opt opted optic opting option options opts
+oracle oracles oral orange oranges orate orb orbit orbited orbiting orbits orbs orca orcas ordain
+ordained ordaining ordains ordeal ordeals order ordered ordering orders ore ores organ organs orient
+oriented orienting orients origin origins oriole orioles ornament ornaments ornate oryx oryxes orzo
+other others otter otters
+ouch ought ounce ounces our ours oust ousted ousting ousts out outcome outcomes outdo outdoor
+outdoors outer outfit outfits outlast outlasted outlasting outlasts outlet outlets outran outrun
+outs outset outsets outside ouzo
 oval ovals oven ovens over overeat oversee overt
 owe owed owes owing owl owlet owlets owls own owned owner owners owning owns
 oxen oxide
 oyster oysters
 ozone
-pace paced paces pacing pack packed packet packets packing packs pact pacts pad padded padding
-paddle paddled paddles paddling pads page paged pages paging paid pail pails pain pained paining
-pains paint painted painter painters painting paints pair paired pairing pairs pal palace palaces
-palate palates pale paled paler pales palest palette palettes paling pall pallet pallets palls palm
-palms pals pamper pampered pampering pampers pan panda pandas pane panel panels panes pang pangs
-panic panned panning pans pansies pansy pant panted panting pantries pantry pants papa papas paper
-papers par parade paraded parades parading parasol parasols parcel parcels parch parched parches
-parching pardon pardoned pardoning pardons pare pared parent parents pares paring park parka parkas
-parked parking parks parried parries parrot parrots parry parrying pars parse parsed parses parsing
-parson parsons part parted parties parting partner partners partridge partridges parts party pass
-passage passages passed passes passing past pasta pastas paste pasted pastel pastels pastes pasting
-pastor pastors pastries pastry pasts pasty pat patch patched patches patching pate patent patents
-pates path paths patient patio patios patrol patrolled patrolling patrols patron patrons pats patted
-patter pattered pattering pattern patterns patters patting pause paused pauses pausing pave paved
-paves paving paw pawn pawned pawning pawns paws pay paying pays
+pace paced paces pacing pack package packages packed packet packets packing packs pact pacts pad
+padded padding paddle paddled paddles paddling pads page paged pager pagers pages paging paid pail
+pails pain pained paining pains paint painted painter painters painting paints pair paired pairing
+pairs pal palace palaces palate palates pale paled paler pales palest palette palettes paling pall
+pallet pallets palls palm palms pals pamper pampered pampering pampers pan panda pandas pane panel
+panels panes pang pangs panic panned panning pans pansies pansy pant panted panting pantries pantry
+pants papa papas paper papers par parade paraded parades parading parasol parasols parcel parcels
+parch parched parches parching pardon pardoned pardoning pardons pare pared parent parents pares
+paring park parka parkas parked parking parks parried parries parrot parrots parry parrying pars
+parse parsed parses parsing parson parsons part parted parties parting partly partner partners
+partridge partridges parts party pass passage passages passed passes passing past pasta pastas paste
+pasted pastel pastels pastes pasting pastor pastors pastries pastry pasts pasty pat patch patched
+patches patching pate patent patents pates path paths patient patio patios patrol patrolled
+patrolling patrols patron patrons pats patted patter pattered pattering pattern patterns patters
+patting pause paused pauses pausing pave paved paves paving paw pawn pawned pawning pawns paws pay
+paying pays
 pea peace peach peaches peak peaked peaking peaks peal pealed pealing peals peanut peanuts pear
 pearl pearls pearly pears peas peasant peasants peat peats peaty pebble pebbles pecan pecans peck
 pecked pecking pecks pedal pedaled pedaling pedals peddle peddled peddles peddling peek peeked
 peeking peeks peel peeled peeler peelers peeling peels peep peeped peeping peeps peer peered peering
 peers peg pegged pegging pegs pellet pellets pelt pelted pelting pelts pen pencil pencils penguin
-penguins pennant pennants penne penned pennies penning penny pens pent peonies peony people peoples
-pep pepper peppered peppering peppers per perch perched perches perching perfect perhaps peril
-perils period periods perish perished perishes perishing perk perked perking perks perky permit
-permits permitted permitting person persons pert pesky peso pesos pest pester pestered pestering
-pesters pesto pests pet petal petals petite petrel petrels pets petted petting petty pew pews
+penguins pennant pennants penne penned pennies penning penny pens pent peon peonies peons peony
+people peoples pep pepper peppered peppering peppers per perch perched perches perching perfect
+perhaps peril perils period periods perish perished perishes perishing perk perked perking perks
+perky permit permits permitted permitting person persons pert pesky peso pesos pest pester pestered
+pestering pesters pesto pests pet petal petals petite petrel petrels pets petted petting petty pew
+pews
 phase phased phases phasing phone phoned phones phoning photo photos
-piano pianos pick picked picking pickle pickled pickles pickling picks picnic picnics picture
-pictures pie piece pieced pieces piecing pier pierce pierced pierces piercing piers pies pig pigeon
-pigeons pigs pike pikes pile piled piles piling pill pillar pillars pillow pillowed pillowing
-pillows pills pilot piloted piloting pilots pin pinch pinched pinches pinching pine pinecone
-pinecones pined pines pining pink pinker pinkest pinned pinning pins pint pinto pintos pints pioneer
-pioneers pious pip pipe piped piper pipers pipes piping pips pirate pirates piston pistons pit pita
-pitas pitch pitched pitches pitching pith pitied pities pits pitted pitting pity pitying pivot
-pivoted pivoting pivots pixel pixels pixie pixies pizza pizzas
+piano pianos pic pica pick picked picking pickle pickled pickles pickling picks picnic picnics
+picture pictures pie piece pieced pieces piecing pier pierce pierced pierces piercing piers pies pig
+pigeon pigeons pigs pika pikas pike pikes pile piled piles piling pill pillar pillars pillow
+pillowed pillowing pillows pills pilot piloted piloting pilots pin pinch pinched pinches pinching
+pine pinecone pinecones pined pines ping pinged pinging pings pining pink pinker pinkest pinned
+pinning pins pint pinto pintos pints piny pioneer pioneers pious pip pipe piped piper pipers pipes
+piping pips pirate pirates piston pistons pit pita pitas pitch pitched pitches pitching pith pitied
+pities pits pitted pitting pity pitying pivot pivoted pivoting pivots pixel pixels pixie pixies
+pizza pizzas
 place placed places placing plaid plain plainer plainest plait plaited plaiting plaits plan plane
 planes planet planets plank planks planned planning plans plant planted planter planters planting
 plants plaster plasters plate plated plates plating platter platters play played player players
 playing plays plaza plazas plea plead pleaded pleading pleads pleas please pleased pleases pleasing
-pleat pleated pleating pleats pledge pledged pledges pledging plenty plied plies plod plodded
-plodding plods plop plopped plopping plops plot plots plotted plotting plow plowed plowing plows
-ploy ploys pluck plucked plucking plucks plug plugged plugging plugs plum plumb plumbed plumbing
-plumbs plume plumes plump plums plunge plunged plunges plunging plus plush ply plying
-poach poached poaches poaching pocket pocketed pocketing pockets pod pods poem poems poet poetic
-poetry poets point pointed pointing points poise poised poises poising poison poisons poke poked
-pokes poking polar pole poles police polish polished polishes polishing polite polka polkas poll
-polled pollen polling polls polo pomp pompom pompoms pond ponder pondered pondering ponders ponds
-ponies pony poodle poodles pool pooled pooling pools poor poorer poorest poorly pop pope popes
-poplar poplars popped poppies popping poppy pops porch porches pore pored pores poring port portal
-portals porter porters ports pose posed poser posers poses posh posing posse posses post postal
-posted poster posters posting posts posy pot potato potatoes potent potion potions pots potted
-potter pottered pottering potters potting pouch pouches pounce pounced pounces pouncing pound
-pounded pounding pounds pour poured pouring pours pout pouted pouting pouts powder powdered
-powdering powders powdery power powered powering powers pox
-praise praised praises praising pram prams prance pranced prances prancing prank pranks prawn prawns
-pray prayed prayer prayers praying prays preach preached preaches preaching preen preened preening
-preens prefer preferred preferring prefers present presented presenting presents preserve preserved
-preserves preserving press pressed presses pressing pretend pretended pretending pretends prettier
-prettiest pretty pretzel pretzels prevent prevented preventing prevents prey preyed preying preys
-price priced prices pricing prick pricked pricking pricks pride prides pried pries priest priests
-prim prime primed primes priming prince princes print printed printer printers printing prints prior
-prism prisms prison prisons prize prized prizes prizing pro probe probed probes probing proceed
-proceeded proceeding proceeds process processed processes processing prod prodded prodding prods
-prom promise promised promises promising proms prone prong prongs proof proofs prop proper propped
-propping props pros prose protect protected protecting protects protest protested protesting
-protests proud prouder proudest prove proved proves proving prow prowl prowled prowling prowls prows
-proxy prune pruned prunes pruning pry prying
-pub public pubs puck pucks pudding puddings puddle puddles puff puffed puffin puffing puffins puffs
-puffy pull pulled pulley pulleys pulling pulls pulp pulse pulsed pulses pulsing puma pumas pump
-pumped pumping pumps pun punch punched punches punching punned punning puns punt punts puny pup
-pupil pupils puppet puppets puppies puppy pups pure puree purees purely purer purest purge purged
-purges purging purl purled purling purls purple purples purr purred purring purrs purse purses push
-pushed pushes pushing put puts putting putty puzzle puzzled puzzles puzzling
+pleat pleated pleating pleats pleb plebs pledge pledged pledges pledging plenty plied plies plod
+plodded plodding plods plop plopped plopping plops plot plots plotted plotting plow plowed plowing
+plows ploy ploys pluck plucked plucking plucks plug plugged plugging plugs plum plumb plumbed
+plumbing plumbs plume plumes plump plums plunge plunged plunges plunging plus plush ply plying
+poach poached poaches poaching pock pocket pocketed pocketing pockets pocks pod pods poem poems poet
+poetic poetry poets point pointed pointing points poise poised poises poising poison poisons poke
+poked pokes poking polar pole poles police policies policy polish polished polishes polishing polite
+polka polkas poll polled pollen polling polls polo pomp pompom pompoms pond ponder pondered
+pondering ponders ponds ponies pony pooch pooches poodle poodles poof pooh pool pooled pooling pools
+poor poorer poorest poorly pop pope popes poplar poplars popped poppies popping poppy pops porch
+porches pore pored pores poring port portal portals porter porters ports pose posed poser posers
+poses posh posing posse posses post postal posted poster posters posting posts posy pot potato
+potatoes potent potion potions pots potted potter pottered pottering potters potting pouch pouches
+pounce pounced pounces pouncing pound pounded pounding pounds pour poured pouring pours pout pouted
+pouting pouts pow powder powdered powdering powders powdery power powered powering powers pox
+praise praised praises praising pram prams prance pranced prances prancing prank pranks prate prated
+prates prating prawn prawns pray prayed prayer prayers praying prays preach preached preaches
+preaching preen preened preening preens prefer preferred preferring prefers present presented
+presenting presents preserve preserved preserves preserving preside presided presides presiding
+press pressed presses pressing pretend pretended pretending pretends prettier prettiest pretty
+pretzel pretzels prevent prevented preventing prevents prey preyed preying preys price priced prices
+pricing prick pricked pricking pricks pride prides pried pries priest priests prim prime primed
+primes priming prince princes print printed printer printers printing prints prior prism prisms
+prison prisons private prize prized prizes prizing pro probe probed probes probing problem problems
+proceed proceeded proceeding proceeds process processed processes processing prod prodded prodding
+prods prof profs program programs project projected projecting projects prom promise promised
+promises promising proms prone prong prongs proof proofs prop proper propped propping props pros
+prose protect protected protecting protects protest protested protesting protests proud prouder
+proudest prove proved proves provide provided provides providing proving prow prowl prowled prowling
+prowls prows proxy prune pruned prunes pruning pry prying
+pub public publish published publishes publishing pubs puce puck pucks pudding puddings puddle
+puddles puff puffed puffin puffing puffins puffs puffy pull pulled pulley pulleys pulling pulls pulp
+pulse pulsed pulses pulsing puma pumas pump pumped pumping pumps pun punch punched punches punching
+punned punning puns punt punts puny pup pupa pupil pupils puppet puppets puppies puppy pups pure
+puree purees purely purer purest purge purged purges purging purl purled purling purls purple
+purples purpose purposes purr purred purring purrs purse purses push pushed pushes pushing put puts
+putting putty puzzle puzzled puzzles puzzling
 pyre pyres
-quack quacked quacking quacks quail quails quake quaked quakes quaking quart quarts quasi quay quays
-queen queens quell quelled quelling quells queried queries query querying quest quests queue queued
-queues queuing quick quicker quickest quiet quieter quietest quietly quill quills quilt quilted
-quilting quilts quip quips quit quite quits quitting quiver quivered quivering quivers quiz quota
-quotas quote quoted quotes quoting
+quack quacked quacking quacks quail quails quake quaked quakes quaking quart quarter quarters quarts
+quasi quay quays queen queens quell quelled quelling quells queried queries query querying quest
+quests queue queued queues queuing quick quicker quickest quiet quieter quietest quietly quill
+quills quilt quilted quilting quilts quip quips quirk quirks quit quite quits quitting quiver
+quivered quivering quivers quiz quota quotas quote quoted quotes quoting
 rabbit rabbits raccoon raccoons race raced racer racers races racing rack racket rackets racks racy
-radar radars radiate radiated radiates radiating radii radio radios radish radishes raffle raffles
-raft rafter rafters rafts rag rage raged rages ragged raging rags raid raided raider raiders raiding
-raids rail rails rain rainbow rainbows rained rainier rainiest raining rains rainy raise raised
-raises raisin raising raisins rake raked rakes raking rallied rallies rally rallying ram ramble
-rambled rambles rambling rammed ramming ramp ramps rams ran ranch ranches random rang range ranged
-ranger rangers ranges ranging rank ranked ranking ranks rant ranted ranting rants rap rapid rapier
-rapiers rapped rapping raps rapt rare rarely rarer rares rarest raring rascal rascals rash rasp
-rasped rasping rasps rat rate rated rates rather rating ratio ration rationed rationing rations
-ratios rats rattle rattled rattles rattling ratty rave raved raven ravens raves ravine ravines
-raving raw rawer rawest ray rays raze razed razes razing razor razors
+rad radar radars radiate radiated radiates radiating radii radio radios radish radishes raffle
+raffles raft rafted rafter rafters rafting rafts rag rage raged rages ragged raging rags rah raid
+raided raider raiders raiding raids rail rails rain rainbow rainbows rained rainier rainiest raining
+rains rainy raise raised raises raisin raising raisins raja rake raked rakes raking rallied rallies
+rally rallying ram ramble rambled rambles rambling rammed ramming ramp ramps rams ran ranch ranches
+random rang range ranged ranger rangers ranges ranging rank ranked ranking ranks rant ranted ranting
+rants rap rapid rapier rapiers rapped rapping raps rapt rare rarely rarer rares rarest raring rascal
+rascals rash rasp rasped rasping rasps rat rate rated rater raters rates rather rating ratio ration
+rationed rationing rations ratios rats rattle rattled rattles rattling ratty rave raved raven ravens
+raves ravine ravines raving raw rawer rawest ray rays raze razed razes razing razor razors
 reach reached reaches reaching react reacted reacting reacts read reader readers readier readiest
-reading reads ready real realize realized realizes realizing really realm realms ream reams reap
-reaped reaper reapers reaping reaps rear reared rearing rears reason reasoned reasoning reasons
-reassert reasserted reasserting reasserts reassess reassessed reassesses reassessing reassure
-reassured reassures reassuring rebel rebelled rebelling rebels recall recalled recalling recalls
-recede receded recedes receding receive received receives receiving recent recess recessed recesses
-recessing recipe recipes recite recited recites reciting reckon reckoned reckoning reckons recoil
-recoiled recoiling recoils record recorded recording records recover recovered recovering recovers
-red redden reddened reddening reddens redder reddest redeem redeemed redeeming redeems redness redo
-redone redress redressed redresses redressing reds reduce reduced reduces reducing reed reeds reedy
-reef reefs reek reeked reeking reeks reel reeled reeling reels reenter reentered reentering reenters
-ref refer referee referees referred referring refers refill refilled refilling refills refine
-refined refines refining refit reflect reflected reflecting reflects reform reformed reforming
-reforms refresh refreshed refreshes refreshing refs refuse refused refuses refusing regain regained
+reading reads ready real realize realized realizes realizing really realm realms ream reamed reaming
+reams reap reaped reaper reapers reaping reaps rear reared rearing rears reason reasoned reasoning
+reasons reassert reasserted reasserting reasserts reassess reassessed reassesses reassessing
+reassure reassured reassures reassuring rebel rebelled rebelling rebels rebuild rebuilding rebuilds
+recall recalled recalling recalls recede receded recedes receding receive received receives
+receiving recent recess recessed recesses recessing recipe recipes recite recited recites reciting
+reckon reckoned reckoning reckons recoil recoiled recoiling recoils record recorded recording
+records recover recovered recovering recovers red redden reddened reddening reddens redder reddest
+redeem redeemed redeeming redeems redness redo redone redress redressed redresses redressing reds
+reduce reduced reduces reducing redwood redwoods reed reeds reedy reef reefs reek reeked reeking
+reeks reel reeled reeling reels reenter reentered reentering reenters ref refer referee referees
+referred referring refers refill refilled refilling refills refine refined refines refining refit
+reflect reflected reflecting reflects reform reformed reforming reforms refresh refreshed refreshes
+refreshing refs refund refunded refunding refunds refuse refused refuses refusing regain regained
 regaining regains regal regale regaled regales regaling regard regarded regarding regards region
-regions regret regrets regretted regretting reheat reheated reheating reheats reign reigns rein
-reindeer reined reining reins reiterate reiterated reiterates reiterating reject rejected rejecting
-rejects rejoice rejoiced rejoices rejoicing relate related relates relating relax relaxed relaxes
-relaxing relay relayed relaying relays release released releases releasing relent relented relenting
-relentless relents relic relics relied relies relieve relieved relieves relieving relish relished
-relishes relishing relit relive relived relives reliving reload reloaded reloading reloads rely
-relying remade remain remained remaining remains remark remarked remarking remarks remedies remedy
-remember remembered remembering remembers remind reminded reminding reminds remote remove removed
-removes removing renal rename renamed renames renaming rend render rendered rendering renders
-rending rends renew renewed renewing renews rent rental rentals rented renting rents reopen reopened
-reopening reopens rep repair repaired repairing repairs repay repeal repealed repealing repeals
-repeat repeated repeating repeats repel repelled repelling repels repent repented repenting repents
-replace replaced replaces replacing replay replayed replaying replays replied replies reply replying
-report reported reporting reports repose reposed reposes reposing reps request requested requesting
-requests reread rereading rereads rerun reruns rescue rescued rescues rescuing resell reselling
-resells resemble resembled resembles resembling resend resending resends resent resented resenting
-resents reserve reserved reserves reserving reset resets resetting resettle resettled resettles
-resettling reside resided resides residing resign resigned resigning resigns resin resins resist
-resisted resisting resists resold resolve resolved resolves resolving resort resorted resorting
-resorts respect respected respecting respects rest restart restarted restarting restarts restate
+regions regret regrets regretted regretting regular reheat reheated reheating reheats reign reigns
+rein reindeer reined reining reins reiterate reiterated reiterates reiterating reject rejected
+rejecting rejects rejoice rejoiced rejoices rejoicing relate related relates relating relax relaxed
+relaxes relaxing relay relayed relaying relays release released releases releasing relent relented
+relenting relentless relents relic relics relied relies relieve relieved relieves relieving relish
+relished relishes relishing relit relive relived relives reliving reload reloaded reloading reloads
+rely relying remade remain remained remaining remains remark remarked remarking remarks remedies
+remedy remember remembered remembering remembers remind reminded reminding reminds remote remove
+removed removes removing renal rename renamed renames renaming rend render rendered rendering
+renders rending rends renew renewed renewing renews rent rental rentals rented renting rents reopen
+reopened reopening reopens rep repair repaired repairing repairs repay repeal repealed repealing
+repeals repeat repeated repeating repeats repel repelled repelling repels repent repented repenting
+repents replace replaced replaces replacing replay replayed replaying replays replied replies reply
+replying report reported reporting reports repose reposed reposes reposing reps request requested
+requesting requests reran reread rereading rereads rerun reruns resat rescue rescued rescues
+rescuing reseal resealed resealing reseals reseat reseated reseating reseats reseed reseeded
+reseeding reseeds resell reselling resells resemble resembled resembles resembling resend resending
+resends resent resented resenting resents reserve reserved reserves reserving reset resets resetting
+resettle resettled resettles resettling reside resided resides residing resign resigned resigning
+resigns resin resins resist resisted resisting resists resit resize resized resizes resizing resold
+resolve resolved resolves resolving resort resorted resorting resorts respect respected respecting
+respects respond responded responding responds rest restart restarted restarting restarts restate
 restated restates restating rested resting restless restore restored restores restoring rests result
 resulted resulting results resume resumed resumes resuming retail retailed retailing retails retain
-retained retaining retains retell retelling retells retie retina retinas retire retired retiree
-retirees retires retiring retold retort retorted retorting retorts retrace retraced retraces
-retracing retreat retreated retreating retreats retro retry return returned returning returns reuse
-reused reuses reusing rev reveal revealed revealing reveals revel reveled reveling revels revere
-revered reveres revering reverse reversed reverses reversing revert reverted reverting reverts
-review reviewed reviewing reviews revile reviled reviles reviling revise revised revises revising
-revive revived revives reviving revs reward rewarded rewarding rewards
-rho rhyme rhymed rhymes rhyming
-rib ribbed ribbing ribbon ribbons ribs rice rich richer richest rid ridden ridding riddle riddled
-riddles riddling ride rider riders rides ridge ridges riding rids rife rifle rifles rift rifts rig
-rigged rigging right rights rigid rigs rile riled riles riling rill rills rim rime rimes rimmed
-rimming rims rind rinds ring ringer ringers ringing rings rink rinks rinse rinsed rinses rinsing
-riot rioted rioting riots rip ripe ripen ripened ripening ripens riper ripest ripped ripping ripple
-rippled ripples rippling rips rise risen riser risers rises rising risk risked risking risks risky
-rite rites rival rivaled rivaling rivals river rivers rivet riveted riveting rivets
+retained retaining retains retell retelling retells retest retested retesting retests retie retina
+retinas retire retired retiree retirees retires retiring retold retool retooled retooling retools
+retort retorted retorting retorts retrace retraced retraces retracing retreat retreated retreating
+retreats retro retry return returned returning returns reuse reused reuses reusing rev reveal
+revealed revealing reveals revel reveled reveling revels revere revered reveres revering reverse
+reversed reverses reversing revert reverted reverting reverts review reviewed reviewing reviews
+revile reviled reviles reviling revise revised revises revising revive revived revives reviving
+revoke revoked revokes revoking revolt revolted revolting revolts revs reward rewarded rewarding
+rewards
+rhea rheas rho rhyme rhymed rhymes rhyming
+rial rials rib ribbed ribbing ribbon ribbons ribs rice rich richer richest rid ridden ridding riddle
+riddled riddles riddling ride rider riders rides ridge ridges riding rids rife rifle rifles rift
+rifts rig rigged rigging right rights rigid rigs rile riled riles riling rill rills rim rime rimed
+rimes riming rimmed rimming rims rimy rind rinds ring ringer ringers ringing rings rink rinks rinse
+rinsed rinses rinsing riot rioted rioting riots rip ripe ripen ripened ripening ripens riper ripest
+ripped ripping ripple rippled ripples rippling rips rise risen riser risers rises rising risk risked
+risking risks risky rite rites rival rivaled rivaling rivals river rivers rivet riveted riveting
+rivets
 road roads roam roamed roaming roams roan roans roar roared roaring roars roast roasted roaster
 roasters roasting roasts rob robbed robber robbers robbing robe robes robin robins robot robots robs
 rock rocked rocket rockets rocking rocks rocky rod rode rodent rodents rodeo rodeos rods roe roes
 rogue rogues role roles roll rolled roller rollers rolling rolls romp romped romping romps roof
-roofs rook rooks room rooms roomy roost roosted rooster roosters roosting roosts root rooted rooting
-roots rope roped ropes roping rose roses rosette rosettes rosier rosiest roster rosters rosy rot
-rota rotas rotate rotated rotates rotating rote rotor rotors rots rotted rotten rotting rough
-rougher roughest round rounded rounder roundest rounding rounds rouse roused rouses rousing rout
-route routed routes routing routs rove roved rover rovers roves roving row rowdy rowed rower rowers
-rowing rows royal
+roofs rook rooked rooking rooks room rooms roomy roost roosted rooster roosters roosting roosts root
+rooted rooting roots rope roped ropes roping ropy rose roses rosette rosettes rosier rosiest roster
+rosters rosy rot rota rotas rotate rotated rotates rotating rote rotor rotors rots rotted rotten
+rotting rough rougher roughest round rounded rounder roundest rounding rounds rouse roused rouses
+rousing rout route routed routes routing routs rove roved rover rovers roves roving row rowdy rowed
+rower rowers rowing rows royal
 rub rubbed rubber rubbers rubbing rubies rubs ruby rudder rudders ruddy rude ruder rudest rue rued
 rues ruff ruffle ruffled ruffles ruffling ruffs rug rugby rugged rugs ruin ruined ruing ruining
 ruins rule ruled ruler rulers rules ruling rum rumble rumbled rumbles rumbling rumor rumors rums run
@@ -830,113 +882,120 @@ sailors sails saint saints sake sakes salad salads salami salamis sale sales sal
 sally sallying salmon salmons salon salons saloon saloons salsa salsas salt salted saltier saltiest
 salting salts salty salute saluted salutes saluting same sample sampled samples sampling sand sandal
 sandals sanded sandier sandiest sanding sands sandy sane saner sanest sang sank sans sap sapped
-sapping saps sardine sardines sari saris sash sashes sassy sat sate sated sates satin sating satins
-satire satires sauce saucer saucers sauces sauna saunas sausage sausages save saved saver savers
-saves saving savor savored savoring savors saw sawed sawing sawn saws sax say saying says
-scald scalded scalding scalds scale scaled scales scaling scalp scalps scamper scampered scampering
-scampers scan scanned scanning scans scant scar scare scared scares scarf scarfs scaring scarred
-scarring scars scarves scary scatter scattered scattering scatters scene scenes scent scented
-scenting scents school schools science scoff scoffed scoffing scoffs scold scolded scolding scolds
-scone scones scoop scooped scooping scoops scoot scooted scooter scooters scooting scoots scope
-scopes scorch scorched scorches scorching score scored scores scoring scorn scorned scorning scorns
-scour scoured scouring scours scout scouted scouting scouts scowl scowled scowling scowls scrap
-scrape scraped scrapes scraping scrapped scrapping scraps scream screamed screaming screams scree
-screen screened screening screens screes screw screwed screwing screws scroll scrolled scrolling
-scrolls scrub scrubbed scrubbing scrubs scurried scurries scurry scurrying
-sea seal sealed sealing seals seam seamless seams sear search searched searches searching seared
-searing sears seas seashell seashells seashore seashores seaside seasides season seasonal seasoned
-seasoning seasons seat seated seating seats secede seceded secedes seceding second seconds secret
-secrets sect sects secure secured secures securing sedan sedans sedate sedated sedates sedating
-sedge sedges see seed seeded seedier seediest seeding seeds seedy seeing seek seeking seeks seem
-seemed seeming seemly seems seen seep seeped seeping seeps seer seers sees seesaw seize seized
-seizes seizing seldom select selected selecting selects self sell seller sellers selling sells
-selves senate senates send sender senders sending sends senile senior seniors sense sensed senseless
-senses sensing sensor sensors sent sentence sentences sentries sentry separate separated separates
-separating sepia sequel sequels sequin sequins serenade serenaded serenades serenading serene serf
-serfs serial series serious serum serve served server servers serves serving sesame sesames session
-sessions set sets settee settees setter setters setting settle settled settler settlers settles
-settling setup seven sevens seventeen sever several severe severed severing severs sew sewed sewer
-sewers sewing sewn sews
-shack shacks shade shaded shades shading shadow shadowed shadowing shadows shady shaft shafts shake
-shaken shakes shaking shaky shale shall sham shame shamed shames shaming shape shaped shapes shaping
-shard shards share shared shares sharing shark sharks sharp sharper sharpest shatter shattered
-shattering shatters shave shaved shaves shaving shawl shawls she sheaf shear sheared shearing shears
-shed shedding sheds sheen sheens sheep sheer sheerer sheerest sheet sheets shelf shell shelled
-shelling shells shelter sheltered sheltering shelters shield shielded shielding shields shift
-shifted shifting shifts shimmer shimmered shimmering shimmers shin shine shines shinier shiniest
-shining shins shiny ship shipped shipping ships shire shires shirk shirked shirking shirks shirt
-shirts shiver shivered shivering shivers shoal shoals shock shocked shocking shocks shod shoe shoes
-shone shoo shooed shooing shook shoos shoot shooting shoots shop shopped shopping shops shore shores
-shorn short shorten shortened shortening shortens shorter shortest shot shots should shout shouted
-shouting shouts shove shoved shovel shoveled shoveling shovels shoves shoving show showed shower
-showered showering showers showing shown shows showy shrank shred shreds shrew shrews shrill shrimp
-shrimps shrine shrines shrink shrinking shrinks shrub shrubs shrug shrugged shrugging shrugs shrunk
-shudder shuddered shuddering shudders shuffle shuffled shuffles shuffling shun shunned shunning
-shuns shut shuts shutting shy shyly
+sapping saps sardine sardines sari saris sash sashes sass sassed sasses sassing sassy sat satay sate
+sated sates satin sating satins satire satires satisfied satisfies satisfy satisfying sauce saucer
+saucers sauces sauna saunas saunter sauntered sauntering saunters sausage sausages save saved saver
+savers saves saving savor savored savoring savors saw sawed sawing sawn saws sax say saying says
+scald scalded scalding scalds scale scaled scales scaling scalp scalps scam scamper scampered
+scampering scampers scan scanned scanning scans scant scar scare scared scares scarf scarfs scaring
+scarred scarring scars scarves scary scat scatter scattered scattering scatters scene scenes scent
+scented scenting scents school schools science scoff scoffed scoffing scoffs scold scolded scolding
+scolds scone scones scoop scooped scooping scoops scoot scooted scooter scooters scooting scoots
+scope scopes scorch scorched scorches scorching score scored scores scoring scorn scorned scorning
+scorns scour scoured scouring scours scout scouted scouting scouts scowl scowled scowling scowls
+scrap scrape scraped scrapes scraping scrapped scrapping scraps scream screamed screaming screams
+scree screen screened screening screens screes screw screwed screwing screws script scripts scroll
+scrolled scrolling scrolls scrub scrubbed scrubbing scrubs scum scurried scurries scurry scurrying
+sea seal sealed sealing seals seam seamed seaming seamless seams sear search searched searches
+searching seared searing sears seas seashell seashells seashore seashores seaside seasides season
+seasonal seasoned seasoning seasons seat seated seater seaters seating seats sec secede seceded
+secedes seceding second seconds secret secrets sect section sections sects secure secured secures
+securing sedan sedans sedate sedated sedates sedating sedge sedges see seed seeded seedier seediest
+seeding seeds seedy seeing seek seeking seeks seem seemed seeming seemly seems seen seep seeped
+seeping seeps seer seers sees seesaw seine seize seized seizes seizing seldom select selected
+selecting selects self sell seller sellers selling sells selves semi senate senates send sender
+senders sending sends senile senior seniors senor senors sense sensed senseless senses sensing
+sensor sensors sent sentence sentences sentries sentry sepal separate separated separates separating
+sepia sequel sequels sequin sequins serenade serenaded serenades serenading serene serf serfs serial
+series serif serious serum serve served server servers serves service services serving sesame
+sesames session sessions set sets sett settee settees setter setters setting settle settled settler
+settlers settles settling setts setup seven sevens seventeen sever several severe severed severing
+severs sew sewed sewer sewers sewing sewn sews
+shack shacks shade shaded shades shading shadow shadowed shadowing shadows shady shaft shafts shah
+shake shaken shakes shaking shaky shale shall sham shame shamed shames shaming shape shaped shapes
+shaping shard shards share shared shares sharing shark sharks sharp sharper sharpest shatter
+shattered shattering shatters shave shaved shaves shaving shawl shawls she sheaf shear sheared
+shearing shears shed shedding sheds sheen sheens sheep sheer sheerer sheerest sheet sheets shelf
+shell shelled shelling shells shelter sheltered sheltering shelters shield shielded shielding
+shields shift shifted shifting shifts shim shimmer shimmered shimmering shimmers shims shin shine
+shines shinier shiniest shining shins shiny ship shipped shipping ships shire shires shirk shirked
+shirking shirks shirt shirts shiver shivered shivering shivers shoal shoals shoat shoats shock
+shocked shocking shocks shod shoe shoes shone shoo shooed shooing shook shoos shoot shooting shoots
+shop shopped shopping shops shore shores shorn short shorten shortened shortening shortens shorter
+shortest shot shots should shout shouted shouting shouts shove shoved shovel shoveled shoveling
+shovels shoves shoving show showed shower showered showering showers showing shown shows showy
+shrank shred shreds shrew shrews shrike shrikes shrill shrimp shrimps shrine shrines shrink
+shrinking shrinks shrub shrubs shrug shrugged shrugging shrugs shrunk shudder shuddered shuddering
+shudders shuffle shuffled shuffles shuffling shun shunned shunning shuns shut shuts shutting shy
+shyly
 sick sicker sickest side sided sides siding siege sieged sieges sieging sierra sierras sieve sieves
 sift sifted sifting sifts sigh sighed sighing sighs sight sights sign signal signaled signaling
 signals signed signing signs silence silenced silences silencing silent silently silk silken silks
-silky sill sillier silliest sills silly silo silos silt silts silver silvers silvery simmer simmered
-simmering simmers simple simpler simplest simply sin since sincere sinew sinful sing singe singed
-singeing singer singers singes singing single singled singles singling sings sink sinking sinks
-sinned sinner sinners sinning sins sinus sip sipped sipping sips sir sire siren sirens sires sirs
-sisal sister sisters sit site sites sits sitter sitters sitting six sixteen sixth sixths sixty size
-sized sizes sizing sizzle sizzled sizzles sizzling
-skate skated skater skaters skates skating skein skeins sketch sketched sketches sketching ski skid
-skidded skidding skids skied skier skiers skies skiing skill skills skim skimmed skimming skims skin
-skinned skinning skinny skins skip skipped skipping skips skirt skirted skirting skirts skis skit
-skits skitter skittered skittering skitters skull skulls skunk skunks sky
+silky sill sillier silliest sills silly silo silos silt silted silting silts silver silvers silvery
+sim similar simmer simmered simmering simmers simper simpered simpering simpers simple simpler
+simplest simply sin since sincere sine sines sinew sinful sing singe singed singeing singer singers
+singes singing single singled singles singling sings sink sinking sinks sinned sinner sinners
+sinning sins sinus sip sipped sipping sips sir sire sired siren sirens sires siring sirs sis sisal
+sister sisters sit sitar sitars site sites sits sitter sitters sitting six sixteen sixth sixths
+sixty size sized sizes sizing sizzle sizzled sizzles sizzling
+ska skate skated skater skaters skates skating skein skeins sketch sketched sketches sketching skew
+skewed skewing skews ski skid skidded skidding skids skied skier skiers skies skiing skill skills
+skim skimmed skimming skims skin skinned skinning skinny skins skip skipped skipping skips skirt
+skirted skirting skirts skis skit skits skitter skittered skittering skitters skua skuas skull
+skulls skunk skunks sky
 slab slabs slack slag slain slake slaked slakes slaking slalom slaloms slam slammed slamming slams
 slang slant slanted slanting slants slap slapped slapping slaps slash slashed slashes slashing slat
-slate slated slates slating slats slay slaying slays sled sledded sledding sleds sleek sleeker
-sleekest sleep sleeper sleepers sleepier sleepiest sleeping sleepless sleeps sleepy sleet sleeted
-sleeting sleets sleety sleeve sleeves sleigh sleighs slender slept slew slice sliced slices slicing
-slick slicker slickest slid slide slider sliders slides sliding slim slime slimmed slimming slims
-slimy sling slinging slings slink slinking slinks slip slipped slipper slippers slippery slipping
-slips slit slither slithered slithering slithers slits slitting sliver slivers sloe sloes slog
-slogged slogging slogs sloop sloops slop slope sloped slopes sloping slopped slopping slops slosh
-sloshed sloshes sloshing slot sloth sloths slots slotted slotting slow slowed slower slowest slowing
-slowly slows slug slugs slum slump slumped slumping slumps slums slung slunk slur slurp slurped
-slurping slurps slurred slurring slurs slush slushy sly slyly
+slate slated slates slating slats slaw slaws slay slaying slays sled sledded sledding sleds sleek
+sleeker sleekest sleep sleeper sleepers sleepier sleepiest sleeping sleepless sleeps sleepy sleet
+sleeted sleeting sleets sleety sleeve sleeves sleigh sleighs slender slept slew slice sliced slices
+slicing slick slicker slickest slid slide slider sliders slides sliding slier slim slime slimmed
+slimming slims slimy sling slinging slings slink slinking slinks slip slipped slipper slippers
+slippery slipping slips slit slither slithered slithering slithers slits slitting sliver slivers
+sloe sloes slog slogged slogging slogs sloop sloops slop slope sloped slopes sloping slopped
+slopping slops slosh sloshed sloshes sloshing slot sloth sloths slots slotted slotting slow slowed
+slower slowest slowing slowly slows slue slug slugs slum slump slumped slumping slumps slums slung
+slunk slur slurp slurped slurping slurps slurred slurring slurs slush slushy sly slyly
 smack smacked smacking smacks small smaller smallest smart smarted smarter smartest smarting smarts
 smash smashed smashes smashing smear smeared smearing smears smell smelled smelling smells smelly
 smelt smelted smelting smelts smile smiled smiles smiling smirk smirked smirking smirks smite smites
 smith smiths smiting smock smocks smog smoke smoked smokes smoking smoky smooth smoother smoothest
-smote smug
+smote smug smut
 snack snacked snacking snacks snag snagged snagging snags snail snails snake snaked snakes snaking
 snap snapped snapping snappy snaps snare snared snares snaring snarl snarled snarling snarls sneak
 sneaked sneaking sneaks sneaky sneer sneered sneering sneers sneeze sneezed sneezes sneezing snide
 sniff sniffed sniffing sniffle sniffled sniffles sniffling sniffs snip snipe sniped snipes sniping
-snipped snipping snips snob snobs snoop snooped snooping snoops snooze snoozed snoozes snoozing
-snore snored snores snoring snort snorted snorting snorts snout snouts snow snowball snowballs
-snowbank snowbanks snowbound snowdrift snowdrifts snowdrop snowdrops snowed snowfall snowfalls
-snowflake snowflakes snowier snowiest snowing snowless snowman snowmen snows snowshoe snowshoes
-snowstorm snowstorms snowy snub snubbed snubbing snubs snug snuggle snuggled snuggles snuggling
+snipped snipping snips snit snits snob snobs snoop snooped snooping snoops snooze snoozed snoozes
+snoozing snore snored snores snoring snort snorted snorting snorts snot snout snouts snow snowball
+snowballs snowbank snowbanks snowbound snowdrift snowdrifts snowdrop snowdrops snowed snowfall
+snowfalls snowflake snowflakes snowier snowiest snowing snowless snowman snowmen snows snowshoe
+snowshoes snowstorm snowstorms snowy snub snubbed snubbing snubs snug snuggle snuggled snuggles
+snuggling
 soak soaked soaking soaks soap soaps soapy soar soared soaring soars sob sobbed sobbing sober sobs
 social sock socket sockets socks sod soda sodas sodden sods sofa sofas soft soften softened
 softening softens softer softest softly soggy soil soiled soiling soils sol solar sold solder
-soldered soldering solders soldier soldiers sole solely solemn soles solid solo solos solstice
-solstices solve solved solves solving some someone son sonar sonars sonata sonatas song songs sonic
-sonnet sonnets sons soon sooner soonest soot soothe soothed soothes soothing sooty sop sopped
-sopping sops sore sorely sorer sorest sorrel sorrels sorrow sorrows sorry sort sorted sorting sorts
-sought soul souls sound sounded sounding sounds soup soups sour source sources soured sourer sourest
-souring sours south sow sowed sowing sown sows soy
-spa space spaced spaces spacing spade spades span spanned spanning spans spar spare spared spares
-sparing spark sparked sparking sparkle sparkled sparkles sparkling sparks sparred sparring spars
-sparse spas spat spate spates spats spatter spattered spattering spatters spawn spawned spawning
-spawns speak speaking speaks spear speared spearing spears special speck specks sped speech speed
-speeding speeds speedy spell spelled spelling spells spelt spend spending spends spent sphere
-spheres spice spiced spices spicing spicy spider spiders spied spies spike spiked spikes spiking
-spiky spill spilled spilling spills spilt spin spine spines spinet spinets spinner spinners spinning
-spins spiny spiral spiraled spiraling spirals spire spires spirit spirits spit spite spits spitting
-splash splashed splashes splashing splat splice spliced splices splicing split splits splitting
-spoil spoiled spoiling spoils spoke spoken spokes sponge sponges spool spools spoon spooned spooning
-spoons spoor spoors spore spores sport sported sporting sports spot spotless spots spotted spotting
-spotty spout spouted spouting spouts sprain sprained spraining sprains sprang sprawl sprawled
-sprawling sprawls spray sprayed spraying sprays spread spreading spreads spree sprees sprig sprigs
-spring springing springs sprinkle sprinkled sprinkles sprinkling sprint sprinted sprinting sprints
-sprite sprites sprout sprouted sprouting sprouts spruce spruces sprung spry spun spur spurn spurned
-spurning spurns spurred spurring spurs spurt spurted spurting spurts spy spying
+soldered soldering solders soldier soldiers sole soled solely solemn soles solid soling solo solos
+sols solstice solstices solve solved solves solving some someone son sonar sonars sonata sonatas
+song songs sonic sonnet sonnets sons soon sooner soonest soot soothe soothed soothes soothing sooty
+sop sopped sopping sops sore sorely sorer sorest sorrel sorrels sorrow sorrows sorry sort sorted
+sorting sorts sot sought soul souls sound sounded sounding sounds soup soups sour source sources
+soured sourer sourest souring sours south sow sowed sowing sown sows soy
+spa space spaced spaces spacing spade spades spam span spanned spanning spans spar spare spared
+spares sparing spark sparked sparking sparkle sparkled sparkles sparkling sparks sparred sparring
+spars sparse spas spat spate spates spats spatter spattered spattering spatters spawn spawned
+spawning spawns speak speaking speaks spear speared spearing spears spec special speck specks specs
+sped speech speed speeding speeds speedy spell spelled spelling spells spelt spend spending spends
+spent spew spewed spewing spews sphere spheres spice spiced spices spicing spicy spider spiders
+spied spies spike spiked spikes spiking spiky spill spilled spilling spills spilt spin spine spines
+spinet spinets spinner spinners spinning spins spiny spiral spiraled spiraling spirals spire spires
+spirit spirits spit spite spits spitting splash splashed splashes splashing splat splice spliced
+splices splicing split splits splitting spoil spoiled spoiling spoils spoke spoken spokes sponge
+sponges spool spooled spooling spools spoon spooned spooning spoons spoor spoors spore spores sport
+sported sporting sports spot spotless spots spotted spotting spotty spout spouted spouting spouts
+sprain sprained spraining sprains sprang sprat sprats sprawl sprawled sprawling sprawls spray
+sprayed spraying sprays spread spreading spreads spree sprees sprig sprigs spring springing springs
+sprinkle sprinkled sprinkles sprinkling sprint sprinted sprinting sprints sprite sprites sprout
+sprouted sprouting sprouts spruce spruces sprung spry spud spun spur spurn spurned spurning spurns
+spurred spurring spurs spurt spurted spurting spurts spy spying
 squad squads squall squalls square squares squash squashed squashes squashing squat squats squatted
 squatting squeak squeaked squeaking squeaks squeal squealed squealing squeals squid squids squire
 squires squirrel squirrels
@@ -948,68 +1007,70 @@ stand standing stands stank stanza stanzas staple stapled staples stapling star 
 staring stark starker starkest starless starlight starlit starred starring starry stars start
 started starter starters starting startle startled startles startling starts starve starved starves
 starving stash stashed stashes stashing state stated stately states static stating station stationed
-stationing stations statue statues status stave staves stay stayed staying stays stead steadier
-steadiest steady steak steaks steal stealing steals steam steamed steamer steamers steaming steams
-steamy steed steeds steel steels steely steep steeped steepen steepened steepening steepens steeper
-steepest steeping steeple steeples steeps steer steered steering steers stein steins stellar stem
-stemmed stemming stems step stepped stepping steps stereo stereos sterile stern sterner sternest
-stew stewed stewing stews stick sticking sticks sticky sties stiff stiffen stiffened stiffening
-stiffens stiffer stiffest stile stiles still stiller stillest stilt stilts sting stinging stings
-stink stinking stinks stint stints stir stirred stirring stirs stitch stitched stitches stitching
-stoat stoats stock stocked stocking stockings stocks stoke stoked stokes stoking stole stolen stoles
-stomp stomped stomping stomps stone stones stony stood stool stools stoop stooped stooping stoops
-stop stopped stopping stops store stored stores stories storing stork storks storm stormed stormier
-stormiest storming storms stormy story stout stouter stoutest stove stoves stow strain strained
-straining strains strand stranded stranding strands strange stranger strangers strap strapped
-strapping straps straw straws stray strayed straying strays streak streaks stream streamed streamer
-streamers streaming streams street streets stress stressed stresses stressing stretch stretched
-stretches stretching strew strewed strewing strews strict stride strides striding strike strikes
-striking string stringing strings strip stripe striped stripes striping stripped stripping strips
-strive strives striving strode stroke stroked strokes stroking stroll strolled strolling strolls
-strong stronger strongest struck strum strummed strumming strums strung strut struts strutted
-strutting stub stubbed stubbing stubs stuck stud studded studding student students studied studies
-studio studios studs study studying stuff stuffed stuffing stuffs stumble stumbled stumbles
-stumbling stump stumped stumping stumps stun stung stunk stunned stunning stuns stunt stunted
-stunting stunts stupid sturdy stutter stuttered stuttering stutters sty style styled styles styling
+stationing stations statue statues status stave staved staves staving stay stayed staying stays
+stead steadier steadiest steady steak steaks steal stealing steals steam steamed steamer steamers
+steaming steams steamy steed steeds steel steels steely steep steeped steepen steepened steepening
+steepens steeper steepest steeping steeple steeples steeps steer steered steering steers stein
+steins stellar stem stemmed stemming stems step steppe stepped steppes stepping steps stereo stereos
+sterile stern sterner sternest stet stew stewed stewing stews stick sticking sticks sticky sties
+stiff stiffen stiffened stiffening stiffens stiffer stiffest stile stiles still stiller stillest
+stilt stilts sting stinging stings stink stinking stinks stint stints stir stirred stirring stirs
+stitch stitched stitches stitching stoat stoats stock stocked stocking stockings stocks stoic stoke
+stoked stokes stoking stole stolen stoles stomp stomped stomping stomps stone stoned stones stoning
+stony stood stool stools stoop stooped stooping stoops stop stopped stopping stops store stored
+stores stories storing stork storks storm stormed stormier stormiest storming storms stormy story
+stout stouter stoutest stove stoves stow strain strained straining strains strand stranded stranding
+strands strange stranger strangers strap strapped strapping straps straw straws stray strayed
+straying strays streak streaks stream streamed streamer streamers streaming streams street streets
+stress stressed stresses stressing stretch stretched stretches stretching strew strewed strewing
+strews strict stride strides striding strike strikes striking string stringing strings strip stripe
+striped stripes striping stripped stripping strips strive strives striving strode stroke stroked
+strokes stroking stroll strolled strolling strolls strong stronger strongest struck strum strummed
+strumming strums strung strut struts strutted strutting stub stubbed stubbing stubs stuck stud
+studded studding student students studied studies studio studios studs study studying stuff stuffed
+stuffing stuffs stumble stumbled stumbles stumbling stump stumped stumping stumps stun stung stunk
+stunned stunning stuns stunt stunted stunting stunts stupid sturdy stutter stuttered stuttering
+stutters sty stye styes style styled styles styling
 suave sub subs subtle succeed succeeded succeeding succeeds such sudden suds sue sued suede sues
 suet suffer suffered suffering suffers sugar sugars suggest suggested suggesting suggests suing suit
 suite suited suites suiting suits sulk sulked sulking sulks sulky sullen sultan sultans sum summed
-summer summers summing summit summits summon summoned summoning summons sums sun sundae sundaes sung
-sunk sunless sunlight sunlit sunned sunnier sunniest sunning sunny sunrise sunrises suns sunset
+summer summers summing summit summits summon summoned summoning summons sump sums sun sundae sundaes
+sung sunk sunless sunlight sunlit sunned sunnier sunniest sunning sunny sunrise sunrises suns sunset
 sunsets sunshine sup super supped supper suppers supping supple supplied supplies supply supplying
 support supported supporting supports suppose supposed supposes supposing sups sure surely surer
 surest surf surfed surfing surfs surge surged surges surging surly surpass surpassed surpasses
 surpassing surprise surprised surprises surprising sushi
-swab swabbed swabbing swabs swallow swallowed swallowing swallows swam swamp swamps swan swans swap
-swapped swapping swaps swarm swarmed swarming swarms swat swats swatted swatting sway swayed swaying
-sways swear swearing swears sweat sweater sweaters sweating sweats sweep sweeping sweeps sweet
-sweeten sweetened sweetening sweetens sweeter sweetest swell swelled swelling swells swept swerve
-swerved swerves swerving swift swim swimming swims swing swinging swings swipe swiped swipes swiping
-swirl swirled swirling swirls swish swished swishes swishing switch switches swoon swooned swooning
-swoons swoop swooped swooping swoops sword swords swore sworn swum swung
-symbol symbols symmetry syrup syrups system systems
+swab swabbed swabbing swabs swag swain swains swallow swallowed swallowing swallows swam swamp
+swamps swan swans swap swapped swapping swaps swarm swarmed swarming swarms swat swats swatted
+swatting sway swayed swaying sways swear swearing swears sweat sweater sweaters sweating sweats
+sweep sweeping sweeps sweet sweeten sweetened sweetening sweetens sweeter sweetest swell swelled
+swelling swells swept swerve swerved swerves swerving swift swig swim swimming swims swing swinging
+swings swipe swiped swipes swiping swirl swirled swirling swirls swish swished swishes swishing
+switch switches swoon swooned swooning swoons swoop swooped swooping swoops sword swords swore sworn
+swum swung
+symbol symbols symmetry sync synced syncing syncs syrup syrups system systems
 tab tabby table tables tablet tablets taboo tabs tacit tack tacked tacking tackle tackled tackles
 tackling tacks tacky taco tacos tact tad taffy tag tagged tagging tags taiga tail tailed tailing
 tailor tailored tailoring tailors tails taint tainted tainting taints take taken taker takers takes
-taking tale talent talents tales talk talked talking talks tall taller tallest tallied tallies tally
-tallying talon talons tame tamed tamer tames tamest taming tamper tampered tampering tampers tan
-tandem tandems tang tangle tangled tangles tangling tangy tank tanks tanned tanning tans tap tape
-taped taper tapered tapering tapers tapes taping tapir tapirs tapped tapping taps tar tardy target
-targets tarn tarns tarot tarots tarp tarps tarred tarried tarries tarring tarry tarrying tars tart
-tartan tartans tarter tartest task tasks tassel tassels taste tasted taster tasters tastes tastier
-tastiest tasting tasty tat tats tatter tattered tattering tatters tattle tattled tattles tattling
-tattoo tattoos tatty taunt taunted taunting taunts taupe taut tauter tautest tavern taverns tawny
-tax taxed taxes taxi taxing taxis
+taking talc tale talent talents tales talk talked talking talks tall taller tallest tallied tallies
+tally tallying talon talons tam tame tamed tamer tamers tames tamest taming tamp tamped tamper
+tampered tampering tampers tamping tamps tan tandem tandems tang tangle tangled tangles tangling
+tangy tank tanks tanned tanning tans tao tap tape taped taper tapered tapering tapers tapes taping
+tapir tapirs tapped tapping taps tar tardy tare target targets tarn tarns tarot tarots tarp tarps
+tarred tarried tarries tarring tarry tarrying tars tart tartan tartans tarter tartest task tasks
+tassel tassels taste tasted taster tasters tastes tastier tastiest tasting tasty tat tats tatter
+tattered tattering tatters tattle tattled tattles tattling tattoo tattoos tatty taunt taunted
+taunting taunts taupe taut tauter tautest tavern taverns tawny tax taxed taxes taxi taxing taxis
 tea teach teacher teachers teaches teaching teak teal teals team teamed teaming teams teapot teapots
-tear tearing tears teary teas tease teased teaser teasers teases teasing teaspoon teaspoons teddies
-teddy tee teed teeing teem teemed teeming teems teen teenier teeniest teens teeny tees teeter
-teetered teetering teeters teeth teethe teethed teethes teething tell telling tells temper tempered
-tempering tempers tempest tempests temple temples tempo tempos tempt tempted tempting tempts ten
-tenant tenants tend tended tender tendered tendering tenders tending tendon tendons tends tenet
-tenets tennis tenor tenors tens tense tensed tenser tenses tensest tensing tent tenth tenths tents
-tepee tepees tepid term terms tern terns terrace terraces terrier terriers terror terrors terse
-terser tersest test tested tester testers testing tests testy tether tethered tethering tethers text
-texted texting texts
+tear tearing tears teary teas tease teased teaser teasers teases teasing teaspoon teaspoons teat
+teats tech teddies teddy tee teed teeing teem teemed teeming teems teen teenier teeniest teens teeny
+tees teeter teetered teetering teeters teeth teethe teethed teethes teething tell telling tells temp
+temper tempered tempering tempers tempest tempests temple temples tempo tempos tempt tempted
+tempting tempts ten tenant tenants tend tended tender tendered tendering tenders tending tendon
+tendons tends tenet tenets tennis tenor tenors tens tense tensed tenser tenses tensest tensing tent
+tented tenth tenths tenting tents tepee tepees tepid term terms tern terns terrace terraces terrier
+terriers terror terrors terse terser tersest test tested tester testers testing tests testy tether
+tethered tethering tethers tetra text texted texting texts texture textures
 than thank thanked thanking thanks that thaw thawed thawing thaws the theater theaters thee theft
 their theirs them theme themes then theories theory there these theses thesis theta they thick
 thicker thickest thief thigh thighs thimble thimbles thin thine thing things think thinking thinks
@@ -1020,25 +1081,27 @@ thrives thriving throat throats throb throbbed throbbing throbs throne thrones t
 throwing thrown throws thud thudded thudding thuds thumb thumbs thump thumped thumping thumps
 thunder thus thy thyme
 tiara tiaras tic tick ticked ticket tickets ticking tickle tickled tickles tickling ticks tics tidal
-tide tides tidied tidier tidies tidiest tidy tidying tie tied tier tiers ties tiger tigers tight
-tighten tightened tightening tightens tighter tightest tile tiled tiles tiling tilt tilted tilting
-tilts timber timbers time timed timeless timely timer timers times timid timing tin tinder tine
-tines tinge tinged tinges tinging tingle tingled tingles tingling tinier tiniest tinker tinkered
-tinkering tinkers tinkle tinkled tinkles tinkling tinned tinning tins tinsel tint tinted tinting
-tints tiny tip tipped tipping tips tipsy tiptoe tiptoed tiptoeing tiptoes tire tired tireless tires
-tiring tissue tissues titan titans title titled titles titling titter tittered tittering titters
+tide tides tidied tidier tidies tidiest tidy tidying tie tied tier tiered tiering tiers ties tiff
+tiger tigers tight tighten tightened tightening tightens tighter tightest tilde tildes tile tiled
+tiles tiling till tilled tilling tills tilt tilted tilting tilts timber timbers time timed timeless
+timely timer timers times timid timing tin tinder tine tines ting tinge tinged tinges tinging tingle
+tingled tingles tingling tinier tiniest tinker tinkered tinkering tinkers tinkle tinkled tinkles
+tinkling tinned tinning tins tinsel tint tinted tinting tints tiny tip tipped tipping tips tipsy
+tiptoe tiptoed tiptoeing tiptoes tire tired tireless tires tiring tis tissue tissues titan titans
+tithe tithed tithes tithing title titled titles titling titter tittered tittering titters tittle
+tittles
 toad toads toast toasted toaster toasters toastier toastiest toasting toasts toasty toboggan
 toboggans today toddle toddled toddler toddlers toddles toddling toe toes toffee toffees tofu tog
-toga togas together togs toil toiled toilet toilets toiling toils token tokens told tolerate
+toga togas together togs toil toile toiled toilet toilets toiling toils token tokens told tolerate
 tolerated tolerates tolerating toll tolled tolling tolls tomato tomatoes tomb tombs tome tomes
-tomorrow ton tone toned toner toners tones tongs tongue tongues tonic tonics tonight toning tonne
-tonnes tons too took tool tools toot tooted tooth toothless tooting toots top topaz topic topics
-topped topping topple toppled topples toppling tops tor torch torches tore torn tornado tornadoes
-tornados torrent torrents tors torso torsos tort torte tortes tortoise tortoises toss tossed tosses
-tossing tot total totaled totaling totals tote toted totem totems totes toting tots totter tottered
-tottering totters touch touched touches touching tough tougher toughest tour toured touring tours
-tout touted touting touts tow toward towed towel towels tower towered towering towers towing town
-towns tows toxic toy toyed toying toys
+tomorrow ton tonal tone toned toner toners tones tongs tongue tongues tonic tonics tonight toning
+tonne tonnes tons too took tool tooled tooling tools toon toot tooted tooth toothless tooting tootle
+tootled tootles tootling toots top topaz topic topics topped topping topple toppled topples toppling
+tops tor torch torches tore torn tornado tornadoes tornados torrent torrents tors torso torsos tort
+torte tortes tortoise tortoises torts toss tossed tosses tossing tot total totaled totaling totals
+tote toted totem totems totes toting tots totter tottered tottering totters touch touched touches
+touching tough tougher toughest tour toured touring tours tout touted touting touts tow toward towed
+towel towels tower towered towering towers towing town towns tows toxic toy toyed toying toys
 trace traced traces tracing track tracked tracking tracks tract tractor tractors tracts trade traded
 trader traders trades trading trail trailed trailer trailers trailing trails train trained trainer
 trainers training trains trait traits tram tramp tramped tramping tramps trams trance trances trap
@@ -1046,55 +1109,60 @@ trapped trapping traps trash travel traveled traveling travels trawl trawled tra
 trays tread treading treads treasure treasured treasures treasuring treat treated treating treats
 treaty treble trebled trebles trebling tree treeless trees treetop treetops trek trekked trekking
 treks trellis trellises tremble trembled trembles trembling tremor tremors trend trended trending
-trends trendy trestle trestles triad triads trial trials tribe tribes trick tricked tricking trickle
-trickled trickles trickling tricks tricky tried tries trifle trifles trill trilled trilling trills
-trim trimmed trimming trims trinket trinkets trio trios trip triple tripled triples tripling tripped
-tripping trips trite trod troll trolls troop trooped trooping troops trope tropes trot trots trotted
-trotting trout trouts trove troves trowel trowels truce truces truck trucks trudge trudged trudges
-trudging true truer truest truly trumpet trumpets trunk trunks trust trusted trusting trusts trusty
-truth truths try trying
+trends trendy tress tresses trestle trestles trey treys triad triads trial trials tribe tribes trick
+tricked tricking trickle trickled trickles trickling tricks tricky tried tries trifle trifles trig
+trill trilled trilling trills trim trimmed trimming trims trine trines trinket trinkets trio trios
+trip triple tripled triples tripling tripped tripping trips trite trod troll trolls troop trooped
+trooping troops trope tropes trot trots trotted trotting trounce trounced trounces trouncing trout
+trouts trove troves trowel trowels truce truces truck trucks trudge trudged trudges trudging true
+truer truest truly trumpet trumpets trunk trunks truss trussed trusses trussing trust trusted
+trustee trustees trusting trusts trusty truth truths try trying
 tsar tsars
 tub tuba tubas tube tuber tubers tubes tubs tuck tucked tucking tucks tuft tufts tug tugged tugging
 tugs tulip tulips tumble tumbled tumbles tumbling tummies tummy tuna tunas tundra tune tuned tuner
 tuners tunes tunic tunics tuning tunnel tunneled tunneling tunnels turf turkey turkeys turn turned
 turning turnip turnips turns turret turrets turtle turtles tusk tusks tussle tussled tussles
-tussling tut tutor tutored tutoring tutors tutu tutus
-twang twanged twanging twangs tweak tweaked tweaking tweaks tweed tweeds tweet tweeted tweeting
+tussling tut tutee tutees tutor tutored tutoring tutors tutu tutus tux
+twang twanged twanging twangs tweak tweaked tweaking tweaks twee tweed tweeds tweet tweeted tweeting
 tweets twelve twenty twice twig twigs twin twine twined twines twining twinkle twinkled twinkles
-twinkling twins twirl twirled twirling twirls twist twisted twisting twists twitch twitched twitches
-twitching twitter twittered twittering twitters two twos
-tying type typed types typing tyre tyres
+twinkling twins twirl twirled twirling twirls twist twisted twisting twists twit twitch twitched
+twitches twitching twitter twittered twittering twitters two twos
+tying tyke tykes type typed types typing tyre tyres tyro tyros
 udder udders
-uglier ugliest ugly
-ultra
+ugh uglier ugliest ugly
+ulna ultra
+ump
 unable uncle uncles uncut under undid undo undone undue unease uneasy uneven unfair unfit unfold
 unfolded unfolding unfolds unfurl unfurled unfurling unfurls unified unifies unify unifying union
-unions unique unit unite united unites uniting units unkind unless unlike unlit unload unloaded
-unloading unloads unlock unlocked unlocking unlocks unmet unpack unpacked unpacking unpacks unread
-unreal unreel unreeled unreeling unreels unrest unripe unroll unrolled unrolling unrolls unsafe
-unsaid unseal unsealed unsealing unseals unseat unseated unseating unseats unseen unsent unset
-unsure untidy untie untied unties until unto untold untrue unused unveil unveiled unveiling unveils
-unwell unwise unwrap unwrapped unwrapping unwraps
-uphill upon upper upset upsets upsetting upward
-urban urge urged urgent urges urging urn urns
-usage use used useful useless user users uses usher ushered ushering ushers using usual
+unions unique unit unite united unites uniting units unkind unknown unless unlike unlit unload
+unloaded unloading unloads unlock unlocked unlocking unlocks unmet unpack unpacked unpacking unpacks
+unread unreal unreel unreeled unreeling unreels unrest unripe unroll unrolled unrolling unrolls
+unsafe unsaid unseal unsealed unsealing unseals unseat unseated unseating unseats unseen unsent
+unset unsure untidy untie untied unties until unto untold untrue unused unusual unveil unveiled
+unveiling unveils unwell unwise unwrap unwrapped unwrapping unwraps
+update updated updates updating uphill upload uploaded uploading uploads upon upper upset upsets
+upsetting upward
+urban urea urge urged urgent urges urging urn urns
+usage use used useful useless user users uses usher ushered ushering ushers using usual usually
 utmost utter uttered uttering utters
 vague vain vainer vainest vale vales valet valets valid valley valleys valor value valued values
-valuing valve valves van vane vanes vanish vanished vanishes vanishing vanity vans vapor varied
+valuing valve valves vamp van vane vanes vanish vanished vanishes vanishing vanity vans vapor varied
 varies various vary varying vase vases vast vaster vastest vat vats vault vaulted vaulting vaults
-veal veer veered veering veers veil veiled veiling veils vein veins velvet vendor vendors venom vent
-vented venting vents venue venues verb verbal verbs verge verges verse verses versus very vessel
-vessels vest vests vet veto vets vetted vetting vex vexed vexes vexing
-via vial vials vice vices video videos vie view viewed viewing views vigil vigils vigor vile viler
-vilest villa village villages villas vim vine vines vinyl viola violas violet violets violin violins
-viper vipers virus viruses visa vise vises visit visited visiting visitor visitors visits visor
-visors vista vistas vital vivid
+veal veer veered veering veers veg veil veiled veiling veils vein veins velvet vend vendor vendors
+venom vent vented venting vents venue venues verb verbal verbs verge verges verified verifies verify
+verifying verse verses version versions versus very vessel vessels vest vests vet veto vets vetted
+vetting vex vexed vexes vexing
+via vial vials vibe vice vices video videos vie vied vies view viewed viewing views vigil vigils
+vigor vile viler vilest villa village villages villas vim vine vines vinyl viol viola violas violet
+violets violin violins viper vipers virus viruses visa vise vises visit visited visiting visitor
+visitors visits visor visors vista vistas vital vivid
 vocal voice voiced voices voicing void voids vole voles volley volleys volt volts volume volumes
-vote voted voter voters votes voting vow vowed vowel vowels vowing vows voyage voyages
+vote voted voter voters votes voting vouch vouched vouches vouching vow vowed vowel vowels vowing
+vows voyage voyages
 wacky wad waddle waddled waddles waddling wade waded wader waders wades wading wads wafer wafers
 waffle waffles waft wafted wafting wafts wag wage waged wager wagered wagering wagers wages wagged
-wagging waggle waggled waggles waggling waging wagon wagons wags wail wailed wailing wails waist
-waists wait waited waiter waiters waiting waits waive waived waives waiving wake waken wakened
+wagging waggle waggled waggles waggling waging wagon wagons wags waif wail wailed wailing wails
+waist waists wait waited waiter waiters waiting waits waive waived waives waiving wake waken wakened
 wakening wakens wakes waking walk walked walker walkers walking walks wall walled wallet wallets
 walling wallow wallowed wallowing wallows walls walnut walnuts walrus walruses waltz waltzed waltzes
 waltzing wan wand wander wandered wandering wanders wands wane waned wanes waning want wanted
@@ -1104,47 +1172,47 @@ warp warped warping warps warren warrens warrior warriors wars wart warts wary w
 washer washers washes washing wasp wasps waste wasted wastes wasting watch watched watches watching
 water watered watering waters watery wave waved waver wavered wavering wavers waves wavier waviest
 waving wavy wax waxed waxes waxing way ways
-weak weaken weakened weakening weakens weaker weakest wealth wean weaned weaning weans wear wearier
-weariest wearing wears weary weasel weasels weather weathered weathering weathers weave weaved
-weaver weavers weaves weaving web webs wed wedded wedding wedge wedged wedges wedging weds wee weed
-weeded weeding weeds weedy week weekend weekends weekly weeks weep weeping weeps weigh weighed
-weighing weighs weight weights weir weird weirder weirdest weirs welcome welcomed welcomes welcoming
-weld welded welding welds well wells went wept were west western wet wetness wets wetted wetter
-wettest wetting
+weak weaken weakened weakening weakens weaker weakest weal weals wealth wean weaned weaning weans
+wear wearier weariest wearing wears weary weasel weasels weather weathered weathering weathers weave
+weaved weaver weavers weaves weaving web webs wed wedded wedding wedge wedged wedges wedging weds
+wee weed weeded weeding weeds weedy week weekend weekends weekly weeks weep weeping weeps weft wefts
+weigh weighed weighing weighs weight weights weir weird weirder weirdest weirs welcome welcomed
+welcomes welcoming weld welded welding welds well wells welt welter weltered weltering welters wen
+wend wended wending wends went wept were west western wet wetness wets wetted wetter wettest wetting
 whale whales wharf what wheat wheel wheeled wheeling wheels wheeze wheezed wheezes wheezing when
-where whether whew whey which whiff whiffs while whim whims whine whined whines whining whip whipped
-whipping whips whir whirl whirled whirling whirls whirred whirring whirs whisk whisked whisking
-whisks whisper whispered whispering whispers whistle whistled whistles whistling white whiten
-whitened whitening whitens whiter whitest whittle whittled whittles whittling whiz who whoa whole
-wholly whom whose why
-wick wicked wicks wide widen widened widening widens wider widest widow widows wield wielded
-wielding wields wife wig wiggle wiggled wiggles wiggling wigs wild wilder wilderness wildest wildly
-wilier wiliest will willed willing willow willows wills wilt wilted wilting wilts wily win wince
-winced winces winch winched winches winching wincing wind windier windiest winding windless window
-windows winds windy wine wines wing winged winging wings wink winked winking winks winner winners
-winning winnow winnowed winnowing winnows wins winter wintered wintering winters wintertime wintry
-wipe wiped wiper wipers wipes wiping wire wired wires wiring wiry wisdom wise wisely wiser wisest
-wish wished wishes wishing wisp wisps wispy wit witch witches with wither withered withering withers
-within without witness witnessed witnesses witnessing wits wittier wittiest witty wives wizard
-wizards
-wobble wobbled wobbles wobbling woe woes wok woke woken woks wolf wolves woman women won wonder
-wondered wondering wonders wont woo wood wooden woodland woodlands woods woody wooed woof wooing
-wool woolen woolly wools woos word worded wording words wordy wore work worked worker workers
-working works world worlds worm worms worn worried worries worry worrying worse worsen worsened
-worsening worsens worst worth worthy would wound wounded wounding wounds wove woven wow wowed wowing
-wows
+where whet whether whew whey which whiff whiffs while whim whims whine whined whines whining whip
+whipped whipping whips whir whirl whirled whirling whirls whirred whirring whirs whisk whisked
+whisking whisks whisper whispered whispering whispers whistle whistled whistles whistling whit white
+whiten whitened whitening whitens whiter whitest whittle whittled whittles whittling whiz who whoa
+whoever whole wholly whom whose why
+wick wicked wicks wide widen widened widening widens wider widest widow widows width widths wield
+wielded wielding wields wife wig wiggle wiggled wiggles wiggling wigs wild wilder wilderness wildest
+wildly wilier wiliest will willed willing willow willows wills wilt wilted wilting wilts wily wimp
+win wince winced winces winch winched winches winching wincing wind windier windiest winding
+windless window windows winds windy wine wines wing winged winging wings wink winked winking winkle
+winkled winkles winkling winks winner winners winning winnow winnowed winnowing winnows wins winter
+wintered wintering winters wintertime wintry wipe wiped wiper wipers wipes wiping wire wired wires
+wiring wiry wisdom wise wisely wiser wisest wish wished wishes wishing wisp wisps wispy wit witch
+witches with wither withered withering withers within without witness witnessed witnesses witnessing
+wits wittier wittiest witty wives wiz wizard wizards
+wobble wobbled wobbles wobbling woe woes wok woke woken woks wold wolds wolf wolves woman women won
+wonder wondered wondering wonders wont woo wood wooden woodland woodlands woods woody wooed woof
+wooing wool woolen woolly wools woos woozy word worded wording words wordy wore work worked worker
+workers working works world worlds worm worms worn worried worries worry worrying worse worsen
+worsened worsening worsens worst worth worthy would wound wounded wounding wounds wove woven wow
+wowed wowing wows
 wrap wrapped wrapping wraps wrath wreath wreaths wreck wrecked wrecking wrecks wren wrens wrest
 wrested wresting wrestle wrestled wrestles wrestling wrests wring wringing wrings wrist wrists writ
 write writer writers writes writing written wrong wrongs wrote wrung wry
 yacht yachts yak yaks yam yams yank yanked yanking yanks yap yapped yapping yaps yard yards yarn
-yarns yawn yawned yawning yawns
+yarns yawl yawls yawn yawned yawning yawns yay
 yea yeah year yearly yearn yearned yearning yearns years yeast yeasts yell yelled yelling yellow
-yellows yells yelp yelped yelping yelps yen yes yet yeti yetis yew yews
-yield yielded yielding yields yin
-yodel yodeled yodeling yodels yoga yoke yokes yolk yolks yon yonder yore you young younger youngest
-your yours youth youths
-yule yuletide yum yummy
-zany zap zapped zapping zaps
-zeal zebra zebras zero zeros zest zests zesty
-zigzag zinc zip zipped zipper zippers zipping zips
+yellows yells yelp yelped yelping yelps yen yep yes yet yeti yetis yew yews
+yield yielded yielding yields yin yip
+yodel yodeled yodeling yodels yoga yogi yoke yoked yokes yoking yolk yolks yon yonder yore you young
+younger youngest your yours youth youths yowl
+yuck yuk yule yuletide yum yummy yurt yurts
+zag zany zap zapped zapping zaps
+zeal zebra zebras zed zee zen zero zeros zest zests zesty zeta
+zig zigzag zinc zing zip zipped zipper zippers zipping zips zit
 zone zoned zones zoning zoo zoom zoomed zooming zooms zoos
