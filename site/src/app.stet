@@ -38,6 +38,13 @@ fn type_on_paper(event: KeyEvent) {
   if game.stage == :unfolded { hunt.press_key(event.key) }
 }
 
+// On a phone, the button that leads on can be far below the drawing.
+task show_top {
+  restart on game.stage
+
+  Window.scroll("html", 0, 0)
+}
+
 view Page() {
   <div class="page dark" on.keydown={press_key(event)}>
     <header>

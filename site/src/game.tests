@@ -24,6 +24,7 @@ test "undo and redo have their usual keys, and stop at each end" {
   type_words(tab, "snow")
   for _ in 0..2 { tab.press("ctrl+z") }
   expect shown(tab, "#found") == "0 of 52 found" and tab.is_disabled("Undo")
+  expect shown(tab, "#remark") == "Drag across a word, tap its letters in turn, or type it."
   tab.press("ctrl+shift+z")
   expect shown(tab, ".words b") == "SNOW" and tab.is_disabled("Redo")
 }

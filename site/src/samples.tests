@@ -1,5 +1,6 @@
 import ./hints
 import ./paper { Paper }
+import ./score { Score }
 import ./search
 import ./snowflake { Snowflake }
 
@@ -13,3 +14,10 @@ test "each sample hides plenty of words, and its first hint makes a whole snowfl
 }
 
 expect after(Wedge(samples[samples.size - 1])) == first() and after(Wedge()) == first()
+
+test "the top rank can be reached on each sample" {
+  letters = Wedge(samples[each(0..samples.size)])
+  var paper = Paper(letters)
+  for _, trails in search.hidden_words(letters) { paper.trace(trails[0]) }
+  expect score.rank(Score(paper).total()) == "Blizzard"
+}

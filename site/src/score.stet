@@ -37,7 +37,7 @@ pub fn Score.total(self) -> Int { @for_words + @for_reach }
 pub table rank(total: Int) -> Str {
   0..=24    => "First frost"
   25..=59   => "Flurry"
-  60..=119  => "Snowfall"
-  120..=199 => "Deep drift"
+  60..=99   => "Snowfall"
+  100..=149 => "Deep drift"
   else      => "Blizzard"
 }

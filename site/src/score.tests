@@ -6,7 +6,7 @@ expect Score(paper_with([])).total() == 0
 expect Score(paper_with([snow()])) == Score { for_words: 2, for_reach: 0 }
 expect Score(paper_with([flake()])) == Score { for_words: 4, for_reach: 20 }
 expect Score(paper_with([snow(), flake(), area()])).total() == 2 + 4 + 4 + 40
-expect rank(24) == "First frost" and rank(25) == "Flurry" and rank(200) == "Blizzard"
+expect rank(24) == "First frost" and rank(25) == "Flurry" and rank(150) == "Blizzard"
 
 test "longer words score more" {
   spine = List.filled_by(9, slot => sheet.wedge_cell(slot))

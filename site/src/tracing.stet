@@ -11,7 +11,9 @@ import ./wedge { Letter }
 import ./word_list
 
 pub type Tone = calm | glad | sorry
-pub data Remark { text: Text = "", tone: Tone = :calm }
+
+// `praised` is the found word that the remark is about, if there is one.
+pub data Remark { text: Text = "", tone: Tone = :calm, praised: Text? = none }
 
 // This is the pointer that's tracing. Any other finger is ignored until it lifts.
 data Hold { pointer: Int, at: Point }
@@ -41,6 +43,12 @@ pub live spelled = game.letters.read_along(@trail.cells) else ""
 
 pub live is_new_word =
   @stray.is_empty() and word_list.has(@spelled) and not game.current.has_found(@spelled)
+
+task withdraw_praise {
+  run while @remark.praised is some(word) and not game.current.has_found(word)
+
+  @remark = Remark {}
+}
 
 pub fn clear() {
   @stroke = Gesture {}
@@ -113,6 +121,7 @@ fn praise(word: Word) -> Remark {
   Remark {
     text: "{word.text.upper_ascii()} scores {score.word_points(word.trail)}{detail}.",
     tone: :glad,
+    praised: word.text,
   }
 }
 
