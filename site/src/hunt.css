@@ -6,6 +6,7 @@
   place-content: center;
   gap: 0 0.75rem;
   width: 100%;
+  min-width: 0;
   height: 3.9rem;
 }
 

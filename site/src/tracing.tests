@@ -115,3 +115,29 @@ test "a hint doesn't outlast its letters" {
   expect tab.count(css(".hinted")) == 0
   expect shown(tab, "#remark") == "There are no more words on this sheet."
 }
+
+test "a drag that ends off the sheet still ends" {
+  tab = open_unfolded()
+  start_drag(tab, [at(0, -5), at(0, -7)])
+  tab.point_at(css("#sheet"), 300.0, -242.0)
+  tab.pointer_up()
+  playing.point_at(tab, at(0, 0))
+  expect shown(tab, ".words b") == "WON" and shown(tab, "#spelled") == ""
+}
+
+test "Escape abandons a drag" {
+  tab = open_unfolded()
+  start_drag(tab, snow().cells)
+  tab.press("escape")
+  playing.point_at(tab, at(0, 0))
+  tab.pointer_up()
+  expect shown(tab, "#found") == "0 of 52 found" and shown(tab, "#spelled") == ""
+}
+
+test "each letter is drawn on its own cell" {
+  tab = open_unfolded()
+  spine = tab.texts(css("#sheet text[x='0']")).sorted().join("")
+  expect spine == "AAEFFKKLLNNOOSSWW"
+  expect shown(tab, "#sheet text[x='-240']") == "S | S"
+  expect shown(tab, "#sheet text[x='60'][y='0']") == "R"
+}
