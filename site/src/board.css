@@ -35,3 +35,8 @@
 }
 
 @keyframes settle { from { fill: var(--frost) } }
+
+/* The paper is pale while it unfolds, so its letters have to be dark. */
+#sheet :global(.capital) { animation: settle-letter 0.7s 1s backwards }
+
+@keyframes settle-letter { from { fill: var(--ink) } }
