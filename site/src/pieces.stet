@@ -18,6 +18,8 @@ fn first_piece(cells: [Cell]) -> List<Cell> {
     for at, cell in cells {
       invariant done < piece.size and piece[done] == from
       invariant has_neighbors_of_first(done, piece, cells)
+
+      // So when this loop ends, the piece has all the neighbors of one more of its cells.
       invariant every seen in cells[..at] {
         if from.touches(seen) { piece.has(seen) }
       }

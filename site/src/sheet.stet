@@ -45,10 +45,6 @@ pub fn list_cells() -> List<Cell> {
 
   var found = List<Cell>()
   for q in -radius..=radius {
-    invariant every done: Cell {
-      if done.q < q { found.has(done) }
-    }
-
     for r in -radius..=radius {
       invariant every done: Cell {
         if done.q < q or (done.q == q and done.r < r) { found.has(done) }
