@@ -1,4 +1,4 @@
-import ./helpers { flake, paper_with, snow }
+import ./helpers { flake, lee, paper_with, snow }
 
 fn shapes(path: Str) -> Int { path.bytes.count(command => command == 'M') }
 
@@ -16,4 +16,8 @@ test "nothing joins separate pieces" {
   lace = Lace(paper_with([snow()]))
   expect shapes(lace.ribs) == 18 and lace.threads == ""
   expect lace.ribs.contains("M0.0 -277.1L0.0 -242.5")
+}
+
+test "a word that leaves the spine has ribs on both sides of each point" {
+  expect shapes(Lace(paper_with([lee()])).ribs) == 2 * 12
 }

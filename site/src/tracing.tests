@@ -141,3 +141,12 @@ test "each letter is drawn on its own cell" {
   expect shown(tab, "#sheet text[x='-240']") == "S | S"
   expect shown(tab, "#sheet text[x='60'][y='0']") == "R"
 }
+
+test "a drag that the browser cancels keeps no word" {
+  tab = open_unfolded()
+  tab.finger_down(css("#sheet"), 0.0, -277.0)
+  tab.finger_move(css("#sheet"), 0.0, -173.0)
+  expect shown(tab, "#spelled") == "SNOW"
+  tab.cancel_touch()
+  expect shown(tab, "#found") == "0 of 52 found" and shown(tab, "#spelled") == ""
+}
