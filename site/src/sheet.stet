@@ -66,6 +66,8 @@ pub fn Cell.ring(self) -> Int {
 }
 
 pub fn Cell.touches(self, other: Cell) -> Bool {
+  claim result == directions.has((other.q - @q, other.r - @r))
+
   across = other.q - @q
   down = other.r - @r
   across.abs() + down.abs() + (across + down).abs() == 2
@@ -75,6 +77,8 @@ pub fn Cell.touches(self, other: Cell) -> Bool {
 pub const directions = [(0, -1), (1, -1), (1, 0), (0, 1), (-1, 1), (-1, 0)]
 
 pub fn Cell.neighbors(self) -> List<Cell> {
+  claim every other: Cell { result.has(other) == @touches(other) }
+
   directions.filter_map(((across, down)) => cell_at(@q + across, @r + down))
 }
 

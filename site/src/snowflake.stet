@@ -1,6 +1,6 @@
 // What's left of the paper when everything that no word touches has been snipped away.
 import ./paper { Paper }
-import ./pieces
+import ./pieces { are_the_pieces, falls_apart }
 import ./sheet { Cell, are_copies }
 
 pub type Snowflake { pub readonly cells: List<Cell> }
@@ -29,9 +29,18 @@ fn is_touched(cell: Cell, paper: Paper) -> Bool {
   paper.words.any(word => word.trail.cells.any(traced => traced.slot() == slot))
 }
 
-pub fn Snowflake.is_whole(self) -> Bool { pieces.is_whole(@cells) }
+pub fn Snowflake.is_whole(self) -> Bool {
+  claim result == not falls_apart(@cells)
 
-pub fn Snowflake.pieces(self) -> List<List<Cell>> { pieces.split(@cells) }
+  pieces.is_whole(@cells)
+}
+
+pub fn Snowflake.pieces(self) -> List<List<Cell>> {
+  claim are_the_pieces(result, @cells)
+  claim (result.size > 1) == falls_apart(@cells)
+
+  pieces.split(@cells)
+}
 
 // How many steps its farthest cell is from the middle.
 pub fn Snowflake.reach(self) -> Int {
@@ -47,6 +56,41 @@ pub fn Snowflake.reach(self) -> Int {
 
 // The cells that aren't on the main piece. If several pieces tie for largest, there's no main one.
 pub fn Snowflake.loose_cells(self) -> List<Cell> {
-  all = @pieces()
-  all.filter(piece => all.count(other => other.size >= piece.size) > 1).flat_map(piece => piece)
+  claim result.is_empty() == not falls_apart(@cells)
+  claim every cell: Cell {
+    result.has(cell) == any i, piece in @pieces() { piece.has(cell) and has_rival(i, @pieces()) }
+  }
+
+  all_but_largest(@pieces())
+}
+
+fn all_but_largest(all: [List<Cell>]) -> List<Cell> {
+  proved require every piece in all { piece.size > 0 }
+  claim result.is_empty() == (all.size <= 1)
+  claim every cell: Cell {
+    result.has(cell) == any i, piece in all { piece.has(cell) and has_rival(i, all) }
+  }
+
+  var loose = List<Cell>()
+  for at, piece in all {
+    invariant every cell: Cell {
+      loose.has(cell) == any i in 0..at { all[i].has(cell) and has_rival(i, all) }
+    }
+
+    if all.count(other => other.size >= piece.size) > 1 { loose.extend(piece) }
+  }
+
+  // Of any two pieces, the smaller is loose.
+  prove if all.size > 1 {
+    loose.has(all[if all[0].size <= all[1].size { 0 } else { 1 }][0])
+  }
+
+  loose
+}
+
+// Some other piece is at least as large as this one.
+spec fn has_rival(position: Int, all: [[Cell]]) -> Bool {
+  require 0 <= position < all.size
+
+  any i, other in all { i != position and other.size >= all[position].size }
 }

@@ -21,3 +21,11 @@ test "a wreath is whole without the middle" {
   expect not snowflake.cells.has(sheet.middle)
   expect snowflake.cells.size == 24 and snowflake.is_whole() and snowflake.reach() == 3
 }
+
+test "the largest piece isn't loose, unless another is as large" {
+  tips = Snowflake(paper_with([snow()]))
+  expect Set.of(tips.loose_cells()) == Set.of(tips.cells)
+  expect Set.of(Snowflake(paper_with([snow(), area()])).loose_cells()) == Set.of(tips.cells)
+  expect Snowflake(paper_with([area()])).loose_cells().is_empty()
+  expect Snowflake(paper_with([])).loose_cells().is_empty()
+}
