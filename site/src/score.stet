@@ -1,7 +1,9 @@
 // What a snowflake is worth.
 import ./paper { Paper }
+import ./pieces { falls_apart }
 import ./snowflake { Snowflake }
-import ./trail { Trail }
+import ./trail { Trail, echo_count }
+import ./word_list
 
 pub const points_per_echo = 2
 pub const points_per_ring = 5
@@ -15,16 +17,36 @@ table points_for_length(letters: Int) -> Int {
   else  => 16
 }
 
+// These are README.md's figures, written out again so that a slip in the code can't change both.
+spec fn worth(trail: Trail) -> Int {
+  [1, 2, 4, 7, 11, 16][min(max(trail.cells.size, 3), 8) - 3] + 2 * echo_count(trail.cells)
+}
+
 pub fn word_points(trail: Trail) -> Int {
+  claim result == worth(trail)
+
   points_for_length(trail.cells.size) + points_per_echo * trail.echoes()
 }
 
-pub fn reach_points(snowflake: Snowflake) -> Int { points_per_ring * snowflake.reach() }
+pub fn reach_points(snowflake: Snowflake) -> Int {
+  claim result == 5 * snowflake.reach()
+
+  points_per_ring * snowflake.reach()
+}
 
 pub data Score { for_words: Int, for_reach: Int }
 
 // Loose scraps don't reach anywhere, so only a snowflake that's in one piece scores for that.
 pub fn Score.new(paper: Paper) -> Score {
+  spec flake = Snowflake(paper)
+  spec word_total = paper.words.sum(word => worth(word.trail))
+  spec reach_total = if falls_apart(flake.cells) { 0 } else { 5 * flake.reach() }
+  claim result.for_words == word_total and result.for_reach == reach_total
+  claim result.total() == word_total + reach_total
+
+  // Each word is worth finding, and no snowflake reaches beyond the sheet.
+  claim result.for_words >= paper.words.size and 0 <= result.for_reach <= 40
+
   snowflake = Snowflake(paper)
   Score {
     for_words: paper.words.sum(word => word_points(word.trail)),
@@ -33,6 +55,27 @@ pub fn Score.new(paper: Paper) -> Score {
 }
 
 pub fn Score.total(self) -> Int { @for_words + @for_reach }
+
+// Tracing a new word adds just its own points for words. Tracing one that the paper has already, by
+// any trail, leaves the whole score as it was.
+pub proof fn a_word_scores_once(paper: Paper, trail: Trail) {
+  spec text = paper.wedge.read_along(trail.cells) else ""
+  spec (before, after) = (Score(paper), Score(after_tracing(paper, trail)))
+  claim if paper.has_found(text) { after.total() == before.total() }
+  claim if not paper.has_found(text)
+      and word_list.has(text)
+      and paper.wedge.spells(trail.cells, text) {
+    after.for_words == before.for_words + worth(trail)
+      and after_tracing(paper, trail).has_found(text)
+  }
+}
+
+// Only the lemma above calls this, since a claim can't make a call that edits.
+fn after_tracing(paper: Paper, trail: Trail) -> Paper {
+  var after = copy paper
+  _ = after.trace(trail) catch _ { return after }
+  after
+}
 
 pub table rank(total: Int) -> Str {
   0..=24    => "First frost"

@@ -1,5 +1,5 @@
 // The cells that a word is traced through.
-import ./sheet { Cell }
+import ./sheet { Cell, are_copies }
 
 pub type Trail { pub readonly cells: List<Cell> }
   // Each cell touches the one before it.
@@ -48,15 +48,33 @@ pub fn Trail.back_to(edit self, cell: Cell) {
 // An echo is a cell whose wedge letter the trail has already met, on the other side of a fold.
 pub fn Trail.is_echo(self, position: Int) -> Bool {
   require 0 <= position < @cells.size
+  claim result == has_earlier_copy(@cells, position)
+
+  prove every cell: Cell {
+    (cell.slot() == @cells[position].slot()) == are_copies(cell, @cells[position])
+  } by {
+    sheet.folding_gathers_copies(cell, @cells[position])
+  }
 
   @cells[..position].any(cell => cell.slot() == @cells[position].slot())
 }
 
 pub fn Trail.echoes(self) -> Int {
+  claim result == echo_count(@cells)
+
   var count = 0
   for position in 0..@cells.size {
     if @is_echo(position) { count += 1 }
   }
 
   count
+}
+
+spec fn has_earlier_copy(cells: [Cell], position: Int) -> Bool {
+  0 <= position < cells.size
+    and any earlier in 0..position { are_copies(cells[earlier], cells[position]) }
+}
+
+pub spec fn echo_count(cells: [Cell]) -> Int {
+  range_list(0, cells.size).count(position => has_earlier_copy(cells, position))
 }
