@@ -6,13 +6,33 @@ import ./trail { Trail }
 import ./wedge { Wedge }
 
 pub fn encode(paper: Paper) -> Text {
+  claim is_written(result, paper)
+
   var text = paper.wedge.text()
-  for word in paper.words {
-    text.push('-')
-    for cell in word.trail.cells {
-      text.push(letter_for(cell.q))
-      text.push(letter_for(cell.r))
+  for at, word in paper.words {
+    invariant text.parts('-').size == at + 1 and text.parts('-')[0] == paper.wedge.text()
+    invariant every i in 0..at {
+      is_written_trail(text.parts('-')[i + 1], paper.words[i].trail.cells)
     }
+
+    part = encode_trail(word.trail)
+    proof parts_join(text, '-', part)
+    text.push('-')
+    text.add(part)
+  }
+
+  text
+}
+
+fn encode_trail(trail: Trail) -> Text {
+  claim is_written_trail(result, trail.cells) and not result.has('-')
+
+  var text = ""
+  for at, cell in trail.cells {
+    invariant is_written_trail(text, trail.cells[..at]) and not text.has('-')
+
+    text.push(letter_for(cell.q))
+    text.push(letter_for(cell.r))
   }
 
   text
@@ -21,12 +41,22 @@ pub fn encode(paper: Paper) -> Text {
 // Each word is traced again under the rules, and is left out if they refuse it. So a forged link
 // can't cheat, and a word that's dropped from the list doesn't spoil the papers that had it.
 pub fn decode(text: Str) -> Paper? {
+  claim every original: Paper {
+    if is_written(text, original) { result == original }
+  }
+
   parts = text.split('-').list()
   letters = try parts.first()
   if letters.size != slot_count { return none }
 
   var paper = Paper(Wedge(letters))
-  for part in parts[1..] {
+  for at, part in parts[1..] {
+    invariant every original: Paper {
+      if is_written(text, original) {
+        paper.wedge == original.wedge and paper.words == original.words[..at]
+      }
+    }
+
     trail = decode_trail(part) else continue
     _ = paper.trace(trail) catch _ { continue }
   }
@@ -35,8 +65,18 @@ pub fn decode(text: Str) -> Paper? {
 }
 
 fn decode_trail(text: [u8]) -> Trail? {
+  claim every original: Trail {
+    if is_written_trail(text, original.cells) { result == original }
+  }
+
   var cells = List<Cell>()
   for pair in text.chunks(2) {
+    invariant every original: Trail {
+      if is_written_trail(text, original.cells) {
+        cells.size <= original.cells.size and cells == original.cells[..cells.size]
+      }
+    }
+
     [q, r] = pair else return none
     cells.push(try sheet.cell_at(number_for(q), number_for(r)))
   }
@@ -47,3 +87,20 @@ fn decode_trail(text: [u8]) -> Trail? {
 fn letter_for(coordinate: Coordinate) -> u8 { 'a' + u8(coordinate + radius) }
 
 fn number_for(letter: u8) -> Int { Int(letter) - 'a' - radius }
+
+// This is the saved form. People's papers and links are in it, so it mustn't change.
+pub spec fn is_written(text: [u8], paper: Paper) -> Bool {
+  parts = text.parts('-')
+  parts.size == paper.words.size + 1
+    and parts[0] == paper.wedge.text()
+    and every i, word in paper.words { is_written_trail(parts[i + 1], word.trail.cells) }
+}
+
+spec fn is_written_trail(text: [u8], cells: [Cell]) -> Bool {
+  text.size == 2 * cells.size and every i, cell in cells {
+    Int(text[2 * i]) - 'i' == cell.q and Int(text[2 * i + 1]) - 'i' == cell.r
+  }
+}
+
+// So saving a paper loses no letter and no word, and moves none.
+pub proof fn a_paper_reads_back(paper: Paper) { claim decode(encode(paper)) == paper }

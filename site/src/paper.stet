@@ -17,7 +17,11 @@ pub type Paper { pub readonly wedge: Wedge, pub readonly words: List<Word> }
     every earlier in 0..later { @words[earlier].text != @words[later].text }
   }
 
-pub fn Paper.new(wedge: Wedge) -> Paper { Paper { wedge, words: [] } }
+pub fn Paper.new(wedge: Wedge) -> Paper {
+  claim result.wedge == wedge and result.words.is_empty()
+
+  Paper { wedge, words: [] }
+}
 
 pub fn Paper.has_found(self, text: Str) -> Bool { @words.any(word => word.text == text) }
 
@@ -45,6 +49,7 @@ pub fn Paper.trace(edit self, trail: Trail) -> ignorable Word {
 
 pub fn Paper.rub_out(edit self, text: Str) {
   claim @words == (old @words).filter(word => word.text != text)
+  claim @wedge == old @wedge
 
   @words.retain(word => word.text != text)
 }

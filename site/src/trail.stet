@@ -13,8 +13,13 @@ pub fn Trail.new() -> Trail { Trail { cells: [] } }
 
 // Returns none if the cells don't make a trail.
 pub fn Trail.through(cells: [Cell]) -> Trail? {
+  claim (result is not none) == is_trail(cells)
+  claim if result is some(trail) { trail.cells == cells }
+
   var trail = Trail()
-  for cell in cells {
+  for at, cell in cells {
+    invariant trail.cells == cells[..at]
+
     if not trail.extend(cell) { return none }
   }
 
@@ -68,6 +73,11 @@ pub fn Trail.echoes(self) -> Int {
   }
 
   count
+}
+
+// Each cell touches the one before it, and none is there twice.
+spec fn is_trail(cells: [Cell]) -> Bool {
+  (every i in 1..cells.size { cells[i - 1].touches(cells[i]) }) and cells.all_distinct(cell => cell)
 }
 
 spec fn has_earlier_copy(cells: [Cell], position: Int) -> Bool {

@@ -15,12 +15,19 @@ pub type Wedge { letters: [Letter?; slot_count] }
 
 // Takes a character for each slot, and leaves the slot blank unless that's from a to z.
 pub fn Wedge.new(text: Str = "") -> Wedge {
+  claim every slot in 0..slot_count {
+    result.letters[slot] == if slot < text.size { Letter.of(text[slot]) } else { none }
+  }
+
   var letters: [Letter?; slot_count] = [none; slot_count]
   for slot in 0..min(slot_count, text.size) { letters[slot] = Letter.of(text[slot]) }
   Wedge { letters }
 }
 
 pub fn Wedge.text(self) -> Text {
+  claim result.size == slot_count and Wedge(result) == self
+  claim every character in result.bytes { character is 'a'..='z' | '_' }
+
   var text = ""
   for letter in @letters { text.push(letter else blank) }
   text
