@@ -7,6 +7,8 @@ import ./paper { Paper }
 pub data Gift { paper: Paper, look: Design }
 
 pub fn Gift.query(self) -> Text {
+  claim carries(result, self) and @is_all_of(result)
+
   var query = ""
   url.add_param(edit query, "card", notation.encode(@paper))
   url.add_param(edit query, "greeting", @look.greeting)
@@ -16,6 +18,17 @@ pub fn Gift.query(self) -> Text {
 }
 
 pub fn gift_in(query: Str) -> Gift? {
+  // So whoever opens a link gets the paper that was sent, and its wording if that fits on a card.
+  claim every sent: Gift {
+    if carries(query, sent) and not sent.paper.words.is_empty() {
+      result?.paper == sent.paper and (not fits_on_a_card(sent.look) or result == sent)
+    }
+  }
+
+  prove every colors: Colors {
+    colors.name.char_count() <= max_line_length and Colors.from_name(colors.name) == colors
+  }
+
   paper = try notation.decode(try url.find_param(query, "card"))
   if paper.words.is_empty() { return none }
   look = Design {
@@ -27,12 +40,34 @@ pub fn gift_in(query: Str) -> Gift? {
   Gift { paper, look }
 }
 
+// This is false if the link has a word or a letter that couldn't be read, and was left out.
+pub fn Gift.is_all_of(self, query: Str) -> Bool {
+  url.find_param(query, "card") == notation.encode(@paper)
+}
+
 fn line_in(query: Str, name: Str) -> Text {
+  spec whole = url.find_param(query, name) else ""
+  claim if whole.char_count() <= max_line_length { result == whole }
+
   var line = ""
   for character in (url.find_param(query, name) else "").chars {
+    invariant line + _rest == whole
+
     if line.char_count() == max_line_length { break }
     line.push_char(character)
   }
 
   line
+}
+
+spec fn fits_on_a_card(look: Design) -> Bool {
+  look.greeting.char_count() <= max_line_length and look.signature.char_count() <= max_line_length
+}
+
+spec fn carries(query: Str, gift: Gift) -> Bool {
+  url.find_param(query, "card") is some(card)
+    and notation.is_written(card, gift.paper)
+    and url.find_param(query, "greeting") == gift.look.greeting
+    and url.find_param(query, "signed") == gift.look.signature
+    and url.find_param(query, "colors") == gift.look.colors.name
 }

@@ -97,6 +97,9 @@ pub view ReceivedCard() {
           ". Can you do better?"
         </p>
       </hgroup>
+      if not gift.is_all_of(@query) {
+        <p id="damaged">"Part of its link couldn't be read, so this isn't the whole card."</p>
+      }
       <button class="primary onward" on.click={take_on(gift)}>"Hunt on the same sheet"</button>
       <button class="onward" on.click={close_card()}>"Make my own"</button>
     </aside>

@@ -19,7 +19,7 @@ test "a friend who opens the link sees the same card, and can hunt on its sheet"
   friend = open_tab("/?{tab.copied()?.cut('?').1 else ""}", browser: "friend")
   expect shown(friend, "#card text") == shown(tab, "#card text")
   expect friend.attribute(css("stop:first-child"), "stop-color") == "#b02a42"
-  expect shown(friend, "#to-beat") == "56"
+  expect shown(friend, "#to-beat") == "56" and shown(friend, "#damaged") == ""
   friend.click("Hunt on the same sheet")
   type_words(friend, "carols")
   expect shown(friend, ".words b") == "CAROLS"
@@ -46,6 +46,14 @@ test "a damaged link says so" {
   expect tab.is_visible("This card melted on the way")
   tab.click("Make my own")
   expect tab.is_visible("Letter the wedge")
+}
+
+test "a card that has lost a word on the way says so" {
+  // FLAKE is cut off inside a cell, cut off at FLA, or has a cell that's off the sheet.
+  tab = open_tab("/?card=snowflakewinterice-iaibicid-{each("ieifigihi", "ieifig", "ieifigihzz")}")
+  expect shown(tab, "#wording text:last-child") == "1 word · 6 pieces · 2 points"
+  expect shown(tab, "#damaged")
+    == "Part of its link couldn't be read, so this isn't the whole card."
 }
 
 test "the card is saved as an SVG file that stands by itself" {
