@@ -2,17 +2,24 @@ import icons { Icon }
 import widgets/dialog
 import widgets/shortcuts
 import widgets/tooltips
+import ./card { Card }
 import ./finishing { Finishing }
-import ./game { Stage }
+import ./game
 import ./hunt { Hunt }
 import ./lettering { Lettering }
+import ./pieces { falls_apart }
+import ./progress { Saved, Stage }
 import ./sending { ReceivedCard }
 import ./snowflake { Snowflake }
 
-// No cut leaves separate pieces unless the player was warned, and agreed.
-claim before game.snip() {
-  Snowflake.is_whole returned true or dialog.confirm returned true
+// No paper is cut into separate pieces unless the player was warned about that paper, and agreed.
+claim before Saved.snip(_, seen) {
+  not falls_apart(Snowflake(seen).cells) or dialog.confirm(game.warning_about(seen)) returned true
 }
+
+// A card is drawn only at the last stage, or from a link.
+claim before Finishing() { Saved.shown_stage returned :snipped }
+claim never uses Card except [Finishing, ReceivedCard]
 
 type Command = undo | redo
 
@@ -52,7 +59,7 @@ view Page() {
       if not sending.has_card_address { <Toolbar/> }
     </header>
     <main>
-      match game.stage {
+      match game.shown_stage() {
         _ if sending.has_card_address => <ReceivedCard/>
         :folded => <Lettering/>
         :unfolded => <Hunt/>

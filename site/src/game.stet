@@ -1,12 +1,10 @@
 // The paper that the player is working on. Every change to it goes through this file.
-import json { Json }
 import storage
 import extra/undo { History }
 import widgets/dialog
 import ./design { Design }
-import ./notation
 import ./paper { Paper, Word }
-import ./samples
+import ./progress { Saved, Stage }
 import ./score { Score }
 import ./search
 import ./sheet { Slot }
@@ -14,24 +12,15 @@ import ./snowflake { Snowflake }
 import ./trail { Trail }
 import ./wedge { Letter, Wedge }
 
-pub type Stage = folded | unfolded | snipped
-
-// The paper is kept in the form that notation.stet writes.
-data Saved is Json { paper: Text = "", stage: Stage = :folded, look: Design = Design {} }
-
 var history = History<Paper>.new()
 
-live saved = storage.slot("snowflake", Saved {}, on.outside_change: follow_other_tab())
+live saved = storage.slot("snowflake", Saved(), on.outside_change: follow_other_tab())
 live written = @saved.value.paper
 
-pub live current = notation.decode(@written) else Paper(samples.first())
+pub live current = progress.paper_in(@written)
 pub live look = @saved.value.look
 pub live can_snip = not @current.words.is_empty()
-
-pub live stage = match @saved.value.stage {
-  :snipped if not @can_snip => Stage.unfolded
-  else => @saved.value.stage
-}
+pub live stage = shown_stage()
 
 pub live letters = @current.wedge
 pub live flake = Snowflake(@current)
@@ -42,18 +31,15 @@ pub live hidden_words = search.hidden_words(@letters)
 pub live can_undo = @history.can_undo()
 pub live can_redo = @history.can_redo()
 
+// Call this in place of reading `stage` where a claim has to see the call.
+pub fn shown_stage() -> Stage { @saved.value.shown_stage() }
+
 fn follow_other_tab() {
   @history.clear()
   ask_to_snip.stop()
 }
 
-// A snowflake that has changed has to be cut again, and may need the warning this time.
-fn put_down(next: Paper) {
-  @saved.change(it => {
-    it.paper = notation.encode(next)
-    if it.stage == :snipped { it.stage = :unfolded }
-  })
-}
+fn put_down(next: Paper) { @saved.change(it => it.put_down(next)) }
 
 fn change_to(next: Paper) {
   if next == @current { return }
@@ -90,9 +76,9 @@ pub fn rub_out(word: Str) {
   change_to(next)
 }
 
-pub fn fold() { @saved.change(it => it.stage = :folded) }
+pub fn fold() { @saved.change(it => it.fold()) }
 
-pub fn unfold() { @saved.change(it => it.stage = :unfolded) }
+pub fn unfold() { @saved.change(it => it.unfold()) }
 
 pub fn start_over(start: Wedge) { change_to(Paper(start)) }
 
@@ -102,12 +88,13 @@ pub action ask_to_snip() {
   skip if running
 
   if @stage == :snipped or not @can_snip { return }
-  if @flake.is_whole() or await accepts_pieces() { snip() }
+  seen = copy @current
+  if Snowflake(seen).is_whole() or await accepts_pieces(seen) { snip(seen) }
 }
 
-fn accepts_pieces() -> Bool {
+fn accepts_pieces(seen: Paper) -> Bool {
   await dialog.confirm(
-    "It would fall into {@flake.pieces().size} pieces",
+    warning_about(seen),
     detail: "A snowflake in pieces scores nothing for its reach. Trace a word that joins them, "
       + "or rub out the words that are loose.",
     accept: "Snip anyway",
@@ -116,5 +103,9 @@ fn accepts_pieces() -> Bool {
   )
 }
 
-// The claim in app.stet says when this may be called.
-pub fn snip() { @saved.change(it => it.stage = :snipped) }
+pub fn warning_about(paper: Paper) -> Text {
+  "It would fall into {Snowflake(paper).pieces().size} pieces"
+}
+
+// The claims in app.stet say when this may be called.
+fn snip(seen: Paper) { @saved.change(it => it.snip(seen)) }

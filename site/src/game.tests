@@ -69,6 +69,38 @@ test "a warning goes if another tab changes the snowflake that it was about" {
   expect not first.is_visible("Snip anyway")
 }
 
+test "a saved card that has lost the word that joined it needs the warning" {
+  // FLAKE's last cell is wrong, so it's left out, as it would be if it were dropped from the list.
+  damaged = "snowflakewinterice-iaibicid-ieifigihjh"
+  tab = open_blank_tab()
+  cut = each("", ",\"cut\":\"{damaged}\"")
+  tab.store(:local, "snowflake", "\{\"paper\":\"{damaged}\",\"stage\":\"snipped\"{cut}}")
+  tab.visit("/")
+  expect tab.count(css("#card")) == 0 and shown(tab, ".words b") == "SNOW"
+  tab.click("Snip")
+  expect tab.is_visible("It would fall into 6 pieces")
+  tab.click("Snip anyway")
+  tab.reload()
+  expect shown(tab, "#wording text:last-child") == "1 word · 6 pieces · 2 points"
+}
+
+test "a whole card that was saved before cuts were recorded is still a card" {
+  tab = open_blank_tab()
+  tab.store(:local, "snowflake", `{"paper":"snowflakewinterice-ieifigihii","stage":"snipped"}`)
+  tab.visit("/")
+  expect shown(tab, "#wording text:last-child") == "1 word · reach 4 · 24 points"
+}
+
+test "keys can't change the paper behind the warning" {
+  tab = open_unfolded()
+  type_words(tab, "snow area")
+  tab.click(each("Letter", "Trace"))
+  tab.click("Snip")
+  for key in ["y", "backspace", "ctrl+z"] { tab.press(key) }
+  tab.click("Snip anyway")
+  expect shown(tab, "#wording text:last-child") == "2 words · 7 pieces · 6 points"
+}
+
 test "the game plays on when it can't save, or can't read what was saved" {
   tab = open_blank_tab()
   tab.store(:local, "snowflake", each("nonsense", `{"paper":"?","stage":"snipped"}`))

@@ -1,0 +1,81 @@
+// How far the player has got, as it's kept in the browser, and when that may be shown as a card.
+import json { Json }
+import ./design { Design }
+import ./notation
+import ./paper { Paper }
+import ./pieces { falls_apart }
+import ./samples
+import ./snowflake { Snowflake }
+
+pub type Stage = folded | unfolded | snipped
+
+// Both papers are in the form that notation.stet writes.
+pub type Saved {
+  pub readonly paper: Text = "",
+  stage: Stage = :folded,
+  pub look: Design = Design {},
+  // This is the paper as it was when it was last cut.
+  cut: Text? = none,
+}
+  claim every method except [put_down] { @paper == old @paper }
+  // Only `snip` cuts, and the claims in app.stet say when it may.
+  claim every method except [snip] {
+    @cut == old @cut and (@stage != :snipped or (old @stage == :snipped and @paper == old @paper))
+  }
+
+pub Saved is Json
+
+pub fn Saved.new() -> Saved {
+  claim result.cut is none
+
+  Saved {}
+}
+
+pub fn paper_in(written: Str) -> Paper { notation.decode(written) else Paper(samples.first()) }
+
+// The saved stage isn't enough to show a card, since a paper that's read back can lose a word that
+// held it together, as when that has been dropped from the list.
+pub fn Saved.shown_stage(self) -> Stage {
+  spec paper = paper_in(@paper)
+  claim if result == :snipped and falls_apart(Snowflake(paper).cells) {
+    @cut is some(cut) and notation.is_written(cut, paper)
+  }
+
+  claim if result == :snipped { @stage == :snipped and not paper.words.is_empty() }
+  claim if @stage != :snipped { result == @stage }
+
+  if @stage == :snipped and not @has_card() { :unfolded } else { @stage }
+}
+
+fn Saved.has_card(self) -> Bool {
+  paper = paper_in(@paper)
+  not paper.words.is_empty() and (@cut == notation.encode(paper) or Snowflake(paper).is_whole())
+}
+
+// A snowflake that has changed has to be cut again, and may need the warning this time.
+pub fn Saved.put_down(edit self, next: Paper) {
+  claim paper_in(@paper) == next
+  claim @shown_stage() != :snipped
+
+  @paper = notation.encode(next)
+  if @stage == :snipped { @stage = :unfolded }
+}
+
+pub fn Saved.fold(edit self) { @stage = :folded }
+
+pub fn Saved.unfold(edit self) { @stage = :unfolded }
+
+// `seen` is the paper that the player chose to cut. Another tab may have saved a different one.
+pub fn Saved.snip(edit self, seen: Paper) {
+  claim if paper_in(old @paper) == seen {
+    @paper == old @paper
+      and @cut == notation.encode(seen)
+      and (seen.words.is_empty() or @shown_stage() == :snipped)
+  } else {
+    identical(self, old self)
+  }
+
+  if paper_in(@paper) != seen { return }
+  @stage = :snipped
+  @cut = notation.encode(seen)
+}
