@@ -1,0 +1,162 @@
+// Plays random games in two tabs, beside a plain model that calls none of the page's code.
+import random
+import test_tabs { BrowserTab, css, open_tab }
+import ./playing { open_unfolded, shown, type_words }
+
+with test_tabs
+
+type Pick = snow | flake | area
+
+type Step =
+  | trace(Pick)
+  | rub_out(Pick)
+  | lose_the_s
+  | undo
+  | redo
+  | snip(agrees: Bool)
+  | reload
+  | change_tab
+
+// These were worked out by hand. SNOW is six tips, AREA is a wreath, and FLAKE joins them all.
+table figures(snow: Bool, flake: Bool, area: Bool) -> (Int, Int) {
+  false | false | false => (0, 0)
+  true  | false | false => (6, 2)
+  false | true  | false => (1, 24)
+  false | false | true  => (1, 19)
+  true  | true  | false => (1, 46)
+  true  | false | true  => (7, 6)
+  false | true  | true  => (1, 28)
+  true  | true  | true  => (1, 50)
+}
+
+data Sheet { words: List<Pick> = [], has_s: Bool = true }
+
+fn Sheet.pieces_and_total(self) -> (Int, Int) {
+  figures(@words.has(:snow), @words.has(:flake), @words.has(:area))
+}
+
+type Screen = wedge | sheet | card
+
+// The past and the future belong to the tab that made the last change, and the other has none.
+data Model {
+  now: Sheet = Sheet {},
+  screen: Screen = :sheet,
+  tab: Int = 0,
+  last_to_save: Int = 0,
+  past: List<Sheet> = [],
+  future: List<Sheet> = [],
+}
+
+fn Model.save(edit self, screen: Screen) {
+  if @last_to_save != @tab { @forget() }
+  @last_to_save = @tab
+  @screen = screen
+}
+
+fn Model.forget(edit self) {
+  @past.clear()
+  @future.clear()
+}
+
+fn Model.change_to(edit self, next: Sheet) {
+  if next == @now { return }
+  @save(@screen)
+  @past.push(@now)
+  @future.clear()
+  @now = next
+}
+
+fn Model.go_to(edit self, screen: Screen, tab: BrowserTab) {
+  if @screen == screen { return }
+  tab.click(if screen == :wedge { "Letter" } else { "Trace" })
+  @save(screen)
+}
+
+fn Model.step_through_history(edit self, is_undo: Bool) {
+  if @last_to_save != @tab { return }
+  next = (if is_undo { @past.pop() } else { @future.pop() }) else return
+  if is_undo { @future.push(@now) } else { @past.push(@now) }
+  @now = next
+  if @screen == :card { @screen = :sheet }
+}
+
+fn Model.play(edit self, step: Step, tab: BrowserTab) {
+  match step {
+    :trace(pick) => {
+      @go_to(:sheet, tab)
+      type_words(tab, pick.name)
+      if not @now.words.has(pick) and (@now.has_s or pick != :snow) {
+        @change_to(Sheet { ..@now, words: @now.words + [pick] })
+      }
+    }
+    :rub_out(pick) => if @now.words.has(pick) {
+      @go_to(:sheet, tab)
+      tab.click("Rub out {pick.name}")
+      @change_to(Sheet { ..@now, words: @now.words.filter(word => word != pick) })
+    }
+    :lose_the_s => {
+      @go_to(:wedge, tab)
+      tab.click(css("#slot-0"))
+      tab.press("q")
+      @change_to(Sheet { words: @now.words.filter(word => word != :snow), has_s: false })
+    }
+    :undo | :redo => {
+      tab.press(if step == :undo { "ctrl+z" } else { "ctrl+shift+z" })
+      @step_through_history(step == :undo)
+    }
+    :snip(agrees) => if not @now.words.is_empty() and @screen != :card {
+      (pieces, _) = @now.pieces_and_total()
+      tab.click("Snip")
+      expect tab.is_visible("It would fall into {pieces} pieces") == (pieces > 1)
+      if pieces > 1 {
+        tab.click(if agrees { "Snip anyway" } else { "Not yet" })
+      }
+
+      if pieces == 1 or agrees { @save(:card) }
+    }
+    :reload => {
+      tab.reload()
+      if @last_to_save == @tab { @forget() }
+    }
+    :change_tab => @tab = 1 - @tab
+  }
+}
+
+fn Model.expect_in(self, tab: BrowserTab) {
+  (pieces, total) = @now.pieces_and_total()
+  expect (tab.count(css("#card")) == 1) == (@screen == :card)
+  expect tab.is_disabled("Snip") == @now.words.is_empty()
+  if @screen == :wedge { return }
+  expect shown(tab, "#total") == "{total}"
+  if @screen == :card {
+    expect shown(tab, "#wording text:last-child").contains("{pieces} pieces") == (pieces > 1)
+  } else {
+    expect tab.texts(css(".words b")) == @now.words.reversed().map(word => word.name.upper_ascii())
+    expect shown(tab, "#wholeness").starts_with("In {pieces} pieces") == (pieces > 1)
+  }
+}
+
+// Snipping and tracing come up most, so that a game often gets as far as a card.
+const steps: List<Step> = [
+  :trace(:snow), :trace(:snow), :trace(:area), :trace(:flake),
+  :rub_out(:snow), :rub_out(:area), :rub_out(:flake), :rub_out(:flake),
+  :snip(true), :snip(true), :snip(true), :snip(false), :snip(false),
+  :undo, :undo, :undo, :redo, :redo, :change_tab, :change_tab, :reload,
+]
+
+// Opening a tab is slow, so this plays a few long games and not many short ones.
+test "both tabs show the model's words, score and card after each step" {
+  set_time_limit(120s)
+  var chance = random.new(each(1, 2, 3, 4))
+  tabs = [open_unfolded(), open_tab("/")]
+  var model = Model {}, pieces_cut = Set<Int>()
+  for turn in 0..90 {
+    // SNOW may never come back once its S has gone, so that's left until late.
+    step = if turn is 70 | 80 { Step.lose_the_s } else { steps[chance.below(steps.size)] }
+    model.play(step, tabs[model.tab])
+    for tab in tabs { model.expect_in(tab) }
+    if model.screen == :card { pieces_cut.add(model.now.pieces_and_total().0) }
+  }
+
+  expect pieces_cut.has(1) and pieces_cut.size > 1
+}
