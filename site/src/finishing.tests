@@ -1,7 +1,9 @@
 import test_tabs { css, role }
-import ./helpers { flake, paper_with, snow }
+import ./helpers { flake, paper_with, sample_letters, snow }
 import ./lace { Lace }
-import ./playing { open_unfolded, shown, type_words }
+import ./layout
+import ./playing { letter_on, open_unfolded, shown, type_words }
+import ./sheet
 
 with test_tabs
 
@@ -24,6 +26,20 @@ test "a whole snowflake is snipped without a warning, and the card shows what's 
   expect tab.attribute(css("#beads"), "d") == expected.beads
   expect tab.attribute(css("#ribs"), "d") == expected.ribs
   expect tab.attribute(css("#threads"), "d") == expected.threads
+}
+
+test "each cell either stays in its place with its letter, or falls" {
+  tab = open_unfolded()
+  type_words(tab, "flake area")
+  tab.click("Snip")
+  capitals = sample_letters.upper_ascii()
+  for cell in sheet.cells {
+    // FLAKE is slots 4 to 8, and AREA adds the R of WINTER and the E beside it.
+    stays = cell.slot() is 4..=8 | 13 | 14
+    expect letter_on(tab, "#lace-letters", cell)
+      == if stays { "{Char(capitals[cell.slot()])}" } else { "" }
+    expect tab.count(css(".falling[d='{layout.tile(cell)}']")) == if stays { 0 } else { 1 }
+  }
 }
 
 test "either way of snipping warns about separate pieces, every time" {

@@ -19,6 +19,15 @@ test "a new letter costs the words that used the old one, until it's undone" {
   expect shown(tab, ".words b") == "SNOW" and shown(tab, "#total") == "2"
 }
 
+test "undo brings back the words after the whole wedge is replaced" {
+  tab = open_unfolded()
+  type_words(tab, "snow flake")
+  for button in ["Letter", each("Blank wedge", "Other letters"), "Trace"] { tab.click(button) }
+  expect shown(tab, ".words b") == ""
+  tab.click("Undo")
+  expect shown(tab, ".words b") == "FLAKE | SNOW"
+}
+
 test "undo and redo have their usual keys, and stop at each end" {
   tab = open_unfolded()
   type_words(tab, "snow")

@@ -1,4 +1,4 @@
-import ./helpers { flake, lee, paper_with, snow }
+import ./helpers { area, flake, lee, paper_with, snow }
 
 fn shapes(path: Str) -> Int { path.bytes.count(command => command == 'M') }
 
@@ -20,4 +20,21 @@ test "nothing joins separate pieces" {
 
 test "a word that leaves the spine has ribs on both sides of each point" {
   expect shapes(Lace(paper_with([lee()])).ribs) == 2 * 12
+}
+
+test "there's a bead on each cell that's left, and a strip just where two of them touch" {
+  paper = paper_with(
+    each([snow()][..], [area()][..], [snow(), area(), lee()][..], [snow(), flake(), area()][..])
+  )
+  kept = Snowflake(paper).cells
+  lace = Lace(paper)
+  strips = Set.of((lace.ribs + lace.threads).split('M').list().map(strip => "M{strip}"))
+  for a in sheet.cells {
+    expect lace.beads.contains(layout.hexagon(layout.center(a), 11.5)) == kept.has(a)
+    for b in sheet.cells {
+      ends = [layout.center(a), layout.center(b)]
+      is_drawn = strips.has(layout.line(ends)) or strips.has(layout.line(ends.reversed()))
+      expect is_drawn == (kept.has(a) and kept.has(b) and a.touches(b))
+    }
+  }
 }

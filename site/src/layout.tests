@@ -23,3 +23,14 @@ test "each cell is on one leaf, and no leaf has two copies of a letter" {
     expect Set.of(leaf.cells.map(cell => Int(cell.slot()))).size == leaf.cells.size
   }
 }
+
+test "folding the drawing along its twelve folds lays each cell on its slot" {
+  for cell in sheet.cells {
+    point = center(cell)
+    sixths = point.x.atan2(-point.y) * 6.0 / tau
+    angle = (sixths - sixths.round()).abs() * tau / 6.0
+    distance = point.x.hypot(point.y)
+    folded = Point { x: distance * angle.sin(), y: -distance * angle.cos() }
+    expect folded.distance_to(center(sheet.wedge_cell(cell.slot()))) < 0.001
+  }
+}

@@ -1,4 +1,5 @@
 import test_tabs { BrowserTab, css, open_tab }
+import ./playing { letter_on, type_keys }
 
 with test_tabs
 
@@ -20,6 +21,19 @@ test "a new letter shows in each of its copies" {
   expect wedge_text(tab) == "SNOWFLAKQZINTERICE"
   shown = tab.texts(css("#preview text"))
   expect shown.count(letter => letter == "Q") == 1 and shown.count(letter => letter == "Z") == 12
+}
+
+test "every cell shows the letter that was written on the cell that it folds onto" {
+  letters = "ABCDEFGHIJKLMNOPQR"
+  tab = open_tab("/")
+  type_keys(tab, letters.lower_ascii())
+  for drawing in ["#preview", "#sheet"] {
+    for cell in sheet.cells {
+      expect letter_on(tab, drawing, cell) == "{Char(letters[cell.slot()])}"
+    }
+
+    tab.click("Trace")
+  }
 }
 
 test "the count of hidden words follows the letters" {

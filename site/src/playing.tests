@@ -46,3 +46,9 @@ pub fn type_words(tab: BrowserTab, words: Str) {
     tab.press("enter")
   }
 }
+
+// The letter that's drawn at a cell's center, in the part of the page that the selector picks.
+pub fn letter_on(tab: BrowserTab, selector: Str, cell: Cell) -> Text {
+  center = layout.center(cell)
+  shown(tab, "{selector} text[x='{center.x}'][y='{center.y}']")
+}

@@ -41,6 +41,14 @@ test "someone's card replaces the player's words only if they agree" {
   expect shown(tab, "#found") == "0 of 96 found"
 }
 
+test "a card on the player's own sheet leaves their words alone" {
+  tab = open_unfolded()
+  type_words(tab, "snow")
+  tab.visit("/?card=snowflakewinterice-ieifigihii")
+  tab.click("Hunt on the same sheet")
+  expect not tab.is_visible("Replace it") and shown(tab, ".words b") == "SNOW"
+}
+
 test "a damaged link says so" {
   tab = open_tab("/?card=evergre")
   expect tab.is_visible("This card melted on the way")

@@ -41,3 +41,12 @@ test "pointing at a word shows its trail, and rubbing it out frees its cells" {
   expect shown(tab, ".words b") == "FLAKE" and shown(tab, "#total") == "24"
   expect tab.count(css(".tile.kept")) == 25 and tab.count(css(".recalled")) == 0
 }
+
+test "the page explains the points that are given" {
+  tab = open_unfolded()
+  tab.click("How it's scored")
+  expect shown(tab, "details p")
+    == "Words of 3, 4, 5, 6 and 7 letters score 1, 2, 4, 7 and 11, and longer ones 16. A word gains "
+      + "2 each time it meets a mirrored copy of a letter it has used. Reach is 5 for each step from "
+      + "the middle to your farthest cell, so long as the snowflake is in one piece."
+}

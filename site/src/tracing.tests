@@ -23,6 +23,17 @@ test "a word can be tapped out across a fold" {
   expect shown(tab, "#remark") == "AREA scores 4, with 1 mirrored letter."
 }
 
+test "points are offered only for a word that would score" {
+  tab = open_unfolded()
+  playing.type_keys(tab, "snow")
+  expect shown(tab, ".word-bar .primary") == "Keep +2"
+  tab.press("z")
+  expect shown(tab, "[aria-label='Keep word']") == "Keep"
+  for key in ["backspace", "enter"] { tab.press(key) }
+  playing.type_keys(tab, "snow")
+  expect shown(tab, "[aria-label='Keep word']") == "Keep"
+}
+
 test "a word can't come back to the cell that it began on" {
   tab = open_unfolded()
   start_drag(tab, [at(0, -2), at(1, -2), at(1, -3), at(0, -2)])
