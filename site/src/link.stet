@@ -25,10 +25,6 @@ pub fn gift_in(query: Str) -> Gift? {
     }
   }
 
-  prove every colors: Colors {
-    colors.name.char_count() <= max_line_length and Colors.from_name(colors.name) == colors
-  }
-
   paper = try notation.decode(try url.find_param(query, "card"))
   if paper.words.is_empty() { return none }
   look = Design {

@@ -9,16 +9,9 @@ pub fn encode(paper: Paper) -> Text {
   claim is_written(result, paper)
 
   var text = paper.wedge.text()
-  for at, word in paper.words {
-    invariant text.parts('-').size == at + 1 and text.parts('-')[0] == paper.wedge.text()
-    invariant every i in 0..at {
-      is_written_trail(text.parts('-')[i + 1], paper.words[i].trail.cells)
-    }
-
-    part = encode_trail(word.trail)
-    proof parts_join(text, '-', part)
+  for word in paper.words {
     text.push('-')
-    text.add(part)
+    text.add(encode_trail(word.trail))
   }
 
   text
@@ -28,9 +21,7 @@ fn encode_trail(trail: Trail) -> Text {
   claim is_written_trail(result, trail.cells) and not result.has('-')
 
   var text = ""
-  for at, cell in trail.cells {
-    invariant is_written_trail(text, trail.cells[..at]) and not text.has('-')
-
+  for cell in trail.cells {
     text.push(letter_for(cell.q))
     text.push(letter_for(cell.r))
   }

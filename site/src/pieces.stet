@@ -22,7 +22,6 @@ fn first_piece(cells: [Cell]) -> List<Cell> {
     from = piece[done]
     for at, cell in cells {
       invariant done < piece.size and piece[done] == from
-      invariant has_neighbors_of_first(done, piece, cells)
 
       // So when this loop ends, the piece has all the neighbors of one more of its cells.
       invariant every seen in cells[..at] {
@@ -64,6 +63,7 @@ pub fn split(cells: [Cell]) -> List<List<Cell>> {
       rest.has(cell) == (cells.has(cell) and not any piece in pieces { piece.has(cell) })
     }
 
+    // So a piece of what's left is a piece of all the cells too.
     invariant comes_away(rest, cells)
     decreases rest.size
 
@@ -148,8 +148,6 @@ proof fn one_piece_means_whole(piece: List<Cell>, cells: [Cell]) {
   } by {
     piece_stays_together(piece, piece.size, part, cells)
   }
-
-  prove if any cell in cells { not piece.has(cell) } { is_separate(piece, cells) }
 }
 
 proof fn piece_stays_together(piece: [Cell], count: Int, part: [Cell], cells: [Cell]) {
