@@ -69,6 +69,14 @@ test "two tabs share one paper, and neither can undo the other's word" {
   expect shown(second, ".words b") == "AREA | FLAKE | SNOW"
 }
 
+test "a tab that was asleep keeps the word that another tab found meanwhile" {
+  tab = open_unfolded()
+  flake_found = `{"paper":"snowflakewinterice-ieifigihii","stage":"unfolded"}`
+  tab.store(:local, "snowflake", flake_found, is_heard: false)
+  type_words(tab, "snow")
+  expect shown(tab, ".words b") == "SNOW | FLAKE"
+}
+
 test "a warning goes if another tab changes the snowflake that it was about" {
   first = open_unfolded()
   type_words(first, "snow")
