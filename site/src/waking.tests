@@ -1,0 +1,56 @@
+// A tab that's frozen, or kept for the Back button, doesn't hear what other tabs save.
+import test_tabs { BrowserTab, open_tab }
+import ./playing { type_words }
+
+with test_tabs
+
+// These are all the ways to change a paper or its wording, with the step that each is on.
+table Move | step: Str | stage: Str {
+  write    | "Letter"  | "folded"
+  erase    | "Letter"  | "folded"
+  blank    | "Letter"  | "folded"
+  trace    | "Trace"   | "unfolded"
+  rub_out  | "Trace"   | "unfolded"
+  undo     | "Trace"   | "unfolded"
+  redo     | "Trace"   | "unfolded"
+  greet    | "Snip"    | "snipped"
+  sign     | "Snip"    | "snipped"
+  recolor  | "Snip"    | "snipped"
+}
+
+fn make(move: Move, tab: BrowserTab) {
+  match move {
+    :write => tab.press("q")
+    :erase => tab.click("Erase")
+    :blank => tab.click("Blank wedge")
+    :trace => type_words(tab, "winter")
+    :rub_out => tab.click("Rub out flake")
+    :undo => tab.press("ctrl+z")
+    :redo => tab.press("ctrl+shift+z")
+    :greet => tab.type("Greeting", "H")
+    :sign => tab.type("Signed", "J")
+    :recolor => tab.click("Spruce")
+  }
+}
+
+// What's saved after the move, and after Undo, when another tab has added AREA and new wording.
+fn saved_after(move: Move, is_heard: Bool) -> List<Text?> {
+  tab = open_tab("/", browser: "{is_heard}")
+  tab.click("Trace")
+  type_words(tab, "flake snow")
+  for button in ["Undo", move.step] { tab.click(button) }
+
+  paper = `"paper":"snowflakewinterice-ieifigihii-igjgkfkg"`
+  look = `"look":{"greeting":"Noel","signature":"Ada","colors":"cranberry"}`
+  tab.store(:local, "snowflake", "\{{paper},\"stage\":\"{move.stage}\",{look}}", is_heard: is_heard)
+  make(move, tab)
+  moved = tab.stored(:local, "snowflake")
+  tab.press_in("Letter", "ctrl+z")
+  [moved, tab.stored(:local, "snowflake")]
+}
+
+test "a tab that missed a save goes on from it, just as one that heard it does" {
+  set_time_limit(120s)
+  move = Move.all[each(0..Move.all.size)]
+  expect saved_after(move, is_heard: false) == saved_after(move, is_heard: true)
+}
