@@ -1,7 +1,7 @@
 // The last stage, in which the player words the card.
 import icons { Icon }
 import ./card { Card }
-import ./design { Colors, Design, max_line_length }
+import ./design { Colors, max_line_length }
 import ./game
 import ./sending { SendButtons }
 import ./tally { Tally }
@@ -16,7 +16,7 @@ pub view Finishing() {
       <input
         maxlength={max_line_length}
         value={game.look.greeting}
-        on.input={game.restyle(Design { ..game.look, greeting: value })}
+        on.input={game.set_greeting(value)}
       />
     </label>
     <label>
@@ -25,7 +25,7 @@ pub view Finishing() {
         maxlength={max_line_length}
         placeholder="With love from…"
         value={game.look.signature}
-        on.input={game.restyle(Design { ..game.look, signature: value })}
+        on.input={game.set_signature(value)}
       />
     </label>
     <Swatches/>
@@ -42,7 +42,7 @@ view Swatches() {
       <button
         class="ghost"
         aria-pressed={colors == game.look.colors}
-        on.click={game.restyle(Design { ..game.look, colors })}
+        on.click={game.set_colors(colors)}
       >
         <span style.background-color={colors.glow}></span>
         {colors.label}

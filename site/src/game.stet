@@ -2,7 +2,7 @@
 import storage
 import extra/undo { History }
 import widgets/dialog
-import ./design { Design }
+import ./design { Colors }
 import ./paper { Paper, Word }
 import ./progress { Saved, Stage }
 import ./score { Score }
@@ -39,6 +39,13 @@ fn follow_other_tab() {
   ask_to_snip.stop()
 }
 
+// A tab that was frozen, or kept for the Back button, hasn't heard what the others saved meanwhile.
+// So every change starts from this, and not from `current`.
+fn newest_paper() -> Paper {
+  @saved.read_again()
+  copy @current
+}
+
 fn put_down(next: Paper) { @saved.change(it => it.put_down(next)) }
 
 fn change_to(next: Paper) {
@@ -48,30 +55,30 @@ fn change_to(next: Paper) {
 }
 
 pub fn undo_change() {
-  var next = copy @current
+  var next = newest_paper()
   if @history.undo(edit next) { put_down(next) }
 }
 
 pub fn redo_change() {
-  var next = copy @current
+  var next = newest_paper()
   if @history.redo(edit next) { put_down(next) }
 }
 
 pub fn write(slot: Slot, letter: Letter?) {
-  var next = copy @current
+  var next = newest_paper()
   next.write(slot, letter)
   change_to(next)
 }
 
 pub fn trace(trail: Trail) -> Word {
-  var next = copy @current
+  var next = newest_paper()
   word = next.trace(trail)
   change_to(next)
   word
 }
 
 pub fn rub_out(word: Str) {
-  var next = copy @current
+  var next = newest_paper()
   next.rub_out(word)
   change_to(next)
 }
@@ -80,9 +87,16 @@ pub fn fold() { @saved.change(it => it.fold()) }
 
 pub fn unfold() { @saved.change(it => it.unfold()) }
 
-pub fn start_over(start: Wedge) { change_to(Paper(start)) }
+pub fn start_over(start: Wedge) {
+  @saved.read_again()
+  change_to(Paper(start))
+}
 
-pub fn restyle(next: Design) { @saved.change(it => it.look = copy next) }
+pub fn set_greeting(line: Str) { @saved.change(it => it.look.greeting = line) }
+
+pub fn set_signature(line: Str) { @saved.change(it => it.look.signature = line) }
+
+pub fn set_colors(colors: Colors) { @saved.change(it => it.look.colors = colors) }
 
 pub action ask_to_snip() {
   skip if running

@@ -128,3 +128,12 @@ test "the game plays on when it can't save, or can't read what was saved" {
   type_words(tab, "snow flake")
   expect shown(tab, "#total") == "46"
 }
+
+test "once storage is full, looking for another tab's work doesn't bring back the last save" {
+  tab = open_unfolded()
+  type_words(tab, "snow")
+  tab.set_storage_full(true)
+  type_words(tab, "flake area winter")
+  tab.click("Undo")
+  expect shown(tab, ".words b") == "AREA | FLAKE | SNOW"
+}
