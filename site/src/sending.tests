@@ -64,6 +64,13 @@ test "a card that has lost a word on the way says so" {
     == "Part of its link couldn't be read, so this isn't the whole card."
 }
 
+test "a link that's cut off after a listed word, or in the wording, says so" {
+  // The card was SNOWFLAKE, with the greeting "Hello". The first cut leaves SNOW.
+  tab = open_tab("/?card=snowflakewinterice-iaibicid{each("", "ieifigihii&greeting=Hell")}")
+  expect shown(tab, "#damaged")
+    == "Part of its link couldn't be read, so this isn't the whole card."
+}
+
 test "the card is saved as an SVG file that stands by itself" {
   tab = open_unfolded()
   type_words(tab, "flake")
