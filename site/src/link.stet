@@ -38,6 +38,8 @@ pub fn gift_in(query: Str) -> Gift? {
 
 // This is false if the link has a word or a letter that couldn't be read, and was left out.
 pub fn Gift.is_all_of(self, query: Str) -> Bool {
+  claim if result { carries(query, self) }
+
   url.find_param(query, "card") == notation.encode(@paper)
 }
 

@@ -1,4 +1,4 @@
-import ./helpers { paper_with, snow }
+import ./helpers { area, flake, paper_with, snow }
 
 expect gift_in("") is none and gift_in("card=snowflakewinterice") is none
 
@@ -12,4 +12,13 @@ test "a link carries any wording, up to the length that a card allows" {
   expect gift_in(gift.query()) == gift
   wordy = Gift { paper, look: Design { greeting: "é".repeat(99) } }
   expect gift_in(wordy.query())?.look.greeting == "é".repeat(40)
+}
+
+test "no link passes for a whole card once its end is cut off" (look: Design, has_more: Bool) {
+  paper = paper_with(if has_more { [snow(), flake(), area()][..] } else { [snow()][..] })
+  query = Gift { paper, look }.query()
+  for size in 0..query.size {
+    received = gift_in(query[..size]) else continue
+    expect not received.is_all_of(query[..size])
+  }
 }
