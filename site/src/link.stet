@@ -13,6 +13,8 @@ pub fn Gift.query(self) -> Text {
   url.add_param(edit query, "card", notation.encode(@paper))
   url.add_param(edit query, "greeting", @look.greeting)
   url.add_param(edit query, "signed", @look.signature)
+
+  // This goes last, since part of a color's name isn't one. So a link that's cut short is noticed.
   url.add_param(edit query, "colors", @look.colors.name)
   query
 }
@@ -36,11 +38,14 @@ pub fn gift_in(query: Str) -> Gift? {
   Gift { paper, look }
 }
 
-// This is false if the link has a word or a letter that couldn't be read, and was left out.
+// This is false if any part of the card is missing from the link, or couldn't be read.
 pub fn Gift.is_all_of(self, query: Str) -> Bool {
   claim if result { carries(query, self) }
 
   url.find_param(query, "card") == notation.encode(@paper)
+    and url.find_param(query, "greeting") == @look.greeting
+    and url.find_param(query, "signed") == @look.signature
+    and url.find_param(query, "colors") == @look.colors.name
 }
 
 fn line_in(query: Str, name: Str) -> Text {
