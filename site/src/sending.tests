@@ -49,6 +49,11 @@ test "a card on the player's own sheet leaves their words alone" {
   expect not tab.is_visible("Replace it") and shown(tab, ".words b") == "SNOW"
 }
 
+test "a link that has gained a backslash still shows its card" {
+  tab = open_tab("{green_card}\\!")
+  expect shown(tab, "h2") == "A card for you"
+}
+
 test "a damaged link says so" {
   tab = open_tab("/?card=evergre")
   expect tab.is_visible("This card melted on the way")
