@@ -54,6 +54,14 @@ test "a link that has gained a backslash still shows its card" {
   expect shown(tab, "h2") == "A card for you"
 }
 
+test "nothing that's added after a link's own parts changes its card" {
+  printable = List.filled_by(95, i => "{Char(u8(32 + i))}").join("")
+  added = each("&x={printable.replace("#", "")}", "#{printable}", "&x=é☃%zz%")
+  tab = open_tab("{green_card}&signed=Jo&colors=spruce{added}")
+  expect shown(tab, "#wording text") == "Hello | Jo | GREEN | 1 word · reach 4 · 24 points"
+  expect shown(tab, "#damaged") == ""
+}
+
 test "a damaged link says so" {
   tab = open_tab("/?card=evergre")
   expect tab.is_visible("This card melted on the way")
