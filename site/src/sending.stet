@@ -9,7 +9,8 @@ import ./game
 import ./link { Gift }
 import ./score { Score }
 
-live query = url.parse(router.url)?.query else ""
+// url.parse would refuse some addresses that a browser opens, such as one with a backslash.
+live query = Text(router.url.cut('#').0.cut('?').1 else "")
 pub live has_card_address = url.find_param(@query, "card") is not none
 
 fn link_to_card() -> Text {
