@@ -41,6 +41,14 @@ test "someone's card replaces the player's words only if they agree" {
   expect shown(tab, "#found") == "0 of 96 found"
 }
 
+test "someone's card doesn't replace the player's own lettering without asking" {
+  tab = open_tab("/")
+  playing.type_keys(tab, "grandmasbestcookie")
+  tab.visit(green_card)
+  tab.click("Hunt on the same sheet")
+  expect tab.is_visible("Replace it")
+}
+
 test "a card on the player's own sheet leaves their words alone" {
   tab = open_unfolded()
   type_words(tab, "snow")
