@@ -49,6 +49,33 @@ test "someone's card doesn't replace the player's own lettering without asking" 
   expect tab.is_visible("Replace it")
 }
 
+// Each is a saved paper, and whether the player made any of it.
+const own_papers: List<(Text, Bool)> = [
+  ("snowflakewinterice", false),
+  ("starlightfrostyowl", false),
+  ("__________________", false),
+  ("snowflakewinterica", true),
+  ("snowflakewinteric_", true),
+  ("________a_________", true),
+  ("snowflakewinterice-iaibicid", true),
+  ("snowflakewinterica-iaibicid", true),
+]
+
+test "taking on a card asks first just when the player has made something, in any tab" {
+  (paper, is_their_own) = own_papers[each(0..own_papers.size)]
+  saved = "\{\"paper\":\"{paper}\"}"
+  tab = open_tab(green_card)
+  tab.store(:local, "snowflake", saved, is_heard: each(true, false))
+  tab.click("Hunt on the same sheet")
+  expect tab.is_visible("Replace it") == is_their_own
+  if is_their_own {
+    expect tab.stored(:local, "snowflake") == saved
+    tab.click("Replace it")
+  }
+
+  expect shown(tab, "#found") == "0 of 96 found"
+}
+
 test "a card on the player's own sheet leaves their words alone" {
   tab = open_unfolded()
   type_words(tab, "snow")
