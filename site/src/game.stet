@@ -41,7 +41,7 @@ fn follow_other_tab() {
 
 // A tab that was frozen, or kept for the Back button, hasn't heard what the others saved meanwhile.
 // So every change starts from this, and not from `current`.
-fn newest_paper() -> Paper {
+pub fn newest_paper() -> Paper {
   @saved.read_again()
   copy @current
 }

@@ -15,6 +15,8 @@ const samples = [
 
 pub fn first() -> Wedge { Wedge(samples[0]) }
 
+pub fn has(wedge: Wedge) -> Bool { samples.any(sample => Wedge(sample) == wedge) }
+
 pub fn after(wedge: Wedge) -> Wedge {
   position = samples.find_where(sample => Wedge(sample) == wedge) else return first()
   Wedge(samples[(position + 1) % samples.size])

@@ -7,7 +7,10 @@ import widgets/dialog
 import ./card { Card }
 import ./game
 import ./link { Gift }
+import ./paper { Paper }
+import ./samples
 import ./score { Score }
+import ./wedge { Wedge }
 
 // url.parse would refuse some addresses that a browser opens, such as one with a backslash.
 live query = Text(router.url.cut('#').0.cut('?').1 else "")
@@ -66,8 +69,9 @@ fn close_card() { router.push("?") }
 action take_on(gift: Gift) {
   skip if running
 
-  if game.letters != gift.paper.wedge {
-    if game.can_snip and not await agrees_to_replace() { return }
+  own = game.newest_paper()
+  if own.wedge != gift.paper.wedge {
+    if has_work_on(own) and not await agrees_to_replace() { return }
     game.start_over(gift.paper.wedge)
   }
 
@@ -75,10 +79,14 @@ action take_on(gift: Gift) {
   close_card()
 }
 
+fn has_work_on(paper: Paper) -> Bool {
+  not paper.words.is_empty() or (paper.wedge != Wedge() and not samples.has(paper.wedge))
+}
+
 fn agrees_to_replace() -> Bool {
   await dialog.confirm(
     "Replace your own snowflake?",
-    detail: "These letters will take the place of yours, and of the words that you've found.",
+    detail: "These letters will take the place of yours, and of any words that you've found.",
     accept: "Replace it",
     is_destructive: true,
   )
