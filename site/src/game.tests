@@ -19,6 +19,21 @@ test "a new letter costs the words that used the old one, until it's undone" {
   expect shown(tab, ".words b") == "SNOW" and shown(tab, "#total") == "2"
 }
 
+test "a word that Undo took back isn't said to be one that Undo would bring back" {
+  tab = open_unfolded()
+  type_words(tab, "snow flake area")
+  for button in ["Letter", "Undo"] { tab.click(button) }
+  expect shown(tab, "#lost") == ""
+}
+
+test "a word that Undo brought back is named if a new letter costs it" {
+  tab = open_unfolded()
+  type_words(tab, "snow")
+  for button in ["Rub out snow", "Letter", "Undo"] { tab.click(button) }
+  tab.press("q")
+  expect shown(tab, "#lost") == "You lost 1 word: SNOW. Undo brings back the old letters and words."
+}
+
 test "undo brings back the words after the whole wedge is replaced" {
   tab = open_unfolded()
   type_words(tab, "snow flake")
