@@ -12,7 +12,13 @@ import ./snowflake { Snowflake }
 import ./trail { Trail }
 import ./wedge { Letter, Wedge }
 
-var history = History<Paper>.new()
+// The lost words are undone along with the paper, so Undo can always bring back those it names.
+data Version { paper: Paper, lost_words: List<Text> = [] }
+
+var history = History<Version>.new()
+
+// These are the words that new letters have broken since the sheet was folded.
+pub var lost_words: List<Text> = []
 
 live saved = storage.slot("snowflake", Saved(), on.outside_change: follow_other_tab())
 live written = @saved.value.paper
@@ -36,6 +42,7 @@ pub fn shown_stage() -> Stage { @saved.value.shown_stage() }
 
 fn follow_other_tab() {
   @history.clear()
+  @lost_words.clear()
   ask_to_snip.stop()
 }
 
@@ -46,51 +53,67 @@ pub fn newest_paper() -> Paper {
   copy @current
 }
 
-fn put_down(next: Paper) { @saved.change(it => it.put_down(next)) }
+fn put_down(version: Version) {
+  @lost_words = version.lost_words
+  @saved.change(it => it.put_down(version.paper))
+}
 
-fn change_to(next: Paper) {
-  if next == @current { return }
-  @history.record(@current)
+fn newest_version() -> Version {
+  paper = newest_paper()
+  Version { paper, lost_words: @lost_words }
+}
+
+fn change_to(next: Version) {
+  if next.paper == @current { return }
+  @history.record(Version { paper: @current, lost_words: @lost_words })
   put_down(next)
 }
 
 pub fn undo_change() {
-  var next = newest_paper()
+  var next = newest_version()
   if @history.undo(edit next) { put_down(next) }
 }
 
 pub fn redo_change() {
-  var next = newest_paper()
+  var next = newest_version()
   if @history.redo(edit next) { put_down(next) }
+}
+
+fn reletter(next: Paper) {
+  broken = @current.words.map(word => word.text).filter(word => not next.has_found(word))
+  change_to(Version { paper: next, lost_words: @lost_words + broken })
 }
 
 pub fn write(slot: Slot, letter: Letter?) {
   var next = newest_paper()
   next.write(slot, letter)
-  change_to(next)
+  reletter(next)
+}
+
+pub fn start_over(start: Wedge) {
+  @saved.read_again()
+  reletter(Paper(start))
 }
 
 pub fn trace(trail: Trail) -> Word {
   var next = newest_paper()
   word = next.trace(trail)
-  change_to(next)
+  change_to(Version { paper: next })
   word
 }
 
 pub fn rub_out(word: Str) {
   var next = newest_paper()
   next.rub_out(word)
-  change_to(next)
+  change_to(Version { paper: next })
 }
 
-pub fn fold() { @saved.change(it => it.fold()) }
+pub fn fold() {
+  if @stage != :folded { @lost_words.clear() }
+  @saved.change(it => it.fold())
+}
 
 pub fn unfold() { @saved.change(it => it.unfold()) }
-
-pub fn start_over(start: Wedge) {
-  @saved.read_again()
-  change_to(Paper(start))
-}
 
 pub fn set_greeting(line: Str) { @saved.change(it => it.look.greeting = line) }
 

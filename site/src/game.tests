@@ -34,6 +34,16 @@ test "a word that Undo brought back is named if a new letter costs it" {
   expect shown(tab, "#lost") == "You lost 1 word: SNOW. Undo brings back the old letters and words."
 }
 
+test "the notice of lost words goes when the sheet is folded again, or another tab ends Undo" {
+  tab = open_unfolded()
+  type_words(tab, "snow flake area winter elf")
+  for button in ["Letter", "Blank wedge", "Letter"] { tab.click(button) }
+  expect shown(tab, "#lost").starts_with("You lost 5 words: SNOW, FLAKE, AREA, WINTER… Undo")
+  other = if each(true, false) { tab } else { open_tab("/") }
+  for button in ["Trace", "Letter"] { other.click(button) }
+  expect shown(tab, "#lost") == ""
+}
+
 test "undo brings back the words after the whole wedge is replaced" {
   tab = open_unfolded()
   type_words(tab, "snow flake")

@@ -72,15 +72,12 @@ pub view Lettering() {
   </aside>
 }
 
-// The words that new letters have broken since the sheet was folded.
 view LostWords() {
-  var at_first = game.current.words.map(word => word.text)
-  live lost = @at_first.filter(word => not game.current.has_found(word))
-
   <p id="lost" role="status">
-    if not @lost.is_empty() and game.can_undo {
-      named = @lost[..min(@lost.size, 4)].join(", ").upper_ascii()
-      "You lost {@lost.size.with_noun("word", "words")}: {named}{if @lost.size > 4 { "…" } else { "." }} "
+    lost = game.lost_words
+    if not lost.is_empty() {
+      named = lost[..min(lost.size, 4)].join(", ").upper_ascii()
+      "You lost {lost.size.with_noun("word", "words")}: {named}{if lost.size > 4 { "…" } else { "." }} "
       "Undo brings back the old letters and words."
     }
   </p>

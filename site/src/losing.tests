@@ -1,8 +1,8 @@
 // The notice of lost words, through random changes to the folded wedge.
 import json
 import random
-import test_tabs { BrowserTab, css }
-import ./playing { open_unfolded, shown, type_words }
+import test_tabs { BrowserTab, css, open_tab }
+import ./playing { shown, type_words }
 import ./progress { Saved }
 
 with test_tabs
@@ -34,6 +34,14 @@ fn expect_undo_to_mend(tab: BrowserTab) {
   for _ in 0..presses { tab.click("Redo") }
 }
 
+// This leaves AREA rubbed out, for Undo to bring back.
+fn trace_and_fold(tab: BrowserTab) {
+  tab.click("Trace")
+  type_words(tab, traced.join(" ").lower_ascii())
+  if saved_words(tab).has("AREA") { tab.click("Rub out area") }
+  tab.click("Letter")
+}
+
 fn change_letters(tab: BrowserTab, edit chance: random.Rng) {
   before = saved_words(tab)
   if chance.below(4) == 0 {
@@ -50,16 +58,15 @@ fn change_letters(tab: BrowserTab, edit chance: random.Rng) {
 test "each word that a letter costs is named, and Undo brings back just those that are named" {
   set_time_limit(120s)
   var chance = random.new(each(1, 2, 3))
-  tab = open_unfolded()
-  type_words(tab, traced.join(" ").lower_ascii())
-  for button in ["Rub out area", "Letter"] { tab.click(button) }
+  tab = open_tab("/")
+  trace_and_fold(tab)
   var notices = 0
   for _ in 0..40 {
     match chance.below(8) {
       0..=2 => change_letters(tab, edit chance)
       3..=5 => tab.press("ctrl+z")
       6 => tab.press("ctrl+shift+z")
-      else => for button in ["Trace", "Letter"] { tab.click(button) }
+      else => trace_and_fold(tab)
     }
 
     if shown(tab, "#lost") != "" { notices += 1 }
