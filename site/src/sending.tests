@@ -130,3 +130,12 @@ test "the card is saved as an SVG file that stands by itself" {
   expect file.name == "snowflake.svg" and markup.contains(`xmlns="http://www.w3.org/2000/svg"`)
   expect markup.contains("Ice &amp; &lt;snow&gt;") and markup.contains(`stop-color="#2a5aa3"`)
 }
+
+test "a greeting that was pasted with a soft line break doesn't spoil the file" {
+  tab = open_unfolded()
+  type_words(tab, "flake")
+  tab.click("Snip")
+  tab.paste("Greeting", "\u{b}to you")
+  tab.click("Save")
+  expect tab.downloads()[0].text().contains(">Warm winter wishes to you<")
+}
