@@ -139,3 +139,21 @@ test "a greeting that was pasted with a soft line break doesn't spoil the file" 
   tab.click("Save")
   expect tab.downloads()[0].text().contains(">Warm winter wishes to you<")
 }
+
+// This is the rule for a character in XML 1.0, section 2.2.
+fn is_xml(character: Char) -> Bool {
+  Int(character) is 0x9 | 0xa | 0xd | 0x20..=0xd7ff | 0xe000..=0xfffd | 0x10000..=0x10ffff
+}
+
+test "the file has only characters that XML allows, and keeps the rest of the wording" {
+  controls = List.filled_by(31, i => "{Char(u8(i + 1))}").join("")
+  tab = open_unfolded()
+  type_words(tab, "flake")
+  tab.click("Snip")
+  tab.type("Greeting", "")
+  for field in ["Greeting", "Signed"] { tab.paste(field, "{controls}\u{fffe}\u{ffff}Zoë☃🎄") }
+  tab.click("Save")
+  markup = tab.downloads()[0].text()
+  for character in markup.chars { expect is_xml(character) }
+  expect markup.split_text("Zoë☃🎄</text>").list().size == 3
+}
