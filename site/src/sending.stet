@@ -23,8 +23,22 @@ fn link_to_card() -> Text {
 
 fn download_card() {
   picture = document.query_selector("#card") else return
-  markup = XMLSerializer().serialize_to_string(picture)
+  markup = blank_out_controls(XMLSerializer().serialize_to_string(picture))
   Files.download(Files.from_bytes("snowflake.svg", "image/svg+xml", markup))
+}
+
+// Pasted wording can have characters that XML forbids, and one of them would spoil the whole file.
+fn blank_out_controls(markup: Str) -> Text {
+  var clean = ""
+  for character in markup.chars {
+    if character < ' ' or character is '\u{fffe}' | '\u{ffff}' {
+      clean.push(' ')
+    } else {
+      clean.push_char(character)
+    }
+  }
+
+  clean
 }
 
 type Copying = idle | copied | refused(address: Text)
