@@ -126,6 +126,19 @@ test "a saved card that has lost the word that joined it needs the warning" {
   expect shown(tab, "#wording text:last-child") == "1 word · 6 pieces · 2 points"
 }
 
+test "a saved word that's no longer listed doesn't go without a notice" {
+  // SNO stands for a word that the list had when it was traced.
+  tab = open_blank_tab()
+  screen = each("folded", "unfolded", "snipped")
+  paper = "snowflakewinterice-iaibic-ieifigihii"
+  tab.store(:local, "snowflake", "\{\"paper\":\"{paper}\",\"stage\":\"{screen}\"}")
+  tab.visit("/")
+  expect shown(tab, "#unread").starts_with("Part of your saved snowflake couldn't be read")
+  tab.click("Trace")
+  type_words(tab, "snow")
+  expect shown(tab, "#unread") == ""
+}
+
 test "a whole card that was saved before cuts were recorded is still a card" {
   tab = open_blank_tab()
   tab.store(:local, "snowflake", `{"paper":"snowflakewinterice-ieifigihii","stage":"snipped"}`)
