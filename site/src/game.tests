@@ -139,6 +139,29 @@ test "a saved word that's no longer listed doesn't go without a notice" {
   expect shown(tab, "#unread") == ""
 }
 
+// Each is some saved text, and whether all of it can be read.
+const saves: List<(Text?, Bool)> = [
+  (none, true),
+  (`{"stage":"unfolded"}`, true),
+  (`{"paper":"__________________"}`, true),
+  (`{"paper":"snowflakewinterice-iaibicid-ieifigihii"}`, true),
+  (`{"paper":"snowflakewinterice-iaibicid-ieifig"}`, false),
+  (`{"paper":"snowflakewinterice-iaibicid-zz-ieifigihii"}`, false),
+  (`{"paper":"snowflakewinterice-iaibic"}`, false),
+  (`{"paper":"snowflakewinteric3"}`, false),
+  (`{"paper":"snowflake-iaibicid"}`, false),
+  (`{"paper":"snowflakewinterice-iaibicid","look":{"colors":"plum"}}`, false),
+  ("nonsense", false),
+]
+
+test "there's a notice just when some of what was saved can't be read" {
+  (text, is_readable) = saves[each(0..saves.size)]
+  tab = open_blank_tab()
+  tab.store(:local, "snowflake", text)
+  tab.visit("/")
+  expect shown(tab, "#unread").is_empty() == is_readable
+}
+
 test "a whole card that was saved before cuts were recorded is still a card" {
   tab = open_blank_tab()
   tab.store(:local, "snowflake", `{"paper":"snowflakewinterice-ieifigihii","stage":"snipped"}`)
