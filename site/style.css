@@ -41,6 +41,8 @@ h1 { display: flex; align-items: center; gap: 0.5rem; font-size: 1.45rem; white-
 h1 svg { color: var(--candle) }
 h2 { font-size: 1.9rem }
 
+#unread { margin: 0; color: var(--berry); text-align: center }
+
 main {
   display: grid;
   grid-template-columns: minmax(0, 1fr) 23rem;
@@ -112,6 +114,6 @@ nav { display: flex; justify-content: center; gap: 0.25rem }
 /* A card is printed by itself. */
 @media print {
   body:has(#card), .page:has(#card) { min-height: 0; background: white }
-  .page:has(#card) :is(header, .panel) { display: none }
+  .page:has(#card) :is(header, #unread, .panel) { display: none }
   main:has(#card) { display: block; min-height: 0 }
 }

@@ -58,6 +58,11 @@ view Page() {
       <h1><Icon name={icons.snowflake}/>"The Lettered Snowflake"</h1>
       if not sending.has_card_address { <Toolbar/> }
     </header>
+    if game.has_unread_work and not sending.has_card_address {
+      <p id="unread" role="status">
+        "Part of your saved snowflake couldn't be read, and has been left out."
+      </p>
+    }
     <main>
       match game.shown_stage() {
         _ if sending.has_card_address => <ReceivedCard/>

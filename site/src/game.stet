@@ -24,6 +24,7 @@ live saved = storage.slot("snowflake", Saved(), on.outside_change: follow_other_
 live written = @saved.value.paper
 
 pub live current = progress.paper_in(@written)
+pub live has_unread_work = @saved.is_unreadable or not progress.reads_back_whole(@written)
 pub live look = @saved.value.look
 pub live can_snip = not @current.words.is_empty()
 pub live stage = shown_stage()

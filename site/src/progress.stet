@@ -33,6 +33,15 @@ pub fn Saved.new() -> Saved {
 
 pub fn paper_in(written: Str) -> Paper { notation.decode(written) else Paper(samples.first()) }
 
+// This is false if `paper_in` had to leave something out, such as a word that's no longer listed.
+pub fn reads_back_whole(written: Str) -> Bool {
+  claim if result {
+    written.is_empty() or notation.is_written(written, paper_in(written))
+  }
+
+  written.is_empty() or written == notation.encode(paper_in(written))
+}
+
 // The saved stage isn't enough to show a card, since a paper that's read back can lose a word that
 // held it together, as when that has been dropped from the list.
 pub fn Saved.shown_stage(self) -> Stage {
@@ -54,7 +63,7 @@ fn Saved.has_card(self) -> Bool {
 
 // A snowflake that has changed has to be cut again, and may need the warning this time.
 pub fn Saved.put_down(edit self, next: Paper) {
-  claim paper_in(@paper) == next
+  claim paper_in(@paper) == next and reads_back_whole(@paper)
   claim @shown_stage() != :snipped
 
   @paper = notation.encode(next)
