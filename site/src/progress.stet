@@ -51,7 +51,7 @@ pub fn Saved.shown_stage(self) -> Stage {
   }
 
   claim if result == :snipped { @stage == :snipped and not paper.words.is_empty() }
-  claim if @stage != :snipped { result == @stage }
+  claim result == @stage or (@stage == :snipped and result == :unfolded)
 
   if @stage == :snipped and not @has_card() { :unfolded } else { @stage }
 }
@@ -65,6 +65,7 @@ fn Saved.has_card(self) -> Bool {
 pub fn Saved.put_down(edit self, next: Paper) {
   claim paper_in(@paper) == next and reads_back_whole(@paper)
   claim @shown_stage() != :snipped
+  claim @look == old @look
 
   @paper = notation.encode(next)
   if @stage == :snipped { @stage = :unfolded }
@@ -83,6 +84,8 @@ pub fn Saved.snip(edit self, seen: Paper) {
   } else {
     identical(self, old self)
   }
+
+  claim @look == old @look
 
   if paper_in(@paper) != seen { return }
   @stage = :snipped
