@@ -1,8 +1,18 @@
-import test_tabs { css, open_tab }
+import test_tabs { BrowserTab, css, open_blank_tab, open_tab }
 import ./helpers { area, at, snow, trail_through }
 import ./playing { open_unfolded, shown, start_drag, tap }
 
 with test_tabs
+
+const invitation = "Drag across a word, tap its letters in turn, or type it."
+
+// The word is TOO.
+fn open_with_one_word_hidden() -> BrowserTab {
+  tab = open_blank_tab()
+  tab.store(:local, "snowflake", `{"paper":"_______ot_________","stage":"unfolded"}`)
+  tab.visit("/")
+  tab
+}
 
 test "a drag lights its cells and their copies, and letting go keeps the word" {
   tab = open_unfolded()
@@ -125,6 +135,15 @@ test "a hint doesn't outlast its letters" {
   for button in ["Hint", "Letter", "Blank wedge", "Trace", "Hint"] { tab.click(button) }
   expect tab.count(css(".hinted")) == 0
   expect shown(tab, "#remark") == "There are no more words on this sheet."
+}
+
+test "the page stops saying that there are no more words once one is rubbed out" {
+  tab = open_with_one_word_hidden()
+  playing.type_words(tab, "too")
+  tab.click("Hint")
+  expect shown(tab, "#remark") == "There are no more words on this sheet."
+  tab.click("Rub out too")
+  expect shown(tab, "#remark") == invitation
 }
 
 test "a drag that ends off the sheet still ends" {
