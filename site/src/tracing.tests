@@ -146,6 +146,27 @@ test "the page stops saying that there are no more words once one is rubbed out"
   expect shown(tab, "#remark") == invitation
 }
 
+type Prompt = praise | repeat | no_more | hint
+
+test "no remark about the words outlasts a change to them" {
+  tab = open_with_one_word_hidden()
+  playing.type_words(tab, "too")
+  prompt = each(Prompt.praise, Prompt.repeat, Prompt.no_more, Prompt.hint)
+  if prompt == :repeat { playing.type_words(tab, "too") }
+  if prompt == :hint { tab.click("Undo") }
+  if prompt is :no_more | :hint { tab.click("Hint") }
+  expect shown(tab, "#remark") != invitation
+  if each(true, false) {
+    tab.click(if prompt == :hint { "Redo" } else { "Undo" })
+  } else if prompt == :hint {
+    playing.type_words(open_tab("/"), "too")
+  } else {
+    open_tab("/").click("Rub out too")
+  }
+
+  expect shown(tab, "#remark") == invitation
+}
+
 test "a drag that ends off the sheet still ends" {
   tab = open_unfolded()
   start_drag(tab, [at(0, -5), at(0, -7)])
