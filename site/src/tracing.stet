@@ -3,7 +3,7 @@ import ./game
 import ./gesture { Gesture }
 import ./hints { Hint }
 import ./layout { Point }
-import ./paper { Refusal, Word }
+import ./paper { Paper, Refusal, Word }
 import ./score
 import ./search
 import ./sheet { Cell }
@@ -12,8 +12,7 @@ import ./word_list
 
 pub type Tone = calm | glad | sorry
 
-// `praised` is the found word that the remark is about, if there is one.
-pub data Remark { text: Text = "", tone: Tone = :calm, praised: Text? = none }
+pub data Remark { text: Text = "", tone: Tone = :calm }
 
 // This is the pointer that's tracing. Any other finger is ignored until it lifts.
 data Hold { pointer: Int, at: Point }
@@ -25,7 +24,9 @@ var stroke = Gesture {}
 var hold: Hold? = none
 var last_hint: Hint? = none
 pub var cursor = sheet.middle
-pub var remark = Remark {}
+
+// This is the latest remark, with the paper as it was when that was made.
+var said: (Remark, Paper)? = none
 
 // These are the letters that were typed after the trail ran out. If they were dropped, typing TREE
 // could keep TEE.
@@ -44,17 +45,19 @@ pub live spelled = game.letters.read_along(@trail.cells) else ""
 pub live is_new_word =
   @stray.is_empty() and word_list.has(@spelled) and not game.current.has_found(@spelled)
 
-task withdraw_praise {
-  run while @remark.praised is some(word) and not game.current.has_found(word)
-
-  @remark = Remark {}
+// A remark may not be true of any other paper.
+pub live remark = match @said {
+  some((latest, about)) if about == game.current => latest
+  else => Remark {}
 }
+
+fn say(latest: Remark) { @said = (latest, game.current) }
 
 pub fn clear() {
   @stroke = Gesture {}
   @hold = none
   @stray = ""
-  @remark = Remark {}
+  @said = none
 }
 
 fn has_letter(cell: Cell) -> Bool { game.letters.letter_at(cell) is not none }
@@ -63,12 +66,12 @@ pub fn press(pointer: Int, at: Point) {
   if @hold is some(other) and other.pointer != pointer { return }
   cell = layout.cell_near(at) else return clear()
   if not has_letter(cell) {
-    @remark = Remark { text: "That cell is blank. Fold the sheet to letter it.", tone: :sorry }
+    say(Remark { text: "That cell is blank. Fold the sheet to letter it.", tone: :sorry })
     return
   }
 
   @hold = Hold { pointer, at }
-  @remark = Remark {}
+  @said = none
   @cursor = cell
   @stray = ""
   @stroke.press(cell)
@@ -98,16 +101,18 @@ pub fn finish() {
   if not @stray.is_empty() {
     reason = dead_end()
     clear()
-    @remark = reason
+    say(reason)
     return
   }
 
   (traced, text) = (copy @trail, copy @spelled)
   clear()
   if traced.cells.size <= 1 { return }
-  @remark = praise(game.trace(traced)) catch refusal {
+  verdict = praise(game.trace(traced)) catch refusal {
     Remark { text: explain(refusal, text.upper_ascii()), tone: :sorry }
   }
+
+  say(verdict)
 }
 
 fn praise(word: Word) -> Remark {
@@ -121,7 +126,6 @@ fn praise(word: Word) -> Remark {
   Remark {
     text: "{word.text.upper_ascii()} scores {score.word_points(word.trail)}{detail}.",
     tone: :glad,
-    praised: word.text,
   }
 }
 
@@ -152,7 +156,7 @@ pub fn step_back() {
 
 fn after_typing() {
   @cursor = @trail.cells.last() else @cursor
-  @remark = if @stray.is_empty() { Remark {} } else { dead_end() }
+  say(if @stray.is_empty() { Remark {} } else { dead_end() })
 }
 
 fn dead_end() -> Remark {
@@ -173,13 +177,13 @@ pub fn tap_cursor() {
 // Each call gives away one more letter of the same word, until that word is found.
 pub fn give_hint() {
   word = @hint?.word else hints.best_word(game.current, game.hidden_words) else {
-    @remark = Remark { text: "There are no more words on this sheet." }
+    say(Remark { text: "There are no more words on this sheet." })
     return
   }
 
   next = Hint { word, letters_shown: min((@hint?.letters_shown else 0) + 1, word.text.size) }
   clear()
-  @remark = Remark { text: "Start from the green ring: {next.pattern()}" }
+  say(Remark { text: "Start from the green ring: {next.pattern()}" })
   @last_hint = next
 }
 
