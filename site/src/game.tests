@@ -37,7 +37,7 @@ test "a word that Undo brought back is named if a new letter costs it" {
 test "the notice of lost words goes when the sheet is folded again, or another tab ends Undo" {
   tab = open_unfolded()
   type_words(tab, "snow flake area winter elf")
-  for button in ["Letter", "Blank wedge", "Letter"] { tab.click(button) }
+  for button in ["Letter", "Blank wedge", "Wipe", "Letter"] { tab.click(button) }
   expect shown(tab, "#lost").starts_with("You lost 5 words: SNOW, FLAKE, AREA, WINTER… Undo")
   other = if each(true, false) { tab } else { open_tab("/") }
   for button in ["Trace", "Letter"] { other.click(button) }
@@ -47,7 +47,10 @@ test "the notice of lost words goes when the sheet is folded again, or another t
 test "undo brings back the words after the whole wedge is replaced" {
   tab = open_unfolded()
   type_words(tab, "snow flake")
-  for button in ["Letter", each("Blank wedge", "Other letters"), "Trace"] { tab.click(button) }
+  for button in ["Letter", each("Blank wedge", "Other letters"), "Wipe", "Trace"] {
+    tab.click(button)
+  }
+
   expect shown(tab, ".words b") == ""
   tab.click("Undo")
   expect shown(tab, ".words b") == "FLAKE | SNOW"

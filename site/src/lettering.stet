@@ -1,7 +1,10 @@
 // The first stage, in which the player writes on the folded wedge.
 import icons { Icon }
+import widgets/dialog
 import ./game
 import ./layout
+import ./paper { Paper }
+import ./progress { has_work_on, is_own_lettering }
 import ./samples
 import ./sheet { Slot, slot_count, wedge_cell }
 import ./tiles { Capital, Folds, capital_at }
@@ -10,6 +13,9 @@ import ./wedge { Letter, Wedge }
 const key_rows = ["qwertyuiop", "asdfghjkl", "zxcvbnm"]
 
 var selected: Slot = 0
+
+// This is the paper that the player last chose to replace.
+var to_replace: Paper? = none
 
 fn move_by(slots: Int) { @selected = (@selected + slots).floor_mod(slot_count) }
 
@@ -24,7 +30,40 @@ fn erase() {
   game.write(@selected, none)
 }
 
-fn start_over(letters: Wedge) {
+action ask_to_start_over(letters: Wedge) {
+  skip if running
+
+  seen = game.newest_paper()
+  @to_replace = seen
+  if has_work_on(seen) and not await agrees_to_wipe(seen) { return }
+  wipe(seen, letters)
+}
+
+task drop_stale_question {
+  restart on game.current
+
+  if @to_replace != game.current { ask_to_start_over.stop() }
+}
+
+fn agrees_to_wipe(seen: Paper) -> Bool {
+  await dialog.confirm(
+    question_about(seen),
+    detail: "The wedge will start afresh. Undo can take that back, until the page is reloaded or "
+      + "another tab saves.",
+    accept: "Wipe",
+    is_destructive: true,
+  )
+}
+
+fn question_about(paper: Paper) -> Text {
+  if paper.words.is_empty() { return "Wipe your own letters?" }
+  whose = if is_own_lettering(paper.wedge) { "your own" } else { "these" }
+  "Wipe {whose} letters and your {paper.words.size.with_noun("word", "words")}?"
+}
+
+// While the question was up, another tab may have saved a different paper without this one hearing.
+fn wipe(seen: Paper, letters: Wedge) {
+  if game.newest_paper() != seen { return }
   game.start_over(letters)
   @selected = 0
 }
@@ -60,10 +99,12 @@ pub view Lettering() {
     </hgroup>
     <Keys/>
     <div class="buttons">
-      <button on.click={start_over(samples.after(game.letters))}>
+      <button on.click={ask_to_start_over(samples.after(game.newest_paper().wedge))}>
         <Icon name={icons.shuffle}/>"Other letters"
       </button>
-      <button on.click={start_over(Wedge())}><Icon name={icons.eraser}/>"Blank wedge"</button>
+      <button on.click={ask_to_start_over(Wedge())}>
+        <Icon name={icons.eraser}/>"Blank wedge"
+      </button>
     </div>
     <button class="primary onward" on.click={game.unfold()}>
       <Icon name={icons.unfold_horizontal}/>"Unfold the sheet"

@@ -1,9 +1,7 @@
-import test_tabs { BrowserTab, css, open_tab }
-import ./playing { letter_on, type_keys }
+import test_tabs { css, open_tab }
+import ./playing { letter_on, type_keys, wedge_text }
 
 with test_tabs
-
-fn wedge_text(tab: BrowserTab) -> Text { tab.texts(css("#wedge text")).join("") }
 
 test "the page opens on a lettered wedge" {
   tab = open_tab("/")

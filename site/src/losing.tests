@@ -46,6 +46,7 @@ fn change_letters(tab: BrowserTab, edit chance: random.Rng) {
   before = saved_words(tab)
   if chance.below(4) == 0 {
     tab.click(["Blank wedge", "Other letters"][chance.below(2)])
+    if not before.is_empty() or tab.is_visible("Wipe your own letters?") { tab.click("Wipe") }
   } else {
     tab.click(css("#slot-{chance.below(18)}"))
     tab.press(["q", "backspace"][chance.below(2)])

@@ -36,6 +36,8 @@ pub fn drag(tab: BrowserTab, trail: Trail) {
 
 pub fn shown(tab: BrowserTab, selector: Str) -> Text { tab.texts(css(selector)).join(" | ") }
 
+pub fn wedge_text(tab: BrowserTab) -> Text { tab.texts(css("#wedge text")).join("") }
+
 pub fn type_keys(tab: BrowserTab, letters: Str) {
   for letter in letters.chars { tab.press("{letter}") }
 }

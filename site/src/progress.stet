@@ -6,6 +6,7 @@ import ./paper { Paper }
 import ./pieces { falls_apart }
 import ./samples
 import ./snowflake { Snowflake }
+import ./wedge { Wedge }
 
 pub type Stage = folded | unfolded | snipped
 
@@ -32,6 +33,13 @@ pub fn Saved.new() -> Saved {
 }
 
 pub fn paper_in(written: Str) -> Paper { notation.decode(written) else Paper(samples.first()) }
+
+pub fn is_own_lettering(letters: Wedge) -> Bool { letters != Wedge() and not samples.has(letters) }
+
+// Whether the player has made something, and so has to be asked before this paper is replaced.
+pub fn has_work_on(paper: Paper) -> Bool {
+  not paper.words.is_empty() or is_own_lettering(paper.wedge)
+}
 
 // This is false if `paper_in` had to leave something out, such as a word that's no longer listed.
 pub fn reads_back_whole(written: Str) -> Bool {

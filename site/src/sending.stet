@@ -7,10 +7,8 @@ import widgets/dialog
 import ./card { Card }
 import ./game
 import ./link { Gift }
-import ./paper { Paper }
-import ./samples
+import ./progress { has_work_on }
 import ./score { Score }
-import ./wedge { Wedge }
 
 // url.parse would refuse some addresses that a browser opens, such as one with a backslash.
 live query = Text(router.url.cut('#').0.cut('?').1 else "")
@@ -91,10 +89,6 @@ action take_on(gift: Gift) {
 
   game.unfold()
   close_card()
-}
-
-fn has_work_on(paper: Paper) -> Bool {
-  not paper.words.is_empty() or (paper.wedge != Wedge() and not samples.has(paper.wedge))
 }
 
 fn agrees_to_replace() -> Bool {

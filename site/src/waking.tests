@@ -22,7 +22,7 @@ fn make(move: Move, tab: BrowserTab) {
   match move {
     :write => tab.press("q")
     :erase => tab.click("Erase")
-    :blank => tab.click("Blank wedge")
+    :blank => for button in ["Blank wedge", "Wipe"] { tab.click(button) }
     :trace => type_words(tab, "winter")
     :rub_out => tab.click("Rub out flake")
     :undo => tab.press("ctrl+z")

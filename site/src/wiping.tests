@@ -1,0 +1,136 @@
+// The question that "Other letters" and "Blank wedge" ask.
+import test_tabs { BrowserTab, css, open_tab }
+import ./playing { open_unfolded, shown, type_words, wedge_text }
+
+with test_tabs
+
+const first_sample = "SNOWFLAKEWINTERICE"
+const second_sample = "EVERGREENCAROLSTEA"
+
+// This is empty if nothing is being asked.
+fn question(tab: BrowserTab) -> Text { shown(tab, "dialog h2") }
+
+fn fold_with_three_words() -> BrowserTab {
+  tab = open_unfolded()
+  type_words(tab, "snow flake winter")
+  expect shown(tab, "#total") == "53"
+  tab.click("Letter")
+  tab
+}
+
+fn expect_three_words(tab: BrowserTab) {
+  expect wedge_text(tab) == first_sample
+  tab.click("Trace")
+  expect shown(tab, ".words b") == "WINTER | FLAKE | SNOW" and shown(tab, "#total") == "53"
+}
+
+test "someone who has made nothing leafs through the samples with no question" {
+  tab = open_tab("/")
+  for (button, letters) in [
+    ("Other letters", second_sample),
+    ("Blank wedge", ""),
+    ("Other letters", first_sample),
+  ] {
+    tab.click(button)
+    expect question(tab) == "" and wedge_text(tab) == letters
+  }
+}
+
+test "declining keeps the letters and the words, through a reload" {
+  tab = fold_with_three_words()
+  tab.click(each("Other letters", "Blank wedge"))
+  expect question(tab) == "Wipe these letters and your 3 words?"
+  tab.click("Cancel")
+  tab.reload()
+  expect_three_words(tab)
+}
+
+test "agreeing wipes the hunt, and one Undo brings it back" {
+  (button, letters) = each(("Other letters", second_sample), ("Blank wedge", ""))
+  tab = fold_with_three_words()
+  tab.click(css("#slot-5"))
+  for label in [button, "Wipe"] { tab.click(label) }
+  expect wedge_text(tab) == letters and tab.is_disabled("Snip")
+  expect tab.attribute(css("#wedge"), "aria-activedescendant") == "slot-0"
+  tab.click("Undo")
+  expect_three_words(tab)
+}
+
+test "one letter of the player's own is asked about, and Escape keeps it" {
+  tab = open_tab("/")
+  tab.press("z")
+  expect question(tab) == ""
+  tab.click("Other letters")
+  expect question(tab) == "Wipe your own letters?"
+  tab.press("escape")
+  expect question(tab) == "" and wedge_text(tab) == "ZNOWFLAKEWINTERICE"
+}
+
+test "a question that's declined leaves Undo, Redo and the chosen cell, whatever keys were hit" {
+  tab = fold_with_three_words()
+  tab.click("Undo")
+  tab.click(css("#slot-5"))
+  saved = tab.stored(:local, "snowflake")
+  tab.click(each("Other letters", "Blank wedge"))
+  for key in ["y", "backspace", "ctrl+z"] { tab.press(key) }
+  if each(true, false) { tab.click("Cancel") } else { tab.press("escape") }
+  expect tab.stored(:local, "snowflake") == saved and not tab.is_disabled("Undo")
+  expect tab.attribute(css("#wedge"), "aria-activedescendant") == "slot-5"
+  tab.click("Redo")
+  expect_three_words(tab)
+}
+
+// Each is a saved paper, and what's asked about it.
+const questions: List<(Text, Text)> = [
+  ("starlightfrostyowl", ""),
+  ("__________________", ""),
+  ("snowflakewinteric_", "Wipe your own letters?"),
+  ("________a_________", "Wipe your own letters?"),
+  ("starlightfrostyowl-iaibicid", "Wipe these letters and your 1 word?"),
+  ("snowflakewinterica-iaibicid-ieifigihii", "Wipe your own letters and your 2 words?"),
+]
+
+test "each button asks just when the player has made something, in any tab, and says what" {
+  (paper, asked) = questions[each(0..questions.size)]
+  (button, letters) = each(("Other letters", first_sample), ("Blank wedge", ""))
+  saved = "\{\"paper\":\"{paper}\"}"
+  tab = open_tab("/")
+  tab.store(:local, "snowflake", saved, is_heard: each(true, false))
+  tab.click(button)
+  expect question(tab) == asked
+  if asked != "" {
+    expect tab.stored(:local, "snowflake") == saved
+    tab.click("Wipe")
+  }
+
+  expect wedge_text(tab) == letters
+}
+
+test "the question goes if another tab changes the paper that it was about" {
+  tab = fold_with_three_words()
+  tab.click(each("Other letters", "Blank wedge"))
+  other = open_tab("/")
+  other.click(css("#slot-17"))
+  other.press("z")
+  expect question(tab) == "" and wedge_text(tab) == "SNOWFLAKEWINTERICZ"
+  tab.click("Blank wedge")
+  expect question(tab) == "Wipe your own letters and your 3 words?"
+}
+
+test "agreeing doesn't wipe a paper that another tab saved unheard" {
+  tab = fold_with_three_words()
+  tab.click(each("Other letters", "Blank wedge"))
+  saved = each(`{"paper":"snowflakewinterice-igjgkfkg"}`, `{"paper":"starlightfrostyowl"}`)
+  tab.store(:local, "snowflake", saved, is_heard: false)
+  tab.click("Wipe")
+  expect tab.stored(:local, "snowflake") == saved
+}
+
+test "a yes still counts if another tab saved the same paper" {
+  tab = fold_with_three_words()
+  tab.click("Blank wedge")
+  other = open_tab("/")
+  for button in ["Trace", "Letter"] { other.click(button) }
+  tab.click("Wipe")
+  expect wedge_text(tab) == "" and wedge_text(other) == ""
+}
