@@ -31,3 +31,24 @@ test "a drag can't loop back onto its trail, but can unwind it" {
   gesture.drag(at(0, -1))
   expect gesture.trail.cells == [at(0, 0), at(0, -1)]
 }
+
+test "a typed trail stays typed until a tap or a drag changes it" {
+  var gesture = Gesture {}
+  for size in 1..=4 {
+    gesture.type_on(Trail.through(snow().cells[..size]) else panic("no trail"))
+  }
+
+  gesture.press(at(0, -5))
+  gesture.drag(at(0, -5))
+  expect gesture.is_all_typed()
+  match each(0..4) {
+    0 => gesture.press(at(0, -4))
+    1 => gesture.press(at(0, -6))
+    2 => gesture.drag(at(0, -4))
+    else => gesture.drag(at(0, -6))
+  }
+
+  expect not gesture.is_all_typed()
+  gesture.step_back()
+  expect gesture.is_all_typed()
+}

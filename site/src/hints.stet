@@ -1,14 +1,27 @@
-// Chooses a word to hint at.
+// Chooses a word to hint at, and the trail for a word that was typed.
 import ./paper { Paper, Word }
 import ./score
 import ./snowflake { Snowflake }
 import ./trail { Trail }
 
-// Of the words still to find, this is the one that leaves the fewest pieces, and then the one that
-// scores most.
 pub fn best_word(paper: Paper, hidden: Map<Text, List<Trail>>) -> Word? {
+  best_along(paper, hidden.values().flat_map(trails => trails))
+}
+
+// A tie goes to the trail that keeps to the wedge and to its left, as `search.follow` does. So SNOW
+// runs down the first sample's spine, and FLAKE joins it.
+pub fn best_typed(paper: Paper, trails: [Trail]) -> Word? {
+  best_along(
+    paper,
+    trails.sorted_by(trail => trail.cells.map(cell => (not cell.is_on_wedge(), cell.q, cell.r))),
+  )
+}
+
+// Of the new words along these trails, this is the one that leaves the fewest pieces, and then the
+// one that scores most.
+fn best_along(paper: Paper, trails: [Trail]) -> Word? {
   var outcomes = List<(Int, Word)>()
-  for trail in hidden.values().flat_map(trails => trails) {
+  for trail in trails {
     var after = copy paper
     word = after.trace(trail) catch _ { continue }
     outcomes.push((Snowflake(after).pieces().size, word))

@@ -32,15 +32,23 @@ var said: (Remark, Paper)? = none
 // could keep TEE.
 pub var stray = ""
 
-pub live trail = @stroke.trail
+pub live spelled = game.letters.read_along(@stroke.trail.cells) else ""
+
+// A typed word's best trail depends on the other words, which Undo or another tab may change.
+live best: Word? = if @stroke.is_all_typed() and game.hidden_words.get(@spelled) is some(trails) {
+  hints.best_typed(game.current, trails)
+} else {
+  none
+}
+
+// This is the trail that's lit, and the one that's kept.
+pub live trail = @best?.trail else @stroke.trail
 
 pub live hint: Hint? = if game.current.has_found(@last_hint?.word.text else "") {
   none
 } else {
   @last_hint
 }
-
-pub live spelled = game.letters.read_along(@trail.cells) else ""
 
 pub live is_new_word =
   @stray.is_empty() and word_list.has(@spelled) and not game.current.has_found(@spelled)
@@ -60,6 +68,9 @@ pub fn clear() {
   @said = none
 }
 
+// Whatever the player does next goes on from the trail that they can see.
+fn lit_stroke() -> Gesture { Gesture { ..@stroke, trail: @trail } }
+
 fn has_letter(cell: Cell) -> Bool { game.letters.letter_at(cell) is not none }
 
 pub fn press(pointer: Int, at: Point) {
@@ -74,12 +85,14 @@ pub fn press(pointer: Int, at: Point) {
   @said = none
   @cursor = cell
   @stray = ""
+  @stroke = lit_stroke()
   @stroke.press(cell)
 }
 
 pub fn drag(pointer: Int, to: Point) {
   held = @hold else return
   if held.pointer != pointer { return }
+  @stroke = lit_stroke()
   for cell in layout.cells_along(held.at, to) {
     if has_letter(cell) { @stroke.drag(cell) }
   }
@@ -141,7 +154,7 @@ fn explain(refusal: Refusal, text: Str) -> Text {
 pub fn type_letter(letter: Letter) {
   if @stray.is_empty()
       and search.follow(@trail, letter, game.letters, game.hidden_words) is some(next) {
-    @stroke = Gesture { trail: next }
+    @stroke.type_on(next)
   } else {
     @stray.push(letter)
   }
@@ -150,7 +163,8 @@ pub fn type_letter(letter: Letter) {
 }
 
 pub fn step_back() {
-  if @stray.is_empty() { @stroke.trail.step_back() } else { @stray.truncate(@stray.size - 1) }
+  @stroke = lit_stroke()
+  if @stray.is_empty() { @stroke.step_back() } else { @stray.truncate(@stray.size - 1) }
   after_typing()
 }
 
