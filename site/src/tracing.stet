@@ -119,13 +119,25 @@ pub fn finish() {
   }
 
   (traced, text) = (copy @trail, copy @spelled)
+  if traced.cells.size <= 1 { return clear() }
+  if not is_still_as_shown() {
+    say(Remark { text: "Another tab has changed the sheet. Look again, and then keep the word." })
+    return
+  }
+
   clear()
-  if traced.cells.size <= 1 { return }
   verdict = praise(game.trace(traced)) catch refusal {
     Remark { text: explain(refusal, text.upper_ascii()), tone: :sorry }
   }
 
   say(verdict)
+}
+
+// A save that this tab missed may have changed what the trail spells, or which trail is best.
+fn is_still_as_shown() -> Bool {
+  (text, shown) = (copy @spelled, copy @best)
+  _ = game.newest_paper()
+  @spelled == text and (@best is none or @best == shown)
 }
 
 fn praise(word: Word) -> Remark {

@@ -136,3 +136,39 @@ test "a word that's already found keeps its trail, even if it's typed again" {
   expect shown(tab, "#remark") == "You have FLEET already, and a word scores only once."
   expect points(tab) == "4 | 20 | 24" and kept_line(tab, "fleet") == line_along(plain_fleet())
 }
+
+// Another tab saves this paper, and this one doesn't hear.
+fn miss_save(tab: BrowserTab, paper: Str) {
+  saved = "\{\"paper\":\"{paper}\",\"stage\":\"unfolded\"}"
+  tab.store(:local, "snowflake", saved, is_heard: false)
+}
+
+test "if a missed save has changed a word's best trail, that's shown before the word is kept" {
+  tab = open_mistletoe()
+  type_words(tab, each("mistletoe", "seer"))
+  type_keys(tab, "seer")
+  miss_save(tab, "mistletoetinselfir")
+  tab.press("enter")
+  expect shown(tab, "#remark").starts_with("Another tab has changed the sheet.")
+  expect shown(tab, ".words b") == "" and offer(tab) == "Keep +2"
+  lit = lit_line(tab)
+  tab.press("enter")
+  expect points(tab) == "2 | 20 | 22" and kept_line(tab, "seer") == lit
+}
+
+test "a missed save that changes a letter doesn't get another word kept for the one shown" {
+  tab = open_unfolded()
+  if each(true, false) { type_keys(tab, "snow") } else { tap(tab, helpers.snow().cells) }
+  miss_save(tab, "slowflakewinterice")
+  tab.click("Keep word")
+  expect shown(tab, ".words b") == "" and shown(tab, "#spelled") == ""
+}
+
+test "a word that another tab found unheard keeps that tab's trail" {
+  tab = open_unfolded()
+  type_keys(tab, "fleet")
+  miss_save(tab, "snowflakewinterice-ieifjfkele")
+  tab.press("enter")
+  expect shown(tab, "#remark") == "You have FLEET already, and a word scores only once."
+  expect points(tab) == "4 | 20 | 24"
+}
