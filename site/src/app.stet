@@ -9,13 +9,23 @@ import ./hunt { Hunt }
 import ./lettering { Lettering }
 import ./pieces { falls_apart }
 import ./progress { Saved, Stage }
+import ./samples
 import ./sending { ReceivedCard }
 import ./snowflake { Snowflake }
+import ./wedge { Wedge }
 
 // No paper is cut into separate pieces unless the player was warned about that paper, and agreed.
 claim before Saved.snip(_, seen) {
   not falls_apart(Snowflake(seen).cells) or dialog.confirm(game.warning_about(seen)) returned true
 }
+
+// The buttons on the wedge wipe nothing that the player made, unless they agreed for that paper.
+claim before lettering.wipe(seen, _) {
+  (seen.words.is_empty() and (seen.wedge == Wedge() or samples.has(seen.wedge)))
+    or dialog.confirm(lettering.question_about(seen)) returned true
+}
+
+claim never uses game.start_over except [lettering.wipe, sending.take_on]
 
 // A card is drawn only at the last stage, or from a link.
 claim before Finishing() { Saved.shown_stage returned :snipped }

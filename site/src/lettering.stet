@@ -55,7 +55,7 @@ fn agrees_to_wipe(seen: Paper) -> Bool {
   )
 }
 
-fn question_about(paper: Paper) -> Text {
+pub fn question_about(paper: Paper) -> Text {
   if paper.words.is_empty() { return "Wipe your own letters?" }
   whose = if is_own_lettering(paper.wedge) { "your own" } else { "these" }
   "Wipe {whose} letters and your {paper.words.size.with_noun("word", "words")}?"
