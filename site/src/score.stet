@@ -70,8 +70,8 @@ pub proof fn a_word_scores_once(paper: Paper, trail: Trail) {
   }
 }
 
-// Only the lemma above calls this, since a claim can't make a call that edits.
-fn after_tracing(paper: Paper, trail: Trail) -> Paper {
+// Only claims call this, since they can't make a call that edits.
+pub fn after_tracing(paper: Paper, trail: Trail) -> Paper {
   var after = copy paper
   _ = after.trace(trail) catch _ { return after }
   after
