@@ -29,3 +29,10 @@ pub fn paper_with(trails: [Trail]) -> Paper {
   for trail in trails { paper.trace(trail) }
   paper
 }
+
+// `aside` has the words to set aside, with spaces between them. The rest are put in the lace.
+pub fn with_aside(paper: Paper, aside: Str) -> Paper {
+  var chosen = copy paper
+  chosen.choose_lace(word => not aside.words().list().has(word.text))
+  chosen
+}

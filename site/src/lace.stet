@@ -5,7 +5,8 @@ import ./paper { Paper }
 import ./sheet { Cell, symmetry_count }
 import ./snowflake { Snowflake }
 
-// Each field is an SVG path. A strip is a rib if a word runs along it, and otherwise a thread.
+// Each field is an SVG path. A strip is a rib if a word in the lace runs along it, and otherwise
+// it's a thread.
 pub data Lace { beads: Text, ribs: Text, threads: Text, frost: Text }
 
 data Strip { from: Cell, to: Cell }
@@ -40,7 +41,7 @@ fn strips_between(cells: [Cell]) -> List<Strip> {
 
 fn strips_under_words(paper: Paper) -> Set<Strip> {
   var strips = Set<Strip>()
-  for word in paper.words {
+  for word in paper.lace_words() {
     for symmetry in 0..symmetry_count {
       cells = word.trail.cells.map(cell => cell.image(symmetry))
       for i in 1..cells.size { strips.add(Strip(cells[i - 1], cells[i])) }

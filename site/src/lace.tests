@@ -1,4 +1,4 @@
-import ./helpers { area, flake, lee, paper_with, snow }
+import ./helpers { area, flake, lee, paper_with, snow, with_aside }
 
 fn shapes(path: Str) -> Int { path.bytes.count(command => command == 'M') }
 
@@ -37,4 +37,12 @@ test "there's a bead on each cell that's left, and a strip just where two of the
       expect is_drawn == (kept.has(a) and kept.has(b) and a.touches(b))
     }
   }
+}
+
+test "a word that's set aside leaves no ribs, even where other words hold its cells" {
+  winter = helpers.trail_through([(1, -7), (1, -6), (1, -5), (1, -4), (1, -3), (1, -2)])
+  paper = paper_with([flake(), winter, area()])
+  expect Snowflake(with_aside(paper, "area")) == Snowflake(paper)
+  expect Lace(with_aside(paper, "area")) == Lace(paper_with([flake(), winter]))
+  expect Lace(with_aside(paper, "area")).ribs != Lace(paper).ribs
 }

@@ -1,10 +1,11 @@
-// A lettered sheet, and the words that have been traced on it.
+// A lettered sheet, the words that have been traced on it, and which of them are in the lace.
 import ./sheet { Cell, Slot }
 import ./trail { Trail }
 import ./wedge { Letter, Wedge }
 import ./word_list
 
-pub data Word { key text: Text, trail: Trail }
+// A word that isn't in the lace has been set aside. It still scores, but holds no paper.
+pub data Word { key text: Text, trail: Trail, is_in_lace: Bool = true }
 
 pub type Refusal = unlisted | already_found
 
@@ -25,6 +26,14 @@ pub fn Paper.new(wedge: Wedge) -> Paper {
 
 pub fn Paper.has_found(self, text: Str) -> Bool { @words.any(word => word.text == text) }
 
+pub fn Paper.has_lace(self) -> Bool {
+  claim result == any word in @words { word.is_in_lace }
+
+  @words.any(word => word.is_in_lace)
+}
+
+pub fn Paper.lace_words(self) -> List<Word> { @words.filter(word => word.is_in_lace) }
+
 // The word that this trail would add. It fails with the reason if there's none.
 pub fn Paper.new_word_along(self, trail: Trail) -> Word {
   text = @wedge.read_along(trail.cells) else fail Refusal.unlisted
@@ -38,7 +47,10 @@ pub fn Paper.trace(edit self, trail: Trail) -> ignorable Word {
     == (@wedge.read_along(trail.cells) is some(text)
       and word_list.has(text)
       and every word in old @words { word.text != text })
-  claim if succeeds { result.trail == trail and @words == old @words + [result] }
+  claim if succeeds {
+    result.trail == trail and result.is_in_lace and @words == old @words + [result]
+  }
+
   claim if fails { @words == old @words }
   claim @wedge == old @wedge
 
@@ -52,6 +64,21 @@ pub fn Paper.rub_out(edit self, text: Str) {
   claim @wedge == old @wedge
 
   @words.retain(word => word.text != text)
+}
+
+// Puts the chosen words in the lace, and sets the rest aside.
+pub fn Paper.choose_lace(edit self, is_chosen: fn(Word) -> Bool) {
+  claim has_same_finds(self, old self)
+  claim every i, word in old @words { @words[i].is_in_lace == is_chosen(word) }
+
+  @words = @words.map(word => Word { ..word, is_in_lace: is_chosen(word) })
+}
+
+// The two have the same letters, words and trails, and can differ only in the choice of lace.
+pub spec fn has_same_finds(a: Paper, b: Paper) -> Bool {
+  a.wedge == b.wedge and a.words.size == b.words.size and every i, word in a.words {
+    word.text == b.words[i].text and word.trail == b.words[i].trail
+  }
 }
 
 // Changing a letter loses just those words that their trails no longer spell.

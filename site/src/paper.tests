@@ -1,4 +1,4 @@
-import ./helpers { area, flake, paper_with, snow, trail_through }
+import ./helpers { area, flake, paper_with, snow, trail_through, with_aside }
 
 test "a word may use two copies of one wedge letter" {
   expect paper_with([area()]).words.map(word => word.text) == ["area"]
@@ -31,4 +31,26 @@ test "a word that's rubbed out can be traced again" {
   paper.rub_out("snow")
   paper.trace(snow())
   expect paper.words.map(word => word.text) == ["flake", "snow"]
+}
+
+test "a word that's set aside is still found, and a new word starts in the lace" {
+  var paper = with_aside(paper_with([snow()]), "snow")
+  expect not paper.has_lace()
+  expect paper.trace(snow()) fails Refusal.already_found
+  paper.trace(flake())
+  expect paper.words.map(word => word.trail) == [snow(), flake()]
+  expect paper.has_lace() and paper.lace_words().map(word => word.text) == ["flake"]
+}
+
+test "a new letter loses a word that's set aside, and leaves the others as they were chosen" {
+  var paper = with_aside(paper_with([snow(), flake(), area()]), "snow area")
+  paper.write(0, 'q')
+  expect paper.words == with_aside(paper_with([flake(), area()]), "area").words
+}
+
+test "a word that's set aside and rubbed out comes back in the lace" {
+  var paper = with_aside(paper_with([snow()]), "snow")
+  paper.rub_out("snow")
+  paper.trace(snow())
+  expect paper == paper_with([snow()])
 }

@@ -1,4 +1,4 @@
-import ./helpers { area, flake, paper_with, snow }
+import ./helpers { area, flake, paper_with, snow, with_aside }
 import ./sheet
 
 expect word_points(area()) == 2 + 2
@@ -19,4 +19,10 @@ test "longer words score more" {
   spine = List.filled_by(9, slot => sheet.wedge_cell(slot))
   points = [3, 4, 5, 6, 7, 8, 9].filter_map(size => Trail.through(spine[..size])).map(word_points)
   expect points == [1, 2, 4, 7, 11, 16, 16]
+}
+
+test "a word that's set aside keeps its points, but gives no reach and breaks none" {
+  paper = paper_with([area(), snow()])
+  expect Score(with_aside(paper, "snow")) == Score { for_words: 6, for_reach: 15 }
+  expect Score(with_aside(paper, "snow area")) == Score { for_words: 6, for_reach: 0 }
 }

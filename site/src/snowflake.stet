@@ -1,4 +1,4 @@
-// What's left of the paper when everything that no word touches has been snipped away.
+// What's left of the paper when all that no word in the lace touches has been snipped away.
 import ./paper { Paper }
 import ./pieces { are_the_pieces, falls_apart }
 import ./sheet { Cell, are_copies }
@@ -9,7 +9,7 @@ pub type Snowflake { pub readonly cells: List<Cell> }
 pub fn Snowflake.new(paper: Paper) -> Snowflake {
   claim every cell: Cell {
     result.cells.has(cell) == any word in paper.words {
-      any traced in word.trail.cells { are_copies(traced, cell) }
+      word.is_in_lace and any traced in word.trail.cells { are_copies(traced, cell) }
     }
   }
 
@@ -18,7 +18,7 @@ pub fn Snowflake.new(paper: Paper) -> Snowflake {
 
 fn is_touched(cell: Cell, paper: Paper) -> Bool {
   claim result == any word in paper.words {
-    any traced in word.trail.cells { are_copies(traced, cell) }
+    word.is_in_lace and any traced in word.trail.cells { are_copies(traced, cell) }
   }
 
   slot = cell.slot()
@@ -26,7 +26,7 @@ fn is_touched(cell: Cell, paper: Paper) -> Bool {
     sheet.folding_gathers_copies(traced, cell)
   }
 
-  paper.words.any(word => word.trail.cells.any(traced => traced.slot() == slot))
+  paper.words.any(word => word.is_in_lace and word.trail.cells.any(traced => traced.slot() == slot))
 }
 
 pub fn Snowflake.is_whole(self) -> Bool {

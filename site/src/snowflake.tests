@@ -1,4 +1,4 @@
-import ./helpers { area, flake, paper_with, snow }
+import ./helpers { area, flake, paper_with, snow, with_aside }
 
 test "with no words, nothing is left" {
   snowflake = Snowflake(paper_with([]))
@@ -28,4 +28,11 @@ test "the largest piece isn't loose, unless another is as large" {
   expect Set.of(Snowflake(paper_with([snow(), area()])).loose_cells()) == Set.of(tips.cells)
   expect Snowflake(paper_with([area()])).loose_cells().is_empty()
   expect Snowflake(paper_with([])).loose_cells().is_empty()
+}
+
+test "a word that's set aside holds no paper, but leaves the cells that it shares" {
+  paper = paper_with([snow(), flake(), area()])
+  expect Snowflake(with_aside(paper, "flake")) == Snowflake(paper_with([snow(), area()]))
+  expect Snowflake(with_aside(paper, "snow")).reach() == 4
+  expect Snowflake(with_aside(paper, "snow flake area")).cells.is_empty()
 }
