@@ -22,13 +22,13 @@ pub fn Gift.query(self) -> Text {
 pub fn gift_in(query: Str) -> Gift? {
   // So whoever opens a link gets the paper that was sent, and its wording if that fits on a card.
   claim every sent: Gift {
-    if carries(query, sent) and not sent.paper.words.is_empty() {
+    if carries(query, sent) and sent.paper.has_lace() {
       result?.paper == sent.paper and (not fits_on_a_card(sent.look) or result == sent)
     }
   }
 
   paper = try notation.decode(try url.find_param(query, "card"))
-  if paper.words.is_empty() { return none }
+  if not paper.has_lace() { return none }
   look = Design {
     greeting: line_in(query, "greeting"),
     signature: line_in(query, "signed"),

@@ -1,6 +1,18 @@
-import ./helpers { area, flake, paper_with, snow }
+import ./helpers { area, flake, paper_with, snow, with_aside }
 
 expect gift_in("") is none and gift_in("card=snowflakewinterice") is none
+expect gift_in("card=snowflakewinterice-.iaibicid") is none
+
+test "a link carries every word and the choice of lace, and is noticed if it's cut short" {
+  paper = with_aside(paper_with([snow(), flake(), area()]), each("snow", "area", "flake area"))
+  gift = Gift { paper, look: Design {} }
+  query = gift.query()
+  expect gift_in(query) == gift
+  for size in 0..query.size {
+    received = gift_in(query[..size]) else continue
+    expect not received.is_all_of(query[..size])
+  }
+}
 
 test "a link carries any wording, up to the length that a card allows" {
   paper = paper_with([snow()])

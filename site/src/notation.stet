@@ -1,6 +1,7 @@
 // A paper as a short line of text, to save or to put in a link. The wedge's letters come first, and
-// then a dash and a trail for each word. A cell is two letters, one for each coordinate.
-import ./paper { Paper }
+// then a dash and a trail for each word. A cell is two letters, one for each coordinate. A dot
+// comes before the trail of a word that's set aside.
+import ./paper { Paper, Word }
 import ./sheet { Cell, Coordinate, radius, slot_count }
 import ./trail { Trail }
 import ./wedge { Wedge }
@@ -11,10 +12,16 @@ pub fn encode(paper: Paper) -> Text {
   var text = paper.wedge.text()
   for word in paper.words {
     text.push('-')
-    text.add(encode_trail(word.trail))
+    text.add(encode_word(word))
   }
 
   text
+}
+
+fn encode_word(word: Word) -> Text {
+  claim is_written_word(result, word) and not result.has('-')
+
+  if word.is_in_lace { encode_trail(word.trail) } else { "." + encode_trail(word.trail) }
 }
 
 fn encode_trail(trail: Trail) -> Text {
@@ -48,8 +55,10 @@ pub fn decode(text: Str) -> Paper? {
       }
     }
 
-    trail = decode_trail(part) else continue
-    _ = paper.trace(trail) catch _ { continue }
+    is_aside = part.starts_with(".")
+    trail = decode_trail(if is_aside { part[1..] } else { part }) else continue
+    word = paper.trace(trail) catch _ { continue }
+    if is_aside { paper.set_in_lace(word.text, false) }
   }
 
   paper
@@ -79,12 +88,17 @@ fn letter_for(coordinate: Coordinate) -> u8 { 'a' + u8(coordinate + radius) }
 
 fn number_for(letter: u8) -> Int { Int(letter) - 'a' - radius }
 
-// This is the saved form. People's papers and links are in it, so it mustn't change.
+// This is the saved form. People's papers and links are in it, so it may only be added to.
 pub spec fn is_written(text: [u8], paper: Paper) -> Bool {
   parts = text.parts('-')
   parts.size == paper.words.size + 1
     and parts[0] == paper.wedge.text()
-    and every i, word in paper.words { is_written_trail(parts[i + 1], word.trail.cells) }
+    and every i, word in paper.words { is_written_word(parts[i + 1], word) }
+}
+
+spec fn is_written_word(text: [u8], word: Word) -> Bool {
+  if word.is_in_lace { return is_written_trail(text, word.trail.cells) }
+  text.size > 0 and text[0] == '.' and is_written_trail(text[1..], word.trail.cells)
 }
 
 spec fn is_written_trail(text: [u8], cells: [Cell]) -> Bool {
@@ -93,5 +107,5 @@ spec fn is_written_trail(text: [u8], cells: [Cell]) -> Bool {
   }
 }
 
-// So saving a paper loses no letter and no word, and moves none.
+// So saving a paper loses no letter, no word and no choice of lace, and moves none.
 pub proof fn a_paper_reads_back(paper: Paper) { claim decode(encode(paper)) == paper }

@@ -1,7 +1,11 @@
-import ./helpers { paper_with, sample_letters, snow }
+import ./helpers { flake, paper_with, sample_letters, snow, with_aside }
 import ./search
 
 expect encode(paper_with([snow()])) == "snowflakewinterice-iaibicid"
+
+expect encode(with_aside(paper_with([snow(), flake()]), "snow"))
+  == "snowflakewinterice-.iaibicid-ieifigihii"
+
 expect decode("") is none and decode("snow-iaibicid") is none
 
 test "a word that breaks a rule is left out" {
@@ -10,10 +14,16 @@ test "a word that breaks a rule is left out" {
   expect decode("{sample_letters}-iaibicid-{forged}") == paper_with([snow()])
 }
 
+test "a dot before a word that's left out sets no other word aside" {
+  forged = each(".iaibicid", ".iqipioin", ".iaibic", "..ieifigihii", "ieifigihii.", ".", ".é")
+  expect decode("{sample_letters}-iaibicid-{forged}") == paper_with([snow()])
+}
+
 test "a paper reads back as it was written" (picks: List<u8>, blank: sheet.Slot) {
   var paper = paper_with([])
   for pick in picks {
-    _ = paper.trace(sample_trails[Int(pick) % sample_trails.size]) catch _ { continue }
+    word = paper.trace(sample_trails[Int(pick) % sample_trails.size]) catch _ { continue }
+    paper.set_in_lace(word.text, pick % 3 != 0)
   }
 
   paper.write(blank, none)

@@ -74,6 +74,17 @@ pub fn Paper.choose_lace(edit self, is_chosen: fn(Word) -> Bool) {
   @words = @words.map(word => Word { ..word, is_in_lace: is_chosen(word) })
 }
 
+pub fn Paper.set_in_lace(edit self, text: Str, is_in_lace: Bool) {
+  claim has_same_finds(self, old self)
+  claim every i, word in old @words {
+    @words[i].is_in_lace == if word.text == text { is_in_lace } else { word.is_in_lace }
+  }
+
+  for edit word in @words {
+    if word.text == text { word.is_in_lace = is_in_lace }
+  }
+}
+
 // The two have the same letters, words and trails, and can differ only in the choice of lace.
 pub spec fn has_same_finds(a: Paper, b: Paper) -> Bool {
   a.wedge == b.wedge and a.words.size == b.words.size and every i, word in a.words {

@@ -58,7 +58,7 @@ pub fn Saved.shown_stage(self) -> Stage {
     @cut is some(cut) and notation.is_written(cut, paper)
   }
 
-  claim if result == :snipped { @stage == :snipped and not paper.words.is_empty() }
+  claim if result == :snipped { @stage == :snipped and paper.has_lace() }
   claim result == @stage or (@stage == :snipped and result == :unfolded)
 
   if @stage == :snipped and not @has_card() { :unfolded } else { @stage }
@@ -66,7 +66,7 @@ pub fn Saved.shown_stage(self) -> Stage {
 
 fn Saved.has_card(self) -> Bool {
   paper = paper_in(@paper)
-  not paper.words.is_empty() and (@cut == notation.encode(paper) or Snowflake(paper).is_whole())
+  paper.has_lace() and (@cut == notation.encode(paper) or Snowflake(paper).is_whole())
 }
 
 // A snowflake that has changed has to be cut again, and may need the warning this time.
@@ -88,7 +88,7 @@ pub fn Saved.snip(edit self, seen: Paper) {
   claim if paper_in(old @paper) == seen {
     @paper == old @paper
       and @cut == notation.encode(seen)
-      and (seen.words.is_empty() or @shown_stage() == :snipped)
+      and (not seen.has_lace() or @shown_stage() == :snipped)
   } else {
     identical(self, old self)
   }
