@@ -26,7 +26,7 @@ live written = @saved.value.paper
 pub live current = progress.paper_in(@written)
 pub live has_unread_work = @saved.is_unreadable or not progress.reads_back_whole(@written)
 pub live look = @saved.value.look
-pub live can_snip = not @current.words.is_empty()
+pub live can_snip = @current.has_lace()
 pub live stage = shown_stage()
 
 pub live letters = @current.wedge
@@ -109,6 +109,12 @@ pub fn rub_out(word: Str) {
   change_to(Version { paper: next })
 }
 
+pub fn set_in_lace(word: Str, is_in_lace: Bool) {
+  var next = newest_paper()
+  next.set_in_lace(word, is_in_lace)
+  change_to(Version { paper: next })
+}
+
 pub fn fold() {
   if @stage != :folded { @lost_words.clear() }
   @saved.change(it => it.fold())
@@ -134,7 +140,7 @@ fn accepts_pieces(seen: Paper) -> Bool {
   await dialog.confirm(
     warning_about(seen),
     detail: "A snowflake in pieces scores nothing for its reach. Trace a word that joins them, "
-      + "or rub out the words that are loose.",
+      + "or set aside the words that are loose.",
     accept: "Snip anyway",
     decline: "Not yet",
     is_destructive: true,

@@ -1,4 +1,4 @@
-import ./helpers { area, paper_with, snow }
+import ./helpers { area, paper_with, snow, with_aside }
 import ./search
 import ./sheet { Cell }
 import ./wedge { Wedge }
@@ -10,6 +10,13 @@ test "a word that joins the pieces comes before one that scores more" {
   var hidden = search.hidden_words(paper.wedge)
   hidden.retain((word, _) => word is "snow" | "rare" | "elf")
   expect best_word(paper, hidden)?.text == "elf"
+}
+
+test "a hint doesn't try to join words that are set aside, and doesn't offer one again" {
+  paper = with_aside(paper_with([snow(), area()]), each("snow", "snow area"))
+  var hidden = search.hidden_words(paper.wedge)
+  hidden.retain((word, _) => word is "snow" | "area" | "rare" | "elf")
+  expect best_word(paper, hidden)?.text == "rare"
 }
 
 test "there's no hint when every word has been found" {

@@ -28,12 +28,12 @@ pub view Hunt() {
       <h2>"Trace words"</h2>
       <p>
         "Go through touching cells, never the same one twice. Cross a dashed fold to meet a letter "
-        "again. Only the cells that your words touch, and their reflections, survive the scissors."
+        "again. Only the cells under ticked words, and their reflections, survive the scissors."
       </p>
     </hgroup>
     <Tally/>
     <div class="finds">
-      if game.current.words.is_empty() { <p>"Your words will gather here."</p> }
+      if game.current.words.is_empty() { <p>"Your words will gather here. Nothing can be snipped until one is in the lace."</p> }
       <Wholeness/>
       <FoundWords pointed_at={edit @pointed_at}/>
     </div>

@@ -10,6 +10,26 @@ pub fn open_unfolded() -> BrowserTab {
   tab
 }
 
+// These make 133 cells, for 14 + 40 points.
+pub fn open_with_four_words() -> BrowserTab {
+  tab = open_unfolded()
+  type_words(tab, "snow flake winter ice")
+  tab
+}
+
+// Sets each of these words aside, or puts it back in the lace.
+pub fn switch_words(tab: BrowserTab, words: Str) {
+  for word in words.words() { tab.click("Use {word} in the lace") }
+}
+
+// The words that are ticked, in the order that they were found.
+pub fn ticked_words(tab: BrowserTab) -> Text {
+  found = tab.texts(css(".words b")).reversed()
+  found.filter(word => tab.is_checked("Use {word.lower_ascii()} in the lace")).join(" ")
+}
+
+pub fn cells_left(tab: BrowserTab) -> Int { tab.count(css("#sheet .kept, #sheet .loose")) }
+
 pub fn point_at(tab: BrowserTab, cell: Cell) {
   center = layout.center(cell)
   tab.point_at(css("#sheet"), center.x, center.y)

@@ -28,20 +28,34 @@ dt + dd { color: var(--paper); font: 500 2.2rem / 1.15 var(--font-heading) }
 
 li {
   display: flex;
-  align-items: center;
-  gap: 0.35rem;
   margin: 0;
-  padding-left: 0.7rem;
-  border-radius: 1rem;
+  border: 1px solid transparent;
+  border-radius: 1.5rem;
   background: var(--veil);
-  cursor: default;
   animation: appear 0.4s;
 }
 
+li.aside { border: 1px dashed var(--frost); background: none }
 li:hover { background: var(--hairline) }
+li label { display: flex; align-items: center; gap: 0.35rem; padding-inline: 0.6rem 0.5rem; cursor: pointer }
+li input { margin: 0 }
 li b { font: 600 0.9rem var(--font-heading); letter-spacing: 0.04em }
 li small { color: var(--candle) }
-li button { width: 1.8rem; min-height: 1.8rem; margin-left: -0.25rem; padding: 0; border-radius: 50%; color: var(--frost) }
+li.aside b { color: var(--frost) }
+
+/* A line parts the cross from the tick box's label, since only the cross loses the word. */
+li button.ghost {
+  width: 1.8rem;
+  min-height: 1.8rem;
+  padding: 0;
+  border-left-color: var(--hairline);
+  border-radius: 0 1.5rem 1.5rem 0;
+  color: var(--frost);
+}
+
+@media (pointer: coarse) {
+  li button.ghost { width: 2.25rem; min-height: 2.5rem }
+}
 
 details { padding: 0; border: 0; color: var(--frost); font-size: 0.88rem }
 

@@ -30,13 +30,16 @@ pub view Tally() {
 }
 
 pub view Wholeness() {
-  <p id="wholeness" role="status" class.apart={not game.is_whole}>
+  <p id="wholeness" role="status" class.apart={not game.is_whole or not game.can_snip}>
     if not game.is_whole {
       <Icon name={icons.unlink}/>
       "In {game.flake.pieces().size} pieces so far. The pink cells are loose."
-    } else if not game.current.words.is_empty() {
+    } else if game.current.has_lace() {
       <Icon name={icons.link}/>
       "It holds together in one piece."
+    } else if not game.current.words.is_empty() {
+      <Icon name={icons.info}/>
+      "Nothing to snip: no word is in the lace."
     }
   </p>
 }
@@ -45,12 +48,25 @@ pub view Wholeness() {
 pub view FoundWords(edit pointed_at: Text?) {
   <ul class="words" aria-label="Your words" tabindex="-1">
     for word in game.current.words.reversed() {
-      <li on.pointerenter={@pointed_at = word.text} on.pointerleave={@pointed_at = none}>
-        <b>{word.text.upper_ascii()}</b>
-        <small>"{score.word_points(word.trail)}"</small>
+      <li
+        class.aside={not word.is_in_lace}
+        on.pointerenter={@pointed_at = word.text}
+        on.pointerleave={@pointed_at = none}
+      >
+        <label>
+          <input
+            type="checkbox"
+            aria-label="Use {word.text} in the lace"
+            checked={word.is_in_lace}
+            on.change={game.set_in_lace(word.text, checked)}
+          />
+          <b>{word.text.upper_ascii()}</b>
+          <small>"{score.word_points(word.trail)}"</small>
+        </label>
         <button
           class="ghost"
           aria-label="Rub out {word.text}"
+          data-tip="Rub out"
           on.focus={@pointed_at = word.text}
           on.blur={@pointed_at = none}
           on.click={

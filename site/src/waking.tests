@@ -11,6 +11,7 @@ table Move | step: Str | stage: Str {
   blank    | "Letter"  | "folded"
   trace    | "Trace"   | "unfolded"
   rub_out  | "Trace"   | "unfolded"
+  switch   | "Trace"   | "unfolded"
   undo     | "Trace"   | "unfolded"
   redo     | "Trace"   | "unfolded"
   greet    | "Snip"    | "snipped"
@@ -25,6 +26,7 @@ fn make(move: Move, tab: BrowserTab) {
     :blank => for button in ["Blank wedge", "Wipe"] { tab.click(button) }
     :trace => type_words(tab, "winter")
     :rub_out => tab.click("Rub out flake")
+    :switch => playing.switch_words(tab, "flake")
     :undo => tab.press("ctrl+z")
     :redo => tab.press("ctrl+shift+z")
     :greet => tab.type("Greeting", "H")
