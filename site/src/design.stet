@@ -37,10 +37,10 @@ const word_line_length = 52
 const word_line_count = 2
 const separator = " · "
 
-// The best-scoring words, as many as fit under the greeting.
+// The best-scoring words in the lace, as many as fit under the greeting.
 pub fn word_lines(paper: Paper) -> List<Text> {
   var lines = List<Text>()
-  for word in paper.words.sorted_by(word => -score.word_points(word.trail)) {
+  for word in paper.lace_words().sorted_by(word => -score.word_points(word.trail)) {
     capitals = word.text.upper_ascii()
     if lines.last() is some(last)
         and (last + separator + capitals).char_count() <= word_line_length {
@@ -61,8 +61,10 @@ pub fn summary(paper: Paper) -> Text {
     "{snowflake.pieces().size} pieces"
   }
 
+  found = paper.words.size.with_noun("word", "words")
+  used = paper.lace_words().size
   [
-    paper.words.size.with_noun("word", "words"),
+    if used == paper.words.size { found } else { "{used} of {found}" },
     shape,
     Score(paper).total().with_noun("point", "points"),
   ].join(separator)

@@ -1,5 +1,7 @@
-import test_tabs { css, open_tab }
-import ./playing { open_unfolded, shown, type_words }
+import test_tabs { BrowserTab, css, open_tab }
+import ./helpers { flake, paper_with, snow }
+import ./lace { Lace }
+import ./playing { open_unfolded, open_with_four_words, shown, switch_words, type_words }
 
 with test_tabs
 
@@ -26,6 +28,52 @@ test "a friend who opens the link sees the same card, and can hunt on its sheet"
 
   tab.click("Spruce")
   expect shown(tab, "#copying") == "The link holds the whole card."
+}
+
+fn copy_link(tab: BrowserTab) -> Text {
+  tab.click("Copy link")
+  "/?{tab.copied()?.cut('?').1 else ""}"
+}
+
+test "the card, its link and its file show the chosen lace, with the points of every word" {
+  tab = open_with_four_words()
+  switch_words(tab, "winter ice")
+  tab.reload()
+  tab.click("Snip it out")
+  friend = open_tab(copy_link(tab), browser: "friend")
+  for viewer in [tab, friend] {
+    expect viewer.count(css("#lace-letters text")) == 49
+    expect shown(viewer, "#wording text")
+      == "Warm winter wishes |  | FLAKE · SNOW | 2 of 4 words · reach 8 · 54 points"
+  }
+
+  expect shown(friend, "#to-beat") == "54" and shown(friend, "#damaged") == ""
+  tab.click("Save")
+  markup = tab.downloads()[0].text()
+  expect markup.contains(">2 of 4 words · reach 8 · 54 points<") and not markup.contains("WINTER")
+  expected = Lace(paper_with([snow(), flake()]))
+  expect friend.attribute(css("#beads"), "d") == expected.beads
+  expect friend.attribute(css("#ribs"), "d") == expected.ribs
+  for path in [expected.beads, expected.ribs] { expect markup.contains("d=\"{path}\"") }
+}
+
+test "a link keeps the lace that it was copied with" {
+  tab = open_with_four_words()
+  tab.click("Snip")
+  address = copy_link(tab)
+  tab.click("Trace")
+  switch_words(tab, "winter")
+  tab.visit(address)
+  expect tab.count(css("#lace-letters text")) == 133
+  expect shown(tab, "#wording text:last-child") == "4 words · reach 8 · 54 points"
+}
+
+test "a link from before words could be set aside opens as it did" {
+  tab = open_tab(
+    "/?card=snowflakewinterice-iaibicid-ieifigihii&greeting=Hi&signed=&colors=midnight"
+  )
+  expect shown(tab, "#damaged") == "" and tab.count(css("#lace-letters text")) == 49
+  expect shown(tab, "#wording text:last-child") == "2 words · reach 8 · 46 points"
 }
 
 test "someone's card replaces the player's words only if they agree" {
@@ -58,6 +106,7 @@ const own_papers: List<(Text, Bool)> = [
   ("snowflakewinteric_", true),
   ("________a_________", true),
   ("snowflakewinterice-iaibicid", true),
+  ("snowflakewinterice-.iaibicid", true),
   ("snowflakewinterica-iaibicid", true),
 ]
 
