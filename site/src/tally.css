@@ -58,6 +58,7 @@ li button.ghost {
 }
 
 details { padding: 0; border: 0; color: var(--frost); font-size: 0.88rem }
+details p + p { padding-top: 0.5rem }
 
 @media (max-width: 56rem) {
   details { order: 3 }

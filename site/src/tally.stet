@@ -6,7 +6,7 @@ import ./score
 pub view Tally() {
   <dl class="tally">
     <div>
-      <dt>"Words"</dt>
+      <dt>"Word points"</dt>
       <dd id="word-points">"{game.points.for_words}"</dd>
       <dd id="found">"{game.current.words.size} of {game.hidden_words.size} found"</dd>
     </div>
@@ -89,6 +89,10 @@ pub view Scoring() {
       "{score.points_per_echo} each time it meets a mirrored copy of a letter it has used. Reach is "
       "{score.points_per_ring} for each step from the middle to your farthest cell, so long as the "
       "snowflake is in one piece."
+    </p>
+    <p>
+      "Untick a word to set it aside. It keeps its word points, but holds no paper, so the pieces "
+      "and the reach come from the words in the lace alone."
     </p>
   </details>
 }

@@ -7,6 +7,7 @@ with test_tabs
 test "the figures follow the words" {
   tab = open_unfolded()
   expect shown(tab, ".tally dd") == "0 | 0 of 52 found | 0 | 0 steps × 5 | 0 | First frost"
+  expect shown(tab, ".tally dt") == "Word points | Reach | Score"
   expect shown(tab, "#wholeness") == ""
 
   drag(tab, snow())
@@ -49,4 +50,6 @@ test "the page explains the points that are given" {
     == "Words of 3, 4, 5, 6 and 7 letters score 1, 2, 4, 7 and 11, and longer ones 16. A word gains "
       + "2 each time it meets a mirrored copy of a letter it has used. Reach is 5 for each step from "
       + "the middle to your farthest cell, so long as the snowflake is in one piece."
+      + " | Untick a word to set it aside. It keeps its word points, but holds no paper, so the "
+      + "pieces and the reach come from the words in the lace alone."
 }
