@@ -57,16 +57,12 @@ view Backdrop(colors: Colors) {
 
 view Cutout(paper: Paper, colors: Colors) {
   live flake = Snowflake(paper)
-  live shapes = Lace(paper)
 
   // A small snowflake is enlarged, but still looks smaller than one with more reach.
   live scale = 10.0 / F64(@flake.reach() + 3)
 
   <g transform="translate(300 330) scale({@scale})" fill={colors.lace}>
-    <path id="threads" d={@shapes.threads} stroke={colors.lace} stroke-width="1.2"/>
-    <path id="ribs" d={@shapes.ribs} stroke={colors.lace} stroke-width="5.5"/>
-    <path d={@shapes.frost}/>
-    <path id="beads" d={@shapes.beads}/>
+    <LacePaths paper={paper} color={colors.lace}/>
     <g id="lace-letters" fill={colors.shade} font-size="13" font-weight="bold">
       for i, cell in @flake.cells key i {
         center = layout.center(cell)
@@ -74,6 +70,18 @@ view Cutout(paper: Paper, colors: Colors) {
       }
     </g>
     <Scraps kept={@flake.cells}/>
+  </g>
+}
+
+// The preview draws this too, so it's just what the scissors would leave.
+pub view LacePaths(paper: Paper, color: Literal) {
+  live shapes = Lace(paper)
+
+  <g fill={color}>
+    <path id="threads" d={@shapes.threads} stroke={color} stroke-width="1.2"/>
+    <path id="ribs" d={@shapes.ribs} stroke={color} stroke-width="5.5"/>
+    <path d={@shapes.frost}/>
+    <path id="beads" d={@shapes.beads}/>
   </g>
 }
 

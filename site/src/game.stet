@@ -115,6 +115,12 @@ pub fn set_in_lace(word: Str, is_in_lace: Bool) {
   change_to(Version { paper: next })
 }
 
+pub fn set_all_in_lace(is_in_lace: Bool) {
+  var next = newest_paper()
+  next.choose_lace(_ => is_in_lace)
+  change_to(Version { paper: next })
+}
+
 pub fn fold() {
   if @stage != :folded { @lost_words.clear() }
   @saved.change(it => it.fold())

@@ -1,6 +1,7 @@
 // The second stage, in which the player traces words.
 import icons { Icon }
 import ./board { Board }
+import ./chooser { Chooser }
 import ./game
 import ./score
 import ./tally { FoundWords, Scoring, Tally, Wholeness }
@@ -32,6 +33,7 @@ pub view Hunt() {
       </p>
     </hgroup>
     <Tally/>
+    <Chooser/>
     <div class="finds">
       if game.current.words.is_empty() { <p>"Your words will gather here. Nothing can be snipped until one is in the lace."</p> }
       <Wholeness/>

@@ -12,6 +12,7 @@ table Move | step: Str | stage: Str {
   trace    | "Trace"   | "unfolded"
   rub_out  | "Trace"   | "unfolded"
   switch   | "Trace"   | "unfolded"
+  set_all  | "Trace"   | "unfolded"
   undo     | "Trace"   | "unfolded"
   redo     | "Trace"   | "unfolded"
   greet    | "Snip"    | "snipped"
@@ -27,6 +28,7 @@ fn make(move: Move, tab: BrowserTab) {
     :trace => type_words(tab, "winter")
     :rub_out => tab.click("Rub out flake")
     :switch => playing.switch_words(tab, "flake")
+    :set_all => tab.click("Set all aside")
     :undo => tab.press("ctrl+z")
     :redo => tab.press("ctrl+shift+z")
     :greet => tab.type("Greeting", "H")
