@@ -14,6 +14,12 @@ pub view Chooser() {
       <LacePaths paper={game.current} color="currentColor"/>
     </svg>
     <p id="cell-count" role="status">"{game.flake.cells.size} of {sheet.cells.size} cells"</p>
+    <button disabled={game.other_laces.lacier is none} on.click={game.make_lacier()}>
+      "Lacier"
+    </button>
+    <button disabled={game.other_laces.fuller is none} on.click={game.make_fuller()}>
+      "Fuller"
+    </button>
     <button disabled={not game.current.has_lace()} on.click={game.set_all_in_lace(false)}>
       "Set all aside"
     </button>

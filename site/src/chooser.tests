@@ -50,3 +50,75 @@ test "all the words are set aside or used in one step" {
   for _ in 0..2 { tab.click("Undo") }
   expect ticked_words(tab) == "SNOW FLAKE WINTER ICE"
 }
+
+test "Lacier and Fuller each mend a lace that's in pieces" {
+  tab = open_with_four_words()
+  switch_words(tab, "winter")
+  expect figures(tab) == "79 of 145 cells: 14 | 0 | 14"
+  expect shown(tab, "#wholeness").starts_with("In 7 pieces")
+  tab.click("Snip it out")
+  expect tab.is_visible("It would fall into 7 pieces")
+  for button in ["Not yet", "Lacier"] { tab.click(button) }
+  expect figures(tab) == "78 of 145 cells: 14 | 40 | 54" and ticked_words(tab) == "SNOW WINTER"
+  tab.click("Undo")
+  expect figures(tab) == "79 of 145 cells: 14 | 0 | 14"
+  tab.click("Fuller")
+  expect figures(tab) == "103 of 145 cells: 14 | 40 | 54"
+  expect ticked_words(tab) == "SNOW FLAKE WINTER"
+}
+
+test "Lacier stops at the fewest cells that keep the greatest reach" {
+  tab = open_with_four_words()
+  expect tab.is_disabled("Fuller")
+  for (cells, words) in [
+    (108, "SNOW WINTER ICE"),
+    (103, "SNOW FLAKE WINTER"),
+    (78, "SNOW WINTER"),
+    (49, "SNOW FLAKE"),
+  ] {
+    tab.click("Lacier")
+    expect figures(tab) == "{cells} of 145 cells: 14 | 40 | 54" and ticked_words(tab) == words
+  }
+
+  expect tab.is_disabled("Lacier") and not tab.is_disabled("Fuller")
+
+  // The button had the focus when it was disabled.
+  tab.press("ctrl+z")
+  expect ticked_words(tab) == "SNOW WINTER"
+}
+
+test "Lacier and Fuller choose from the words of a save that this tab missed" {
+  tab = open_with_four_words()
+  switch_words(tab, "ice")
+
+  // These are SNOW, FLAKE and AREA. They make 67 cells, or 49 without AREA.
+  is_lacier = each(true, false)
+  paper = "snowflakewinterice-iaibicid-ieifigihii-{if is_lacier { "" } else { "." }}igjgkfkg"
+  tab.store(:local, "snowflake", "\{\"paper\":\"{paper}\",\"stage\":\"unfolded\"}", is_heard: false)
+  tab.click(if is_lacier { "Lacier" } else { "Fuller" })
+  expect figures(tab) == "{if is_lacier { 49 } else { 67 }} of 145 cells: 10 | 40 | 50"
+  expect shown(tab, ".words b") == "AREA | FLAKE | SNOW"
+}
+
+test "on a phone, the preview is in view with Lacier and Fuller, and a switch moves nothing" {
+  tab = open_with_four_words()
+  tab.resize(each(320, 390), 568)
+  picture = tab.bounding_box(css("#lace-preview"))
+  for part in [
+    tab.bounding_box("Lacier"), tab.bounding_box("Fuller"), tab.bounding_box(css("#cell-count")),
+  ] {
+    expect part.y >= picture.y - 1.0 and part.y + part.height <= picture.y + picture.height + 1.0
+  }
+
+  expect picture.height < 200.0 and not tab.overflows_horizontally(css("html"))
+
+  // Otherwise a second tap could land on a cross. The lace goes from whole to pieces to nothing.
+  var places = List<(F64, F64)>()
+  for word in ["flake", "winter", "ice", "snow"] {
+    switch_words(tab, word)
+    cross = tab.bounding_box("Rub out snow")
+    places.push((cross.x, (cross.y - tab.bounding_box(css("#sheet")).y).round()))
+  }
+
+  expect places.all(place => place == places[0])
+}

@@ -2,6 +2,7 @@
 import storage
 import extra/undo { History }
 import widgets/dialog
+import ./choices { Choices }
 import ./design { Colors }
 import ./paper { Paper, Word }
 import ./progress { Saved, Stage }
@@ -34,6 +35,7 @@ pub live flake = Snowflake(@current)
 pub live is_whole = @flake.is_whole()
 pub live loose_cells = @flake.loose_cells()
 pub live points = Score(@current)
+pub live other_laces = Choices(@current)
 pub live hidden_words = search.hidden_words(@letters)
 pub live can_undo = @history.can_undo()
 pub live can_redo = @history.can_redo()
@@ -119,6 +121,16 @@ pub fn set_all_in_lace(is_in_lace: Bool) {
   var next = newest_paper()
   next.choose_lace(_ => is_in_lace)
   change_to(Version { paper: next })
+}
+
+pub fn make_lacier() {
+  @saved.read_again()
+  if @other_laces.lacier is some(next) { change_to(Version { paper: next }) }
+}
+
+pub fn make_fuller() {
+  @saved.read_again()
+  if @other_laces.fuller is some(next) { change_to(Version { paper: next }) }
 }
 
 pub fn fold() {

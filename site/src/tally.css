@@ -63,3 +63,8 @@ details p + p { padding-top: 0.5rem }
 @media (max-width: 56rem) {
   details { order: 3 }
 }
+
+/* There's room for two lines, so that switching a word doesn't move the list under a finger. */
+@media (max-width: 24rem) {
+  #wholeness { min-height: 3rem }
+}

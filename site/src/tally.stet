@@ -92,7 +92,9 @@ pub view Scoring() {
     </p>
     <p>
       "Untick a word to set it aside. It keeps its word points, but holds no paper, so the pieces "
-      "and the reach come from the words in the lace alone."
+      "and the reach come from the words in the lace alone. Lacier and Fuller choose the words "
+      "for you. They step to fewer or more cells, in one piece with the greatest reach, so they "
+      "never lower your score."
     </p>
   </details>
 }

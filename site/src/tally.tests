@@ -51,5 +51,7 @@ test "the page explains the points that are given" {
       + "2 each time it meets a mirrored copy of a letter it has used. Reach is 5 for each step from "
       + "the middle to your farthest cell, so long as the snowflake is in one piece."
       + " | Untick a word to set it aside. It keeps its word points, but holds no paper, so the "
-      + "pieces and the reach come from the words in the lace alone."
+      + "pieces and the reach come from the words in the lace alone. Lacier and Fuller choose the "
+      + "words for you. They step to fewer or more cells, in one piece with the greatest reach, so "
+      + "they never lower your score."
 }
