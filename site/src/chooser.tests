@@ -112,12 +112,12 @@ test "on a phone, the preview is in view with Lacier and Fuller, and a switch mo
 
   expect picture.height < 200.0 and not tab.overflows_horizontally(css("html"))
 
-  // Otherwise a second tap could land on a cross. The lace goes from whole to pieces to nothing.
+  // Otherwise a second tap could land on an eraser. The lace goes from whole to pieces to nothing.
   var places = List<(F64, F64)>()
   for word in ["flake", "winter", "ice", "snow"] {
     switch_words(tab, word)
-    cross = tab.bounding_box("Rub out snow")
-    places.push((cross.x, (cross.y - tab.bounding_box(css("#sheet")).y).round()))
+    eraser = tab.bounding_box("Rub out snow")
+    places.push((eraser.x, (eraser.y - tab.bounding_box(css("#sheet")).y).round()))
   }
 
   expect places.all(place => place == places[0])

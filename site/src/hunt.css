@@ -26,7 +26,7 @@
 #remark.glad { color: var(--pine) }
 #remark.sorry { color: var(--berry) }
 
-.finds { display: grid; align-content: start; gap: 0.6rem; height: clamp(7rem, 100dvh - 43.25rem, 20rem); overflow-y: auto }
+.finds { display: grid; align-content: start; gap: 0.6rem; height: clamp(7rem, 100dvh - 38rem, 20rem); overflow-y: auto }
 
 @media (max-width: 56rem) {
   .finds { order: 1; height: auto }

@@ -43,17 +43,18 @@ li b { font: 600 0.9rem var(--font-heading); letter-spacing: 0.04em }
 li small { color: var(--candle) }
 li.aside b { color: var(--frost) }
 
-/* A line parts the cross from the tick box's label, since only the cross loses the word. */
+/* A line parts the eraser from the tick box's label, since only the eraser loses the word. */
 li button.ghost {
   width: 1.8rem;
   min-height: 1.8rem;
   padding: 0;
-  border-left-color: var(--hairline);
+  border-left: 1px solid var(--hairline);
   border-radius: 0 1.5rem 1.5rem 0;
   color: var(--frost);
 }
 
 @media (pointer: coarse) {
+  .words { column-gap: 0.6rem }
   li button.ghost { width: 2.25rem; min-height: 2.5rem }
 }
 

@@ -74,7 +74,7 @@ pub view FoundWords(edit pointed_at: Text?) {
             game.rub_out(word.text)
           }
         >
-          <Icon name={icons.x}/>
+          <Icon name={icons.eraser}/>
         </button>
       </li>
     }
