@@ -1,7 +1,7 @@
 // Plays random games in two tabs, beside a plain model that calls none of the page's code.
 import random
 import test_tabs { BrowserTab, css, open_tab }
-import ./playing { open_unfolded, shown, type_words }
+import ./playing { open_unfolded, shown, switch_words, type_words }
 
 with test_tabs
 
@@ -10,6 +10,7 @@ type Pick = snow | flake | area
 type Step =
   | trace(Pick)
   | rub_out(Pick)
+  | switch(Pick)
   | lose_the_s
   | undo
   | redo
@@ -29,10 +30,22 @@ table figures(snow: Bool, flake: Bool, area: Bool) -> (Int, Int) {
   true  | true  | true  => (1, 50)
 }
 
-data Sheet { words: List<Pick> = [], has_s: Bool = true }
+// `aside` has some of the words.
+data Sheet { words: List<Pick> = [], aside: List<Pick> = [], has_s: Bool = true }
+
+fn Sheet.lace(self) -> List<Pick> { @words.filter(word => not @aside.has(word)) }
+
+fn Sheet.without(self, pick: Pick) -> Sheet {
+  Sheet {
+    ..self,
+    words: @words.filter(word => word != pick),
+    aside: @aside.filter(word => word != pick),
+  }
+}
 
 fn Sheet.pieces_and_total(self) -> (Int, Int) {
-  figures(@words.has(:snow), @words.has(:flake), @words.has(:area))
+  (pieces, total) = figures(@lace().has(:snow), @lace().has(:flake), @lace().has(:area))
+  (pieces, total + @aside.sum(word => if word == :snow { 2 } else { 4 }))
 }
 
 type Screen = wedge | sheet | card
@@ -92,19 +105,25 @@ fn Model.play(edit self, step: Step, tab: BrowserTab) {
     :rub_out(pick) => if @now.words.has(pick) {
       @go_to(:sheet, tab)
       tab.click("Rub out {pick.name}")
-      @change_to(Sheet { ..@now, words: @now.words.filter(word => word != pick) })
+      @change_to(@now.without(pick))
+    }
+    :switch(pick) => if @now.words.has(pick) {
+      @go_to(:sheet, tab)
+      switch_words(tab, pick.name)
+      aside = @now.words.filter(word => @now.aside.has(word) != (word == pick))
+      @change_to(Sheet { ..@now, aside })
     }
     :lose_the_s => {
       @go_to(:wedge, tab)
       tab.click(css("#slot-0"))
       tab.press("q")
-      @change_to(Sheet { words: @now.words.filter(word => word != :snow), has_s: false })
+      @change_to(Sheet { ..@now.without(:snow), has_s: false })
     }
     :undo | :redo => {
       tab.press(if step == :undo { "ctrl+z" } else { "ctrl+shift+z" })
       @step_through_history(step == :undo)
     }
-    :snip(agrees) => if not @now.words.is_empty() and @screen != :card {
+    :snip(agrees) => if not @now.lace().is_empty() and @screen != :card {
       (pieces, _) = @now.pieces_and_total()
       tab.click("Snip")
       expect tab.is_visible("It would fall into {pieces} pieces") == (pieces > 1)
@@ -125,13 +144,14 @@ fn Model.play(edit self, step: Step, tab: BrowserTab) {
 fn Model.expect_in(self, tab: BrowserTab) {
   (pieces, total) = @now.pieces_and_total()
   expect (tab.count(css("#card")) == 1) == (@screen == :card)
-  expect tab.is_disabled("Snip") == @now.words.is_empty()
+  expect tab.is_disabled("Snip") == @now.lace().is_empty()
   if @screen == :wedge { return }
   expect shown(tab, "#total") == "{total}"
   if @screen == :card {
     expect shown(tab, "#wording text:last-child").contains("{pieces} pieces") == (pieces > 1)
   } else {
     expect tab.texts(css(".words b")) == @now.words.reversed().map(word => word.name.upper_ascii())
+    expect tab.texts(css(".aside b")) == @now.aside.reversed().map(word => word.name.upper_ascii())
     expect shown(tab, "#wholeness").starts_with("In {pieces} pieces") == (pieces > 1)
   }
 }
@@ -140,7 +160,8 @@ fn Model.expect_in(self, tab: BrowserTab) {
 const steps: List<Step> = [
   :trace(:snow), :trace(:snow), :trace(:area), :trace(:flake),
   :rub_out(:snow), :rub_out(:area), :rub_out(:flake), :rub_out(:flake),
-  :snip(true), :snip(true), :snip(true), :snip(false), :snip(false),
+  :switch(:snow), :switch(:area), :switch(:flake),
+  :snip(true), :snip(true), :snip(true), :snip(true), :snip(false), :snip(false),
   :undo, :undo, :undo, :redo, :redo, :change_tab, :change_tab, :reload,
 ]
 
@@ -150,9 +171,9 @@ test "both tabs show the model's words, score and card after each step" {
   var chance = random.new(each(1, 2, 3, 4))
   tabs = [open_unfolded(), open_tab("/")]
   var model = Model {}, pieces_cut = Set<Int>()
-  for turn in 0..90 {
+  for turn in 0..105 {
     // SNOW may never come back once its S has gone, so that's left until late.
-    step = if turn is 70 | 80 { Step.lose_the_s } else { steps[chance.below(steps.size)] }
+    step = if turn is 85 | 95 { Step.lose_the_s } else { steps[chance.below(steps.size)] }
     model.play(step, tabs[model.tab])
     for tab in tabs { model.expect_in(tab) }
     if model.screen == :card { pieces_cut.add(model.now.pieces_and_total().0) }
