@@ -35,7 +35,9 @@ pub view Hunt() {
     <Tally/>
     <Chooser/>
     <div class="finds">
-      if game.current.words.is_empty() { <p>"Your words will gather here. Nothing can be snipped until one is in the lace."</p> }
+      if game.current.words.is_empty() {
+        <p>"Your words will gather here. Nothing can be snipped until one is in the lace."</p>
+      }
       <Wholeness/>
       <FoundWords pointed_at={edit @pointed_at}/>
     </div>

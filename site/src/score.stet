@@ -1,5 +1,5 @@
 // What a snowflake is worth.
-import ./paper { Paper }
+import ./paper { Paper, has_same_finds }
 import ./pieces { falls_apart }
 import ./snowflake { Snowflake }
 import ./trail { Trail, echo_count }
@@ -68,6 +68,12 @@ pub proof fn a_word_scores_once(paper: Paper, trail: Trail) {
     after.for_words == before.for_words + worth(trail)
       and after_tracing(paper, trail).has_found(text)
   }
+}
+
+// However the lace is chosen, the words are worth the same. An empty lace gets nothing for reach.
+pub proof fn choosing_keeps_word_points(paper: Paper, chosen: Paper) {
+  claim if has_same_finds(chosen, paper) { Score(chosen).for_words == Score(paper).for_words }
+  claim if not chosen.has_lace() { Score(chosen).for_reach == 0 }
 }
 
 // Only claims call this, since they can't make a call that edits.
