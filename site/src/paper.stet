@@ -85,6 +85,14 @@ pub fn Paper.set_in_lace(edit self, text: Str, is_in_lace: Bool) {
   }
 }
 
+pub fn Paper.has_same_finds_as(self, other: Paper) -> Bool {
+  claim result == has_same_finds(self, other)
+
+  @wedge == other.wedge and @finds() == other.finds()
+}
+
+fn Paper.finds(self) -> List<(Text, Trail)> { @words.map(word => (word.text, word.trail)) }
+
 // The two have the same letters, words and trails, and can differ only in the choice of lace.
 pub spec fn has_same_finds(a: Paper, b: Paper) -> Bool {
   a.wedge == b.wedge and a.words.size == b.words.size and every i, word in a.words {

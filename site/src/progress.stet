@@ -2,7 +2,7 @@
 import json { Json }
 import ./design { Design }
 import ./notation
-import ./paper { Paper }
+import ./paper { Paper, has_same_finds }
 import ./pieces { falls_apart }
 import ./samples
 import ./snowflake { Snowflake }
@@ -18,9 +18,9 @@ pub type Saved {
   // This is the paper as it was when it was last cut.
   cut: Text? = none,
 }
-  claim every method except [put_down] { @paper == old @paper }
-  // Only `snip` cuts, and the claims in app.stet say when it may.
-  claim every method except [snip] {
+  claim every method except [put_down, adjust] { @paper == old @paper }
+  // Only `snip` cuts, and the claims in app.stet say when it may, even if `adjust` is its caller.
+  claim every method except [snip, adjust] {
     @cut == old @cut and (@stage != :snipped or (old @stage == :snipped and @paper == old @paper))
   }
 
@@ -98,4 +98,34 @@ pub fn Saved.snip(edit self, seen: Paper) {
   if paper_in(@paper) != seen { return }
   @stage = :snipped
   @cut = notation.encode(seen)
+}
+
+// Whether there's a card, and `next` is another choice of its words that would make one too.
+pub fn Saved.can_adjust_to(self, next: Paper) -> Bool {
+  claim result
+    == (@shown_stage() == :snipped
+      and next.has_lace()
+      and has_same_finds(next, paper_in(@paper))
+      and next != paper_in(@paper))
+
+  paper = paper_in(@paper)
+  @shown_stage() == :snipped and next.has_lace() and next.has_same_finds_as(paper) and next != paper
+}
+
+// Cuts the card again as `next`, in one change, so that no tab sees it leave the last stage. `seen`
+// is the paper that the player chose to adjust.
+pub fn Saved.adjust(edit self, seen: Paper, next: Paper) {
+  claim if paper_in(old @paper) == seen and (old self).can_adjust_to(next) {
+    paper_in(@paper) == next and @cut == notation.encode(next)
+  } else {
+    identical(self, old self)
+  }
+
+  // Whatever is asked for, the player keeps their words, their wording and their card.
+  claim has_same_finds(paper_in(@paper), paper_in(old @paper))
+  claim @look == old @look and @shown_stage() == (old self).shown_stage()
+
+  if paper_in(@paper) != seen or not @can_adjust_to(next) { return }
+  @put_down(next)
+  @snip(next)
 }
