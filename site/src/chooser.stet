@@ -1,6 +1,6 @@
 // A small picture of the lace as it would be cut, with the buttons that choose its words.
 import ./card { LacePaths }
-import ./game
+import ./game { Choice }
 import ./sheet
 
 pub view Chooser() {
@@ -14,12 +14,7 @@ pub view Chooser() {
       <LacePaths paper={game.current} color="currentColor"/>
     </svg>
     <p id="cell-count" role="status">"{game.flake.cells.size} of {sheet.cells.size} cells"</p>
-    <button disabled={game.other_laces.lacier is none} on.click={game.make_lacier()}>
-      "Lacier"
-    </button>
-    <button disabled={game.other_laces.fuller is none} on.click={game.make_fuller()}>
-      "Fuller"
-    </button>
+    <LacierAndFuller on.choose={game.choose(value)}/>
     <button disabled={not game.current.has_lace()} on.click={game.set_all_in_lace(false)}>
       "Set all aside"
     </button>
@@ -30,4 +25,9 @@ pub view Chooser() {
       "Use all"
     </button>
   </div>
+}
+
+pub view LacierAndFuller(on.choose: Choice) {
+  <button disabled={game.other_laces.lacier is none} on.click={on.choose(:lacier)}>"Lacier"</button>
+  <button disabled={game.other_laces.fuller is none} on.click={on.choose(:fuller)}>"Fuller"</button>
 }

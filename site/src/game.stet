@@ -111,26 +111,30 @@ pub fn rub_out(word: Str) {
   change_to(Version { paper: next })
 }
 
-pub fn set_in_lace(word: Str, is_in_lace: Bool) {
+// This is what a tick box, "Lacier" or "Fuller" asks for.
+pub type Choice = switch(word: Text, is_in_lace: Bool) | lacier | fuller
+
+// This is none if the button has nothing to take.
+fn paper_after(choice: Choice) -> Paper? {
   var next = newest_paper()
-  next.set_in_lace(word, is_in_lace)
-  change_to(Version { paper: next })
+  match choice {
+    :switch(word, is_in_lace) => {
+      next.set_in_lace(word, is_in_lace)
+      next
+    }
+    :lacier => @other_laces.lacier
+    :fuller => @other_laces.fuller
+  }
+}
+
+pub fn choose(choice: Choice) {
+  if paper_after(choice) is some(next) { change_to(Version { paper: next }) }
 }
 
 pub fn set_all_in_lace(is_in_lace: Bool) {
   var next = newest_paper()
   next.choose_lace(_ => is_in_lace)
   change_to(Version { paper: next })
-}
-
-pub fn make_lacier() {
-  @saved.read_again()
-  if @other_laces.lacier is some(next) { change_to(Version { paper: next }) }
-}
-
-pub fn make_fuller() {
-  @saved.read_again()
-  if @other_laces.fuller is some(next) { change_to(Version { paper: next }) }
 }
 
 pub fn fold() {

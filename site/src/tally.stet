@@ -1,6 +1,7 @@
 // The score so far, and the words that earned it.
 import icons { Icon }
-import ./game
+import ./game { Choice }
+import ./paper { Word }
 import ./score
 
 pub view Tally() {
@@ -53,16 +54,7 @@ pub view FoundWords(edit pointed_at: Text?) {
         on.pointerenter={@pointed_at = word.text}
         on.pointerleave={@pointed_at = none}
       >
-        <label>
-          <input
-            type="checkbox"
-            aria-label="Use {word.text} in the lace"
-            checked={word.is_in_lace}
-            on.change={game.set_in_lace(word.text, checked)}
-          />
-          <b>{word.text.upper_ascii()}</b>
-          <small>"{score.word_points(word.trail)}"</small>
-        </label>
+        <TickBox word={word} on.choose={game.choose(value)}/>
         <button
           class="ghost"
           aria-label="Rub out {word.text}"
@@ -79,6 +71,19 @@ pub view FoundWords(edit pointed_at: Text?) {
       </li>
     }
   </ul>
+}
+
+view TickBox(word: Word, on.choose: Choice) {
+  <label>
+    <input
+      type="checkbox"
+      aria-label="Use {word.text} in the lace"
+      checked={word.is_in_lace}
+      on.change={on.choose(:switch(word.text, checked))}
+    />
+    <b>{word.text.upper_ascii()}</b>
+    <small>"{score.word_points(word.trail)}"</small>
+  </label>
 }
 
 pub view Scoring() {
