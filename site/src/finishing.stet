@@ -1,5 +1,6 @@
-// The last stage, in which the player words the card.
+// The last stage, in which the player adjusts the card and words it.
 import icons { Icon }
+import ./adjuster { Adjuster }
 import ./card { Card }
 import ./design { Colors, max_line_length }
 import ./game
@@ -8,6 +9,7 @@ import ./tally { Tally }
 
 pub view Finishing() {
   <div class="workbench"><Card paper={game.current} look={game.look}/></div>
+  <Adjuster/>
   <aside class="panel">
     <h2>"Your winter card"</h2>
     <Tally/>

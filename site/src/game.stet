@@ -47,6 +47,7 @@ fn follow_other_tab() {
   @history.clear()
   @lost_words.clear()
   ask_to_snip.stop()
+  ask_to_adjust.stop()
 }
 
 // A tab that was frozen, or kept for the Back button, hasn't heard what the others saved meanwhile.
@@ -131,6 +132,11 @@ pub fn choose(choice: Choice) {
   if paper_after(choice) is some(next) { change_to(Version { paper: next }) }
 }
 
+// Makes the same choice as `choose`, but stays at the card.
+pub fn adjust(choice: Choice) {
+  if paper_after(choice) is some(next) { ask_to_adjust(Version { paper: next }) }
+}
+
 pub fn set_all_in_lace(is_in_lace: Bool) {
   var next = newest_paper()
   next.choose_lace(_ => is_in_lace)
@@ -156,6 +162,22 @@ pub action ask_to_snip() {
   if @stage == :snipped or not @can_snip { return }
   seen = copy @current
   if Snowflake(seen).is_whole() or await accepts_pieces(seen) { snip(seen) }
+}
+
+// Adjusting the card cuts it again, so it needs the same warning as the first cut.
+action ask_to_adjust(next: Version) {
+  skip if running
+
+  seen = copy @current
+  if not @saved.value.can_adjust_to(next.paper) { return }
+  if not (Snowflake(next.paper).is_whole() or await accepts_pieces(next.paper)) { return }
+
+  // This tab may have missed a save while it was asking.
+  now = newest_version()
+  if now.paper != seen or @stage != :snipped { return }
+  @history.record(now)
+  @lost_words = next.lost_words
+  @saved.change(it => it.adjust(seen, next.paper))
 }
 
 fn accepts_pieces(seen: Paper) -> Bool {

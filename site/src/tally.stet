@@ -73,12 +73,26 @@ pub view FoundWords(edit pointed_at: Text?) {
   </ul>
 }
 
-view TickBox(word: Word, on.choose: Choice) {
+// A card needs a word, so the last one that's ticked is locked.
+pub view CardWords(on.choose: Choice) {
+  live is_down_to_one = game.current.lace_words().size == 1
+
+  <ul class="words" aria-label="Your words">
+    for word in game.current.words.reversed() {
+      <li class.aside={not word.is_in_lace}>
+        <TickBox word={word} is_locked={word.is_in_lace and @is_down_to_one} on.choose={on.choose(value)}/>
+      </li>
+    }
+  </ul>
+}
+
+view TickBox(word: Word, is_locked: Bool = false, on.choose: Choice) {
   <label>
     <input
       type="checkbox"
       aria-label="Use {word.text} in the lace"
       checked={word.is_in_lace}
+      disabled={is_locked}
       on.change={on.choose(:switch(word.text, checked))}
     />
     <b>{word.text.upper_ascii()}</b>

@@ -15,6 +15,7 @@ table Move | step: Str | stage: Str {
   set_all  | "Trace"   | "unfolded"
   undo     | "Trace"   | "unfolded"
   redo     | "Trace"   | "unfolded"
+  adjust   | "Snip"    | "snipped"
   greet    | "Snip"    | "snipped"
   sign     | "Snip"    | "snipped"
   recolor  | "Snip"    | "snipped"
@@ -27,7 +28,7 @@ fn make(move: Move, tab: BrowserTab) {
     :blank => for button in ["Blank wedge", "Wipe"] { tab.click(button) }
     :trace => type_words(tab, "winter")
     :rub_out => tab.click("Rub out flake")
-    :switch => playing.switch_words(tab, "flake")
+    :switch | :adjust => playing.switch_words(tab, "flake")
     :set_all => tab.click("Set all aside")
     :undo => tab.press("ctrl+z")
     :redo => tab.press("ctrl+shift+z")
@@ -37,11 +38,12 @@ fn make(move: Move, tab: BrowserTab) {
   }
 }
 
-// What's saved after the move, and after Undo, when another tab has added AREA and new wording.
+// What's saved after the move, and after Undo, when another tab has put AREA in place of LEE and
+// changed the wording.
 fn saved_after(move: Move, is_heard: Bool) -> List<Text?> {
   tab = open_tab("/", browser: "{is_heard}")
   tab.click("Trace")
-  type_words(tab, "flake snow")
+  type_words(tab, "flake lee snow")
   for button in ["Undo", move.step] { tab.click(button) }
 
   paper = `"paper":"snowflakewinterice-ieifigihii-igjgkfkg"`

@@ -1,0 +1,12 @@
+// The controls beside the player's own card, which choose its lace again.
+import ./chooser { LacierAndFuller }
+import ./game
+import ./tally { CardWords }
+
+pub view Adjuster() {
+  <section class="panel adjuster" aria-label="Adjust the lace">
+    <div class="buttons"><LacierAndFuller on.choose={game.adjust(value)}/></div>
+    <CardWords on.choose={game.adjust(value)}/>
+    <p>"Untick a word to try the lace without it. A card needs at least one."</p>
+  </section>
+}
