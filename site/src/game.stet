@@ -73,15 +73,26 @@ fn change_to(next: Version) {
   put_down(next)
 }
 
-pub fn undo_change() {
-  var next = newest_version()
-  if @history.undo(edit next) { put_down(next) }
+type Direction = back | forward
+
+fn step(direction: Direction, edit version: Version) -> ignorable Bool {
+  if direction == :back { @history.undo(edit version) } else { @history.redo(edit version) }
 }
 
-pub fn redo_change() {
+fn retrace(direction: Direction) {
   var next = newest_version()
-  if @history.redo(edit next) { put_down(next) }
+  if not step(direction, edit next) { return }
+  if not @saved.value.can_adjust_to(next.paper) { return put_down(next) }
+
+  // The player may decline a warning, so the history goes back to wait until the card has changed.
+  var returned = copy next
+  step(if direction == :back { :forward } else { :back }, edit returned)
+  ask_to_adjust(next, retracing: direction)
 }
+
+pub fn undo_change() { retrace(:back) }
+
+pub fn redo_change() { retrace(:forward) }
 
 fn reletter(next: Paper) {
   broken = @current.words.map(word => word.text).filter(word => not next.has_found(word))
@@ -165,7 +176,7 @@ pub action ask_to_snip() {
 }
 
 // Adjusting the card cuts it again, so it needs the same warning as the first cut.
-action ask_to_adjust(next: Version) {
+action ask_to_adjust(next: Version, retracing: Direction? = none) {
   skip if running
 
   seen = copy @current
@@ -173,9 +184,13 @@ action ask_to_adjust(next: Version) {
   if not (Snowflake(next.paper).is_whole() or await accepts_pieces(next.paper)) { return }
 
   // This tab may have missed a save while it was asking.
-  now = newest_version()
+  var now = newest_version()
   if now.paper != seen or @stage != :snipped { return }
-  @history.record(now)
+  match retracing {
+    some(direction) => if not step(direction, edit now) { return }
+    none => @history.record(now)
+  }
+
   @lost_words = next.lost_words
   @saved.change(it => it.adjust(seen, next.paper))
 }

@@ -11,9 +11,10 @@ type Step =
   | trace(Pick)
   | rub_out(Pick)
   | switch(Pick)
+  | adjust(Pick, agrees: Bool)
   | lose_the_s
-  | undo
-  | redo
+  | undo(agrees: Bool)
+  | redo(agrees: Bool)
   | snip(agrees: Bool)
   | reload
   | change_tab
@@ -43,9 +44,24 @@ fn Sheet.without(self, pick: Pick) -> Sheet {
   }
 }
 
+fn Sheet.switched(self, pick: Pick) -> Sheet {
+  Sheet { ..self, aside: @words.filter(word => @aside.has(word) != (word == pick)) }
+}
+
 fn Sheet.pieces_and_total(self) -> (Int, Int) {
   (pieces, total) = figures(@lace().has(:snow), @lace().has(:flake), @lace().has(:area))
   (pieces, total + @aside.sum(word => if word == :snow { 2 } else { 4 }))
+}
+
+// Expects the warning just when the sheet is in pieces, answers it, and says whether it's then cut.
+fn Sheet.gets_cut(self, agrees: Bool, tab: BrowserTab) -> Bool {
+  (pieces, _) = @pieces_and_total()
+  expect tab.is_visible("It would fall into {pieces} pieces") == (pieces > 1)
+  if pieces > 1 {
+    tab.click(if agrees { "Snip anyway" } else { "Not yet" })
+  }
+
+  pieces == 1 or agrees
 }
 
 type Screen = wedge | sheet | card
@@ -85,12 +101,21 @@ fn Model.go_to(edit self, screen: Screen, tab: BrowserTab) {
   @save(screen)
 }
 
-fn Model.step_through_history(edit self, is_undo: Bool) {
+fn Model.step_through_history(edit self, is_undo: Bool, agrees: Bool, tab: BrowserTab) {
+  tab.press(if is_undo { "ctrl+z" } else { "ctrl+shift+z" })
   if @last_to_save != @tab { return }
-  next = (if is_undo { @past.pop() } else { @future.pop() }) else return
+  next = copy ((if is_undo { @past.last() } else { @future.last() }) else return)
+  if @screen == :card {
+    if next.words != @now.words or next.has_s != @now.has_s or next.lace().is_empty() {
+      @screen = :sheet
+    } else if not next.gets_cut(agrees, tab) {
+      return
+    }
+  }
+
+  _ = if is_undo { @past.pop() } else { @future.pop() }
   if is_undo { @future.push(@now) } else { @past.push(@now) }
   @now = next
-  if @screen == :card { @screen = :sheet }
 }
 
 fn Model.play(edit self, step: Step, tab: BrowserTab) {
@@ -110,8 +135,14 @@ fn Model.play(edit self, step: Step, tab: BrowserTab) {
     :switch(pick) => if @now.words.has(pick) {
       @go_to(:sheet, tab)
       switch_words(tab, pick.name)
-      aside = @now.words.filter(word => @now.aside.has(word) != (word == pick))
-      @change_to(Sheet { ..@now, aside })
+      @change_to(@now.switched(pick))
+    }
+    :adjust(pick, agrees) => if @screen == :card and @now.words.has(pick) {
+      next = @now.switched(pick)
+      expect tab.is_disabled("Use {pick.name} in the lace") == next.lace().is_empty()
+      if next.lace().is_empty() { return }
+      switch_words(tab, pick.name)
+      if next.gets_cut(agrees, tab) { @change_to(next) }
     }
     :lose_the_s => {
       @go_to(:wedge, tab)
@@ -119,19 +150,11 @@ fn Model.play(edit self, step: Step, tab: BrowserTab) {
       tab.press("q")
       @change_to(Sheet { ..@now.without(:snow), has_s: false })
     }
-    :undo | :redo => {
-      tab.press(if step == :undo { "ctrl+z" } else { "ctrl+shift+z" })
-      @step_through_history(step == :undo)
-    }
+    :undo(agrees) => @step_through_history(true, agrees, tab)
+    :redo(agrees) => @step_through_history(false, agrees, tab)
     :snip(agrees) => if not @now.lace().is_empty() and @screen != :card {
-      (pieces, _) = @now.pieces_and_total()
       tab.click("Snip")
-      expect tab.is_visible("It would fall into {pieces} pieces") == (pieces > 1)
-      if pieces > 1 {
-        tab.click(if agrees { "Snip anyway" } else { "Not yet" })
-      }
-
-      if pieces == 1 or agrees { @save(:card) }
+      if @now.gets_cut(agrees, tab) { @save(:card) }
     }
     :reload => {
       tab.reload()
@@ -147,11 +170,11 @@ fn Model.expect_in(self, tab: BrowserTab) {
   expect tab.is_disabled("Snip") == @now.lace().is_empty()
   if @screen == :wedge { return }
   expect shown(tab, "#total") == "{total}"
+  expect tab.texts(css(".words b")) == @now.words.reversed().map(word => word.name.upper_ascii())
+  expect tab.texts(css(".aside b")) == @now.aside.reversed().map(word => word.name.upper_ascii())
   if @screen == :card {
     expect shown(tab, "#wording text:last-child").contains("{pieces} pieces") == (pieces > 1)
   } else {
-    expect tab.texts(css(".words b")) == @now.words.reversed().map(word => word.name.upper_ascii())
-    expect tab.texts(css(".aside b")) == @now.aside.reversed().map(word => word.name.upper_ascii())
     expect shown(tab, "#wholeness").starts_with("In {pieces} pieces") == (pieces > 1)
   }
 }
@@ -162,7 +185,16 @@ const steps: List<Step> = [
   :rub_out(:snow), :rub_out(:area), :rub_out(:flake), :rub_out(:flake),
   :switch(:snow), :switch(:area), :switch(:flake),
   :snip(true), :snip(true), :snip(true), :snip(true), :snip(false), :snip(false),
-  :undo, :undo, :undo, :redo, :redo, :change_tab, :change_tab, :reload,
+  :undo(true), :undo(true), :undo(false), :redo(true), :redo(false),
+  :change_tab, :change_tab, :reload,
+]
+
+// Most of those would leave the card, so these are for a game that stays there for longer.
+const card_steps: List<Step> = [
+  :adjust(:snow, true), :adjust(:area, true), :adjust(:flake, true),
+  :adjust(:snow, false), :adjust(:area, false), :adjust(:flake, false),
+  :undo(true), :undo(true), :undo(false), :redo(true), :redo(true), :redo(false),
+  :change_tab, :reload,
 ]
 
 // Opening a tab is slow, so this plays a few long games and not many short ones.
@@ -180,4 +212,23 @@ test "both tabs show the model's words, score and card after each step" {
   }
 
   expect pieces_cut.has(1) and pieces_cut.size > 1
+}
+
+test "both tabs show the model's card after each adjustment" {
+  set_time_limit(120s)
+  var chance = random.new(each(1, 2))
+  tabs = [open_unfolded(), open_tab("/")]
+  var model = Model {}, laces_cut = Set<List<Pick>>()
+  for _ in 0..60 {
+    if model.screen != :card {
+      for pick in Pick.all { model.play(:trace(pick), tabs[model.tab]) }
+      model.play(:snip(true), tabs[model.tab])
+    }
+
+    model.play(card_steps[chance.below(card_steps.size)], tabs[model.tab])
+    for tab in tabs { model.expect_in(tab) }
+    if model.screen == :card { laces_cut.add(model.now.lace()) }
+  }
+
+  expect laces_cut.size >= 5
 }

@@ -78,7 +78,10 @@ test "undoing a switch from the card doesn't show pieces without the warning" {
   tab.click("Snip")
   expect tab.count(css("#card")) == 1
   tab.click("Undo")
-  expect tab.count(css("#card")) == 0 and cells_left(tab) == 79
+  expect tab.is_visible("It would fall into 7 pieces")
+    and tab.count(css("#lace-letters text")) == 133
+  tab.click("Snip anyway")
+  expect tab.count(css("#lace-letters text")) == 79
 }
 
 test "a typed word's trail goes by the words in the lace alone" {
