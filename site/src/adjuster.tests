@@ -205,3 +205,14 @@ test "a yes undoes nothing once a missed save has ended Undo" {
   tab.click("Snip anyway")
   expect on_card(tab) == without_ice and shown(tab, "#wording text:first-child") == "Noel"
 }
+
+test "no scrap changes with the lace, so none falls again until the next snip" {
+  tab = open_card()
+  for button in ["Lacier", "Lacier", "Undo"] {
+    tab.click(button)
+    expect tab.count(css(".falling")) == 145 - 133 and tab.count(css(".trimmed")) == 133
+  }
+
+  for button in ["Trace", "Snip"] { tab.click(button) }
+  expect tab.count(css(".falling")) == 145 - 108
+}

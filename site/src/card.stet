@@ -88,9 +88,12 @@ pub view LacePaths(paper: Paper, color: Literal) {
 // These show only while the snipping is animated. The cells that were cut fall, and the rest fade
 // to uncover the lace.
 view Scraps(kept: [Cell]) {
+  // They don't follow an adjustment, since a scrap that changed its class would be animated again.
+  var first_kept: List<Cell> = kept
+
   for i, cell in sheet.cells key i {
     <path
-      class={if kept.has(cell) { "trimmed" } else { "falling" }}
+      class={if @first_kept.has(cell) { "trimmed" } else { "falling" }}
       d={layout.tile(cell)}
       opacity="0"
       style.--ring={cell.ring()}
