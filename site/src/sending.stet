@@ -44,10 +44,11 @@ type Copying = idle | copied | refused(address: Text)
 pub view SendButtons() {
   var copying = Copying.idle
 
-  // A link that was copied earlier has the old wording.
+  // A link that was copied earlier has the old wording, or the old lace.
   task forget_link {
-    restart on game.look
+    restart on game.look, game.current
 
+    copy_link.stop()
     @copying = :idle
   }
 

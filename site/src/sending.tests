@@ -68,6 +68,41 @@ test "a link keeps the lace that it was copied with" {
   expect shown(tab, "#wording text:last-child") == "4 words · reach 8 · 54 points"
 }
 
+test "the link and the file follow an adjustment, and a friend's card can't be adjusted" {
+  tab = open_with_four_words()
+  tab.click("Snip it out")
+  earlier = copy_link(tab)
+  expect shown(tab, "#copying") == "Copied. Paste it to a friend."
+  tab.click("Lacier")
+  expect shown(tab, "#copying") == "The link holds the whole card."
+  for (address, letters) in [(earlier, 133), (copy_link(tab), 108)] {
+    friend = open_tab(address, browser: "friend")
+    expect friend.count(css("#lace-letters text")) == letters
+    expect (shown(friend, "#card text") == shown(tab, "#card text")) == (letters == 108)
+    for control in ["Use snow in the lace", "Lacier", "Fuller"] {
+      expect tab.is_visible(control) and not friend.is_visible(control)
+    }
+  }
+
+  tab.click("Save")
+  markup = tab.downloads()[0].text()
+  expect markup.split_text(`dy="0.35em"`).list().size == 108 + 1
+  expect markup.contains(">WINTER · SNOW · ICE<")
+  expect markup.contains(">3 of 4 words · reach 8 · 54 points<")
+  expect markup.contains("d=\"{tab.attribute(css("#beads"), "d") else "?"}\"")
+}
+
+test "the note about a copied link goes just when the lace changes, from any tab" {
+  tab = open_with_four_words()
+  tab.click("Snip it out")
+  switch_words(tab, "ice")
+  for button in ["Undo", "Copy link", "Use winter in the lace", "Not yet"] { tab.click(button) }
+
+  expect shown(tab, "#copying") == "Copied. Paste it to a friend."
+  if each(true, false) { tab.click("Redo") } else { open_tab("/").click("Lacier") }
+  expect shown(tab, "#copying") == "The link holds the whole card."
+}
+
 test "a link from before words could be set aside opens as it did" {
   tab = open_tab(
     "/?card=snowflakewinterice-iaibicid-ieifigihii&greeting=Hi&signed=&colors=midnight"
