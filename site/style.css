@@ -107,6 +107,24 @@ nav { display: flex; justify-content: center; gap: 0.25rem }
   main { grid-template-columns: minmax(0, 36rem); place-content: start center; min-height: 0 }
 }
 
+/* The card stays in view beside its controls, even on a phone that's held sideways. */
+@media screen and (width > 56rem), screen and (width >= 34rem) and (height <= 34rem) {
+  main:has(.adjuster) { grid-template-columns: minmax(0, 1fr) min(23rem, 50%); column-gap: 3vw }
+  main:has(.adjuster) .workbench { grid-row: span 2; align-self: start; position: sticky; top: 0.5rem }
+}
+
+/* The words get a column of their own where that leaves the card its full size. */
+@media screen and (width >= 78rem) and (aspect-ratio >= 3 / 2) {
+  main:has(.adjuster) {
+    grid-template-columns: 17rem minmax(0, 1fr) 23rem;
+    column-gap: 2rem;
+    max-width: max(80rem, 40rem + 72dvh);
+  }
+
+  main:has(.adjuster) .workbench { grid-row: auto; align-self: center; position: static }
+  main > .adjuster { order: -1 }
+}
+
 @media (prefers-reduced-motion: reduce) {
   * { animation: none !important; transition: none !important }
 }

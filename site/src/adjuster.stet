@@ -6,7 +6,7 @@ import ./tally { CardWords }
 pub view Adjuster() {
   <section class="panel adjuster" aria-label="Adjust the lace">
     <div class="buttons"><LacierAndFuller on.choose={game.adjust(value)}/></div>
-    <CardWords on.choose={game.adjust(value)}/>
+    <div class="word-box"><CardWords on.choose={game.adjust(value)}/></div>
     <p>"Untick a word to try the lace without it. A card needs at least one."</p>
   </section>
 }

@@ -1,5 +1,8 @@
-import test_tabs { BrowserTab, css, open_tab, role }
+import test_tabs { BrowserTab, css, open_blank_tab, open_tab, role }
+import ./helpers { paper_with }
+import ./notation
 import ./playing { open_with_four_words, shown, switch_words, ticked_words }
+import ./search
 
 with test_tabs
 
@@ -215,4 +218,57 @@ test "no scrap changes with the lace, so none falls again until the next snip" {
 
   for button in ["Trace", "Snip"] { tab.click(button) }
   expect tab.count(css(".falling")) == 145 - 108
+}
+
+fn open_card_of_every_word(width: Int, height: Int) -> BrowserTab {
+  trails = search.hidden_words(paper_with([]).wedge).values().map(all => all[0])
+  paper = notation.encode(paper_with(trails))
+  tab = open_blank_tab()
+  if width < 900 { tab.add_touch_screen() }
+  tab.resize(width, height)
+  tab.store(:local, "snowflake", "\{\"paper\":\"{paper}\",\"stage\":\"unfolded\"}")
+  tab.visit("/")
+  tab.click("Snip it out")
+  expect shown(tab, "#found") == "52 of 52 found"
+  tab
+}
+
+fn bottom_of(tab: BrowserTab, target: Str) -> F64 {
+  box = tab.bounding_box(target)
+  box.y + box.height
+}
+
+test "with every word found, the snowflake is in view with Lacier and Fuller, and stays put" {
+  set_time_limit(120s)
+  (width, height) = each((390, 800), (800, 390), (1024, 768), (1280, 800))
+  tab = open_card_of_every_word(width, height)
+  expect not tab.overflows_horizontally(css("html"))
+  for part in ["Greeting", "Copy link"] { expect bottom_of(tab, part) <= 1600.0 }
+
+  // A phone that's held sideways has room for the snowflake once the header is scrolled away.
+  if height < 400 {
+    tab.scroll_by(css("html"), 0.0, tab.bounding_box("Lacier").y)
+  }
+
+  for part in [css("#beads"), "Lacier", "Fuller"] {
+    expect tab.bounding_box(part).y >= -1.0 and bottom_of(tab, part) <= F64(height)
+  }
+
+  parts = [css("#card"), "Lacier", "Copy link"]
+  places = parts.map(part => tab.bounding_box(part))
+  before = on_card(tab)
+  tab.click("Lacier")
+  expect on_card(tab) != before and parts.map(part => tab.bounding_box(part)) == places
+}
+
+test "an adjusted card is printed by itself" {
+  tab = open_card()
+  tab.resize(each(700, 1000, 1280), 900)
+  tab.click("Lacier")
+  tab.set_printing(true)
+  expect tab.is_visible(css("#card")) and on_card(tab) == without_flake
+  expect tab.bounding_box(css("#card")).width == 480.0
+  for control in ["Lacier", "Use snow in the lace", "Copy link"] {
+    expect not tab.is_visible(control)
+  }
 }

@@ -38,6 +38,8 @@ li {
 li.aside { border: 1px dashed var(--frost); background: none }
 li:hover { background: var(--hairline) }
 li label { display: flex; align-items: center; gap: 0.35rem; padding-inline: 0.6rem 0.5rem; cursor: pointer }
+li label:last-child { min-height: 1.8rem; padding-right: 0.7rem }
+li label:has(:disabled) { cursor: not-allowed }
 li input { margin: 0 }
 li b { font: 600 0.9rem var(--font-heading); letter-spacing: 0.04em }
 li small { color: var(--candle) }
@@ -56,6 +58,7 @@ li button.ghost {
 @media (pointer: coarse) {
   .words { column-gap: 0.6rem }
   li button.ghost { width: 2.25rem; min-height: 2.5rem }
+  li label:last-child { min-height: 2.5rem }
 }
 
 details { padding: 0; border: 0; color: var(--frost); font-size: 0.88rem }
