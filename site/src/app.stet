@@ -2,6 +2,7 @@ import icons { Icon }
 import widgets/dialog
 import widgets/shortcuts
 import widgets/tooltips
+import ./adjuster { Adjuster }
 import ./card { Card }
 import ./finishing { Finishing }
 import ./game
@@ -19,6 +20,11 @@ claim before Saved.snip(_, seen) {
   not falls_apart(Snowflake(seen).cells) or dialog.confirm(game.warning_about(seen)) returned true
 }
 
+// Adjusting the card is a cut too.
+claim before Saved.adjust(_, _, next) {
+  not falls_apart(Snowflake(next).cells) or dialog.confirm(game.warning_about(next)) returned true
+}
+
 // The buttons on the wedge wipe nothing that the player made, unless they agreed for that paper.
 claim before lettering.wipe(seen, _) {
   (seen.words.is_empty() and (seen.wedge == Wedge() or samples.has(seen.wedge)))
@@ -30,6 +36,7 @@ claim never uses game.start_over except [lettering.wipe, sending.take_on]
 // A card is drawn only at the last stage, or from a link.
 claim before Finishing() { Saved.shown_stage returned :snipped }
 claim never uses Card except [Finishing, ReceivedCard]
+claim never uses Adjuster except [Finishing]
 
 type Command = undo | redo
 

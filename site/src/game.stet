@@ -145,6 +145,9 @@ pub fn choose(choice: Choice) {
 
 // Makes the same choice as `choose`, but stays at the card.
 pub fn adjust(choice: Choice) {
+  // `Saved.adjust` keeps the words, their trails and the card, whatever it's given.
+  claim never uses Saved.put_down except [Saved.adjust]
+
   if paper_after(choice) is some(next) { ask_to_adjust(Version { paper: next }) }
 }
 

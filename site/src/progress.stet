@@ -19,7 +19,7 @@ pub type Saved {
   cut: Text? = none,
 }
   claim every method except [put_down, adjust] { @paper == old @paper }
-  // Only `snip` cuts, and the claims in app.stet say when it may, even if `adjust` is its caller.
+  // Only `snip` and `adjust` cut, and the claims in app.stet say when they may.
   claim every method except [snip, adjust] {
     @cut == old @cut and (@stage != :snipped or (old @stage == :snipped and @paper == old @paper))
   }

@@ -80,7 +80,11 @@ pub view CardWords(on.choose: Choice) {
   <ul class="words" aria-label="Your words">
     for word in game.current.words.reversed() {
       <li class.aside={not word.is_in_lace}>
-        <TickBox word={word} is_locked={word.is_in_lace and @is_down_to_one} on.choose={on.choose(value)}/>
+        <TickBox
+          word={word}
+          is_locked={word.is_in_lace and @is_down_to_one}
+          on.choose={on.choose(value)}
+        />
       </li>
     }
   </ul>
