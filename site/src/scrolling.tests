@@ -1,9 +1,10 @@
 // What a finger or a mouse meets on a page that's been scrolled.
 import test_tabs { BrowserTab, css, open_blank_tab }
-import ./helpers { flake }
+import ./helpers { at, flake, snow }
 import ./layout { Point }
 import ./playing { shown }
 import ./sheet { Cell }
+import ./trail { Trail }
 
 with test_tabs
 
@@ -32,12 +33,12 @@ fn Screen.place_of(self, cell: Cell) -> Point {
 }
 
 // These go to a place on the screen, as a hand does, and don't follow the sheet if it moves.
-fn Screen.press(self, at: Point) {
+fn Screen.press(self, place: Point) {
   if @has_touch() {
-    return @tab.finger_down(css("html"), at.x, at.y + @scrolled())
+    return @tab.finger_down(css("html"), place.x, place.y + @scrolled())
   }
 
-  @slide(at)
+  @slide(place)
   @tab.pointer_down()
 }
 
@@ -54,19 +55,22 @@ fn Screen.lift(self) {
   if @has_touch() { @tab.finger_up() } else { @tab.pointer_up() }
 }
 
-// Aims at the cells where they were before the first touch, and expects the sheet to stay there.
+// Presses, slides and lifts, and expects the sheet to stay where it is.
+fn Screen.stroke(self, from: Point, to: Point) {
+  seen = @tab.bounding_box(css("#sheet"))
+  @press(from)
+  expect @tab.bounding_box(css("#sheet")) == seen
+  if to != from { @slide(to) }
+  @lift()
+  expect @tab.bounding_box(css("#sheet")) == seen
+}
+
+// Aims at a straight run of cells, where they were before the first touch.
 fn Screen.trace(self, cells: [Cell], by_taps: Bool) {
   places = cells.map(cell => @place_of(cell))
-  (first, last) = (places[0], places[places.size - 1])
-  strokes = if by_taps { (places + [last]).map(at => (at, at)) } else { [(first, last)] }
-  seen = @tab.bounding_box(css("#sheet"))
-  for (from, to) in strokes {
-    @press(from)
-    expect @tab.bounding_box(css("#sheet")) == seen
-    if to != from { @slide(to) }
-    @lift()
-    expect @tab.bounding_box(css("#sheet")) == seen
-  }
+  last = places[places.size - 1]
+  if not by_taps { return @stroke(places[0], last) }
+  for place in places + [last] { @stroke(place, place) }
 }
 
 // Each is a screen's width and height, and how far it's scrolled.
@@ -83,4 +87,58 @@ test "FLAKE is dragged or tapped on a page that's scrolled a little" {
   expect screen.scrolled() == top
   screen.trace(flake().cells, by_taps: each(false, true))
   expect shown(screen.tab, "#remark") == "FLAKE scores 4."
+}
+
+fn Screen.shows(self, cell: Cell) -> Bool { 2.0 < @place_of(cell).y < F64(@height) - 2.0 }
+
+// A reflection of this run down the upper spine that's all on the screen, if there is one.
+fn Screen.copy_in_view(self, run: Trail) -> List<Cell>? {
+  for (q, r) in [(0, -1), (0, 1), (-1, 0), (1, 0)] {
+    cells = run.cells.map(cell => at(q * cell.r, r * cell.r))
+    if @shows(cells[0]) and @shows(cells[cells.size - 1]) { return cells }
+  }
+
+  none
+}
+
+const screens: List<(Int, Int)> = [(360, 800), (390, 844), (844, 390), (820, 1100), (1280, 500)]
+
+test "wherever the page is scrolled, a tap takes the cell that was aimed at, and moves nothing" {
+  set_time_limit(240s)
+  (width, height) = screens[each(0..screens.size)]
+  screen = open_screen(width, height)
+  spine = List.filled_by(17, i => at(0, i - 8))
+
+  // A line of text is taller than this step, so the screen's edge cuts through each in turn.
+  for top in 0..240 by 16 {
+    screen.scroll_to(F64(top))
+    cell = spine.first_where(cell => screen.shows(cell)) else panic("the sheet is out of view")
+    screen.stroke(screen.place_of(cell), screen.place_of(cell))
+    expect screen.tab.count(css("#cell_0_{cell.r}.lit")) == 1
+    screen.tab.press("escape")
+  }
+}
+
+// This has no words. Its trail spells nothing, so there's a notice until the paper changes.
+const damaged_save = `{"paper":"snowflakewinterice-iaib","stage":"unfolded"}`
+
+test "keeping a word doesn't move the sheet, whatever that changes above or below it" {
+  set_time_limit(240s)
+  (width, height) = screens[each(0..screens.size)]
+  screen = open_screen(width, height)
+  var traced = 0
+  for top in [0.0, 150.0, 2000.0] {
+    screen.tab.store(:local, "snowflake", damaged_save)
+    screen.tab.reload()
+    expect screen.tab.is_visible(css("#unread"))
+    screen.scroll_to(top)
+    for (run, remark) in [(snow(), "SNOW scores 2."), (flake(), "FLAKE scores 4.")] {
+      screen.trace(screen.copy_in_view(run) else continue, by_taps: false)
+      expect shown(screen.tab, "#remark") == remark and not screen.tab.is_visible(css("#unread"))
+      traced += 1
+    }
+  }
+
+  // On a phone held sideways, the others are out of view.
+  expect traced >= 3
 }
