@@ -41,7 +41,8 @@ h1 { display: flex; align-items: center; gap: 0.5rem; font-size: 1.45rem; white-
 h1 svg { color: var(--candle) }
 h2 { font-size: 1.9rem }
 
-#unread { margin: 0; color: var(--berry); text-align: center }
+#unread, #unread-room { margin: 0; color: var(--berry); text-align: center }
+#unread-room { visibility: hidden }
 
 main {
   display: grid;
@@ -50,6 +51,9 @@ main {
   gap: 1rem 3rem;
   min-height: calc(100dvh - 5.25rem);
 }
+
+/* A scrolled browser holds one thing still. That must be the sheet, and nothing that tracing moves. */
+.word-bar, #sheet > * { overflow-anchor: none }
 
 .workbench { display: grid; justify-items: center; gap: 0.5rem }
 .panel { display: flex; flex-direction: column; gap: 1rem; min-width: 0 }

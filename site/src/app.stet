@@ -75,11 +75,7 @@ view Page() {
       <h1><Icon name={icons.snowflake}/>"The Lettered Snowflake"</h1>
       if not sending.has_card_address { <Toolbar/> }
     </header>
-    if game.has_unread_work and not sending.has_card_address {
-      <p id="unread" role="status">
-        "Part of your saved snowflake couldn't be read, and has been left out."
-      </p>
-    }
+    if not sending.has_card_address { <UnreadNotice key={game.stage}/> }
     <main>
       match game.shown_stage() {
         _ if sending.has_card_address => <ReceivedCard/>
@@ -91,6 +87,18 @@ view Page() {
     <dialog.ConfirmDialog/>
     <tooltips.Tooltips/>
   </div>
+}
+
+// Keeping a word ends the notice. It leaves its room until the next stage, or the sheet would jump.
+view UnreadNotice() {
+  var keeps_room = game.has_unread_work and game.stage == :unfolded
+
+  notice = "Part of your saved snowflake couldn't be read, and has been left out."
+  if game.has_unread_work {
+    <p id="unread" role="status">{notice}</p>
+  } else if @keeps_room {
+    <p id="unread-room">{notice}</p>
+  }
 }
 
 view Toolbar() {

@@ -29,6 +29,7 @@
 .finds { display: grid; align-content: start; gap: 0.6rem; height: clamp(7rem, 100dvh - 38rem, 20rem); overflow-y: auto }
 
 @media (max-width: 56rem) {
-  .finds { order: 1; height: auto }
+  /* The first word mustn't shorten the page, which would move one that's scrolled to its end. */
+  .finds { order: 1; height: auto; min-height: 7.5rem }
   hgroup { order: 2 }
 }
