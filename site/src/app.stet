@@ -94,6 +94,7 @@ view UnreadNotice() {
   var keeps_room = game.has_unread_work and game.stage == :unfolded
 
   notice = "Part of your saved snowflake couldn't be read, and has been left out."
+
   if game.has_unread_work {
     <p id="unread" role="status">{notice}</p>
   } else if @keeps_room {

@@ -105,9 +105,12 @@ pub fn write(slot: Slot, letter: Letter?) {
   reletter(next)
 }
 
-pub fn start_over(start: Wedge) {
-  @saved.read_again()
+// `seen` is the paper that the player chose to replace. This does nothing, and returns false, if
+// another tab has saved a different one since, even without this one hearing.
+pub fn start_over(seen: Paper, start: Wedge) -> Bool {
+  if newest_paper() != seen { return false }
   reletter(Paper(start))
+  true
 }
 
 pub fn trace(trail: Trail) -> Word {

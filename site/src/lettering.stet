@@ -61,11 +61,8 @@ pub fn question_about(paper: Paper) -> Text {
   "Wipe {whose} letters and your {paper.words.size.with_noun("word", "words")}?"
 }
 
-// While the question was up, another tab may have saved a different paper without this one hearing.
 fn wipe(seen: Paper, letters: Wedge) {
-  if game.newest_paper() != seen { return }
-  game.start_over(letters)
-  @selected = 0
+  if game.start_over(seen, letters) { @selected = 0 }
 }
 
 pub fn press_key(key: Str) {

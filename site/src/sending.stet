@@ -7,6 +7,7 @@ import widgets/dialog
 import ./card { Card }
 import ./game
 import ./link { Gift }
+import ./paper { Paper }
 import ./progress { has_work_on }
 import ./score { Score }
 
@@ -79,17 +80,27 @@ pub view SendButtons() {
 
 fn close_card() { router.push("?") }
 
+// This is the paper that the player last chose to replace.
+var to_replace: Paper? = none
+
 action take_on(gift: Gift) {
   skip if running
 
   own = game.newest_paper()
+  @to_replace = own
   if own.wedge != gift.paper.wedge {
     if has_work_on(own) and not await agrees_to_replace() { return }
-    game.start_over(gift.paper.wedge)
+    if not game.start_over(own, gift.paper.wedge) { return }
   }
 
   game.unfold()
   close_card()
+}
+
+task drop_stale_question {
+  restart on game.current
+
+  if @to_replace != game.current { take_on.stop() }
 }
 
 fn agrees_to_replace() -> Bool {
