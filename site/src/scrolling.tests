@@ -1,5 +1,5 @@
 // What a finger or a mouse meets on a page that's been scrolled.
-import test_tabs { BrowserTab, css, open_blank_tab }
+import test_tabs { BoundingBox, BrowserTab, css, open_blank_tab }
 import ./helpers { at, flake, snow }
 import ./layout { Point }
 import ./playing { shown }
@@ -141,4 +141,57 @@ test "keeping a word doesn't move the sheet, whatever that changes above or belo
 
   // On a phone held sideways, the others are out of view.
   expect traced >= 3
+}
+
+fn Screen.holds(self, box: BoundingBox) -> Bool {
+  box.y >= 0.0 and box.y + box.height <= F64(@height)
+}
+
+// This stops as soon as all of the button is on the screen.
+fn Screen.scroll_to_hint(self) {
+  button = @tab.bounding_box("Hint")
+  @scroll_to(max(0.0, (@scrolled() + button.y + button.height - F64(@height)).ceil()))
+}
+
+// These are the remark, the button, and the first ring if there is one.
+fn Screen.parts_of_hint(self) -> List<BoundingBox> {
+  parts: List<BoundingBox> = [@tab.bounding_box(css("#remark")), @tab.bounding_box("Hint")]
+  if @tab.count(css(".hinted")) == 0 {
+    parts
+  } else {
+    parts + [@tab.bounding_boxes(css(".hinted"))[0]]
+  }
+}
+
+// Presses the button where it is, and expects the whole hint on the screen with nothing covered.
+fn Screen.take_hint(self) {
+  button = @tab.bounding_box("Hint")
+  expect @holds(button)
+  @press(Point { x: button.x + button.width / 2.0, y: button.y + button.height / 2.0 })
+  @lift()
+  parts = @parts_of_hint()
+  for i, part in parts {
+    expect @holds(part) and not parts[..i].any(other => other.overlaps(part))
+  }
+}
+
+test "on a short screen, each tap on Hint shows its letters and its ring with the button" {
+  (width, height) = each((844, 390), (667, 375), (375, 553))
+  screen = open_screen(width, height)
+  screen.scroll_to_hint()
+  for letters in ["S · ·", "S N ·", "S N O"] {
+    screen.take_hint()
+    expect shown(screen.tab, "#remark") == "Start from the green ring: {letters} · · · · · ·"
+  }
+}
+
+test "Hint doesn't move a page that shows it all already" {
+  (width, height, top) = each((1280, 720, 0.0), (390, 664, 120.0), (820, 1100, 0.0))
+  screen = open_screen(width, height)
+  screen.scroll_to(top)
+  places = [screen.tab.bounding_box(css("#sheet")), screen.tab.bounding_box("Hint")]
+  for _ in 0..3 {
+    screen.take_hint()
+    expect [screen.tab.bounding_box(css("#sheet")), screen.tab.bounding_box("Hint")] == places
+  }
 }
