@@ -195,3 +195,24 @@ test "Hint doesn't move a page that shows it all already" {
     expect [screen.tab.bounding_box(css("#sheet")), screen.tab.bounding_box("Hint")] == places
   }
 }
+
+// A hint starts at the tip of the first, and in the middle of the second. The last has no word.
+const hint_wedges = ["snowflakewinterice", "_______ot_________", "__________________"]
+
+test "on any screen, and from wherever the button is pressed, all of a hint is seen" {
+  set_time_limit(240s)
+  (width, height) =
+    each((320, 454), (568, 320), (600, 800), (844, 390), (932, 430), (1280, 400), (1280, 720))
+  screen = open_screen(width, height)
+  for wedge in hint_wedges {
+    screen.tab.store(:local, "snowflake", "\{\"paper\":\"{wedge}\",\"stage\":\"unfolded\"}")
+    screen.scroll_to_hint()
+    screen.take_hint()
+
+    // The player looks around the page, and presses again if the button is there.
+    for top in [0.0, screen.scrolled() + F64(height) / 2.0, 2000.0] {
+      screen.scroll_to(top)
+      if screen.holds(screen.tab.bounding_box("Hint")) { screen.take_hint() }
+    }
+  }
+}
