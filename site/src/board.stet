@@ -72,7 +72,7 @@ pub view Board(recalled: Text?) {
       if tracing.hint is some(hint) {
         for i, cell in hint.word.trail.cells[..hint.letters_shown] key i {
           center = layout.center(cell)
-          <circle class="hinted" cx={center.x} cy={center.y} r="15"/>
+          <circle id="ring-{i}" class="hinted" cx={center.x} cy={center.y} r="15"/>
         }
       }
       <path class="cursor" d={layout.tile(tracing.cursor)}/>

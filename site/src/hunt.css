@@ -22,9 +22,19 @@
 }
 
 #spelled s { color: var(--berry) }
-#remark { flex-basis: 100%; color: var(--frost); line-height: 1.3; text-align: center }
+#remark { flex-basis: 100%; color: var(--frost); line-height: 1.3; text-align: center; scroll-margin: 0.5rem }
 #remark.glad { color: var(--pine) }
 #remark.sorry { color: var(--berry) }
+
+/* While its answer shows, "Hint" stays at the foot of the screen, to the left of any first ring.
+   The margin takes no room, and lets it rise out of its row. */
+.buttons > button.hinting, .buttons > button.hinting:hover {
+  position: sticky;
+  bottom: 0;
+  align-self: end;
+  margin-top: -100rem;
+  background: var(--ink);
+}
 
 .finds { display: grid; align-content: start; gap: 0.6rem; height: clamp(7rem, 100dvh - 38rem, 20rem); overflow-y: auto }
 

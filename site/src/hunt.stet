@@ -1,5 +1,6 @@
 // The second stage, in which the player traces words.
 import icons { Icon }
+import page
 import ./board { Board }
 import ./chooser { Chooser }
 import ./game
@@ -18,6 +19,21 @@ pub fn press_key(key: Str) {
 
   if key == "Backspace" { tracing.step_back() }
   if key == "Escape" { tracing.clear() }
+}
+
+fn is_out_of_view(id: Str) -> Bool {
+  page.rect("#{id}") is some(box) and (box.y < 0.0 or box.y + box.height > F64(Window.size().1))
+}
+
+// On a short screen, the button is far below the hint. hunt.css brings it along when this scrolls.
+action show_hint() {
+  restart if running
+
+  tracing.give_hint()
+  await next_draw()
+  for id in ["ring-0", "remark"] {
+    if is_out_of_view(id) { Window.scroll_into_view(id) }
+  }
 }
 
 pub view Hunt() {
@@ -42,7 +58,7 @@ pub view Hunt() {
       <FoundWords pointed_at={edit @pointed_at}/>
     </div>
     <div class="buttons">
-      <button class="onward" on.click={tracing.give_hint()}>
+      <button class="onward" class.hinting={tracing.remark.tone == :hinting} on.click={show_hint()}>
         <Icon name={icons.lightbulb}/>"Hint"
       </button>
       <button class="primary onward" disabled={not game.can_snip} on.click={game.ask_to_snip()}>

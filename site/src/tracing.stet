@@ -10,7 +10,7 @@ import ./sheet { Cell }
 import ./wedge { Letter }
 import ./word_list
 
-pub type Tone = calm | glad | sorry
+pub type Tone = calm | glad | sorry | hinting
 
 pub data Remark { text: Text = "", tone: Tone = :calm }
 
@@ -203,13 +203,13 @@ pub fn tap_cursor() {
 // Each call gives away one more letter of the same word, until that word is found.
 pub fn give_hint() {
   word = @hint?.word else hints.best_word(game.current, game.hidden_words) else {
-    say(Remark { text: "There are no more words on this sheet." })
+    say(Remark { text: "There are no more words on this sheet.", tone: :hinting })
     return
   }
 
   next = Hint { word, letters_shown: min((@hint?.letters_shown else 0) + 1, word.text.size) }
   clear()
-  say(Remark { text: "Start from the green ring: {next.pattern()}" })
+  say(Remark { text: "Start from the green ring: {next.pattern()}", tone: :hinting })
   @last_hint = next
 }
 
