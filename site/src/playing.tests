@@ -1,5 +1,5 @@
 // Steps that several page tests take.
-import test_tabs { BrowserTab, css, open_tab }
+import test_tabs { BrowserTab, css, open_blank_tab, open_tab }
 import ./layout
 import ./sheet { Cell }
 import ./trail { Trail }
@@ -7,6 +7,14 @@ import ./trail { Trail }
 pub fn open_unfolded() -> BrowserTab {
   tab = open_tab("/")
   tab.click("Unfold the sheet")
+  tab
+}
+
+// The paper is in the form that notation.stet writes, so a wedge's letters alone will do.
+pub fn open_with_paper(paper: Str) -> BrowserTab {
+  tab = open_blank_tab()
+  tab.store(:local, "snowflake", "\{\"paper\":\"{paper}\",\"stage\":\"unfolded\"}")
+  tab.visit("/")
   tab
 }
 
