@@ -43,3 +43,96 @@ test "an older link or save opens without its misspelling, and says so" with tes
   expect shown(tab, "#unread")
     == "Part of your saved snowflake couldn't be read, and has been left out."
 }
+
+// The rest of this file checks every ending in the list against the rules of English spelling.
+const all_words: Str = embed "words.txt"
+
+fn is_among(word: Str, words: Str) -> Bool { words.words().list().has(word) }
+
+fn ends_in_any(word: Str, endings: Str) -> Bool {
+  endings.words().list().any(ending => word.ends_with(ending))
+}
+
+// A last syllable like these is weak, as in OPEN, except in the words that are called strong.
+const weak_endings = "al el en er on or"
+const strong_words = "begin defer deter excel expel infer inter prefer rebel refer repel"
+
+// Any other last syllable is taken to be stressed, unless its word is here.
+const weak_words = """
+  carpet covet credit edit focus gallop gossip inherit limit merit murmur orbit pilot pivot pocket
+  rivet visit
+  """
+
+// A short vowel that's stressed doubles the one consonant after it, as in STOPPED.
+fn doubles_its_end(base: Str) -> Bool {
+  shape = base.replace("qu", "q").bytes
+    .map(letter => if "aeiou".has(letter) { "V" } else { "C" })
+    .join("")
+  if not shape.ends_with("VC") or shape.ends_with("VVC") or ends_in_any(base, "w x y") {
+    return false
+  }
+
+  is_one_syllable = not shape[..shape.size - 2].has('V')
+  is_one_syllable
+    or is_among(base, strong_words)
+    or not (ends_in_any(base, weak_endings) or is_among(base, weak_words))
+}
+
+fn ends_in_y_after_consonant(base: Str) -> Bool {
+  base.ends_with("y") and not ends_in_any(base, "ay ey oy uy")
+}
+
+// These end in a hard CH, which takes a plain S.
+const hard_words = "loch"
+
+// These take ES, where other words that end in O take a plain S.
+const oes_words = "do echo go hero motto potato tomato tornado"
+
+fn with_s(base: Str) -> Text {
+  if ends_in_y_after_consonant(base) { return "{base[..base.size - 1]}ies" }
+  hisses = ends_in_any(base, "s x z sh ch") and not is_among(base, hard_words)
+  if hisses or is_among(base, oes_words) { "{base}es" } else { "{base}s" }
+}
+
+fn with_ending(base: Str, ending: Str) -> Text {
+  if ending == "s" { return with_s(base) }
+  stem = base[..base.size - 1]
+  if ending == "ing" {
+    if base.ends_with("ie") { return "{stem[..stem.size - 1]}ying" }
+    if ends_in_any(base, "ee oe ye y") { return "{base}ing" }
+  }
+
+  if base.ends_with("e") { return "{stem}{ending}" }
+  if ends_in_y_after_consonant(base) { return "{stem}i{ending}" }
+  if doubles_its_end(base) { "{base}{base[stem.size..]}{ending}" } else { "{base}{ending}" }
+}
+
+// Each of these was read by hand. It has no ending, in spite of its looks, or an irregular one.
+const exceptions = """
+  abed alas alias alms always arrest atlas attest axis basis being bias bleed bobsled breed calves
+  canvas chaos coed contented contest cosmos creed dais deed detest dis dregs during earring eldest
+  elves embed ethos exceed gas guest harvest has hatred heed heroes his hooves hundred ibis indeed
+  infest interest invest iris its jeans lens loaves morning mottos naked nothing oases oasis ongoing
+  oops perhaps proceed protest pudding quest reed request reseed retest sacred sans scarves selves
+  series singeing sis speed steed succeed suds suggest tennis thesis this tis tongs tornados trellis
+  unrest unused was wives wolves yes
+  """
+
+// The ING of BRING isn't an ending, since it has the word's only vowel.
+fn seems_to_have(word: Str, ending: Str) -> Bool {
+  stem = word.strip_suffix(ending) else return false
+  stem.bytes.any(letter => "aeiouy".has(letter)) and not ends_in_any(word, "ss us")
+}
+
+test "each word with an ending is rightly formed from another" {
+  endings = ["s", "ed", "ing", "est"]
+  var formed = Set<Text>()
+  for base in "{all_words} ab ad ah ax be do go id if in oh op".words() {
+    for ending in endings { formed.add(with_ending(base, ending)) }
+  }
+
+  unexplained = all_words.words()
+    .list()
+    .filter(word => not formed.has(word) and endings.any(ending => seems_to_have(word, ending)))
+  expect unexplained.filter(word => not is_among(word, exceptions)).join(" ") == ""
+}
