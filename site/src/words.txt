@@ -89,9 +89,9 @@ beckon beckoned beckoning beckons become becomes becoming bed bedded bedding bed
 bee beech beeches beef beefy been beep beeps beer beers bees beet beetle beetles beets before beg
 began begged begging begin beginning begins begs begun behave behaved behaves behaving behind behold
 beholding beholds beige being beings belch belched belches belching belie belied belief beliefs
-belies believe believed believes believing beliing bell belle belles bellies bellow bellowed
-bellowing bellows bells belly belong below belt belted belting belts bench benches bend bending
-bends beneath bent berate berated berates berating beret berets berries berry berth berthed berthing
+belies believe believed believes believing bell belle belles bellies bellow bellowed bellowing
+bellows bells belly belong below belt belted belting belts belying bench benches bend bending bends
+beneath bent berate berated berates berating beret berets berries berry berth berthed berthing
 berths bes beside besides best bet beta betray betrayed betraying betrays bets better betting
 between bevy beware beyond
 bias biases bib bibs bid bidding bide bided bides biding bids big bigger biggest bike biked bikes
@@ -200,8 +200,8 @@ committing common compare compared compares comparing con concert concerts condo
 confirm confirmed confirming confirms conifer conifers connect connected connecting connects conned
 conning cons consent consented consenting consents consist consisted consisting consists console
 consoled consoles consoling contain contained containing contains contented contest contested
-contesting contests control controled controling controls convert converted converting converts coo
-cooed cooing cook cooked cookie cookies cooking cooks cool cooled cooler coolers coolest cooling
+contesting contests control controlled controlling controls convert converted converting converts
+coo cooed cooing cook cooked cookie cookies cooking cooks cool cooled cooler coolers coolest cooling
 cools coop coops coos coot coots cop cope coped copes copied copies coping copper coppers cops copy
 copying coral corals cord cords core cores corgi corgis cork corked corking corks corn corner
 cornered cornering corners corns corny correct corrected correcting corrects cosh cosier cosiest
@@ -390,7 +390,7 @@ foggier foggiest fogging foggy fogs fogy foil foiled foiling foils foist foisted
 fold folded folder folders folding folds folk folks follies follow followed following follows folly
 fond fonder fondest font fonts food foods fool fooled fooling fools foot for forage foraged forages
 foraging force forced forces forcing ford forded fording fords fore foreign foresee forest forester
-foresters forests forever forge forged forges forget forgeting forgets forging forgot fork forked
+foresters forests forever forge forged forges forget forgets forgetting forging forgot fork forked
 forking forks form formal formed former forming forms fort forte forth forts forty forum forums
 foster fostered fostering fosters foul fouled fouling fouls found founded founding founds four fours
 fourth fowl fowls fox foxes
@@ -585,7 +585,7 @@ lizard lizards
 llama llamas
 load loaded loading loads loaf loafed loafing loafs loam loams loan loaned loaning loans loath
 loaves lob lobbed lobbies lobbing lobby lobe lobes lobs local locals locate located locates locating
-loch loches lock locked locker lockers locket lockets locking locks loco lode lodes lodge lodged
+loch lochs lock locked locker lockers locket lockets locking locks loco lode lodes lodge lodged
 lodges lodging loft lofted lofting lofts lofty log logged logging logic logo logos logs loin loins
 loiter loitered loitering loiters loll lolled lolling lolls lone lonelier loneliest lonely loner
 loners long longed longer longest longing longs loo look looked looking looks loom loomed looming
