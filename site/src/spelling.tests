@@ -110,12 +110,12 @@ fn with_ending(base: Str, ending: Str) -> Text {
 // Each of these was read by hand. It has no ending, in spite of its looks, or an irregular one.
 const exceptions = """
   abed alas alias alms always arrest atlas attest axis basis being bias bleed bobsled breed calves
-  canvas chaos coed contented contest cosmos creed dais deed detest dis dregs during earring eldest
-  elves embed ethos exceed gas guest harvest has hatred heed heroes his hooves hundred ibis indeed
-  infest interest invest iris its jeans lens loaves morning mottos naked nothing oases oasis ongoing
-  oops perhaps proceed protest pudding quest reed request reseed retest sacred sans scarves selves
-  series singeing sis speed steed succeed suds suggest tennis thesis this tis tongs tornados trellis
-  unrest unused was wives wolves yes
+  canvas chaos coed contest cosmos creed dais deed detest dis dregs during earring eldest elves
+  embed ethos exceed gas guest harvest has hatred heed his hooves hundred ibis indeed infest
+  interest invest iris its jeans lens loaves morning mottos naked nothing oases oasis ongoing oops
+  perhaps proceed protest pudding quest reed request reseed retest sacred sans scarves selves series
+  singeing sis speed steed succeed suds suggest tennis thesis this tis tongs tornados trellis unrest
+  unused was wives wolves yes
   """
 
 // The ING of BRING isn't an ending, since it has the word's only vowel.
