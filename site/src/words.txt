@@ -3,7 +3,7 @@ ablest ably aboard abode abodes abort aborted aborting aborts about above abroad
 abused abuses abusing abyss
 accept accepted accepting accepts access accessed accesses accessing account accounted accounting
 accounts ace aced aces ache ached aches aching acid acids acing acorn acorns acre acres acrid across
-act acted acting action actions active actor actors acts actual acute
+act acted acting action actions active activities activity actor actors acts actual acute
 adage adages adapt adapted adapting adapts add added adder adders adding address addressed addresses
 addressing adds adept adieu adjust adjusted adjusting adjusts admire admired admires admiring admit
 admits admitted admitting ado adopt adopted adopting adopts adore adored adores adoring adorn
@@ -29,12 +29,12 @@ altos alum always
 amass amassed amasses amassing amaze amazed amazes amazing amber amble ambled ambles ambling amen
 amend amended amending amends amens amid amidst amiss amity amok among amount amounts amp ample
 amuse amused amuses amusing
-anchor anchored anchoring anchors ancient and anew angel angels anger angered angering angers angle
-angled angles angling angrier angriest angry animal animals animate animated animates animating
-anise ankh ankhs ankle ankles anneal annealed annealing anneals annex annoy annoyed annoying annoys
-annual anode anodes anoint anointed anointing anoints anon another answer answered answering answers
-ant ante antenna antennas anti antic antics antler antlered antlers ants anvil anvils any anymore
-anyone anyway
+analyses analysis anchor anchored anchoring anchors ancient and anew angel angels anger angered
+angering angers angle angled angles angling angrier angriest angry animal animals animate animated
+animates animating anise ankh ankhs ankle ankles anneal annealed annealing anneals annex annoy
+annoyed annoying annoys annual anode anodes anoint anointed anointing anoints anon another answer
+answered answering answers ant ante antenna antennae antennas anti antic antics antler antlered
+antlers ants anvil anvils any anymore anyone anyway
 aorta aortas
 apace apart ape apes apex appeal appealed appealing appeals appear appeared appearing appears
 appease appeased appeases appeasing apple apples applied applies apply applying approve approved
@@ -55,45 +55,45 @@ assorts assume assumed assumes assuming assure assured assures assuring aster as
 astray astute
 ate atlas atlases atoll atolls atom atoms atone atoned atones atoning atop atrium atriums attach
 attached attaches attaching attack attacked attacking attacks attain attained attaining attains
-attempt attempted attempting attempts attend attended attending attends attest attested attesting
-attests attic attics attire attired attires attiring attract attracted attracting attracts attune
-attuned attunes attuning
+attempt attempted attempting attempts attend attended attending attends attention attentions attest
+attested attesting attests attic attics attire attired attires attiring attract attracted attracting
+attracts attune attuned attunes attuning
 audio audit auk auks aunt aunts aura aural auras aurora auroras austere author authors auto autos
 autumn autumns
 avail avalanche avalanches avenge avenged avenges avenging avenue avenues aver avert averted
 averting averts avian avid avoid avoided avoiding avoids avow
 await awaited awaiting awaits awake awaken awakened awakening awakens awakes awaking award awarded
-awarding awards aware awash away awe awed awes awful awing awoke awry
+awarding awards aware awash away awe awed awes awful awing awoke awoken awry
 axe axed axes axing axis axle axles axon axons
 aye ayes
 azure
-baa babble babbled babbles babbling babe babes babies baby back backed backing backs bacon bad bade
-badge badger badgers badges badly baffle baffled baffles baffling bag bagel bagels bagged bagging
-baggy bags bah bail bailed bailing bails bait baited baiting baits bake baked baker bakers bakes
-baking balance balanced balances balancing bald bale bales balk balked balking balks ball ballad
-ballads ballet ballets balloon balloons ballot ballots balls balm balms balmy balsa ban banal banana
-bananas band bandit bandits bands bane banes bang banged banging bangs banish banished banishes
-banishing banjo banjos bank banked banker bankers banking banks banned banner banners banning
-banquet banquets bans banter bantered bantering banters bar barb barbs bard bards bare bared barely
-barer bares barest barge barges baring bark barked barking barks barn barns baron barons barred
-barrel barrels barren barring bars barter bartered bartering barters basal base based baser bases
-basest bash bashed bashes bashing basic basil basin basing basins basis bask basked basket baskets
-basking basks bass basses baste basted bastes basting bat batch batches bath bathe bathed bathes
-bathing baths baton batons bats batted batten battened battening battens batter battered batteries
-battering batters battery batting battle battled battles battling bauble baubles bawl bawled bawling
-bawls bay bays bazaar bazaars
+baa babble babbled babbles babbling babe babes babies baby back backed backing backs bacon bacteria
+bacterium bad bade badge badger badgers badges badly baffle baffled baffles baffling bag bagel
+bagels bagged bagging baggy bags bah bail bailed bailing bails bait baited baiting baits bake baked
+baker bakers bakes baking balance balanced balances balancing bald bale bales balk balked balking
+balks ball ballad ballads ballet ballets balloon balloons ballot ballots balls balm balms balmy
+balsa ban banal banana bananas band bandit bandits bands bane banes bang banged banging bangs banish
+banished banishes banishing banjo banjos bank banked banker bankers banking banks banned banner
+banners banning banquet banquets bans banter bantered bantering banters bar barb barbs bard bards
+bare bared barely barer bares barest barge barges baring bark barked barking barks barn barns baron
+barons barred barrel barrels barren barring bars barter bartered bartering barters basal base based
+baser bases basest bash bashed bashes bashing basic basil basin basing basins basis bask basked
+basket baskets basking basks bass basses baste basted bastes basting bat batch batches bath bathe
+bathed bathes bathing baths baton batons bats batted batten battened battening battens batter
+battered batteries battering batters battery batting battle battled battles battling bauble baubles
+bawl bawled bawling bawls bay bays bazaar bazaars
 beach beaches beacon beacons bead beaded beading beads beady beagle beagles beak beaker beakers
 beaks beam beamed beaming beams bean beanie beanies beans bear beard beards bearer bearers bearing
-bears beast beasts beat beaten beater beaters beating beats beauty beaver beavers became because
-beckon beckoned beckoning beckons become becomes becoming bed bedded bedding bedroom bedrooms beds
-bee beech beeches beef beefy been beep beeps beer beers bees beet beetle beetles beets before beg
-began begged begging begin beginning begins begs begun behave behaved behaves behaving behind behold
-beholding beholds beige being beings belch belched belches belching belie belied belief beliefs
-belies believe believed believes believing bell belle belles bellies bellow bellowed bellowing
-bellows bells belly belong below belt belted belting belts belying bench benches bend bending bends
-beneath bent berate berated berates berating beret berets berries berry berth berthed berthing
-berths bes beside besides best bet beta betray betrayed betraying betrays bets better betting
-between bevy beware beyond
+bears beast beasts beat beaten beater beaters beating beats beautiful beautifully beauty beaver
+beavers became because beckon beckoned beckoning beckons become becomes becoming bed bedded bedding
+bedroom bedrooms beds bee beech beeches beef beefy been beep beeps beer beers bees beet beetle
+beetles beets before beg began begged begging begin beginning begins begs begun behave behaved
+behaves behaving beheld behind behold beholding beholds beige being beings belch belched belches
+belching belie belied belief beliefs belies believe believed believes believing bell belle belles
+bellies bellow bellowed bellowing bellows bells belly belong below belt belted belting belts belying
+bench benches bend bending bends beneath bent berate berated berates berating beret berets berries
+berry berth berthed berthing berths bes beside besides best bet beta betray betrayed betraying
+betrays bets better betting between bevy beware beyond
 bias biases bib bibs bid bidding bide bided bides biding bids big bigger biggest bike biked bikes
 biking bile bill billed billing bills bin bind binding binds bingo bins bio birch birches bird birds
 birth births biscuit biscuits bison bit bite bites biting bits bitten bitter
@@ -112,12 +112,12 @@ boats bob bobbed bobbin bobbing bobbins bobble bobbled bobbles bobbling bobs bob
 boded bodes bodies boding body bog bogged bogging bogs bogus boil boiled boiler boilers boiling
 boils bold bolder boldest boll bolls bolo bolos bolt bolted bolting bolts bomb bombed bombing bombs
 bonbon bonbons bond bonded bonding bonds bone bones bonfire bonfires bonnet bonnets bonus bony boo
-booed booing book booked booking books boom boomed booming booms boon boons boos boost boosted
-boosting boosts boot booted booth booths booting boots booty bop border bordered bordering borders
-bore bored bores boring born borne borrow borrowed borrowing borrows boss bossed bosses bossing
-bossy bot both bother bothered bothering bothers bots bottle bottled bottles bottling bottom bottoms
-bough boughs bought bounce bounced bounces bouncing bound bounded bounding bounds bout bouts bow
-bowed bowing bowl bowled bowling bowls bows box boxed boxes boxing boy boys bozo
+booed booing book booked booking books bookshelf bookshelves boom boomed booming booms boon boons
+boos boost boosted boosting boosts boot booted booth booths booting boots booty bop border bordered
+bordering borders bore bored bores boring born borne borrow borrowed borrowing borrows boss bossed
+bosses bossing bossy bot both bother bothered bothering bothers bots bottle bottled bottles bottling
+bottom bottoms bough boughs bought bounce bounced bounces bouncing bound bounded bounding bounds
+bout bouts bow bowed bowing bowl bowled bowling bowls bows box boxed boxes boxing boy boys bozo
 bra brace braced braces bracing brag bragged bragging brags braid braided braiding braids brain
 brains brake braked brakes braking bran branch branched branches branching brand branded branding
 brands bras brass brasses brat brats brave braved braver braves bravest braving bray brayed braying
@@ -127,34 +127,35 @@ brides bridge bridged bridges bridging brie brief briefer briefest brig bright b
 brightening brightens brighter brightest brigs brim brimmed brimming brims brine brines bring
 bringing brings brink brinks briny brisk brisker briskest bro broad broader broadest broil broiled
 broiling broils broke broken bronze brood brooded brooding broods brook brooks broom brooms broth
-brother brothers broths brow brown browned browning browns brows brr brush brushed brushes brushing
-brute brutes
+brother brothers broths brought brow brown browned browning browns brows brr brush brushed brushes
+brushing brute brutes
 bubble bubbled bubbles bubbling buck bucked bucket buckets bucking buckle buckled buckles buckling
-bucks bud budded buddies budding buddy budge budged budges budging buds buff buffed buffet buffets
-buffing buffs bug bugged buggies bugging buggy bugle bugles bugs build building builds built bulb
-bulbs bulge bulged bulges bulging bulk bulky bull bullet bullets bullied bullies bulls bully
-bullying bump bumped bumping bumps bumpy bun bunch bunched bunches bunching bundle bundled bundles
-bundling bunk bunked bunking bunks bunnies bunny buns buoy buoyed buoying buoys buried buries burly
-burn burned burning burns burnt burp burped burping burps burrow burrowed burrowing burrows burst
-bursting bursts bury burying bus buses bush bushes bushy busier busiest bust bustle bustled bustles
-bustling busts busy but butter buttered buttering butters button buttoned buttoning buttons buy
-buyer buyers buying buys buzz buzzed buzzes buzzing
+bucks bud budded buddies budding buddy budge budged budges budget budgeted budgeting budgets budging
+buds buff buffed buffet buffets buffing buffs bug bugged buggies bugging buggy bugle bugles bugs
+build building builds built bulb bulbs bulge bulged bulges bulging bulk bulky bull bullet bullets
+bullied bullies bulls bully bullying bump bumped bumping bumps bumpy bun bunch bunched bunches
+bunching bundle bundled bundles bundling bunk bunked bunking bunks bunnies bunny buns buoy buoyed
+buoying buoys buried buries burly burn burned burning burns burnt burp burped burping burps burrow
+burrowed burrowing burrows burst bursting bursts bury burying bus buses bush bushes bushy busier
+busiest business businesses bust bustle bustled bustles bustling busts busy but butter buttered
+buttering butters button buttoned buttoning buttons buy buyer buyers buying buys buzz buzzed buzzes
+buzzing
 bye byes byte bytes
 cab cabbage cabbages cabin cabinet cabinets cabins cable cables cabs cacao cacaos cache cached
 caches caching cackle cackled cackles cackling cacti cactus cad cadet cadets cads cafe cafes cage
-caged cages caging cake caked cakes caking call called caller callers calling calls calm calmed
-calmer calmest calming calms calves cam came camel camels cameo cameos camera cameras camp camped
-camping camps cams can canal canals canaries canary cancel canceled canceling cancels candies candle
-candles candy cane caned canes caning cannon cannons cannot canny canoe canoes cans canvas canvases
-canyon canyons cap cape caper capers capes capped capping caps captain captains capture captured
-captures capturing car caramel caramels carat carats caravan caravans card cardinal cardinals cards
-care cared career careers careful careless carer carers cares caress caressed caresses caressing
-cargo cargos caribou caribous caring carol carols carp carpet carpeted carpeting carpets carps
-carried carrier carriers carries carrot carrots carry carrying cars cart carted carting carton
-cartons cartoon cartoons carts carve carved carves carving case cases cash cashed cashes cashing
-casino casinos cask casks cassette cassettes cast casting castle castles casts casual cat catch
-catches catching cater catered catering caters cats cattle caught cause caused causes causing cave
-caved cavern caverns caves caving caw cawed cawing caws
+caged cages caging cake caked cakes caking calf call called caller callers calling calls calm calmed
+calmer calmest calming calms calves cam came camel camels cameo cameos camera cameras camp campaign
+campaigned campaigning campaigns camped camping camps cams can canal canals canaries canary cancel
+canceled canceling cancels candies candle candles candy cane caned canes caning cannon cannons
+cannot canny canoe canoes cans canvas canvases canyon canyons cap cape caper capers capes capped
+capping caps captain captains capture captured captures capturing car caramel caramels carat carats
+caravan caravans card cardinal cardinals cards care cared career careers careful careless carer
+carers cares caress caressed caresses caressing cargo cargos caribou caribous caring carol carols
+carp carpet carpeted carpeting carpets carps carried carrier carriers carries carrot carrots carry
+carrying cars cart carted carting carton cartons cartoon cartoons carts carve carved carves carving
+case cases cash cashed cashes cashing casino casinos cask casks cassette cassettes cast casting
+castle castles casts casual cat catch catches catching cater catered catering caters cats cattle
+caught cause caused causes causing cave caved cavern caverns caves caving caw cawed cawing caws
 cease ceased ceases ceasing cedar cedars cede ceded cedes ceding cell cellar cellars cello cellos
 cells cement cements cent center centered centering centers centre centres cents cereal cereals
 certain
@@ -172,8 +173,8 @@ chimes chiming chimney chimneys chin china chinned chinning chins chip chipped c
 chirped chirping chirps chisel chiseled chiseling chisels chive chives chocolate chocolates choice
 choices choir choirs choke choked chokes choking chomp chomped chomping chomps choose chooses
 choosing chop chopped chopping chops chord chords chore chores chorus choruses chose chosen chuckle
-chuckled chuckles chuckling chug chugged chugging chugs chum chums chunk chunks churn churned
-churning churns
+chuckled chuckles chuckling chug chugged chugging chugs chum chums chunk chunks church churches
+churn churned churning churns
 cider ciders cinder cinders cinema cinemas cinnamon circle circled circles circling circus circuses
 cite cited cites cities citing city civic civil
 clad claim claimed claiming claims clam clamp clamped clamping clamps clams clan clang clanged
@@ -192,24 +193,25 @@ coach coached coaches coaching coal coals coarse coast coasted coasting coasts c
 coats coax coaxed coaxes coaxing cob cobble cobbled cobbles cobbling cobra cobras cobs cocoa cocoas
 cocoon cocoons cod coda coddle coddled coddles coddling code coded codes coding cods coed coeds
 coffee coffees cog cogs coil coiled coiling coils coin coined coining coins cola colas cold colder
-coldest collar collars collect collected collecting collects colon colons color colored coloring
-colors colour coloured colouring colours colt colts column columns coma comb combed combing combs
-come comedies comedy comes comet comets comfort comforted comforting comforts comfy comic comics
-coming comma command commands commas comment commented commenting comments commit commits committed
-committing common compare compared compares comparing con concert concerts condor condors cone cones
-confirm confirmed confirming confirms conifer conifers connect connected connecting connects conned
-conning cons consent consented consenting consents consist consisted consisting consists console
-consoled consoles consoling contain contained containing contains contented contest contested
-contesting contests control controlled controlling controls convert converted converting converts
-coo cooed cooing cook cooked cookie cookies cooking cooks cool cooled cooler coolers coolest cooling
-cools coop coops coos coot coots cop cope coped copes copied copies coping copper coppers cops copy
-copying coral corals cord cords core cores corgi corgis cork corked corking corks corn corner
-cornered cornering corners corns corny correct corrected correcting corrects cosh cosier cosiest
-cosmos cost costing costs cosy cot cots cottage cottages cotton cottons couch couches cough coughed
-coughing coughs could count counted counties counting counts county coup couple couples course
-courses court courted courting courts cousin cousins cove cover covered covering covers coves covet
-coveted coveting covets cow cower cowered cowering cowers cowl cowls cows coy coyly coyote coyotes
-cozier coziest cozy
+coldest collar collars collect collected collecting collects college colleges colon colons color
+colored coloring colors colour coloured colouring colours colt colts column columns coma comb combed
+combing combs come comedies comedy comes comet comets comfort comforted comforting comforts comfy
+comic comics coming comma command commands commas comment commented commenting comments commit
+commits committed committing common communities community companies company compare compared
+compares comparing computer computers con concert concerts condor condors cone cones confirm
+confirmed confirming confirms conifer conifers connect connected connecting connects conned conning
+cons consent consented consenting consents consist consisted consisting consists console consoled
+consoles consoling contain contained containing contains content contented contenting contents
+contest contested contesting contests control controlled controlling controls convert converted
+converting converts coo cooed cooing cook cooked cookie cookies cooking cooks cool cooled cooler
+coolers coolest cooling cools coop coops coos coot coots cop cope coped copes copied copies coping
+copper coppers cops copy copying coral corals cord cords core cores corgi corgis cork corked corking
+corks corn corner cornered cornering corners corns corny correct corrected correcting corrects cosh
+cosier cosiest cosmos cost costing costs cosy cot cots cottage cottages cotton cottons couch couches
+cough coughed coughing coughs could count counted counties counting countries country counts county
+coup couple couples course courses court courted courting courts cousin cousins cove cover covered
+covering covers coves covet coveted coveting covets cow cower cowered cowering cowers cowl cowls
+cows coy coyly coyote coyotes cozier coziest cozy
 crab crabs crack cracked cracker crackers cracking crackle crackled crackles crackling cracks cradle
 cradled cradles cradling craft crafted crafting crafts crag crags cram crammed cramming cramp
 cramped cramping cramps crams cranberries cranberry crane craned cranes craning crank cranked
@@ -218,12 +220,12 @@ craving crawl crawled crawling crawls crayon crayons crazy creak creaked creakin
 creamed creaming creams creamy crease creased creases creasing create created creates creating
 creator creators creature creatures credit credited crediting credits credo creed creeds creek
 creeks creep creeping creeps crepe crepes crept crescent crescents cress crest crested cresting
-crests crew crews crib cribs cried cries crime crimes crimp crimped crimping crimps crisp crisper
-crispest crispy critic critics croak croaked croaking croaks crocus crocuses crook crooks croon
-crooned crooning croons crop cropped cropping crops cross crossed crosses crossing crow crowd
-crowded crowding crowds crown crowned crowning crowns crows crude cruder crudest cruel crumb crumbs
-crunch crunched crunches crunching crush crushed crushes crushing crust crusts crusty crux cry
-crying crystal crystals
+crests crew crews crib cribs cried cries crime crimes crimp crimped crimping crimps crises crisis
+crisp crisper crispest crispy criteria criterion critic critics croak croaked croaking croaks crocus
+crocuses crook crooks croon crooned crooning croons crop cropped cropping crops cross crossed
+crosses crossing crow crowd crowded crowding crowds crown crowned crowning crowns crows crude cruder
+crudest cruel crumb crumbs crunch crunched crunches crunching crush crushed crushes crushing crust
+crusts crusty crux cry crying crystal crystals
 cub cube cubes cubic cubs cuddle cuddled cuddles cuddling cue cued cues cuff cuffs cuing cull culled
 culling culls cult cults cup cupped cupping cups cur curb curbed curbing curbs curd curds cure cured
 cures curing curio curios curl curled curling curls curly current currents curries curry curs curse
@@ -237,41 +239,43 @@ damaged damages damaging dame dames dammed damming damp dampen dampened dampenin
 dampest dams dance danced dancer dancers dances dancing danger dangers dangle dangled dangles
 dangling dank dapple dappled dapples dappling dare dared dares daring dark darken darkened darkening
 darkens darker darkest darn darned darning darns dart darted darting darts dash dashed dashes
-dashing data date dated dates dating daub daubed daubing daubs daunt daunted daunting daunts dawdle
-dawdled dawdles dawdling dawn dawned dawning dawns day days daze dazed dazes dazing dazzle dazzled
-dazzles dazzling
+dashing data date dated dates dating daub daubed daubing daubs daughter daughters daunt daunted
+daunting daunts dawdle dawdled dawdles dawdling dawn dawned dawning dawns day days daze dazed dazes
+dazing dazzle dazzled dazzles dazzling
 dead deaden deadened deadening deadens deader deadest deadly deaf deafen deafened deafening deafens
 deafer deafest deal dealer dealers dealing deals dealt dean deans dear dearer dearest dearly death
 deaths debate debated debates debating debt debts decade decades decal decals decay decayed decaying
-decays december decent decide decided decides deciding deck decked decking decks declare declared
-declares declaring decline declined declines declining decode decoded decodes decoding decor
-decorate decorated decorates decorating decoy decoys decree decreed decreeing decrees dedicate
-dedicated dedicates dedicating deduce deduced deduces deducing deed deeds deem deemed deeming deems
-deep deepen deepened deepening deepens deeper deepest deeply deer defeat defeated defeating defeats
-defend defended defending defends defer deferred deferring defers defied defies define defined
-defines defining deflate deflated deflates deflating defrost defrosted defrosting defrosts deft defy
-defying degree degrees deign deigned deigning deigns deities deity delay delayed delaying delays
-delete deleted deletes deleting deli delight delighted delighting delights delis deliver delivered
-delivering delivers dell dells delta deltas delude deluded deludes deluding delve delved delves
-delving demand demanded demanding demands demo demon demons demos demote demoted demotes demoting
-den denied denies denim denote denoted denotes denoting dens dense denser densest dent dental dented
-denting dentist dentists dents deny denying depart departed departing departs depend depended
-depending depends deploy deployed deploying deploys depot depots depth depths deride derided derides
-deriding derive derived derives deriving descend descended descending descends desert deserted
-deserting deserts deserve deserved deserves deserving design designed designing designs desire
-desired desires desiring desist desisted desisting desists desk desks dessert desserts destroy
-destroyed destroying destroys detail detailed detailing details detain detained detaining detains
-detect detected detecting detects deter deterred deterring deters detest detested detesting detests
-device devices devil devils devote devoted devotes devoting dew dewy
+decays december decent decide decided decides deciding decision decisions deck decked decking decks
+declare declared declares declaring decline declined declines declining decode decoded decodes
+decoding decor decorate decorated decorates decorating decoy decoys decree decreed decreeing decrees
+dedicate dedicated dedicates dedicating deduce deduced deduces deducing deed deeds deem deemed
+deeming deems deep deepen deepened deepening deepens deeper deepest deeply deer defeat defeated
+defeating defeats defend defended defending defends defense defenses defer deferred deferring defers
+defied defies define defined defines defining deflate deflated deflates deflating defrost defrosted
+defrosting defrosts deft defy defying degree degrees deign deigned deigning deigns deities deity
+delay delayed delaying delays delete deleted deletes deleting deli delight delighted delighting
+delights delis deliver delivered delivering delivers dell dells delta deltas delude deluded deludes
+deluding delve delved delves delving demand demanded demanding demands demo demon demons demos
+demote demoted demotes demoting den denied denies denim denote denoted denotes denoting dens dense
+denser densest dent dental dented denting dentist dentists dents deny denying depart departed
+departing departs depend depended depending depends deploy deployed deploying deploys depot depots
+depth depths deride derided derides deriding derive derived derives deriving descend descended
+descending descends desert deserted deserting deserts deserve deserved deserves deserving design
+designed designing designs desire desired desires desiring desist desisted desisting desists desk
+desks dessert desserts destroy destroyed destroying destroys detail detailed detailing details
+detain detained detaining detains detect detected detecting detects deter deterred deterring deters
+detest detested detesting detests development developments device devices devil devils devote
+devoted devotes devoting dew dewy
 dial dials diamond diamonds diaries diary dice diced dices dicing dictate dictated dictates
-dictating did die died dies diesel diesels diet diets differ differed differing differs dig digging
-digit digits digs dilate dilated dilates dilating dill dills dilute diluted dilutes diluting dim
-dime dimes dimmed dimmer dimmest dimming dims din dinar dinars dine dined diner diners dines ding
-dinged dinging dings dining dinner dinners dins dint dints diode diodes dip dipped dipping dips dire
-direct directed directing directs direr direst dirt dirtier dirtiest dirty dis disc discs dish
-dishes disk disks dissent dissented dissenting dissents distant ditch ditched ditches ditching
-dither dithered dithering dithers ditties ditto ditty diva divas dive dived diver divers dives
-divide divided divides dividing divine diving dizzier dizziest dizzy
+dictating did die died dies diesel diesels diet diets differ differed difference differences
+different differently differing differs dig digging digit digits digs dilate dilated dilates
+dilating dill dills dilute diluted dilutes diluting dim dime dimes dimmed dimmer dimmest dimming
+dims din dinar dinars dine dined diner diners dines ding dinged dinging dings dining dinner dinners
+dins dint dints diode diodes dip dipped dipping dips dire direct directed directing director
+directors directs direr direst dirt dirtier dirtiest dirty dis disc discs dish dishes disk disks
+dissent dissented dissenting dissents distant ditch ditched ditches ditching dither dithered
+dithering dithers ditties ditto ditty diva divas dive dived diver divers dives divide divided
+divides dividing divine diving dizzier dizziest dizzy
 doc dock docked docking docks doctor doctors dodge dodged dodges dodging dodo dodos doe doer doers
 does dog dogs doing dole doled doles doling doll dollar dollars dolls dolly dolt dolts dome domes
 don donate donated donates donating done dong donkey donkeys donned donning donor donors dons donut
@@ -293,14 +297,15 @@ dual dub dubbed dubbing dubs duck ducked ducking ducks duct ducts dud duds due d
 duels dues duet duets dug duh duke dukes dull dulled duller dullest dulling dulls duly dumb dummies
 dummy dump dumped dumping dumps dunce dunces dune dunes dunk dunked dunking dunks duo duos dupe
 duped dupes duping during dusk dusky dust dusted dustier dustiest dusting dusts dusty duties duty
-dwarf dwarfs dwell dwelled dwelling dwells dwelt
+dwarf dwarfs dwarves dwell dwelled dwelling dwells dwelt
 dye dyed dyeing dyes dying
 each eager eagle eagles ear earl earlier earliest earls early earmuff earmuffs earn earned earner
 earners earnest earning earns earring earrings ears earth earths earthy ease eased easel easels
 eases easier easiest easily easing east eastern easy eat eaten eater eaters eating eats eave eaves
 ebb ebbed ebbing ebbs ebony
-echo echoed echoes echoing eco
-eddies eddy edge edged edges edging edgy edit edited editing editor editors edits
+echo echoed echoes echoing eco economies economy
+eddies eddy edge edged edges edging edgy edit edited editing editor editors edits education
+educations
 eel eels eerie eerier eeriest eerily
 effect effects effort efforts
 egg egged egging eggs ego egos
@@ -335,24 +340,26 @@ estimating
 eta etch etched etches etching eternal eternity ether ethic ethos
 euro euros
 evade evaded evades evading eve even evening evenings evens event events ever evergreen evergreens
-every eves evict evicted evicting evicts evil evils evoke evoked evokes evoking
+every eves evict evicted evicting evicts evidence evidenced evidences evidencing evil evils evoke
+evoked evokes evoking
 ewe ewer ewes
 exact exactly exalt exalted exalting exalts exam example examples exams exceed exceeded exceeding
 exceeds excel excelled excelling excels except excite excited excites exciting excuse excused
 excuses excusing exert exerted exerting exerts exhale exhaled exhales exhaling exile exiled exiles
 exiling exist existed existing exists exit exits expand expanded expanding expands expect expected
-expecting expects expel expelled expelling expels expert expire expired expires expiring explore
-explored explores exploring export exported exporting exports extend extended extending extends
-extra extras exult exulted exulting exults
+expecting expects expel expelled expelling expels experience experienced experiences experiencing
+expert expire expired expires expiring explore explored explores exploring export exported exporting
+exports extend extended extending extends extra extras exult exulted exulting exults
 eye eyed eyeing eyelet eyelets eyelid eyelids eyes
 fable fables fabric fabrics face faced faces facet facets facing fact factor factors facts fad fade
 faded fades fading fads fail failed failing fails failure failures faint fainted fainter faintest
 fainting faints fair fairer fairest fairies fairy faith faiths fake faked fakes faking fall fallen
 falling falls false falter faltered faltering falters fame families family famous fan fancier
 fanciest fancy fang fangs fanned fanning fans far fare fared fares faring farm farmed farmer farmers
-farming farms fast fasted fasten fastened fastening fastens faster fastest fasting fasts fat fatal
-fate fates father fathered fathering fathers fats fatten fattened fattening fattens fatter fattest
-fatty fault faults faun fauns faux favor favored favoring favors fawn fawned fawning fawns fax faze
+farming farms farther farthest fast fasted fasten fastened fastening fastens faster fastest fasting
+fasts fat fatal fate fates father fathered fathering fathers fats fatten fattened fattening fattens
+fatter fattest fatty fault faults faun fauns faux favor favored favoring favors fawn fawned fawning
+fawns fax faze
 fear feared fearing fearless fears feast feasted feasting feasts feat feather feathered feathering
 feathers feats feature featured features featuring fed fee feed feeder feeders feeding feeds feel
 feeler feelers feeling feels fees feet feign feigned feigning feigns feint feints feline fell felled
@@ -366,10 +373,10 @@ fight fighting fights figs figure figured figures figuring filch filched filches
 files filing fill filled fillet fillets filling fills film filmed filming films filmy filter
 filtered filtering filters filth fin final finale finales finch finches find finding finds fine
 fined finer fines finest finger fingers fining finish finished finishes finishing finite fins fir
-fire fired firelight fireplace fireplaces fires fireside firesides firewood firing firm firmer
-firmest firs first fish fished fishes fishing fishy fist fists fit fits fitted fitter fittest
-fitting five fives fix fixed fixes fixing fizz fizzed fizzes fizzing fizzle fizzled fizzles fizzling
-fizzy
+fire fired firelight fireman firemen fireplace fireplaces fires fireside firesides firewood firing
+firm firmer firmest firs first fish fished fisherman fishermen fishes fishing fishy fist fists fit
+fits fitted fitter fittest fitting five fives fix fixed fixes fixing fizz fizzed fizzes fizzing
+fizzle fizzled fizzles fizzling fizzy
 fjord fjords
 flab flag flagged flagging flags flail flailed flailing flails flair flak flake flaked flakes
 flaking flaky flame flamed flames flaming flan flank flanked flanking flanks flannel flannels flans
@@ -389,11 +396,12 @@ foal foals foam foamed foaming foams foamy focus focused focuses focusing foe fo
 foggier foggiest fogging foggy fogs fogy foil foiled foiling foils foist foisted foisting foists
 fold folded folder folders folding folds folk folks follies follow followed following follows folly
 fond fonder fondest font fonts food foods fool fooled fooling fools foot for forage foraged forages
-foraging force forced forces forcing ford forded fording fords fore foreign foresee forest forester
-foresters forests forever forge forged forges forget forgets forgetting forging forgot fork forked
-forking forks form formal formed former forming forms fort forte forth forts forty forum forums
-foster fostered fostering fosters foul fouled fouling fouls found founded founding founds four fours
-fourth fowl fowls fox foxes
+foraging forbade forbid forbidden forbidding forbids force forced forces forcing ford forded fording
+fords fore foreign foresaw foresee foreseeing foreseen foresees forest forester foresters forests
+forever forgave forge forged forges forget forgets forgetting forging forgive forgiven forgives
+forgiving forgot forgotten fork forked forking forks form formal formed former forming forms fort
+forte forth forts forty forum forums foster fostered fostering fosters fought foul fouled fouling
+fouls found founded founding founds four fours fourth fowl fowls fox foxes
 frail frame framed frames framing frank fraud fray frays freak freaks free freed freeing freely
 freer frees freest freeze freezer freezers freezes freezing fresh freshen freshened freshening
 freshens fresher freshest fret frets fretted fretting friar friars fridge fridges fried friend
@@ -402,9 +410,9 @@ fritters fro frock frocks frog frogs from frond fronds front fronts frost frostb
 frostiest frosting frosts frosty froth frothed frothing froths frown frowned frowning frowns froze
 frozen fruit fruits fry frying
 fudge fudges fuel fueled fueling fuels full fuller fullest fully fumble fumbled fumbles fumbling
-fume fumed fumes fuming fun fund funded funding funds fungi funk funnier funniest funny fur furies
-furl furled furling furls furrow furrows furry furs further fury fuse fused fuses fusing fuss fussed
-fusses fussing fussy future futures fuzz fuzzy
+fume fumed fumes fuming fun fund funded funding funds fungi fungus funk funnier funniest funny fur
+furies furl furled furling furls furrow furrows furry furs further furthest fury fuse fused fuses
+fusing fuss fussed fusses fussing fussy future futures fuzz fuzzy
 gab gable gables gad gaff gaffs gag gaga gagged gagging gags gaily gain gained gaining gains gait
 gaits gal gala galas galaxies galaxy gale gales gall galled galling gallop galloped galloping
 gallops galls gals gamble gambled gambles gambling game games gamy gander ganders gang gangs gannet
@@ -414,8 +422,8 @@ garret garrets garter garters gas gases gash gashed gashes gashing gasp gasped g
 gates gather gathered gathering gathers gauge gauged gauges gauging gaunt gauze gave gawk gawked
 gawking gawks gaze gazed gazes gazing
 gear geared gearing gears gecko geckos gee geek geeks geese gel gelled gelling gels gem gems gene
-generate generated generates generating genes genie genies genre genres gent genteel gentle gentler
-gentlest gently gents genus germ germs get gets getting geyser geysers
+genera generate generated generates generating genes genie genies genre genres gent genteel gentle
+gentleman gentlemen gentler gentlest gently gents genus germ germs get gets getting geyser geysers
 ghost ghosts
 giant giants giddy gift gifted gifting gifts gig giggle giggled giggles giggling gigs gild gilded
 gilding gilds gill gills gilt gin ginger gingerbread gins gird girded girding girds girl girls girth
@@ -431,18 +439,20 @@ gnat gnats gnaw gnawed gnawing gnaws gnome gnomes gnu gnus
 goad goaded goading goads goal goals goat goats gob gobble gobbled gobbles gobbling goblet goblets
 goblin goblins god gods goes going gold golden golds golf gone gong gongs goo good goodness goods
 gooey goof goon goons goose gore gored gores gorge gorged gorges gorging goring gory gosh gossip
-gossiped gossiping gossips got gotten gouge gouged gouges gouging gourd gourds gown gowns
+gossiped gossiping gossips got gotten gouge gouged gouges gouging gourd gourds government
+governments gown gowns
 grab grabbed grabbing grabs grace graced graces gracing grade graded grades grading graft grafted
-grafting grafts grain grains gram grams grand grander grandest granite granites grant granted
-granting grants grape grapes graph graphs grasp grasped grasping grasps grass grassy grate grated
-grates grating grave graver gravest gravy gray grayer grayest grays graze grazed grazes grazing
-grease greased greases greasing great greater greatest green greener greenery greenest greet greeted
-greeting greetings greets grew grey greyer greyest greys grid griddle griddles grids grief grieve
-grieved grieves grieving grill grilled grilling grills grim grime grimy grin grind grinding grinds
-grinned grinning grins grip gripe griped gripes griping gripped gripping grips grit grits gritted
-gritting gritty groan groaned groaning groans grog groom groomed grooming grooms grope groped gropes
-groping gross grotto grottos ground grounds group grouped grouping groups grove grow growing growl
-growled growling growls grown grows grub grubs gruel gruff grunt grunted grunting grunts
+grafting grafts grain grains gram grams grand grandchild grandchildren grander grandest granite
+granites grant granted granting grants grape grapes graph graphs grasp grasped grasping grasps grass
+grassy grate grated grates grating grave graver gravest gravy gray grayer grayest grays graze grazed
+grazes grazing grease greased greases greasing great greater greatest green greener greenery
+greenest greet greeted greeting greetings greets grew grey greyer greyest greys grid griddle
+griddles grids grief grieve grieved grieves grieving grill grilled grilling grills grim grime grimy
+grin grind grinding grinds grinned grinning grins grip gripe griped gripes griping gripped gripping
+grips grit grits gritted gritting gritty groan groaned groaning groans grog groom groomed grooming
+grooms grope groped gropes groping gross grotto grottos ground grounds group grouped grouping groups
+grove grow growing growl growled growling growls grown grows grub grubs gruel gruff grunt grunted
+grunting grunts
 guard guarded guarding guards guess guessed guesses guessing guest guests guff guide guided guides
 guiding guild guilds guilt guitar guitars gulf gulfs gull gullies gulls gully gulp gulped gulping
 gulps gum gummed gumming gums gun guns guru gurus gush gushed gushes gushing gust gusted gustier
@@ -451,29 +461,29 @@ gym gyms
 habit habits hack hacked hacking hacks had haft hafts hag hags hail hailed hailing hails hailstone
 hailstones hair hairs hairy hale half halfway hall halls halo halos halt halted halting halts halve
 halves ham hamlet hamlets hammer hammered hammering hammers hamper hampers hams hand handed handier
-handiest handing handle handled handles handling hands handy hang hangar hangars hanger hangers
-hanging hangs happen happened happening happens happier happiest happy harass harassed harasses
-harassing harbor harbors hard harden hardened hardening hardens harder hardest hardier hardiest
-hardly hardy hare hares hark harked harking harks harm harmed harming harmless harms harness
-harnessed harnesses harnessing harp harps harsh harsher harshest hart harts harvest harvested
-harvesting harvests has hash hashed hashes hashing hassle hassled hassles hassling hasten hastened
-hastening hastens hastier hastiest hasty hat hatch hatched hatches hatching hate hated hates hath
-hating hatred hats hatter hatters haul hauled hauling hauls haunt haunted haunting haunts have haven
-havens haves having haw hawk hawks hay haze hazel hazels hazes hazier haziest hazy
+handiest handing handle handled handles handling hands handy hang hangar hangars hanged hanger
+hangers hanging hangs happen happened happening happens happier happiest happy harass harassed
+harasses harassing harbor harbors hard harden hardened hardening hardens harder hardest hardier
+hardiest hardly hardy hare hares hark harked harking harks harm harmed harming harmless harms
+harness harnessed harnesses harnessing harp harps harsh harsher harshest hart harts harvest
+harvested harvesting harvests has hash hashed hashes hashing hassle hassled hassles hassling hasten
+hastened hastening hastens hastier hastiest hasty hat hatch hatched hatches hatching hate hated
+hates hath hating hatred hats hatter hatters haul hauled hauling hauls haunt haunted haunting haunts
+have haven havens haves having haw hawk hawks hay haze hazel hazels hazes hazier haziest hazy
 head headed header headers heading heads heal healed healer healers healing heals health heap heaped
-heaping heaps hear hearing hears heart hearth hearths heartless hearts hearty heat heated heater
-heaters heath heaths heating heats heave heaved heaven heavens heaves heavier heaviest heaving heavy
-heck heckle heckled heckles heckling hedge hedged hedges hedging heed heeded heeding heedless heeds
-heel heeled heeling heels heft hefted hefting hefts height heights heir heirs held hell hello hellos
-helm helmet helmets helms help helped helper helpers helping helpless helps hem hemmed hemming hemp
-hems hen hence hens her herb herbal herbs herd herded herding herds here herein hereto hermit
-hermits heroes heron herons hers herself hesitate hesitated hesitates hesitating hew hewn hex hexed
-hexes hexing hey
-hibernate hibernated hibernates hibernating hid hidden hide hides hiding hie high higher highest
-hike hiked hikes hiking hill hills hillside hillsides hilly hilt hilts him himself hinder hindered
-hindering hinders hinge hinged hinges hinging hint hinted hinting hints hip hippo hippos hips hire
-hired hires hiring his hiss hissed hisses hissing history hit hitch hitched hitches hitching hits
-hitting hive hives
+heaping heaps hear heard hearing hears heart hearth hearths heartless hearts hearty heat heated
+heater heaters heath heaths heating heats heave heaved heaven heavens heaves heavier heaviest
+heaving heavy heck heckle heckled heckles heckling hedge hedged hedges hedging heed heeded heeding
+heedless heeds heel heeled heeling heels heft hefted hefting hefts height heights heir heirs held
+hell hello hellos helm helmet helmets helms help helped helper helpers helping helpless helps hem
+hemmed hemming hemp hems hen hence hens her herb herbal herbs herd herded herding herds here herein
+hereto hermit hermits hero heroes heroic heroically heron herons hers herself hesitate hesitated
+hesitates hesitating hew hewing hewn hews hex hexed hexes hexing hey
+hibernate hibernated hibernates hibernating hid hidden hide hides hiding hie hied hies high higher
+highest hike hiked hikes hiking hill hills hillside hillsides hilly hilt hilts him himself hinder
+hindered hindering hinders hinge hinged hinges hinging hint hinted hinting hints hip hippo hippos
+hips hire hired hires hiring his hiss hissed hisses hissing history hit hitch hitched hitches
+hitching hits hitting hive hives
 hmm
 hoar hoard hoarded hoarding hoards hoarse hoary hoax hoaxed hoaxes hoaxing hob hobbies hobble
 hobbled hobbles hobbling hobby hobo hobs hock hockey hocks hoe hoed hoeing hoes hog hogged hogging
@@ -482,16 +492,17 @@ hollering hollers hollies hollow hollowed hollowing hollows holly holy home home
 honed hones honest honey honeys honing honk honked honking honks honor honored honoring honors hood
 hoodie hoodies hoods hoof hoofed hoofing hoofs hook hooked hooking hooks hoop hoops hoot hooted
 hooting hoots hooves hop hope hoped hopes hoping hopped hopping hops horde hordes horn hornet
-hornets horns horror horrors horse horses hose hosed hoses hosing host hosted hostel hostels hosting
-hosts hot hotel hotels hotter hottest hound hounded hounding hounds hour hours house housed houses
-housing hover hovered hovering hovers how however howl howled howling howls
+hornets horns horror horrors horse horses hose hosed hoses hosing hospital hospitals host hosted
+hostel hostels hosting hosts hot hotel hotels hotter hottest hound hounded hounding hounds hour
+hours house housed houses housing hover hovered hovering hovers how however howl howled howling
+howls
 hub hubs huddle huddled huddles huddling hue hues huff huffed huffing huffs hug huge huger hugest
 hugged hugging hugs huh hula hulk hulks hull hulls hum human humans humble humid hummed humming
 humor humored humoring humors hump humps hums hundred hundreds hung hunger hungered hungering
 hungers hungry hunk hunks hunt hunted hunter hunters hunting hunts hurdle hurdled hurdles hurdling
 hurl hurled hurling hurls hurried hurries hurry hurrying hurt hurting hurtle hurtled hurtles
-hurtling hurts hush hushed hushes hushing husk huskies husks husky hustle hustled hustles hustling
-hut huts
+hurtling hurts husband husbands hush hushed hushes hushing husk huskies husks husky hustle hustled
+hustles hustling hut huts
 hyena hyenas hymn hymns hype hyped hypes hyping
 iamb
 ibex ibis ibises
@@ -503,21 +514,21 @@ iffy ifs
 igloo igloos ignite ignited ignites igniting ignore ignored ignores ignoring
 ilk ill illness ills
 image images imagine imagined imagines imagining imitate imitated imitates imitating immune imp
-implied implies imply implying import imported importing imports impose imposed imposes imposing
-impress impressed impresses impressing imps
+implied implies imply implying import important importantly imported importing imports impose
+imposed imposes imposing impress impressed impresses impressing imps
 inane inch inched inches inching include included includes including indeed indent indented
-indenting indents index indexed indexes indexing indoor indoors inept inert inertia infant infants
-infer inferred inferring infers infest infested infesting infests info inform informed informing
-informs inhale inhaled inhales inhaling inherit inherited inheriting inherits initial initials
-initiate initiated initiates initiating ink inked inking inks inky inland inlay inlays inlet inlets
-inmate inmates inn innate inner inns input inputs ins insane insect insects insert inserted
-inserting inserts inset inside insides insist insisted insisting insists inspire inspired inspires
-inspiring install installed installing installs instant instants instead instep insteps insult
-insulted insulting insults insure insured insures insuring intact intend intended intending intends
-intense intent inter interest interested interesting interests interior intern internal interned
-interning interns interred interring inters into intone intoned intones intoning invent invented
-inventing invents invert inverted inverting inverts invest invested investing invests invite invited
-invites inviting
+indenting indents index indexed indexes indexing indices indoor indoors industries industry inept
+inert inertia infant infants infer inferred inferring infers infest infested infesting infests info
+inform information informed informing informs inhale inhaled inhales inhaling inherit inherited
+inheriting inherits initial initials initiate initiated initiates initiating ink inked inking inks
+inky inland inlay inlays inlet inlets inmate inmates inn innate inner inns input inputs ins insane
+insect insects insert inserted inserting inserts inset inside insides insist insisted insisting
+insists inspire inspired inspires inspiring install installed installing installs instant instants
+instead instep insteps insult insulted insulting insults insure insured insures insuring intact
+intend intended intending intends intense intent inter interest interested interesting interests
+interior intern internal interned interning interns interred interring inters into intone intoned
+intones intoning invent invented inventing invents invert inverted inverting inverts invest invested
+investing invests invite invited invites inviting
 ion ions iota iotas
 irate ire iris irises irk irked irking irks iron ironed ironies ironing irons irony irritate
 irritated irritates irritating
@@ -547,21 +558,21 @@ kin kind kinder kindest kindle kindled kindles kindling kindly kinds king kingdo
 kink kinked kinking kinks kiosk kiosks kiss kissed kisses kissing kit kitchen kitchens kite kites
 kith kits kitten kittens kitties kitty kiwi kiwis
 knack knacks knead kneaded kneading kneads knee kneel kneeling kneels knees knell knells knelt knew
-knife knit knits knitted knitting knob knobs knock knocked knocking knocks knoll knolls knot knots
-knotted knotting know knowing known knows
+knife knit knits knitted knitting knives knob knobs knock knocked knocking knocks knoll knolls knot
+knots knotted knotting know knowing known knows
 koala koalas koi
 lab label labeled labeling labels labor labored laboring labors labs lace laced laces lacier laciest
 lacing lack lacked lacking lacks lacy lad ladder ladders laden ladies ladle ladled ladles ladling
 lads lady lag lager lagers lagged lagging lagoon lagoons lags laid lain lair lairs lake lakes lama
 lamas lamb lambs lame lament lamented lamenting laments lamer lamest lamp lamps lance lanced lances
-lancing land landed landing lands lane lanes lank lanky lantern lanterns lap lapel lapels lapped
-lapping laps lapse lapsed lapses lapsing larch larches lard larded larder larders larding lards
-large larger largest lark larks larva laser lasers lash lashed lashes lashing lass lasses lasso
-lassos last lasted lasting lasts latch latched latches latching late lately latent later lateral
-latest lath lathe lather lathered lathering lathers lathes latte latter lattes lattice lattices
-laugh laughed laughing laughs launch launched launches launching lava law lawn lawns laws lawyer
-lawyers lax lay layer layered layering layers laying lays laze lazed lazes lazier laziest lazing
-lazy
+lancing land landed landing lands lane lanes language languages lank lanky lantern lanterns lap
+lapel lapels lapped lapping laps lapse lapsed lapses lapsing larch larches lard larded larder
+larders larding lards large larger largest lark larks larva larvae laser lasers lash lashed lashes
+lashing lass lasses lasso lassos last lasted lasting lasts latch latched latches latching late
+lately latent later lateral latest lath lathe lather lathered lathering lathers lathes latte latter
+lattes lattice lattices laugh laughed laughing laughs launch launched launches launching lava law
+lawn lawns laws lawyer lawyers lax lay layer layered layering layers laying lays laze lazed lazes
+lazier laziest lazing lazy
 lea lead leaden leader leaders leading leads leaf leafed leafier leafiest leafing leafless leafs
 leafy league leagues leak leaked leaking leaks lean leaned leaner leanest leaning leans leant leap
 leaped leaping leaps leapt learn learned learner learners learning learns learnt leas lease leased
@@ -572,7 +583,7 @@ lemur lemurs lend lender lenders lending lends length lengths lens lenses lent l
 lessee lessees lessen lessened lessening lessens lesser lesson lessons lest let lethal lets letter
 lettered lettering letters letting lettuce lettuces level leveled leveling levels lever levered
 levering levers lewd
-liaise liaised liaises liaising liar liars libraries library lick licked licking licks lid lido
+liaise liaised liaises liaising liar liars libraries library lice lick licked licking licks lid lido
 lidos lids lie lied lien liens lies lieu life lifeless lifer lifers lift lifted lifting lifts light
 lighted lighter lightest lighting lights like liked likely liken likened likening likens likes
 liking lilac lilacs lilies lilt lilted lilting lilts lily limb limbs lime limes limit limited
@@ -592,7 +603,7 @@ loners long longed longer longest longing longs loo look looked looking looks lo
 looms loon loons loop looped looping loops loopy loose loosed loosen loosened loosening loosens
 looser looses loosest loosing loot looted looting loots lop lope loped lopes loping lopped lopping
 lops lord lordly lords lore lose loser losers loses losing loss losses lost lot lotion lotions lots
-lotus lotuses loud louder loudest lounge lounged lounges lounging lousy lout louts love loved
+lotus lotuses loud louder loudest lounge lounged lounges lounging louse lousy lout louts love loved
 lovelier loveliest lovely lover lovers loves loving low lower lowered lowering lowers lowest lowly
 lox loyal
 lucid luck luckier luckiest lucky lug luge luges lugged lugging lugs lull lullabies lullaby lulled
@@ -610,29 +621,32 @@ maps mar marble marbles march marched marches marching mare mares margin margins
 marine marines mark marked marker markers market markets marking marks maroon maroons marred married
 marries marring marrow marry marrying mars marsh marshes mart marten martens marts marvel marveled
 marveling marvels mash mashed mashes mashing mask masked masking masks mason masons mass masses mast
-master mastered mastering masters masts mat match matched matches matching mate mated mates math
-mating mats matte matted matter mattered mattering matters matting mattress mattresses mature
-matured matures maturing maul mauled mauling mauls max may maybe mayo mayor mayors maze mazes
+master mastered mastering masters masts mat match matched matches matching mate mated material
+materials mates math mating mats matte matted matter mattered mattering matters matting mattress
+mattresses mature matured matures maturing maul mauled mauling mauls max may maybe mayo mayor mayors
+maze mazes
 mead meadow meadows meads meal meals mealy mean meander meandered meandering meanders meaner meanest
 meaning meanings means meant measure measured measures measuring meat meats meaty medal medals
-meddle meddled meddles meddling media meditate meditated meditates meditating medley medleys meek
-meeker meekest meet meeting meets meh meld melded melding melds melee melees mellow mellowed
-mellowing mellows melodies melody melon melons melt melted melting melts member members meme memo
-memories memory memos men menace menaces mend mended mending mends mental mention mentioned
-mentioning mentions mentor mentored mentoring mentors menu menus meow meowed meowing meows mercies
-mercy mere merely meres merge merged merges merging merit merited meriting merits merrier merriest
-merry mesa mesas mesh meshed meshes meshing message messages messier messiest messy met metal metals
-mete meted meteor meteors meter meters metes method methods meting metre metres metro metros mettle
-mew mewed mewing mewl mewled mewling mewls mews
+meddle meddled meddles meddling media meditate meditated meditates meditating medium mediums medley
+medleys meek meeker meekest meet meeting meets meh meld melded melding melds melee melees mellow
+mellowed mellowing mellows melodies melody melon melons melt melted melting melts member members
+meme memo memories memory memos men menace menaces mend mended mending mends mental mention
+mentioned mentioning mentions mentor mentored mentoring mentors menu menus meow meowed meowing meows
+mercies mercy mere merely meres merge merged merges merging merit merited meriting merits merrier
+merriest merry mesa mesas mesh meshed meshes meshing mess message messages messed messes messier
+messiest messing messy met metal metals mete meted meteor meteors meter meters metes method methods
+meting metre metres metro metros mettle mew mewed mewing mewl mewled mewling mewls mews
 mic mica mice mid middle middles midi midnight midnights midst midwinter mien miens might mighty
 migrate migrated migrates migrating mild milder mildest mile miles milk milked milking milks milky
-mill milled miller millers milling million millions mills mime mimed mimes mimic miming mince minced
-minces mincing mind minded minding minds mine mined miner mineral minerals miners mines mingle
-mingled mingles mingling mini minimal minimum mining minister ministers mink minks minnow minnows
-minor minors mint minted minting mints minty minus minute minutes mire mired mires miring mirror
-mirrored mirroring mirrors mirth miser misers miss missed misses missing mission missions mist
-mistake mistakes mistaking misted mistier mistiest misting mistletoe mists misty mite miter miters
-mites mitre mitres mitt mitten mittens mitts mix mixed mixer mixers mixes mixing
+mill milled miller millers milling million millions mills mime mimed mimes mimic mimicked mimicking
+mimics miming mince minced minces mincing mind minded minding minds mine mined miner mineral
+minerals miners mines mingle mingled mingles mingling mini minimal minimum mining minister ministers
+mink minks minnow minnows minor minors mint minted minting mints minty minus minute minutes mire
+mired mires miring mirror mirrored mirroring mirrors mirth miser misers mislead misleading misleads
+misled miss missed misses missing mission missions mist mistake mistaken mistakes mistaking misted
+mistier mistiest misting mistletoe mistook mists misty misunderstand misunderstanding misunderstands
+misunderstood mite miter miters mites mitre mitres mitt mitten mittens mitts mix mixed mixer mixers
+mixes mixing
 moan moaned moaning moans moat moats mob mobbed mobbing mobs mock mocked mocking mocks mod mode
 model modeled modeling models modem modems modern modes modest moist moisten moistened moistening
 moistens moister moistest mojo molar molars mold molded molding molds mole moles moll molls molt
@@ -643,7 +657,8 @@ mops moral morals more morning mornings morsel morsels mortal mosaic mosaics mos
 moshing moss mosses mossy most mostly mote motel motels motes moth mother mothered mothering mothers
 moths motif motifs motion motions motor motors motto mottoes mottos moult moulted moulting moults
 mound mounds mount mountain mountains mounted mounting mounts mourn mourned mourning mourns mouse
-mouth mouths move moved mover movers moves movie movies moving mow mowed mower mowers mowing mows
+mouth mouths move moved mover movers moves movie movies moving mow mowed mower mowers mowing mown
+mows
 much muck mucked mucking mucks mud muddied muddies muddle muddled muddles muddling muddy muddying
 muff muffin muffins muffle muffled muffles muffling muffs mug mugged mugging mugs mule mules mull
 mulled mulling mulls mum mumble mumbled mumbles mumbling mummies mummy mums munch munched munches
@@ -673,16 +688,17 @@ nooses nope nor norm normal norms north northern nose nosed noses nosh noshes no
 notated notates notating notch notches note noted notes nothing notice noticed notices noticing
 noting notion notions noun nouns nova novas novel novels now nowhere nowt
 nth
-nub nubs nude nudge nudged nudges nudging nugget nuggets nuke nuked nukes nuking null numb number
-numbered numbering numbers nun nuns nurse nursed nurses nursing nurture nurtured nurtures nurturing
-nut nutmeg nutmegs nuts nutty nuzzle nuzzled nuzzles nuzzling
+nub nubs nuclei nucleus nude nudge nudged nudges nudging nugget nuggets nuke nuked nukes nuking null
+numb number numbered numbering numbers nun nuns nurse nursed nurses nursing nurture nurtured
+nurtures nurturing nut nutmeg nutmegs nuts nutty nuzzle nuzzled nuzzles nuzzling
 nylon nylons
 oaf oafs oak oaken oaks oar oars oases oasis oat oaten oath oaths oats
 obese obey obeyed obeying obeys obi obit object objects oboe oboes observe observed observes
 observing obsess obsessed obsesses obsessing obtain obtained obtaining obtains
 occur occurred occurring occurs ocean oceans ochre octet octets
 odd odder oddest oddly odds ode odes odor odors
-off offend offended offending offends offer offered offering offers office offices oft often
+off offend offended offending offends offer offered offering offers office officer officers offices
+official officially officials oft often
 ogle ogled ogles ogling ogre ogres
 ohm ohms oho ohs
 oil oiled oiler oilier oiliest oiling oils oily
@@ -692,15 +708,21 @@ omega omelet omelets omen omens omit omits omitted omitting
 once one oneness ones ongoing onion onions online only onset onsets onshore onto onus onyx
 ooh oops ooze oozed oozes oozing oozy
 opal opals opaque open opened opening opens opera operas operate operated operates operating opine
-opinion oppose opposed opposes opposing ops opt opted optic opting option options opts
+opinion opportunities opportunity oppose opposed opposes opposing ops opt opted optic opting option
+options opts
 oracle oracles oral orange oranges orate orb orbit orbited orbiting orbits orbs orca orcas ordain
-ordained ordaining ordains ordeal ordeals order ordered ordering orders ore ores organ organs orient
-oriented orienting orients origin origins oriole orioles ornament ornaments ornate oryx oryxes orzo
+ordained ordaining ordains ordeal ordeals order ordered ordering orders ore ores organ organization
+organizations organs orient oriented orienting orients origin origins oriole orioles ornament
+ornaments ornate oryx oryxes orzo
 other others otter otters
-ouch ought ounce ounces our ours oust ousted ousting ousts out outcome outcomes outdo outdoor
-outdoors outer outfit outfits outlast outlasted outlasting outlasts outlet outlets outran outrun
-outs outset outsets outside ouzo
-oval ovals oven ovens over overeat oversee overt
+ouch ought ounce ounces our ours oust ousted ousting ousts out outcome outcomes outdid outdo outdoes
+outdoing outdone outdoor outdoors outer outfit outfits outgrew outgrow outgrowing outgrown outgrows
+outlast outlasted outlasting outlasts outlet outlets outran outrun outrunning outruns outs outset
+outsets outside ouzo
+oval ovals oven ovens over overate overcame overcome overcomes overcoming overeat overeaten
+overeating overeats overhear overheard overhearing overhears oversaw oversee overseeing overseen
+oversees oversleep oversleeping oversleeps overslept overt overtake overtaken overtakes overtaking
+overtook
 owe owed owes owing owl owlet owlets owls own owned owner owners owning owns
 oxen oxide
 oyster oysters
@@ -710,145 +732,153 @@ padded padding paddle paddled paddles paddling pads page paged pager pagers page
 pails pain pained paining pains paint painted painter painters painting paints pair paired pairing
 pairs pal palace palaces palate palates pale paled paler pales palest palette palettes paling pall
 pallet pallets palls palm palms pals pamper pampered pampering pampers pan panda pandas pane panel
-panels panes pang pangs panic panned panning pans pansies pansy pant panted panting pantries pantry
-pants papa papas paper papers par parade paraded parades parading parasol parasols parcel parcels
-parch parched parches parching pardon pardoned pardoning pardons pare pared parent parents pares
-paring park parka parkas parked parking parks parried parries parrot parrots parry parrying pars
-parse parsed parses parsing parson parsons part parted parties parting partly partner partners
-partridge partridges parts party pass passage passages passed passes passing past pasta pastas paste
-pasted pastel pastels pastes pasting pastor pastors pastries pastry pasts pasty pat patch patched
-patches patching pate patent patents pates path paths patient patio patios patrol patrolled
-patrolling patrols patron patrons pats patted patter pattered pattering pattern patterns patters
-patting pause paused pauses pausing pave paved paves paving paw pawn pawned pawning pawns paws pay
-paying pays
+panels panes pang pangs panic panicked panicking panics panned panning pans pansies pansy pant
+panted panting pantries pantry pants papa papas paper papers par parade paraded parades parading
+parasol parasols parcel parcels parch parched parches parching pardon pardoned pardoning pardons
+pare pared parent parents pares paring park parka parkas parked parking parks parried parries parrot
+parrots parry parrying pars parse parsed parses parsing parson parsons part parted parties parting
+partly partner partners partridge partridges parts party pass passage passages passed passes passing
+past pasta pastas paste pasted pastel pastels pastes pasting pastor pastors pastries pastry pasts
+pasty pat patch patched patches patching pate patent patents pates path paths patient patio patios
+patrol patrolled patrolling patrols patron patrons pats patted patter pattered pattering pattern
+patterns patters patting pause paused pauses pausing pave paved paves paving paw pawn pawned pawning
+pawns paws pay paying pays
 pea peace peach peaches peak peaked peaking peaks peal pealed pealing peals peanut peanuts pear
 pearl pearls pearly pears peas peasant peasants peat peats peaty pebble pebbles pecan pecans peck
 pecked pecking pecks pedal pedaled pedaling pedals peddle peddled peddles peddling peek peeked
 peeking peeks peel peeled peeler peelers peeling peels peep peeped peeping peeps peer peered peering
-peers peg pegged pegging pegs pellet pellets pelt pelted pelting pelts pen pencil pencils penguin
-penguins pennant pennants penne penned pennies penning penny pens pent peon peonies peons peony
-people peoples pep pepper peppered peppering peppers per perch perched perches perching perfect
-perhaps peril perils period periods perish perished perishes perishing perk perked perking perks
-perky permit permits permitted permitting person persons pert pesky peso pesos pest pester pestered
-pestering pesters pesto pests pet petal petals petite petrel petrels pets petted petting petty pew
-pews
-phase phased phases phasing phone phoned phones phoning photo photos
-piano pianos pic pica pick picked picking pickle pickled pickles pickling picks picnic picnics
-picture pictures pie piece pieced pieces piecing pier pierce pierced pierces piercing piers pies pig
-pigeon pigeons pigs pika pikas pike pikes pile piled piles piling pill pillar pillars pillow
-pillowed pillowing pillows pills pilot piloted piloting pilots pin pinch pinched pinches pinching
-pine pinecone pinecones pined pines ping pinged pinging pings pining pink pinker pinkest pinned
-pinning pins pint pinto pintos pints piny pioneer pioneers pious pip pipe piped piper pipers pipes
-piping pips pirate pirates piston pistons pit pita pitas pitch pitched pitches pitching pith pitied
-pities pits pitted pitting pity pitying pivot pivoted pivoting pivots pixel pixels pixie pixies
-pizza pizzas
+peers peg pegged pegging pegs pellet pellets pelt pelted pelting pelts pen pence pencil pencils
+penguin penguins pennant pennants penne penned pennies penning penny pens pent peon peonies peons
+peony people peoples pep pepper peppered peppering peppers per perch perched perches perching
+perfect performance performances perhaps peril perils period periods perish perished perishes
+perishing perk perked perking perks perky permit permits permitted permitting person persons pert
+pesky peso pesos pest pester pestered pestering pesters pesto pests pet petal petals petite petrel
+petrels pets petted petting petty pew pews
+phase phased phases phasing phenomena phenomenon phone phoned phones phoning photo photos
+piano pianos pic pica pick picked picking pickle pickled pickles pickling picks picnic picnicked
+picnicking picnics picture pictures pie piece pieced pieces piecing pier pierce pierced pierces
+piercing piers pies pig pigeon pigeons pigs pika pikas pike pikes pile piled piles piling pill
+pillar pillars pillow pillowed pillowing pillows pills pilot piloted piloting pilots pin pinch
+pinched pinches pinching pine pinecone pinecones pined pines ping pinged pinging pings pining pink
+pinker pinkest pinned pinning pins pint pinto pintos pints piny pioneer pioneers pious pip pipe
+piped piper pipers pipes piping pips pirate pirates piston pistons pit pita pitas pitch pitched
+pitches pitching pith pitied pities pits pitted pitting pity pitying pivot pivoted pivoting pivots
+pixel pixels pixie pixies pizza pizzas
 place placed places placing plaid plain plainer plainest plait plaited plaiting plaits plan plane
 planes planet planets plank planks planned planning plans plant planted planter planters planting
 plants plaster plasters plate plated plates plating platter platters play played player players
 playing plays plaza plazas plea plead pleaded pleading pleads pleas please pleased pleases pleasing
-pleat pleated pleating pleats pleb plebs pledge pledged pledges pledging plenty plied plies plod
-plodded plodding plods plop plopped plopping plops plot plots plotted plotting plow plowed plowing
-plows ploy ploys pluck plucked plucking plucks plug plugged plugging plugs plum plumb plumbed
-plumbing plumbs plume plumes plump plums plunge plunged plunges plunging plus plush ply plying
+pleat pleated pleating pleats pleb plebs pled pledge pledged pledges pledging plenty plied plies
+plod plodded plodding plods plop plopped plopping plops plot plots plotted plotting plow plowed
+plowing plows ploy ploys pluck plucked plucking plucks plug plugged plugging plugs plum plumb
+plumbed plumbing plumbs plume plumes plump plums plunge plunged plunges plunging plus plush ply
+plying
 poach poached poaches poaching pock pocket pocketed pocketing pockets pocks pod pods poem poems poet
 poetic poetry poets point pointed pointing points poise poised poises poising poison poisons poke
-poked pokes poking polar pole poles police policies policy polish polished polishes polishing polite
-polka polkas poll polled pollen polling polls polo pomp pompom pompoms pond ponder pondered
-pondering ponders ponds ponies pony pooch pooches poodle poodles poof pooh pool pooled pooling pools
-poor poorer poorest poorly pop pope popes poplar poplars popped poppies popping poppy pops porch
-porches pore pored pores poring port portal portals porter porters ports pose posed poser posers
-poses posh posing posse posses post postal posted poster posters posting posts posy pot potato
-potatoes potent potion potions pots potted potter pottered pottering potters potting pouch pouches
-pounce pounced pounces pouncing pound pounded pounding pounds pour poured pouring pours pout pouted
-pouting pouts pow powder powdered powdering powders powdery power powered powering powers pox
-praise praised praises praising pram prams prance pranced prances prancing prank pranks prate prated
-prates prating prawn prawns pray prayed prayer prayers praying prays preach preached preaches
-preaching preen preened preening preens prefer preferred preferring prefers present presented
-presenting presents preserve preserved preserves preserving preside presided presides presiding
-press pressed presses pressing pretend pretended pretending pretends prettier prettiest pretty
-pretzel pretzels prevent prevented preventing prevents prey preyed preying preys price priced prices
-pricing prick pricked pricking pricks pride prides pried pries priest priests prim prime primed
-primes priming prince princes print printed printer printers printing prints prior prism prisms
-prison prisons private prize prized prizes prizing pro probe probed probes probing problem problems
-proceed proceeded proceeding proceeds process processed processes processing prod prodded prodding
-prods prof profs program programs project projected projecting projects prom promise promised
-promises promising proms prone prong prongs proof proofs prop proper propped propping props pros
-prose protect protected protecting protects protest protested protesting protests proud prouder
-proudest prove proved proves provide provided provides providing proving prow prowl prowled prowling
+poked pokes poking polar pole poles police policeman policemen policies policy polish polished
+polishes polishing polite polka polkas poll polled pollen polling polls polo pomp pompom pompoms
+pond ponder pondered pondering ponders ponds ponies pony pooch pooches poodle poodles poof pooh pool
+pooled pooling pools poor poorer poorest poorly pop pope popes poplar poplars popped poppies popping
+poppy pops population populations porch porches pore pored pores poring port portal portals porter
+porters ports pose posed poser posers poses posh posing position positioned positioning positions
+posse posses post postal posted poster posters posting posts posy pot potato potatoes potent potion
+potions pots potted potter pottered pottering potters potting pouch pouches pounce pounced pounces
+pouncing pound pounded pounding pounds pour poured pouring pours pout pouted pouting pouts pow
+powder powdered powdering powders powdery power powered powering powers pox
+practice practiced practices practicing praise praised praises praising pram prams prance pranced
+prances prancing prank pranks prate prated prates prating prawn prawns pray prayed prayer prayers
+praying prays preach preached preaches preaching preen preened preening preens prefer preferred
+preferring prefers present presented presenting presents preserve preserved preserves preserving
+preside presided president presidents presides presiding press pressed presses pressing pretend
+pretended pretending pretends prettier prettiest pretty pretzel pretzels prevent prevented
+preventing prevents prey preyed preying preys price priced prices pricing prick pricked pricking
+pricks pride prides pried pries priest priests prim prime primed primes priming prince princes print
+printed printer printers printing prints prior prism prisms prison prisons private prize prized
+prizes prizing pro probe probed probes probing problem problems proceed proceeded proceeding
+proceeds process processed processes processing prod prodded prodding prods product products prof
+profs program programs project projected projecting projects prom promise promised promises
+promising proms prone prong prongs proof proofs prop proper propped propping props pros prose
+protect protected protecting protects protest protested protesting protests proud prouder proudest
+prove proved proven proves provide provided provides providing proving prow prowl prowled prowling
 prowls prows proxy prune pruned prunes pruning pry prying
 pub public publish published publishes publishing pubs puce puck pucks pudding puddings puddle
 puddles puff puffed puffin puffing puffins puffs puffy pull pulled pulley pulleys pulling pulls pulp
 pulse pulsed pulses pulsing puma pumas pump pumped pumping pumps pun punch punched punches punching
-punned punning puns punt punts puny pup pupa pupil pupils puppet puppets puppies puppy pups pure
-puree purees purely purer purest purge purged purges purging purl purled purling purls purple
+punned punning puns punt punts puny pup pupa pupae pupil pupils puppet puppets puppies puppy pups
+pure puree purees purely purer purest purge purged purges purging purl purled purling purls purple
 purples purpose purposes purr purred purring purrs purse purses push pushed pushes pushing put puts
 putting putty puzzle puzzled puzzles puzzling
 pyre pyres
 quack quacked quacking quacks quail quails quake quaked quakes quaking quart quarter quarters quarts
 quasi quay quays queen queens quell quelled quelling quells queried queries query querying quest
-quests queue queued queues queuing quick quicker quickest quiet quieter quietest quietly quill
-quills quilt quilted quilting quilts quip quips quirk quirks quit quite quits quitting quiver
-quivered quivering quivers quiz quota quotas quote quoted quotes quoting
+question questioned questioning questions quests queue queued queues queuing quick quicker quickest
+quiet quieter quietest quietly quill quills quilt quilted quilting quilts quip quips quirk quirks
+quit quite quits quitting quiver quivered quivering quivers quiz quizzed quizzes quizzing quota
+quotas quote quoted quotes quoting
 rabbit rabbits raccoon raccoons race raced racer racers races racing rack racket rackets racks racy
-rad radar radars radiate radiated radiates radiating radii radio radios radish radishes raffle
-raffles raft rafted rafter rafters rafting rafts rag rage raged rages ragged raging rags rah raid
-raided raider raiders raiding raids rail rails rain rainbow rainbows rained rainier rainiest raining
-rains rainy raise raised raises raisin raising raisins raja rake raked rakes raking rallied rallies
-rally rallying ram ramble rambled rambles rambling rammed ramming ramp ramps rams ran ranch ranches
-random rang range ranged ranger rangers ranges ranging rank ranked ranking ranks rant ranted ranting
-rants rap rapid rapier rapiers rapped rapping raps rapt rare rarely rarer rares rarest raring rascal
-rascals rash rasp rasped rasping rasps rat rate rated rater raters rates rather rating ratio ration
-rationed rationing rations ratios rats rattle rattled rattles rattling ratty rave raved raven ravens
-raves ravine ravines raving raw rawer rawest ray rays raze razed razes razing razor razors
+rad radar radars radiate radiated radiates radiating radii radio radios radish radishes radius
+raffle raffles raft rafted rafter rafters rafting rafts rag rage raged rages ragged raging rags rah
+raid raided raider raiders raiding raids rail rails rain rainbow rainbows rained rainier rainiest
+raining rains rainy raise raised raises raisin raising raisins raja rake raked rakes raking rallied
+rallies rally rallying ram ramble rambled rambles rambling rammed ramming ramp ramps rams ran ranch
+ranches random rang range ranged ranger rangers ranges ranging rank ranked ranking ranks rant ranted
+ranting rants rap rapid rapier rapiers rapped rapping raps rapt rare rarely rarer rares rarest
+raring rascal rascals rash rasp rasped rasping rasps rat rate rated rater raters rates rather rating
+ratio ration rationed rationing rations ratios rats rattle rattled rattles rattling ratty rave raved
+raven ravens raves ravine ravines raving raw rawer rawest ray rays raze razed razes razing razor
+razors
 reach reached reaches reaching react reacted reacting reacts read reader readers readier readiest
 reading reads ready real realize realized realizes realizing really realm realms ream reamed reaming
 reams reap reaped reaper reapers reaping reaps rear reared rearing rears reason reasoned reasoning
 reasons reassert reasserted reasserting reasserts reassess reassessed reassesses reassessing
 reassure reassured reassures reassuring rebel rebelled rebelling rebels rebuild rebuilding rebuilds
-recall recalled recalling recalls recede receded recedes receding receive received receives
+rebuilt recall recalled recalling recalls recede receded recedes receding receive received receives
 receiving recent recess recessed recesses recessing recipe recipes recite recited recites reciting
 reckon reckoned reckoning reckons recoil recoiled recoiling recoils record recorded recording
 records recover recovered recovering recovers red redden reddened reddening reddens redder reddest
-redeem redeemed redeeming redeems redness redo redone redress redressed redresses redressing reds
-reduce reduced reduces reducing redwood redwoods reed reeds reedy reef reefs reek reeked reeking
-reeks reel reeled reeling reels reenter reentered reentering reenters ref refer referee referees
-referred referring refers refill refilled refilling refills refine refined refines refining refit
-reflect reflected reflecting reflects reform reformed reforming reforms refresh refreshed refreshes
-refreshing refs refund refunded refunding refunds refuse refused refuses refusing regain regained
-regaining regains regal regale regaled regales regaling regard regarded regarding regards region
-regions regret regrets regretted regretting regular reheat reheated reheating reheats reign reigns
-rein reindeer reined reining reins reiterate reiterated reiterates reiterating reject rejected
-rejecting rejects rejoice rejoiced rejoices rejoicing relate related relates relating relax relaxed
-relaxes relaxing relay relayed relaying relays release released releases releasing relent relented
-relenting relentless relents relic relics relied relies relieve relieved relieves relieving relish
-relished relishes relishing relit relive relived relives reliving reload reloaded reloading reloads
-rely relying remade remain remained remaining remains remark remarked remarking remarks remedies
-remedy remember remembered remembering remembers remind reminded reminding reminds remote remove
-removed removes removing renal rename renamed renames renaming rend render rendered rendering
-renders rending rends renew renewed renewing renews rent rental rentals rented renting rents reopen
-reopened reopening reopens rep repair repaired repairing repairs repay repeal repealed repealing
-repeals repeat repeated repeating repeats repel repelled repelling repels repent repented repenting
-repents replace replaced replaces replacing replay replayed replaying replays replied replies reply
-replying report reported reporting reports repose reposed reposes reposing reps request requested
-requesting requests reran reread rereading rereads rerun reruns resat rescue rescued rescues
-rescuing reseal resealed resealing reseals reseat reseated reseating reseats reseed reseeded
-reseeding reseeds resell reselling resells resemble resembled resembles resembling resend resending
-resends resent resented resenting resents reserve reserved reserves reserving reset resets resetting
+redeem redeemed redeeming redeems redid redness redo redoes redoing redone redress redressed
+redresses redressing reds reduce reduced reduces reducing redwood redwoods reed reeds reedy reef
+reefs reek reeked reeking reeks reel reeled reeling reels reenter reentered reentering reenters ref
+refer referee referees referred referring refers refill refilled refilling refills refine refined
+refines refining refit reflect reflected reflecting reflects reform reformed reforming reforms
+refresh refreshed refreshes refreshing refs refund refunded refunding refunds refuse refused refuses
+refusing regain regained regaining regains regal regale regaled regales regaling regard regarded
+regarding regards region regions regret regrets regretted regretting regular reheat reheated
+reheating reheats reign reigns rein reindeer reined reining reins reiterate reiterated reiterates
+reiterating reject rejected rejecting rejects rejoice rejoiced rejoices rejoicing relate related
+relates relating relationship relationships relax relaxed relaxes relaxing relay relayed relaying
+relays release released releases releasing relent relented relenting relentless relents relic relics
+relied relies relieve relieved relieves relieving relight relighting relights relish relished
+relishes relishing relit relive relived relives reliving reload reloaded reloading reloads rely
+relying remade remain remained remaining remains remake remakes remaking remark remarked remarking
+remarks remedies remedy remember remembered remembering remembers remind reminded reminding reminds
+remote remove removed removes removing renal rename renamed renames renaming rend render rendered
+rendering renders rending rends renew renewed renewing renews rent rental rentals rented renting
+rents reopen reopened reopening reopens rep repaid repair repaired repairing repairs repay repaying
+repays repeal repealed repealing repeals repeat repeated repeating repeats repel repelled repelling
+repels repent repented repenting repents replace replaced replaces replacing replay replayed
+replaying replays replied replies reply replying report reported reporting reports repose reposed
+reposes reposing reps request requested requesting requests reran reread rereading rereads rerun
+rerunning reruns resat rescue rescued rescues rescuing reseal resealed resealing reseals research
+researched researches researching reseat reseated reseating reseats reseed reseeded reseeding
+reseeds resell reselling resells resemble resembled resembles resembling resend resending resends
+resent resented resenting resents reserve reserved reserves reserving reset resets resetting
 resettle resettled resettles resettling reside resided resides residing resign resigned resigning
-resigns resin resins resist resisted resisting resists resit resize resized resizes resizing resold
-resolve resolved resolves resolving resort resorted resorting resorts respect respected respecting
-respects respond responded responding responds rest restart restarted restarting restarts restate
-restated restates restating rested resting restless restore restored restores restoring rests result
-resulted resulting results resume resumed resumes resuming retail retailed retailing retails retain
-retained retaining retains retell retelling retells retest retested retesting retests retie retina
-retinas retire retired retiree retirees retires retiring retold retool retooled retooling retools
-retort retorted retorting retorts retrace retraced retraces retracing retreat retreated retreating
-retreats retro retry return returned returning returns reuse reused reuses reusing rev reveal
+resigns resin resins resist resisted resisting resists resit resits resitting resize resized resizes
+resizing resold resolve resolved resolves resolving resort resorted resorting resorts respect
+respected respecting respects respond responded responding responds rest restart restarted
+restarting restarts restate restated restates restating rested resting restless restore restored
+restores restoring rests result resulted resulting results resume resumed resumes resuming retail
+retailed retailing retails retain retained retaining retains retell retelling retells retest
+retested retesting retests rethink rethinking rethinks rethought retie retied reties retina retinas
+retire retired retiree retirees retires retiring retold retool retooled retooling retools retort
+retorted retorting retorts retrace retraced retraces retracing retreat retreated retreating retreats
+retro retry return returned returning returns retying reuse reused reuses reusing rev reveal
 revealed revealing reveals revel reveled reveling revels revere revered reveres revering reverse
 reversed reverses reversing revert reverted reverting reverts review reviewed reviewing reviews
 revile reviled reviles reviling revise revised revises revising revive revived revives reviving
 revoke revoked revokes revoking revolt revolted revolting revolts revs reward rewarded rewarding
-rewards
+rewards rewind rewinding rewinds rewound rewrite rewrites rewriting rewritten rewrote
 rhea rheas rho rhyme rhymed rhymes rhyming
 rial rials rib ribbed ribbing ribbon ribbons ribs rice rich richer richest rid ridden ridding riddle
 riddled riddles riddling ride rider riders rides ridge ridges riding rids rife rifle rifles rift
@@ -900,34 +930,34 @@ sea seal sealed sealing seals seam seamed seaming seamless seams sear search sea
 searching seared searing sears seas seashell seashells seashore seashores seaside seasides season
 seasonal seasoned seasoning seasons seat seated seater seaters seating seats sec secede seceded
 secedes seceding second seconds secret secrets sect section sections sects secure secured secures
-securing sedan sedans sedate sedated sedates sedating sedge sedges see seed seeded seedier seediest
-seeding seeds seedy seeing seek seeking seeks seem seemed seeming seemly seems seen seep seeped
-seeping seeps seer seers sees seesaw seine seize seized seizes seizing seldom select selected
-selecting selects self sell seller sellers selling sells selves semi senate senates send sender
-senders sending sends senile senior seniors senor senors sense sensed senseless senses sensing
-sensor sensors sent sentence sentences sentries sentry sepal separate separated separates separating
-sepia sequel sequels sequin sequins serenade serenaded serenades serenading serene serf serfs serial
-series serif serious serum serve served server servers serves service services serving sesame
-sesames session sessions set sets sett settee settees setter setters setting settle settled settler
-settlers settles settling setts setup seven sevens seventeen sever several severe severed severing
-severs sew sewed sewer sewers sewing sewn sews
+securing securities security sedan sedans sedate sedated sedates sedating sedge sedges see seed
+seeded seedier seediest seeding seeds seedy seeing seek seeking seeks seem seemed seeming seemly
+seems seen seep seeped seeping seeps seer seers sees seesaw seine seize seized seizes seizing seldom
+select selected selecting selects self sell seller sellers selling sells selves semi senate senates
+send sender senders sending sends senile senior seniors senor senors sense sensed senseless senses
+sensing sensor sensors sent sentence sentences sentries sentry sepal separate separated separates
+separating sepia sequel sequels sequin sequins serenade serenaded serenades serenading serene serf
+serfs serial series serif serious serum serve served server servers serves service services serving
+sesame sesames session sessions set sets sett settee settees setter setters setting settle settled
+settler settlers settles settling setts setup seven sevens seventeen sever several severe severed
+severing severs sew sewed sewer sewers sewing sewn sews
 shack shacks shade shaded shades shading shadow shadowed shadowing shadows shady shaft shafts shah
 shake shaken shakes shaking shaky shale shall sham shame shamed shames shaming shape shaped shapes
 shaping shard shards share shared shares sharing shark sharks sharp sharper sharpest shatter
-shattered shattering shatters shave shaved shaves shaving shawl shawls she sheaf shear sheared
-shearing shears shed shedding sheds sheen sheens sheep sheer sheerer sheerest sheet sheets shelf
-shell shelled shelling shells shelter sheltered sheltering shelters shield shielded shielding
-shields shift shifted shifting shifts shim shimmer shimmered shimmering shimmers shims shin shine
-shines shinier shiniest shining shins shiny ship shipped shipping ships shire shires shirk shirked
-shirking shirks shirt shirts shiver shivered shivering shivers shoal shoals shoat shoats shock
-shocked shocking shocks shod shoe shoes shone shoo shooed shooing shook shoos shoot shooting shoots
-shop shopped shopping shops shore shores shorn short shorten shortened shortening shortens shorter
-shortest shot shots should shout shouted shouting shouts shove shoved shovel shoveled shoveling
-shovels shoves shoving show showed shower showered showering showers showing shown shows showy
-shrank shred shreds shrew shrews shrike shrikes shrill shrimp shrimps shrine shrines shrink
-shrinking shrinks shrub shrubs shrug shrugged shrugging shrugs shrunk shudder shuddered shuddering
-shudders shuffle shuffled shuffles shuffling shun shunned shunning shuns shut shuts shutting shy
-shyly
+shattered shattering shatters shave shaved shaven shaves shaving shawl shawls she sheaf shear
+sheared shearing shears sheaves shed shedding sheds sheen sheens sheep sheer sheerer sheerest sheet
+sheets shelf shell shelled shelling shells shelter sheltered sheltering shelters shelves shield
+shielded shielding shields shift shifted shifting shifts shim shimmer shimmered shimmering shimmers
+shims shin shine shined shines shinier shiniest shining shins shiny ship shipped shipping ships
+shire shires shirk shirked shirking shirks shirt shirts shiver shivered shivering shivers shoal
+shoals shoat shoats shock shocked shocking shocks shod shoe shoes shone shoo shooed shooing shook
+shoos shoot shooting shoots shop shopped shopping shops shore shores shorn short shorten shortened
+shortening shortens shorter shortest shot shots should shout shouted shouting shouts shove shoved
+shovel shoveled shoveling shovels shoves shoving show showed shower showered showering showers
+showing shown shows showy shrank shred shreds shrew shrews shrike shrikes shrill shrimp shrimps
+shrine shrines shrink shrinking shrinks shrub shrubs shrug shrugged shrugging shrugs shrunk shudder
+shuddered shuddering shudders shuffle shuffled shuffles shuffling shun shunned shunning shuns shut
+shuts shutting shy shyly
 sick sicker sickest side sided sides siding siege sieged sieges sieging sierra sierras sieve sieves
 sift sifted sifting sifts sigh sighed sighing sighs sight sights sign signal signaled signaling
 signals signed signing signs silence silenced silences silencing silent silently silk silken silks
@@ -936,8 +966,8 @@ sim similar simmer simmered simmering simmers simper simpered simpering simpers 
 simplest simply sin since sincere sine sines sinew sinful sing singe singed singeing singer singers
 singes singing single singled singles singling sings sink sinking sinks sinned sinner sinners
 sinning sins sinus sip sipped sipping sips sir sire sired siren sirens sires siring sirs sis sisal
-sister sisters sit sitar sitars site sites sits sitter sitters sitting six sixteen sixth sixths
-sixty size sized sizes sizing sizzle sizzled sizzles sizzling
+sister sisters sit sitar sitars site sites sits sitter sitters sitting situation situations six
+sixteen sixth sixths sixty size sized sizes sizing sizzle sizzled sizzles sizzling
 ska skate skated skater skaters skates skating skein skeins sketch sketched sketches sketching skew
 skewed skewing skews ski skid skidded skidding skids skied skier skiers skies skiing skill skills
 skim skimmed skimming skims skin skinned skinning skinny skins skip skipped skipping skips skirt
@@ -945,21 +975,22 @@ skirted skirting skirts skis skit skits skitter skittered skittering skitters sk
 skulls skunk skunks sky
 slab slabs slack slag slain slake slaked slakes slaking slalom slaloms slam slammed slamming slams
 slang slant slanted slanting slants slap slapped slapping slaps slash slashed slashes slashing slat
-slate slated slates slating slats slaw slaws slay slaying slays sled sledded sledding sleds sleek
-sleeker sleekest sleep sleeper sleepers sleepier sleepiest sleeping sleepless sleeps sleepy sleet
-sleeted sleeting sleets sleety sleeve sleeves sleigh sleighs slender slept slew slice sliced slices
-slicing slick slicker slickest slid slide slider sliders slides sliding slier slim slime slimmed
-slimming slims slimy sling slinging slings slink slinking slinks slip slipped slipper slippers
-slippery slipping slips slit slither slithered slithering slithers slits slitting sliver slivers
-sloe sloes slog slogged slogging slogs sloop sloops slop slope sloped slopes sloping slopped
-slopping slops slosh sloshed sloshes sloshing slot sloth sloths slots slotted slotting slow slowed
-slower slowest slowing slowly slows slue slug slugs slum slump slumped slumping slumps slums slung
-slunk slur slurp slurped slurping slurps slurred slurring slurs slush slushy sly slyly
+slate slated slates slating slats slaw slaws slay slayed slaying slays sled sledded sledding sleds
+sleek sleeker sleekest sleep sleeper sleepers sleepier sleepiest sleeping sleepless sleeps sleepy
+sleet sleeted sleeting sleets sleety sleeve sleeves sleigh sleighs slender slept slew slice sliced
+slices slicing slick slicker slickest slid slide slider sliders slides sliding slier slight slighted
+slighter slightest slighting slightly slights slim slime slimmed slimming slims slimy sling slinging
+slings slink slinking slinks slip slipped slipper slippers slippery slipping slips slit slither
+slithered slithering slithers slits slitting sliver slivers sloe sloes slog slogged slogging slogs
+sloop sloops slop slope sloped slopes sloping slopped slopping slops slosh sloshed sloshes sloshing
+slot sloth sloths slots slotted slotting slow slowed slower slowest slowing slowly slows slue slug
+slugs slum slump slumped slumping slumps slums slung slunk slur slurp slurped slurping slurps
+slurred slurring slurs slush slushy sly slyly
 smack smacked smacking smacks small smaller smallest smart smarted smarter smartest smarting smarts
 smash smashed smashes smashing smear smeared smearing smears smell smelled smelling smells smelly
 smelt smelted smelting smelts smile smiled smiles smiling smirk smirked smirking smirks smite smites
-smith smiths smiting smock smocks smog smoke smoked smokes smoking smoky smooth smoother smoothest
-smote smug smut
+smith smiths smiting smitten smock smocks smog smoke smoked smokes smoking smoky smooth smoother
+smoothest smote smug smut
 snack snacked snacking snacks snag snagged snagging snags snail snails snake snaked snakes snaking
 snap snapped snapping snappy snaps snare snared snares snaring snarl snarled snarling snarls sneak
 sneaked sneaking sneaks sneaky sneer sneered sneering sneers sneeze sneezed sneezes sneezing snide
@@ -968,34 +999,34 @@ snipped snipping snips snit snits snob snobs snoop snooped snooping snoops snooz
 snoozing snore snored snores snoring snort snorted snorting snorts snot snout snouts snow snowball
 snowballs snowbank snowbanks snowbound snowdrift snowdrifts snowdrop snowdrops snowed snowfall
 snowfalls snowflake snowflakes snowier snowiest snowing snowless snowman snowmen snows snowshoe
-snowshoes snowstorm snowstorms snowy snub snubbed snubbing snubs snug snuggle snuggled snuggles
-snuggling
+snowshoes snowstorm snowstorms snowy snub snubbed snubbing snubs snuck snug snuggle snuggled
+snuggles snuggling
 soak soaked soaking soaks soap soaps soapy soar soared soaring soars sob sobbed sobbing sober sobs
-social sock socket sockets socks sod soda sodas sodden sods sofa sofas soft soften softened
-softening softens softer softest softly soggy soil soiled soiling soils sol solar sold solder
-soldered soldering solders soldier soldiers sole soled solely solemn soles solid soling solo solos
-sols solstice solstices solve solved solves solving some someone son sonar sonars sonata sonatas
-song songs sonic sonnet sonnets sons soon sooner soonest soot soothe soothed soothes soothing sooty
-sop sopped sopping sops sore sorely sorer sorest sorrel sorrels sorrow sorrows sorry sort sorted
-sorting sorts sot sought soul souls sound sounded sounding sounds soup soups sour source sources
-soured sourer sourest souring sours south sow sowed sowing sown sows soy
+soccer social societies society sock socket sockets socks sod soda sodas sodden sods sofa sofas soft
+soften softened softening softens softer softest softly soggy soil soiled soiling soils sol solar
+sold solder soldered soldering solders soldier soldiers sole soled solely solemn soles solid soling
+solo solos sols solstice solstices solve solved solves solving some someone son sonar sonars sonata
+sonatas song songs sonic sonnet sonnets sons soon sooner soonest soot soothe soothed soothes
+soothing sooty sop sopped sopping sops sore sorely sorer sorest sorrel sorrels sorrow sorrows sorry
+sort sorted sorting sorts sot sought soul souls sound sounded sounding sounds soup soups sour source
+sources soured sourer sourest souring sours south sow sowed sowing sown sows soy
 spa space spaced spaces spacing spade spades spam span spanned spanning spans spar spare spared
 spares sparing spark sparked sparking sparkle sparkled sparkles sparkling sparks sparred sparring
 spars sparse spas spat spate spates spats spatter spattered spattering spatters spawn spawned
 spawning spawns speak speaking speaks spear speared spearing spears spec special speck specks specs
-sped speech speed speeding speeds speedy spell spelled spelling spells spelt spend spending spends
-spent spew spewed spewing spews sphere spheres spice spiced spices spicing spicy spider spiders
-spied spies spike spiked spikes spiking spiky spill spilled spilling spills spilt spin spine spines
-spinet spinets spinner spinners spinning spins spiny spiral spiraled spiraling spirals spire spires
-spirit spirits spit spite spits spitting splash splashed splashes splashing splat splice spliced
-splices splicing split splits splitting spoil spoiled spoiling spoils spoke spoken spokes sponge
-sponges spool spooled spooling spools spoon spooned spooning spoons spoor spoors spore spores sport
-sported sporting sports spot spotless spots spotted spotting spotty spout spouted spouting spouts
-sprain sprained spraining sprains sprang sprat sprats sprawl sprawled sprawling sprawls spray
-sprayed spraying sprays spread spreading spreads spree sprees sprig sprigs spring springing springs
-sprinkle sprinkled sprinkles sprinkling sprint sprinted sprinting sprints sprite sprites sprout
-sprouted sprouting sprouts spruce spruces sprung spry spud spun spur spurn spurned spurning spurns
-spurred spurring spurs spurt spurted spurting spurts spy spying
+sped speech speed speeded speeding speeds speedy spell spelled spelling spells spelt spend spending
+spends spent spew spewed spewing spews sphere spheres spice spiced spices spicing spicy spider
+spiders spied spies spike spiked spikes spiking spiky spill spilled spilling spills spilt spin spine
+spines spinet spinets spinner spinners spinning spins spiny spiral spiraled spiraling spirals spire
+spires spirit spirits spit spite spits spitting splash splashed splashes splashing splat splice
+spliced splices splicing split splits splitting spoil spoiled spoiling spoils spoilt spoke spoken
+spokes sponge sponges spool spooled spooling spools spoon spooned spooning spoons spoor spoors spore
+spores sport sported sporting sports spot spotless spots spotted spotting spotty spout spouted
+spouting spouts sprain sprained spraining sprains sprang sprat sprats sprawl sprawled sprawling
+sprawls spray sprayed spraying sprays spread spreading spreads spree sprees sprig sprigs spring
+springing springs sprinkle sprinkled sprinkles sprinkling sprint sprinted sprinting sprints sprite
+sprites sprout sprouted sprouting sprouts spruce spruces sprung spry spud spun spur spurn spurned
+spurning spurns spurred spurring spurs spurt spurted spurting spurts spy spying
 squad squads squall squalls square squares squash squashed squashes squashing squat squats squatted
 squatting squeak squeaked squeaking squeaks squeal squealed squealing squeals squid squids squire
 squires squirrel squirrels
@@ -1023,31 +1054,33 @@ stout stouter stoutest stove stoves stow strain strained straining strains stran
 strands strange stranger strangers strap strapped strapping straps straw straws stray strayed
 straying strays streak streaks stream streamed streamer streamers streaming streams street streets
 stress stressed stresses stressing stretch stretched stretches stretching strew strewed strewing
-strews strict stride strides striding strike strikes striking string stringing strings strip stripe
-striped stripes striping stripped stripping strips strive strives striving strode stroke stroked
-strokes stroking stroll strolled strolling strolls strong stronger strongest struck strum strummed
-strumming strums strung strut struts strutted strutting stub stubbed stubbing stubs stuck stud
-studded studding student students studied studies studio studios studs study studying stuff stuffed
-stuffing stuffs stumble stumbled stumbles stumbling stump stumped stumping stumps stun stung stunk
-stunned stunning stuns stunt stunted stunting stunts stupid sturdy stutter stuttered stuttering
-stutters sty stye styes style styled styles styling
-suave sub subs subtle succeed succeeded succeeding succeeds such sudden suds sue sued suede sues
-suet suffer suffered suffering suffers sugar sugars suggest suggested suggesting suggests suing suit
-suite suited suites suiting suits sulk sulked sulking sulks sulky sullen sultan sultans sum summed
-summer summers summing summit summits summon summoned summoning summons sump sums sun sundae sundaes
-sung sunk sunless sunlight sunlit sunned sunnier sunniest sunning sunny sunrise sunrises suns sunset
-sunsets sunshine sup super supped supper suppers supping supple supplied supplies supply supplying
-support supported supporting supports suppose supposed supposes supposing sups sure surely surer
-surest surf surfed surfing surfs surge surged surges surging surly surpass surpassed surpasses
-surpassing surprise surprised surprises surprising sushi
+strewn strews stricken strict stridden stride strides striding strike strikes striking string
+stringing strings strip stripe striped stripes striping stripped stripping strips strive striven
+strives striving strode stroke stroked strokes stroking stroll strolled strolling strolls strong
+stronger strongest strove struck strum strummed strumming strums strung strut struts strutted
+strutting stub stubbed stubbing stubs stuck stud studded studding student students studied studies
+studio studios studs study studying stuff stuffed stuffing stuffs stumble stumbled stumbles
+stumbling stump stumped stumping stumps stun stung stunk stunned stunning stuns stunt stunted
+stunting stunts stupid sturdy stutter stuttered stuttering stutters sty stye styes style styled
+styles styling
+suave sub subject subjected subjecting subjects subs subtle succeed succeeded succeeding succeeds
+such sudden suds sue sued suede sues suet suffer suffered suffering suffers sugar sugars suggest
+suggested suggesting suggests suing suit suite suited suites suiting suits sulk sulked sulking sulks
+sulky sullen sultan sultans sum summed summer summers summing summit summits summon summoned
+summoning summons sump sums sun sundae sundaes sung sunk sunless sunlight sunlit sunned sunnier
+sunniest sunning sunny sunrise sunrises suns sunset sunsets sunshine sup super supped supper suppers
+supping supple supplied supplies supply supplying support supported supporting supports suppose
+supposed supposes supposing sups sure surely surer surest surf surfed surfing surfs surge surged
+surges surging surly surpass surpassed surpasses surpassing surprise surprised surprises surprising
+sushi
 swab swabbed swabbing swabs swag swain swains swallow swallowed swallowing swallows swam swamp
 swamps swan swans swap swapped swapping swaps swarm swarmed swarming swarms swat swats swatted
-swatting sway swayed swaying sways swear swearing swears sweat sweater sweaters sweating sweats
-sweep sweeping sweeps sweet sweeten sweetened sweetening sweetens sweeter sweetest swell swelled
-swelling swells swept swerve swerved swerves swerving swift swig swim swimming swims swing swinging
-swings swipe swiped swipes swiping swirl swirled swirling swirls swish swished swishes swishing
-switch switches swoon swooned swooning swoons swoop swooped swooping swoops sword swords swore sworn
-swum swung
+swatting sway swayed swaying sways swear swearing swears sweat sweated sweater sweaters sweating
+sweats sweep sweeping sweeps sweet sweeten sweetened sweetening sweetens sweeter sweetest swell
+swelled swelling swells swept swerve swerved swerves swerving swift swig swim swimming swims swing
+swinging swings swipe swiped swipes swiping swirl swirled swirling swirls swish swished swishes
+swishing switch switches swollen swoon swooned swooning swoons swoop swooped swooping swoops sword
+swords swore sworn swum swung
 symbol symbols symmetry sync synced syncing syncs syrup syrups system systems
 tab tabby table tables tablet tablets taboo tabs tacit tack tacked tacking tackle tackled tackles
 tackling tacks tacky taco tacos tact tad taffy tag tagged tagging tags taiga tail tailed tailing
@@ -1057,27 +1090,29 @@ tally tallying talon talons tam tame tamed tamer tamers tames tamest taming tamp
 tampered tampering tampers tamping tamps tan tandem tandems tang tangle tangled tangles tangling
 tangy tank tanks tanned tanning tans tao tap tape taped taper tapered tapering tapers tapes taping
 tapir tapirs tapped tapping taps tar tardy tare target targets tarn tarns tarot tarots tarp tarps
-tarred tarried tarries tarring tarry tarrying tars tart tartan tartans tarter tartest task tasks
-tassel tassels taste tasted taster tasters tastes tastier tastiest tasting tasty tat tats tatter
-tattered tattering tatters tattle tattled tattles tattling tattoo tattoos tatty taunt taunted
-taunting taunts taupe taut tauter tautest tavern taverns tawny tax taxed taxes taxi taxing taxis
+tarred tarried tarries tarring tarry tarrying tars tart tartan tartans tarter tartest tarts task
+tasks tassel tassels taste tasted taster tasters tastes tastier tastiest tasting tasty tat tats
+tatter tattered tattering tatters tattle tattled tattles tattling tattoo tattoos tatty taught taunt
+taunted taunting taunts taupe taut tauter tautest tavern taverns tawny tax taxed taxes taxi taxing
+taxis
 tea teach teacher teachers teaches teaching teak teal teals team teamed teaming teams teapot teapots
 tear tearing tears teary teas tease teased teaser teasers teases teasing teaspoon teaspoons teat
-teats tech teddies teddy tee teed teeing teem teemed teeming teems teen teenier teeniest teens teeny
-tees teeter teetered teetering teeters teeth teethe teethed teethes teething tell telling tells temp
-temper tempered tempering tempers tempest tempests temple temples tempo tempos tempt tempted
-tempting tempts ten tenant tenants tend tended tender tendered tendering tenders tending tendon
-tendons tends tenet tenets tennis tenor tenors tens tense tensed tenser tenses tensest tensing tent
-tented tenth tenths tenting tents tepee tepees tepid term terms tern terns terrace terraces terrier
-terriers terror terrors terse terser tersest test tested tester testers testing tests testy tether
-tethered tethering tethers tetra text texted texting texts texture textures
+teats tech technologies technology teddies teddy tee teed teeing teem teemed teeming teems teen
+teenier teeniest teens teeny tees teeter teetered teetering teeters teeth teethe teethed teethes
+teething tell telling tells temp temper tempered tempering tempers tempest tempests temple temples
+tempo tempos tempt tempted tempting tempts ten tenant tenants tend tended tender tendered tendering
+tenders tending tendon tendons tends tenet tenets tennis tenor tenors tens tense tensed tenser
+tenses tensest tensing tension tensions tent tented tenth tenths tenting tents tepee tepees tepid
+term terms tern terns terrace terraces terrier terriers terror terrors terse terser tersest test
+tested tester testers testing tests testy tether tethered tethering tethers tetra text texted
+texting texts texture textures
 than thank thanked thanking thanks that thaw thawed thawing thaws the theater theaters thee theft
 their theirs them theme themes then theories theory there these theses thesis theta they thick
-thicker thickest thief thigh thighs thimble thimbles thin thine thing things think thinking thinks
-thinned thinner thinnest thinning thins third thirds thirst thirteen thirty this thistle thistles
-thorn thorns those thou though thought thread threaded threading threads threaten threatened
-threatening threatens three threes threw thrice thrill thrilled thrilling thrills thrive thrived
-thrives thriving throat throats throb throbbed throbbing throbs throne thrones through throw
+thicker thickest thief thieves thigh thighs thimble thimbles thin thine thing things think thinking
+thinks thinned thinner thinnest thinning thins third thirds thirst thirteen thirty this thistle
+thistles thorn thorns those thou though thought thread threaded threading threads threaten
+threatened threatening threatens three threes threw thrice thrill thrilled thrilling thrills thrive
+thrived thrives thriving throat throats throb throbbed throbbing throbs throne thrones through throw
 throwing thrown throws thud thudded thudding thuds thumb thumbs thump thumped thumping thumps
 thunder thus thy thyme
 tiara tiaras tic tick ticked ticket tickets ticking tickle tickled tickles tickling ticks tics tidal
@@ -1112,10 +1147,10 @@ treks trellis trellises tremble trembled trembles trembling tremor tremors trend
 trends trendy tress tresses trestle trestles trey treys triad triads trial trials tribe tribes trick
 tricked tricking trickle trickled trickles trickling tricks tricky tried tries trifle trifles trig
 trill trilled trilling trills trim trimmed trimming trims trine trines trinket trinkets trio trios
-trip triple tripled triples tripling tripped tripping trips trite trod troll trolls troop trooped
-trooping troops trope tropes trot trots trotted trotting trounce trounced trounces trouncing trout
-trouts trove troves trowel trowels truce truces truck trucks trudge trudged trudges trudging true
-truer truest truly trumpet trumpets trunk trunks truss trussed trusses trussing trust trusted
+trip triple tripled triples tripling tripped tripping trips trite trod trodden troll trolls troop
+trooped trooping troops trope tropes trot trots trotted trotting trounce trounced trounces trouncing
+trout trouts trove troves trowel trowels truce truces truck trucks trudge trudged trudges trudging
+true truer truest truly trumpet trumpets trunk trunks truss trussed trusses trussing trust trusted
 trustee trustees trusting trusts trusty truth truths try trying
 tsar tsars
 tub tuba tubas tube tuber tubers tubes tubs tuck tucked tucking tucks tuft tufts tug tugged tugging
@@ -1132,16 +1167,18 @@ udder udders
 ugh uglier ugliest ugly
 ulna ultra
 ump
-unable uncle uncles uncut under undid undo undone undue unease uneasy uneven unfair unfit unfold
-unfolded unfolding unfolds unfurl unfurled unfurling unfurls unified unifies unify unifying union
-unions unique unit unite united unites uniting units unkind unknown unless unlike unlit unload
-unloaded unloading unloads unlock unlocked unlocking unlocks unmet unpack unpacked unpacking unpacks
-unread unreal unreel unreeled unreeling unreels unrest unripe unroll unrolled unrolling unrolls
-unsafe unsaid unseal unsealed unsealing unseals unseat unseated unseating unseats unseen unsent
-unset unsure untidy untie untied unties until unto untold untrue unused unusual unveil unveiled
-unveiling unveils unwell unwise unwrap unwrapped unwrapping unwraps
-update updated updates updating uphill upload uploaded uploading uploads upon upper upset upsets
-upsetting upward
+unable uncle uncles uncut under undergo undergoes undergoing undergone understand understanding
+understands understood undertake undertaken undertakes undertaking undertook underwent undid undo
+undoes undoing undone undue unease uneasy uneven unfair unfit unfold unfolded unfolding unfolds
+unfurl unfurled unfurling unfurls unified unifies unify unifying union unions unique unit unite
+united unites uniting units unkind unknown unless unlike unlit unload unloaded unloading unloads
+unlock unlocked unlocking unlocks unmet unpack unpacked unpacking unpacks unread unreal unreel
+unreeled unreeling unreels unrest unripe unroll unrolled unrolling unrolls unsafe unsaid unseal
+unsealed unsealing unseals unseat unseated unseating unseats unseen unsent unset unsure untidy untie
+untied unties until unto untold untrue untying unused unusual unveil unveiled unveiling unveils
+unwell unwind unwinding unwinds unwise unwound unwrap unwrapped unwrapping unwraps
+update updated updates updating upheld uphill uphold upholding upholds upload uploaded uploading
+uploads upon upper upset upsets upsetting upward
 urban urea urge urged urgent urges urging urn urns
 usage use used useful useless user users uses usher ushered ushering ushers using usual usually
 utmost utter uttered uttering utters
@@ -1150,8 +1187,8 @@ valuing valve valves vamp van vane vanes vanish vanished vanishes vanishing vani
 varies various vary varying vase vases vast vaster vastest vat vats vault vaulted vaulting vaults
 veal veer veered veering veers veg veil veiled veiling veils vein veins velvet vend vendor vendors
 venom vent vented venting vents venue venues verb verbal verbs verge verges verified verifies verify
-verifying verse verses version versions versus very vessel vessels vest vests vet veto vets vetted
-vetting vex vexed vexes vexing
+verifying verse verses version versions versus vertex vertices very vessel vessels vest vests vet
+veto vets vetted vetting vex vexed vexes vexing
 via vial vials vibe vice vices video videos vie vied vies view viewed viewing views vigil vigils
 vigor vile viler vilest villa village villages villas vim vine vines vinyl viol viola violas violet
 violets violin violins viper vipers virus viruses visa vise vises visit visited visiting visitor
@@ -1159,16 +1196,17 @@ visitors visits visor visors vista vistas vital vivid
 vocal voice voiced voices voicing void voids vole voles volley volleys volt volts volume volumes
 vote voted voter voters votes voting vouch vouched vouches vouching vow vowed vowel vowels vowing
 vows voyage voyages
+vying
 wacky wad waddle waddled waddles waddling wade waded wader waders wades wading wads wafer wafers
 waffle waffles waft wafted wafting wafts wag wage waged wager wagered wagering wagers wages wagged
 wagging waggle waggled waggles waggling waging wagon wagons wags waif wail wailed wailing wails
-waist waists wait waited waiter waiters waiting waits waive waived waives waiving wake waken wakened
-wakening wakens wakes waking walk walked walker walkers walking walks wall walled wallet wallets
-walling wallow wallowed wallowing wallows walls walnut walnuts walrus walruses waltz waltzed waltzes
-waltzing wan wand wander wandered wandering wanders wands wane waned wanes waning want wanted
-wanting wanton wants war warble warbled warbles warbling ward warden wardens wards ware wares warier
-wariest warm warmed warmer warmers warmest warming warmly warms warmth warn warned warning warns
-warp warped warping warps warren warrens warrior warriors wars wart warts wary was wash washed
+waist waists wait waited waiter waiters waiting waits waive waived waives waiving wake waked waken
+wakened wakening wakens wakes waking walk walked walker walkers walking walks wall walled wallet
+wallets walling wallow wallowed wallowing wallows walls walnut walnuts walrus walruses waltz waltzed
+waltzes waltzing wan wand wander wandered wandering wanders wands wane waned wanes waning want
+wanted wanting wanton wants war warble warbled warbles warbling ward warden wardens wards ware wares
+warier wariest warm warmed warmer warmers warmest warming warmly warms warmth warn warned warning
+warns warp warped warping warps warren warrens warrior warriors wars wart warts wary was wash washed
 washer washers washes washing wasp wasps waste wasted wastes wasting watch watched watches watching
 water watered watering waters watery wave waved waver wavered wavering wavers waves wavier waviest
 waving wavy wax waxed waxes waxing way ways
@@ -1179,12 +1217,12 @@ wee weed weeded weeding weeds weedy week weekend weekends weekly weeks weep weep
 weigh weighed weighing weighs weight weights weir weird weirder weirdest weirs welcome welcomed
 welcomes welcoming weld welded welding welds well wells welt welter weltered weltering welters wen
 wend wended wending wends went wept were west western wet wetness wets wetted wetter wettest wetting
-whale whales wharf what wheat wheel wheeled wheeling wheels wheeze wheezed wheezes wheezing when
-where whet whether whew whey which whiff whiffs while whim whims whine whined whines whining whip
-whipped whipping whips whir whirl whirled whirling whirls whirred whirring whirs whisk whisked
+whale whales wharf wharves what wheat wheel wheeled wheeling wheels wheeze wheezed wheezes wheezing
+when where whet whether whew whey which whiff whiffs while whim whims whine whined whines whining
+whip whipped whipping whips whir whirl whirled whirling whirls whirred whirring whirs whisk whisked
 whisking whisks whisper whispered whispering whispers whistle whistled whistles whistling whit white
-whiten whitened whitening whitens whiter whitest whittle whittled whittles whittling whiz who whoa
-whoever whole wholly whom whose why
+whiten whitened whitening whitens whiter whitest whittle whittled whittles whittling whiz whizzed
+whizzes whizzing who whoa whoever whole wholly whom whose why
 wick wicked wicks wide widen widened widening widens wider widest widow widows width widths wield
 wielded wielding wields wife wig wiggle wiggled wiggles wiggling wigs wild wilder wilderness wildest
 wildly wilier wiliest will willed willing willow willows wills wilt wilted wilting wilts wily wimp
@@ -1193,8 +1231,9 @@ windless window windows winds windy wine wines wing winged winging wings wink wi
 winkled winkles winkling winks winner winners winning winnow winnowed winnowing winnows wins winter
 wintered wintering winters wintertime wintry wipe wiped wiper wipers wipes wiping wire wired wires
 wiring wiry wisdom wise wisely wiser wisest wish wished wishes wishing wisp wisps wispy wit witch
-witches with wither withered withering withers within without witness witnessed witnesses witnessing
-wits wittier wittiest witty wives wiz wizard wizards
+witches with withdraw withdrawing withdrawn withdraws withdrew wither withered withering withers
+withheld withhold withholding withholds within without withstand withstanding withstands withstood
+witness witnessed witnesses witnessing wits wittier wittiest witty wives wiz wizard wizards
 wobble wobbled wobbles wobbling woe woes wok woke woken woks wold wolds wolf wolves woman women won
 wonder wondered wondering wonders wont woo wood wooden woodland woodlands woods woody wooed woof
 wooing wool woolen woolly wools woos woozy word worded wording words wordy wore work worked worker
@@ -1207,10 +1246,10 @@ write writer writers writes writing written wrong wrongs wrote wrung wry
 yacht yachts yak yaks yam yams yank yanked yanking yanks yap yapped yapping yaps yard yards yarn
 yarns yawl yawls yawn yawned yawning yawns yay
 yea yeah year yearly yearn yearned yearning yearns years yeast yeasts yell yelled yelling yellow
-yellows yells yelp yelped yelping yelps yen yep yes yet yeti yetis yew yews
+yellows yells yelp yelped yelping yelps yen yep yes yesterday yesterdays yet yeti yetis yew yews
 yield yielded yielding yields yin yip
 yodel yodeled yodeling yodels yoga yogi yoke yoked yokes yoking yolk yolks yon yonder yore you young
-younger youngest your yours youth youths yowl
+younger youngest your yours yourself yourselves youth youths yowl
 yuck yuk yule yuletide yum yummy yurt yurts
 zag zany zap zapped zapping zaps
 zeal zebra zebras zed zee zen zero zeros zest zests zesty zeta
