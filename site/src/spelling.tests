@@ -59,8 +59,9 @@ const strong_words = "begin defer deter excel expel infer inter prefer rebel ref
 
 // Any other last syllable is taken to be stressed, unless its word is here.
 const weak_words = """
-  budget carpet covet credit edit focus gallop gossip inherit limit merit murmur orbit pilot pivot
-  pocket rivet visit
+  audit ballot blanket bottom bucket budget carol carpet covet credit edit exit focus gallop gossip
+  inherit limit market merit murmur orbit pencil picket pilot pivot pocket rivet rocket spirit sugar
+  target ticket trumpet visit worship
   """
 
 // A short vowel that's stressed doubles the one consonant after it, as in STOPPED.
@@ -86,7 +87,9 @@ fn ends_in_y_after_consonant(base: Str) -> Bool {
 const hard_words = "loch"
 
 // These take ES, where other words that end in O take a plain S.
-const oes_words = "do echo go hero motto outdo potato redo tomato tornado undergo undo"
+const oes_words = """
+  do echo go hero mango motto outdo potato redo tomato tornado undergo undo veto
+  """
 
 fn with_s(base: Str) -> Text {
   if ends_in_y_after_consonant(base) { return "{base[..base.size - 1]}ies" }
@@ -110,14 +113,15 @@ fn with_ending(base: Str, ending: Str) -> Text {
 // Each of these was read by hand. It has no ending, in spite of its looks, or an irregular one.
 const exceptions = """
   abed alas alias alms always analyses analysis arrest atlas attest axis basis being bias bleed
-  bobsled bookshelves breed calves canvas chaos coed contest cosmos creed crises crisis dais deed
-  detest dis dregs during dwarves earring eldest elves embed ethos exceed farthest furthest gas
-  guest harvest has hatred heed his hooves hundred ibis indeed indices infest interest invest iris
-  its jeans knives lens loaves mimicked mimicking misled morning mottos naked nothing oases oasis
-  ongoing oops panicked panicking perhaps picnicked picnicking proceed protest pudding quest quizzes
-  reed request reseed retest sacred sans scarves selves series sheaves shelves singeing sis speed
-  steed succeed suds suggest tennis thesis thieves this tis tongs tornados trellis unrest unused
-  vertices was wharves whizzes wives wolves yes yourselves
+  bobsled bookshelves breed calves canvas chaos chilies coed contest cosmos creed crises crisis dais
+  deed detest dis dregs during dwarves earring eldest elves embed ethos exceed farthest furthest gas
+  goodies guest harvest has hatred heed his hooves hundred ibis indeed indices infest interest
+  invest iris its jeans knives lens loaves mimicked mimicking misled morning mottos naked nothing
+  oases oasis ongoing oops panicked panicking perhaps picnicked picnicking proceed protest pudding
+  quest quizzes reed request reseed retest sacred sans scarves selves series sheaves shelves shyest
+  sibling singeing sis speed steed succeed suds suggest surrounding tennis thesis thieves this tis
+  tongs tornados trellis unrest unused vertices was wharves whizzes wives wolves worshipped
+  worshipping yes yourselves
   """
 
 // The ING of BRING isn't an ending, since it has the word's only vowel.
