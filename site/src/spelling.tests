@@ -84,11 +84,12 @@ fn ends_in_y_after_consonant(base: Str) -> Bool {
 }
 
 // These end in a hard CH, which takes a plain S.
-const hard_words = "loch"
+const hard_words = "epoch loch monarch stomach"
 
 // These take ES, where other words that end in O take a plain S.
 const oes_words = """
-  do echo go hero mango motto outdo potato redo tomato tornado undergo undo veto
+  buffalo do domino echo go hero mango mosquito motto outdo potato redo superhero tomato tornado
+  undergo undo veto volcano
   """
 
 fn with_s(base: Str) -> Text {
@@ -112,16 +113,20 @@ fn with_ending(base: Str, ending: Str) -> Text {
 
 // Each of these was read by hand. It has no ending, in spite of its looks, or an irregular one.
 const exceptions = """
-  abed alas alias alms always analyses analysis arrest atlas attest axis basis being bias bleed
-  bobsled bookshelves breed calves canvas chaos chilies coed contest cosmos creed crises crisis dais
-  deed detest dis dregs during dwarves earring eldest elves embed ethos exceed farthest furthest gas
-  goodies guest harvest has hatred heed his hooves hundred ibis indeed indices infest interest
-  invest iris its jeans knives lens loaves mimicked mimicking misled morning mottos naked nothing
-  oases oasis ongoing oops panicked panicking perhaps picnicked picnicking proceed protest pudding
-  quest quizzes reed request reseed retest sacred sans scarves selves series sheaves shelves shyest
-  sibling singeing sis speed steed succeed suds suggest surrounding tennis thesis thieves this tis
-  tongs tornados trellis unrest unused vertices was wharves whizzes wives wolves worshipped
-  worshipping yes yourselves
+  abed alas alias alms always analyses analysis arrest athletics atlas attest axis basis being bias
+  bleed bobsled bookshelves breed calves canvas ceiling chaos chilies coed contest cosmos creed
+  crises crisis dais debris deed detest diagnoses diagnosis dis dregs duckling dumpling during
+  dwarves earring economics eldest electronics elves embed emphasis ethos exceed farthest furthest
+  gas goggles goodies greed guest gymnastics handwriting harvest has hatchling hatred headquarters
+  heed his hooves hundred hypotheses hypothesis ibis indeed indices infest inkling interest invest
+  iris its jeans knives lens lightning loaves mathematics mimicked mimicking misled molasses morning
+  mottos naked northwest nothing oases oasis offspring ongoing oops outskirts overalls pajamas
+  panicked panicking perhaps physics picnicked picnicking politics proceed protest pudding quest
+  quizzes rainforest reed request reseed retest sacred sans sapling scarves scissors seaweed
+  seedling selves series sheaves shelves shyest sibling singeing sis southwest species speed
+  starling steed succeed suds suggest sunglasses surrounding tennis thesis thieves this tis tongs
+  tornados trellis trousers tweezers unrest unused uprising vertices was wharves whizzes wives
+  wolves worshipped worshipping yes yourselves
   """
 
 // The ING of BRING isn't an ending, since it has the word's only vowel.
