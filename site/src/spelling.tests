@@ -55,13 +55,18 @@ fn ends_in_any(word: Str, endings: Str) -> Bool {
 
 // A last syllable like these is weak, as in OPEN, except in the words that are called strong.
 const weak_endings = "al el en er on or"
-const strong_words = "begin defer deter excel expel infer inter prefer rebel refer repel"
+const strong_words = """
+  begin compel confer defer deter dispel excel expel infer inter prefer propel rebel refer repel
+  transfer
+  """
 
 // Any other last syllable is taken to be stressed, unless its word is here.
 const weak_words = """
-  audit ballot blanket bottom bucket budget carol carpet covet credit edit exit focus gallop gossip
-  inherit limit market merit murmur orbit pencil picket pilot pivot pocket rivet rocket spirit sugar
-  target ticket trumpet visit worship
+  accustom audit ballot benefit blanket blossom bottom bucket budget carol carpet combat covet
+  credit deposit develop edit envelop exhibit exit fathom fidget focus gallop gossip hiccup inhabit
+  inherit inhibit interpret limit market merit murmur orbit pencil picket pilot pivot plummet pocket
+  profit prohibit revisit rivet rocket spirit stencil sugar target ticket trumpet visit wallop
+  worship
   """
 
 // A short vowel that's stressed doubles the one consonant after it, as in STOPPED.
@@ -88,8 +93,8 @@ const hard_words = "epoch loch monarch stomach"
 
 // These take ES, where other words that end in O take a plain S.
 const oes_words = """
-  buffalo do domino echo go hero mango mosquito motto outdo potato redo superhero tomato tornado
-  undergo undo veto volcano
+  buffalo do domino echo go hero mango mosquito motto outdo overdo potato redo superhero tomato
+  tornado undergo undo veto volcano
   """
 
 fn with_s(base: Str) -> Text {
@@ -114,19 +119,20 @@ fn with_ending(base: Str, ending: Str) -> Text {
 // Each of these was read by hand. It has no ending, in spite of its looks, or an irregular one.
 const exceptions = """
   abed alas alias alms always analyses analysis arrest athletics atlas attest axis basis being bias
-  bleed bobsled bookshelves breed calves canvas ceiling chaos chilies coed contest cosmos creed
-  crises crisis dais debris deed detest diagnoses diagnosis dis dregs duckling dumpling during
-  dwarves earring economics eldest electronics elves embed emphasis ethos exceed farthest furthest
-  gas goggles goodies greed guest gymnastics handwriting harvest has hatchling hatred headquarters
-  heed his hooves hundred hypotheses hypothesis ibis indeed indices infest inkling interest invest
-  iris its jeans knives lens lightning loaves mathematics mimicked mimicking misled molasses morning
-  mottos naked northwest nothing oases oasis offspring ongoing oops outskirts overalls pajamas
-  panicked panicking perhaps physics picnicked picnicking politics proceed protest pudding quest
-  quizzes rainforest reed request reseed retest sacred sans sapling scarves scissors seaweed
-  seedling selves series sheaves shelves shyest sibling singeing sis southwest species speed
-  starling steed succeed suds suggest sunglasses surrounding tennis thesis thieves this tis tongs
-  tornados trellis trousers tweezers unrest unused uprising vertices was wharves whizzes wives
-  wolves worshipped worshipping yes yourselves
+  bleed bobsled bookshelves breed calves cancelled cancelling canvas ceiling chaos chilies coed
+  contest cosmos creed crises crisis crocheted crocheting dais debris deed detest diagnosis digest
+  dis dregs duckling dumpling during dwarves earring economics eldest electronics elves embed
+  emphasis ethos exceed farthest frolicked frolicking furthest gas goggles goodies greed guest
+  gymnastics handwriting harvest has hatchling hatred headquarters heed his hooves hundred
+  hypotheses hypothesis ibis indeed indices infest inkling interest invest iris its jeans knives
+  labelled lens lightning loaves mathematics mimicked mimicking misled molasses morning mottos naked
+  northwest nothing oases oasis offspring ongoing oops outskirts overalls pajamas panicked panicking
+  perhaps physics picnicked picnicking politics proceed protest pudding quest quizzes rainforest
+  reed request reseed retest sacred sans sapling scarves scissors seaweed seedling selves series
+  sheaves shyest sibling sightseeing singeing sis southwest species speed starling steed succeed
+  suds suggest sunglasses tennis thesis thieves this tis tongs tornados travelled travelling trellis
+  trousers tweezers unrest unused uprising vertices was wharves whizzes wives wolves worshipped
+  worshipping yes yourselves
   """
 
 // The ING of BRING isn't an ending, since it has the word's only vowel.
