@@ -118,21 +118,27 @@ fn with_ending(base: Str, ending: Str) -> Text {
 
 // Each of these was read by hand. It has no ending, in spite of its looks, or an irregular one.
 const exceptions = """
-  abed alas alias alms always analyses analysis arrest athletics atlas attest axis basis being bias
-  bleed bobsled bookshelves breed calves cancelled cancelling canvas ceiling chaos chilies coed
-  contest cosmos creed crises crisis crocheted crocheting dais debris deed detest diagnosis digest
-  dis dregs duckling dumpling during dwarves earring economics eldest electronics elves embed
-  emphasis ethos exceed farthest frolicked frolicking furthest gas goggles goodies greed guest
-  gymnastics handwriting harvest has hatchling hatred headquarters heed his hooves hundred
-  hypotheses hypothesis ibis indeed indices infest inkling interest invest iris its jeans knives
-  labelled lens lightning loaves mathematics mimicked mimicking misled molasses morning mottos naked
-  northwest nothing oases oasis offspring ongoing oops outskirts overalls pajamas panicked panicking
-  perhaps physics picnicked picnicking politics proceed protest pudding quest quizzes rainforest
-  reed request reseed retest sacred sans sapling scarves scissors seaweed seedling selves series
-  sheaves shyest sibling sightseeing singeing sis southwest species speed starling steed succeed
-  suds suggest sunglasses tennis thesis thieves this tis tongs tornados travelled travelling trellis
-  trousers tweezers unrest unused uprising vertices was wharves whizzes wives wolves worshipped
-  worshipping yes yourselves
+  abed according alas alias alms always analyses analysis anything arrest ashamed atlas attest axis
+  basis being beloved bias bleed bobsled bookshelves breathtaking breed calves cancelled cancelling
+  canvas ceiling chaos chilies coed congratulations contest cosmos creed crises crisis crocheted
+  crocheting dais debris deed detest diagnosis digest dis dishonest downstairs dregs duckling
+  dumpling during dwarves earring eldest elves embed emphasis ethos everlasting everything exceed
+  farthest forthcoming frolicked frolicking furthest gas goggles goodies greed guest gymnastics
+  handwriting harvest has hatchling hatred headquarters heed his hooves hundred hypotheses
+  hypothesis ibis indeed indices infest inkling interest invest iris its jagged jeans knives kudos
+  labelled lens lighthearted lightning loaves lopsided mathematics mimicked mimicking misled
+  molasses morning mottos naked northwest nothing nowadays oases oasis offspring oncoming ongoing
+  oops ourselves outdated outgoing outskirts outstanding overjoyed overseas oversized pajamas
+  panicked panicking perhaps physics picnicked picnicking politics proceed protest pudding quest
+  quizzes rainforest reed renowned request reseed retest sacred sans sapling scarves scissors
+  seaweed seedling selves series sheaves shyest sibling sideways sightseeing singeing sis snowcapped
+  something sophisticated southwest species speed starling steed succeed suds suggest sunglasses
+  tennis themselves thesis thieves this tis tongs tornados travelled travelling trellis trousers
+  tweezers unarmed unattended unchanged undecided undisturbed undoubted unemployed unending
+  unexpected unfinished unharmed uninvited unlimited unmarked unmarried unnamed unnoticed unopened
+  unprepared unrelated unrest unsolved untouched unused unwanted unwilling upcoming uprising
+  upstairs vertices was wharves whereas whizzes whoops wives wolves worshipped worshipping wretched
+  yes yikes yourselves
   """
 
 // The ING of BRING isn't an ending, since it has the word's only vowel.
