@@ -121,7 +121,7 @@ test "someone's card replaces the player's words only if they agree" {
   expect shown(tab, ".words b") == "SNOW"
   tab.back()
   for button in ["Hunt on the same sheet", "Replace it"] { tab.click(button) }
-  expect shown(tab, "#found") == "0 of 97 found"
+  expect shown(tab, "#found") == "0 of 99 found"
 }
 
 test "someone's card doesn't replace the player's own lettering without asking" {
@@ -157,7 +157,7 @@ test "taking on a card asks first just when the player has made something, in an
     tab.click("Replace it")
   }
 
-  expect shown(tab, "#found") == "0 of 97 found"
+  expect shown(tab, "#found") == "0 of 99 found"
 }
 
 test "a card on the player's own sheet leaves their words alone" {

@@ -56,17 +56,17 @@ fn ends_in_any(word: Str, endings: Str) -> Bool {
 // A last syllable like these is weak, as in OPEN, except in the words that are called strong.
 const weak_endings = "al el en er on or"
 const strong_words = """
-  begin compel confer defer deter dispel excel expel infer inter prefer propel rebel refer repel
-  transfer
+  begin compel concur confer defer deter dispel excel expel infer inter prefer propel rebel refer
+  repel transfer
   """
 
 // Any other last syllable is taken to be stressed, unless its word is here.
 const weak_words = """
-  accustom audit ballot benefit blanket blossom bottom bucket budget carol carpet combat covet
-  credit deposit develop edit envelop exhibit exit fathom fidget focus gallop gossip hiccup inhabit
-  inherit inhibit interpret limit market merit murmur orbit pencil picket pilot pivot plummet pocket
-  profit prohibit revisit rivet rocket spirit stencil sugar target ticket trumpet visit wallop
-  worship
+  accustom audit ballot benefit blanket blossom bottom bracket bucket budget carol carpet catalog
+  combat covet credit debut deposit develop edit elicit envelop exhibit exit fathom fidget focus
+  gallop gossip hiccup inhabit inherit inhibit interpret limit market merit murmur orbit pencil
+  picket pilot pivot plummet pocket profit prohibit revisit rivet rocket spirit stencil sugar target
+  ticket toboggan trumpet visit wallop worship
   """
 
 // A short vowel that's stressed doubles the one consonant after it, as in STOPPED.
@@ -118,26 +118,29 @@ fn with_ending(base: Str, ending: Str) -> Text {
 
 // Each of these was read by hand. It has no ending, in spite of its looks, or an irregular one.
 const exceptions = """
-  abed according alas alias alms always analyses analysis anything arrest ashamed atlas attest axis
-  basis being beloved bias bleed bobsled bookshelves breathtaking breed calves cancelled cancelling
-  canvas ceiling chaos chilies coed congratulations contest cosmos creed crises crisis crocheted
-  crocheting dais debris deed detest diagnosis digest dis dishonest downstairs dregs duckling
-  dumpling during dwarves earring eldest elves embed emphasis ethos everlasting everything exceed
-  farthest forthcoming frolicked frolicking furthest gas goggles goodies greed guest gymnastics
-  handwriting harvest has hatchling hatred headquarters heed his hooves hundred hypotheses
-  hypothesis ibis indeed indices infest inkling interest invest iris its jagged jeans knives kudos
-  labelled lens lighthearted lightning loaves lopsided mathematics mimicked mimicking misled
-  molasses morning mottos naked northwest nothing nowadays oases oasis offspring oncoming ongoing
-  oops ourselves outdated outgoing outskirts outstanding overjoyed overseas oversized pajamas
-  panicked panicking perhaps physics picnicked picnicking politics proceed protest pudding quest
-  quizzes rainforest reed renowned request reseed retest sacred sans sapling scarves scissors
-  seaweed seedling selves series sheaves shyest sibling sideways sightseeing singeing sis snowcapped
-  something sophisticated southwest species speed starling steed succeed suds suggest sunglasses
-  tennis themselves thesis thieves this tis tongs tornados travelled travelling trellis trousers
-  tweezers unarmed unattended unchanged undecided undisturbed undoubted unemployed unending
-  unexpected unfinished unharmed uninvited unlimited unmarked unmarried unnamed unnoticed unopened
-  unprepared unrelated unrest unsolved untouched unused unwanted unwilling upcoming uprising
-  upstairs vertices was wharves whereas whizzes whoops wives wolves worshipped worshipping wretched
+  abed according aerobics alas alias alms always analyses analysis anything appendices arrest
+  ashamed atlas attest axis basis being beloved bestselling bias birdseed bleed bobsled bookshelves
+  breathtaking breed calves cancelled cancelling canvas ceiling chaos chilies coed congratulations
+  conquest contest cosmos creed crises crisis crocheted crocheting cunning dais darling debris deed
+  detest diabetes diagnosis dibs digest dis dishonest downstairs dregs duckling dumpling during
+  dwarves earring eldest elves embed emphasis ethos everlasting everything exceed farthest flatbed
+  forthcoming frolicked frolicking furthest gas goggles goodies gosling greed guest gymnastics
+  halfhearted handwriting harvest has hatchling hatred headquarters heed his hooves housewives
+  hundred hypotheses hypothesis ibis indebted indeed indices inexperienced infest inkling interest
+  invest iris its jagged jeans kindhearted kindred knives kudos labelled lemming lens lighthearted
+  lightning loaves lopsided manifest mathematics mimicked mimicking misled molasses morning mottos
+  naked northwest nosebleed nothing nowadays oases oasis offspring oncoming ongoing oops ourselves
+  outdated outgoing outskirts outstanding overjoyed overseas oversized painstaking pajamas panicked
+  panicking parentheses parenthesis pending perhaps physics picnicked picnicking plaything politics
+  proceed protest pudding quest quizzes rainforest reed renowned request reseed retest riverbed
+  sacred sans sapling scarves scissors seaweed seedling selves series sheaves shortcoming shyest
+  sibling sideways sightseeing singeing sis something sophisticated southwest species speed starling
+  steed sterling succeed suds suggest sunglasses tennis thanksgiving themselves thermos thesis
+  thieves this thoroughbred tis tongs tornados travelled travelling trellis trousers tweezers
+  unarmed unattended unchanged undecided undisturbed undoubted unemployed unending unexpected
+  unfinished unharmed uninvited unlimited unmarked unmarried unnamed unnoticed unopened unprepared
+  unrelated unrest unsolved untamed untouched unused unwanted unwilling upcoming uprising upstairs
+  vertices was wharves whereas whizzes whoops wives wolves woodshed worshipped worshipping wretched
   yes yikes yourselves
   """
 
