@@ -1,6 +1,7 @@
 // Whether the words in the list are spelled rightly.
 import test_tabs { open_tab }
 import ./playing { open_with_paper, shown, type_words }
+import ./vocabulary { irregular_verbs }
 import ./word_list
 
 test "the right spelling scores, and the wrong one is refused" with test_tabs {
@@ -161,4 +162,27 @@ test "each word with an ending is rightly formed from another" {
     .list()
     .filter(word => not formed.has(word) and endings.any(ending => seems_to_have(word, ending)))
   expect unexplained.filter(word => not is_among(word, exceptions)).join(" ") == ""
+}
+
+// These keep their past the same, so they have no forms to list in vocabulary.tests.
+const unchanging_verbs =
+  "bet burst cast cost cut hit hurt let put quit read set shed shut split spread"
+
+// Each of these is a second past that's also right, or belongs to another word.
+const regular_pasts = """
+  burned dived dreamed dwelled hanged leaned leaped learned lied lighted misspelled mowed pleaded
+  proved putted reared relayed relied reseed sawed seed sewed shaved sheared shined showed singed
+  smelled sneaked sowed spelled spilled spoiled strewed stringed swelled unlearned weaved winded
+  """
+
+test "an irregular verb has no regular past by mistake, even with a prefix" {
+  verbs =
+    "{irregular_verbs} {unchanging_verbs}".words().list().map(family => Text(family.cut('/').0))
+  var pasts = List<Text>()
+  for prefix in ["", "fore", "mis", "out", "over", "re", "un", "under", "up", "with"] {
+    for verb in verbs { pasts.push(prefix + with_ending(verb, "ed")) }
+  }
+
+  expect pasts.filter(past => word_list.has(past) and not is_among(past, regular_pasts)).join(" ")
+    == ""
 }

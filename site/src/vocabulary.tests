@@ -31,7 +31,7 @@ expect missing_from(asked_for) == ""
 expect missing_from("activities budgeted churches messing practiced questions researches") == ""
 
 // These are the words of everyday English whose forms don't follow the rules in spelling.tests.
-const irregular_verbs = """
+pub const irregular_verbs = """
   arise/arose/arisen awake/awoke/awoken are/was/were/been bear/bore/borne/born beat/beaten
   become/became begin/began/begun behold/beheld bend/bent bid/bade bind/bound bite/bit/bitten
   bleed/bled blow/blew/blown break/broke/broken breed/bred bring/brought build/built burn/burnt

@@ -1765,18 +1765,18 @@ recruiters recruiting recruits rectangle rectangles rectangular rectified rectif
 rectifying recur recurred recurring recurs recycle recycled recycles recycling red redden reddened
 reddening reddens redder reddest reddish redecorate redecorated redecorates redecorating redeem
 redeemed redeeming redeems redhead redheads redid redirect redirected redirecting redirects redness
-redo redoes redoing redone redraw redrawed redrawing redraws redress redressed redresses redressing
-reds reduce reduced reduces reducing reduction reductions redundant redwood redwoods reed reeds
-reedy reef reefs reek reeked reeking reeks reel reeled reeling reels reenter reentered reentering
-reenters ref refer referee referees reference referenced references referencing referendum
-referendums referral referrals referred referring refers refill refilled refilling refills refine
-refined refines refining refit reflect reflected reflecting reflection reflections reflective
-reflector reflectors reflects reflex reflexes reform reformed reformer reformers reforming reforms
-refrain refrained refraining refrains refresh refreshed refreshes refreshing refrigerate
-refrigerated refrigerates refrigerating refrigerator refrigerators refs refuel refueled refueling
-refuels refuge refugee refugees refuges refund refunded refunding refunds refusal refusals refuse
-refused refuses refusing regain regained regaining regains regal regale regaled regales regalia
-regaling regard regarded regarding regardless regards regime regimes region regional regions
+redo redoes redoing redone redraw redrawing redrawn redraws redress redressed redresses redressing
+redrew reds reduce reduced reduces reducing reduction reductions redundant redwood redwoods reed
+reeds reedy reef reefs reek reeked reeking reeks reel reeled reeling reels reenter reentered
+reentering reenters ref refer referee referees reference referenced references referencing
+referendum referendums referral referrals referred referring refers refill refilled refilling
+refills refine refined refines refining refit reflect reflected reflecting reflection reflections
+reflective reflector reflectors reflects reflex reflexes reform reformed reformer reformers
+reforming reforms refrain refrained refraining refrains refresh refreshed refreshes refreshing
+refrigerate refrigerated refrigerates refrigerating refrigerator refrigerators refs refuel refueled
+refueling refuels refuge refugee refugees refuges refund refunded refunding refunds refusal refusals
+refuse refused refuses refusing regain regained regaining regains regal regale regaled regales
+regalia regaling regard regarded regarding regardless regards regime regimes region regional regions
 register registered registering registers registration registrations regret regrets regretted
 regretting regroup regrouped regrouping regroups regular regularly regulars regulate regulated
 regulates regulating regulation regulations rehabilitation rehash rehashed rehashes rehashing
@@ -2023,22 +2023,21 @@ skyscraper skyscrapers skyward
 slab slabs slack slacked slacken slackened slackening slackens slacker slackest slacking slacks slag
 slain slake slaked slakes slaking slalom slaloms slam slammed slamming slams slang slant slanted
 slanting slants slap slapped slapping slaps slapstick slash slashed slashes slashing slat slate
-slated slates slather slathered slathering slathers slating slats slaw slaws slay slayed slaying
-slays sled sledded sledding sledge sledged sledges sledging sleds sleek sleeker sleekest sleep
-sleeper sleepers sleepier sleepiest sleepily sleepiness sleeping sleepless sleepover sleepovers
-sleeps sleepy sleet sleeted sleeting sleets sleety sleeve sleeved sleeves sleigh sleighs sleight
-slender slept slew slice sliced slices slicing slick slicker slickers slickest slid slide slider
-sliders slides sliding slier sliest slight slighted slighter slightest slighting slightly slights
-slim slime slimes slimier slimiest slimmed slimmer slimmest slimming slims slimy sling slinging
-slings slingshot slingshots slink slinkier slinkiest slinking slinks slinky slip slipped slipper
-slippers slippery slipping slips slit slither slithered slithering slithers slits slitting sliver
-slivers slob slobs sloe sloes slog slogan slogans slogged slogging slogs sloop sloops slop slope
-sloped slopes sloping slopped sloppier sloppiest slopping sloppy slops slosh sloshed sloshes
-sloshing slot sloth sloths slots slotted slotting slouch slouched slouches slouching slow slowdown
-slowdowns slowed slower slowest slowing slowly slows sludge slue slug slugged slugging sluggish
-sluggishly slugs slum slumber slumbered slumbering slumbers slump slumped slumping slumps slums
-slung slunk slur slurp slurped slurping slurps slurred slurring slurs slush slushier slushiest
-slushy sly slyly
+slated slates slather slathered slathering slathers slating slats slaw slaws slay slaying slays sled
+sledded sledding sledge sledged sledges sledging sleds sleek sleeker sleekest sleep sleeper sleepers
+sleepier sleepiest sleepily sleepiness sleeping sleepless sleepover sleepovers sleeps sleepy sleet
+sleeted sleeting sleets sleety sleeve sleeved sleeves sleigh sleighs sleight slender slept slew
+slice sliced slices slicing slick slicker slickers slickest slid slide slider sliders slides sliding
+slier sliest slight slighted slighter slightest slighting slightly slights slim slime slimes slimier
+slimiest slimmed slimmer slimmest slimming slims slimy sling slinging slings slingshot slingshots
+slink slinkier slinkiest slinking slinks slinky slip slipped slipper slippers slippery slipping
+slips slit slither slithered slithering slithers slits slitting sliver slivers slob slobs sloe sloes
+slog slogan slogans slogged slogging slogs sloop sloops slop slope sloped slopes sloping slopped
+sloppier sloppiest slopping sloppy slops slosh sloshed sloshes sloshing slot sloth sloths slots
+slotted slotting slouch slouched slouches slouching slow slowdown slowdowns slowed slower slowest
+slowing slowly slows sludge slue slug slugged slugging sluggish sluggishly slugs slum slumber
+slumbered slumbering slumbers slump slumped slumping slumps slums slung slunk slur slurp slurped
+slurping slurps slurred slurring slurs slush slushier slushiest slushy sly slyly
 smack smacked smacking smacks small smaller smallest smart smarted smarter smartest smarting smartly
 smartphone smartphones smarts smash smashed smashes smashing smear smeared smearing smears smell
 smelled smellier smelliest smelling smells smelly smelt smelted smelting smelts smile smiled smiles
@@ -2090,30 +2089,30 @@ specialize specialized specializes specializing specially specials specialties s
 specific specifically specification specifications specifics specified specifies specify specifying
 specimen specimens speck speckle speckled speckles speckling specks specs spectacle spectacles
 spectacular spectacularly spectator spectators spectrum spectrums speculate speculated speculates
-speculating sped speech speeches speechless speed speeded speedier speediest speedily speeding
-speeds speedy spell spellbound spelled spelling spellings spells spelt spend spending spends spent
-spew spewed spewing spews sphere spheres spherical spice spiced spices spicier spiciest spicing
-spicy spider spiders spied spies spike spiked spikes spikier spikiest spiking spiky spill spilled
-spilling spills spilt spin spinach spindle spindles spine spines spinet spinets spinner spinners
-spinning spins spiny spiral spiraled spiraling spirals spire spires spirit spirited spiriting
-spirits spiritual spirituality spiritually spit spite spited spiteful spites spiting spits spitting
-splash splashed splashes splashing splat splatter splattered splattering splatters splay splayed
-splaying splays splendid splendidly splendor splice spliced splices splicing splint splinter
-splintered splintering splinters splints split splits splitting splurge splurged splurges splurging
-splutter spluttered spluttering splutters spoil spoiled spoiling spoils spoilt spoke spoken spokes
-spokesman spokesmen spokesperson spokespersons spokeswoman spokeswomen sponge sponged sponges
-spongier spongiest sponging spongy sponsor sponsored sponsoring sponsors sponsorship sponsorships
-spontaneous spontaneously spookier spookiest spooky spool spooled spooling spools spoon spooned
-spoonful spoonfuls spooning spoons spoor spoors spore spores sport sported sportier sportiest
-sporting sports sportsman sporty spot spotless spotlight spotlights spots spotted spottier spottiest
-spotting spotty spouse spouses spout spouted spouting spouts sprain sprained spraining sprains
-sprang sprat sprats sprawl sprawled sprawling sprawls spray sprayed spraying sprays spread spreading
-spreads spreadsheet spreadsheets spree sprees sprig sprigs spring springboard springboards springier
-springiest springing springs springtime springy sprinkle sprinkled sprinkler sprinklers sprinkles
-sprinkling sprint sprinted sprinter sprinters sprinting sprints sprite sprites sprout sprouted
-sprouting sprouts spruce spruced spruces sprucing sprung spry spud spuds spun spur spurn spurned
-spurning spurns spurred spurring spurs spurt spurted spurting spurts sputter sputtered sputtering
-sputters spy spying
+speculating sped speech speeches speechless speed speedier speediest speedily speeding speeds speedy
+spell spellbound spelled spelling spellings spells spelt spend spending spends spent spew spewed
+spewing spews sphere spheres spherical spice spiced spices spicier spiciest spicing spicy spider
+spiders spied spies spike spiked spikes spikier spikiest spiking spiky spill spilled spilling spills
+spilt spin spinach spindle spindles spine spines spinet spinets spinner spinners spinning spins
+spiny spiral spiraled spiraling spirals spire spires spirit spirited spiriting spirits spiritual
+spirituality spiritually spit spite spited spiteful spites spiting spits spitting splash splashed
+splashes splashing splat splatter splattered splattering splatters splay splayed splaying splays
+splendid splendidly splendor splice spliced splices splicing splint splinter splintered splintering
+splinters splints split splits splitting splurge splurged splurges splurging splutter spluttered
+spluttering splutters spoil spoiled spoiling spoils spoilt spoke spoken spokes spokesman spokesmen
+spokesperson spokespersons spokeswoman spokeswomen sponge sponged sponges spongier spongiest
+sponging spongy sponsor sponsored sponsoring sponsors sponsorship sponsorships spontaneous
+spontaneously spookier spookiest spooky spool spooled spooling spools spoon spooned spoonful
+spoonfuls spooning spoons spoor spoors spore spores sport sported sportier sportiest sporting sports
+sportsman sporty spot spotless spotlight spotlights spots spotted spottier spottiest spotting spotty
+spouse spouses spout spouted spouting spouts sprain sprained spraining sprains sprang sprat sprats
+sprawl sprawled sprawling sprawls spray sprayed spraying sprays spread spreading spreads spreadsheet
+spreadsheets spree sprees sprig sprigs spring springboard springboards springier springiest
+springing springs springtime springy sprinkle sprinkled sprinkler sprinklers sprinkles sprinkling
+sprint sprinted sprinter sprinters sprinting sprints sprite sprites sprout sprouted sprouting
+sprouts spruce spruced spruces sprucing sprung spry spud spuds spun spur spurn spurned spurning
+spurns spurred spurring spurs spurt spurted spurting spurts sputter sputtered sputtering sputters
+spy spying
 squabble squabbled squabbles squabbling squad squadron squadrons squads squall squalled squalling
 squalls squander squandered squandering squanders square squared squares squaring squash squashed
 squashes squashing squat squats squatted squatting squawk squawked squawking squawks squeak squeaked
@@ -2468,22 +2467,22 @@ wackier wackiest wacky wad wadded wadding waddle waddled waddles waddling wade w
 wades wading wads wafer wafers waffle waffles waft wafted wafting wafts wag wage waged wager wagered
 wagering wagers wages wagged wagging waggle waggled waggles waggling waging wagon wagons wags waif
 waifs wail wailed wailing wails waist waists wait waited waiter waiters waiting waitress waitresses
-waits waive waived waives waiving wake waked waken wakened wakening wakens wakes waking walk walked
-walker walkers walking walks walkway walkways wall wallabies wallaby walled wallet wallets walling
-wallop walloped walloping wallops wallow wallowed wallowing wallows wallpaper wallpapers walls
-walnut walnuts walrus walruses waltz waltzed waltzes waltzing wan wand wander wandered wanderer
-wanderers wandering wanders wands wane waned wanes waning want wanted wanting wanton wants war
-warble warbled warbler warblers warbles warbling ward warded warden wardens warding wardrobe
-wardrobes wards ware warehouse warehouses wares warfare warier wariest warily warm warmed warmer
-warmers warmest warming warmly warms warmth warn warned warning warnings warns warp warped warping
-warps warrant warranted warranties warranting warrants warranty warred warren warrens warring
-warrior warriors wars wart warthog warthogs warts wary was wash washable washcloth washcloths washed
-washer washers washes washing wasp wasps waste wastebasket wastebaskets wasted wasteful wastes
-wasting watch watchdog watchdogs watched watcher watchers watches watchful watchfully watching
-watchtower watchtowers water watercolor watercolors watered waterfall waterfalls waterfront
-waterfronts watering watermelon watermelons waterproof waters waterway waterways watery wattage wave
-waved wavelength wavelengths waver wavered wavering wavers waves wavier waviest waving wavy wax
-waxed waxes waxing way ways wayward
+waits waive waived waives waiving wake waken wakened wakening wakens wakes waking walk walked walker
+walkers walking walks walkway walkways wall wallabies wallaby walled wallet wallets walling wallop
+walloped walloping wallops wallow wallowed wallowing wallows wallpaper wallpapers walls walnut
+walnuts walrus walruses waltz waltzed waltzes waltzing wan wand wander wandered wanderer wanderers
+wandering wanders wands wane waned wanes waning want wanted wanting wanton wants war warble warbled
+warbler warblers warbles warbling ward warded warden wardens warding wardrobe wardrobes wards ware
+warehouse warehouses wares warfare warier wariest warily warm warmed warmer warmers warmest warming
+warmly warms warmth warn warned warning warnings warns warp warped warping warps warrant warranted
+warranties warranting warrants warranty warred warren warrens warring warrior warriors wars wart
+warthog warthogs warts wary was wash washable washcloth washcloths washed washer washers washes
+washing wasp wasps waste wastebasket wastebaskets wasted wasteful wastes wasting watch watchdog
+watchdogs watched watcher watchers watches watchful watchfully watching watchtower watchtowers water
+watercolor watercolors watered waterfall waterfalls waterfront waterfronts watering watermelon
+watermelons waterproof waters waterway waterways watery wattage wave waved wavelength wavelengths
+waver wavered wavering wavers waves wavier waviest waving wavy wax waxed waxes waxing way ways
+wayward
 weak weaken weakened weakening weakens weaker weakest weakly weakness weaknesses weal weals wealth
 wealthier wealthiest wealthy wean weaned weaning weans weapon weapons wear wearier weariest wearily
 weariness wearing wears weary weasel weasels weather weathered weathering weathers weave weaved
