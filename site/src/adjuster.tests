@@ -1,7 +1,8 @@
 import test_tabs { BrowserTab, css, open_blank_tab, open_tab, role }
-import ./helpers { paper_with }
+import ./helpers { paper_with, written }
 import ./notation
-import ./playing { open_with_four_words, shown, switch_words, ticked_words }
+import ./playing { open_with_four_words, points, shown, switch_words, ticked_words }
+import ./save_helpers { miss_save, store_paper, store_text, stored_text }
 import ./search
 
 with test_tabs
@@ -40,14 +41,14 @@ test "Lacier and Fuller step through the laces at the card" {
 
 test "the card and the score follow the tick boxes, and the last word stays ticked" {
   tab = open_card()
-  for (word, card, points) in [
+  for (word, card, scored) in [
     ("ice", without_ice, "14 | 40 | 54"),
     ("winter", "49: 2 of 4 words · reach 8 · 54 points", "14 | 40 | 54"),
     ("snow", "25: 1 of 4 words · reach 4 · 34 points", "14 | 20 | 34"),
     ("winter", "85: 2 of 4 words · reach 6 · 44 points", "14 | 30 | 44"),
   ] {
     switch_words(tab, word)
-    expect on_card(tab) == card and shown(tab, "#word-points, #reach-points, #total") == points
+    expect on_card(tab) == card and points(tab) == scored
     expect tab.is_disabled("Use flake in the lace") == (word == "snow")
     expect tab.count(css(".words input:disabled")) == if word == "snow" { 1 } else { 0 }
   }
@@ -82,12 +83,12 @@ test "an adjusted card keeps its wording and colors, after a reload and in other
 
 test "a tick box that would leave the card in pieces gets the warning first" {
   tab = open_card()
-  saved = tab.stored(:local, "snowflake")
+  saved = stored_text(tab)
   switch_words(tab, "winter")
   expect tab.is_visible("It would fall into 7 pieces") and on_card(tab) == uncut
   if each(true, false) { tab.click("Not yet") } else { tab.press("escape") }
   expect on_card(tab) == uncut and ticked_words(tab) == "SNOW FLAKE WINTER ICE"
-  expect tab.stored(:local, "snowflake") == saved
+  expect stored_text(tab) == saved
 
   switch_words(tab, "winter")
   tab.click("Snip anyway")
@@ -115,37 +116,31 @@ test "another tab's adjustment takes away the warning" {
   expect ticked_words(tab) == "SNOW FLAKE WINTER"
 }
 
-// The save has SNOW and FLAKE, with a dot before the trail of one that's set aside.
-fn miss_save(tab: BrowserTab, trails: Str, stage: Str) {
-  saved = "\{\"paper\":\"snowflakewinterice-{trails}\",\"stage\":\"{stage}\"}"
-  tab.store(:local, "snowflake", saved, is_heard: false)
-}
-
 test "a yes doesn't cut over a save that this tab missed while it was asking" {
   tab = open_card()
   switch_words(tab, "winter")
-  miss_save(tab, "iaibicid-ieifigihii", "snipped")
+  miss_save(tab, written("snow flake"), :snipped)
   tab.click("Snip anyway")
   expect on_card(tab) == "49: 2 words · reach 8 · 46 points" and tab.is_disabled("Undo")
 }
 
 test "a word stays ticked if a missed save has made it the card's last" {
   tab = open_card()
-  miss_save(tab, ".iaibicid-ieifigihii", "snipped")
+  miss_save(tab, written(".snow flake"), :snipped)
   switch_words(tab, "flake")
   expect on_card(tab) == "25: 1 of 2 words · reach 4 · 26 points" and ticked_words(tab) == "FLAKE"
 }
 
 test "a tab that missed a return to Trace catches up, and cuts nothing" {
   tab = open_card()
-  miss_save(tab, "iaibicid-ieifigihii", "unfolded")
+  miss_save(tab, written("snow flake"), :unfolded)
   switch_words(tab, "snow")
   expect tab.count(css("#card")) == 0 and ticked_words(tab) == "SNOW FLAKE"
 }
 
 test "a lace that's changed while tracing has to be snipped, even if a missed save made a card" {
   tab = open_with_four_words()
-  miss_save(tab, "iaibicid-ieifigihii", "snipped")
+  miss_save(tab, written("snow flake"), :snipped)
   switch_words(tab, "snow")
   expect tab.count(css("#card")) == 0 and ticked_words(tab) == "FLAKE"
 }
@@ -203,8 +198,7 @@ test "a yes undoes nothing once a missed save has ended Undo" {
   tab = open_card()
   switch_words(tab, "winter")
   for button in ["Snip anyway", "Fuller", "Undo"] { tab.click(button) }
-  saved = (tab.stored(:local, "snowflake") else "").replace("Warm winter wishes", "Noel")
-  tab.store(:local, "snowflake", saved, is_heard: false)
+  store_text(tab, stored_text(tab).replace("Warm winter wishes", "Noel"), is_heard: false)
   tab.click("Snip anyway")
   expect on_card(tab) == without_ice and shown(tab, "#wording text:first-child") == "Noel"
 }
@@ -226,7 +220,7 @@ fn open_card_of_every_word(width: Int, height: Int) -> BrowserTab {
   tab = open_blank_tab()
   if width < 900 { tab.add_touch_screen() }
   tab.resize(width, height)
-  tab.store(:local, "snowflake", "\{\"paper\":\"{paper}\",\"stage\":\"unfolded\"}")
+  store_paper(tab, paper, :unfolded)
   tab.visit("/")
   tab.click("Snip it out")
   expect shown(tab, "#found") == "52 of 52 found"

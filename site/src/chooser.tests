@@ -1,14 +1,13 @@
 import test_tabs { BrowserTab, css }
-import ./helpers { flake, paper_with, snow }
+import ./helpers { flake, paper_with, snow, written }
 import ./lace { Lace }
-import ./playing { open_unfolded, open_with_four_words, shown, switch_words, ticked_words }
+import ./playing { open_unfolded, open_with_four_words, points, shown, switch_words, ticked_words }
+import ./save_helpers { miss_save }
 
 with test_tabs
 
 // The cells, and then the points for words, for reach and in all.
-fn figures(tab: BrowserTab) -> Text {
-  "{shown(tab, "#cell-count")}: {shown(tab, "#word-points, #reach-points, #total")}"
-}
+fn figures(tab: BrowserTab) -> Text { "{shown(tab, "#cell-count")}: {points(tab)}" }
 
 fn drawn_in(tab: BrowserTab, picture: Str) -> List<Text?> {
   ["beads", "ribs", "threads"].map(part => tab.attribute(css("{picture} #{part}"), "d"))
@@ -91,10 +90,9 @@ test "Lacier and Fuller choose from the words of a save that this tab missed" {
   tab = open_with_four_words()
   switch_words(tab, "ice")
 
-  // These are SNOW, FLAKE and AREA. They make 67 cells, or 49 without AREA.
+  // The save's words make 67 cells, or 49 without AREA.
   is_lacier = each(true, false)
-  paper = "snowflakewinterice-iaibicid-ieifigihii-{if is_lacier { "" } else { "." }}igjgkfkg"
-  tab.store(:local, "snowflake", "\{\"paper\":\"{paper}\",\"stage\":\"unfolded\"}", is_heard: false)
+  miss_save(tab, written(if is_lacier { "snow flake area" } else { "snow flake .area" }), :unfolded)
   tab.click(if is_lacier { "Lacier" } else { "Fuller" })
   expect figures(tab) == "{if is_lacier { 49 } else { 67 }} of 145 cells: 10 | 40 | 50"
   expect shown(tab, ".words b") == "AREA | FLAKE | SNOW"

@@ -1,5 +1,8 @@
 import test_tabs { css, open_blank_tab, open_tab }
+import ./helpers { written }
 import ./playing { open_unfolded, shown, type_words }
+import ./progress { Stage }
+import ./save_helpers { miss_save, open_with_paper, open_with_text, save_of, store_text }
 
 with test_tabs
 
@@ -99,8 +102,7 @@ test "two tabs share one paper, and neither can undo the other's word" {
 
 test "a tab that was asleep keeps the word that another tab found meanwhile" {
   tab = open_unfolded()
-  flake_found = `{"paper":"snowflakewinterice-ieifigihii","stage":"unfolded"}`
-  tab.store(:local, "snowflake", flake_found, is_heard: false)
+  miss_save(tab, written("flake"), :unfolded)
   type_words(tab, "snow")
   expect shown(tab, ".words b") == "SNOW | FLAKE"
 }
@@ -116,11 +118,8 @@ test "a warning goes if another tab changes the snowflake that it was about" {
 
 test "a saved card that has lost the word that joined it needs the warning" {
   // FLAKE's last cell is wrong, so it's left out, as it would be if it were dropped from the list.
-  damaged = "snowflakewinterice-iaibicid-ieifigihjh"
-  tab = open_blank_tab()
-  cut = each("", ",\"cut\":\"{damaged}\"")
-  tab.store(:local, "snowflake", "\{\"paper\":\"{damaged}\",\"stage\":\"snipped\"{cut}}")
-  tab.visit("/")
+  damaged = "{written("snow")}-ieifigihjh"
+  tab = open_with_text(save_of(damaged, :snipped, more: each("", "\"cut\":\"{damaged}\"")))
   expect tab.count(css("#card")) == 0 and shown(tab, ".words b") == "SNOW"
   tab.click("Snip")
   expect tab.is_visible("It would fall into 6 pieces")
@@ -131,18 +130,16 @@ test "a saved card that has lost the word that joined it needs the warning" {
 
 test "a saved word that's no longer listed doesn't go without a notice" {
   // SNO stands for a word that the list had when it was traced.
-  tab = open_blank_tab()
-  screen = each("folded", "unfolded", "snipped")
-  paper = "snowflakewinterice-iaibic-ieifigihii"
-  tab.store(:local, "snowflake", "\{\"paper\":\"{paper}\",\"stage\":\"{screen}\"}")
-  tab.visit("/")
+  tab = open_with_paper(written("sno flake"), stage: Stage.all[each(0..Stage.all.size)])
   expect shown(tab, "#unread").starts_with("Part of your saved snowflake couldn't be read")
   tab.click("Trace")
   type_words(tab, "snow")
   expect shown(tab, "#unread") == ""
 }
 
-// Each is some saved text, and whether all of it can be read.
+// Each is some saved text, and whether all of it can be read. They're written out, since people's
+// browsers hold this form. `iaibicid` is SNOW and `ieifigihii` is FLAKE, and the shorter trails are
+// those cut off.
 const saves: List<(Text?, Bool)> = [
   (none, true),
   (`{"stage":"unfolded"}`, true),
@@ -159,16 +156,13 @@ const saves: List<(Text?, Bool)> = [
 
 test "there's a notice just when some of what was saved can't be read" {
   (text, is_readable) = saves[each(0..saves.size)]
-  tab = open_blank_tab()
-  tab.store(:local, "snowflake", text)
-  tab.visit("/")
+  tab = open_with_text(text)
   expect shown(tab, "#unread").is_empty() == is_readable
 }
 
 test "a whole card that was saved before cuts were recorded is still a card" {
-  tab = open_blank_tab()
-  tab.store(:local, "snowflake", `{"paper":"snowflakewinterice-ieifigihii","stage":"snipped"}`)
-  tab.visit("/")
+  // Its one word is FLAKE.
+  tab = open_with_text(`{"paper":"snowflakewinterice-ieifigihii","stage":"snipped"}`)
   expect shown(tab, "#wording text:last-child") == "1 word · reach 4 · 24 points"
 }
 
@@ -184,7 +178,7 @@ test "keys can't change the paper behind the warning" {
 
 test "the game plays on when it can't save, or can't read what was saved" {
   tab = open_blank_tab()
-  tab.store(:local, "snowflake", each("nonsense", `{"paper":"?","stage":"snipped"}`))
+  store_text(tab, each("nonsense", save_of("?", :snipped)))
   tab.set_storage_full(true)
   tab.visit("/")
   expect tab.count(css("#card")) == 0

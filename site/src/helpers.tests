@@ -1,3 +1,4 @@
+// Cells, trails and papers, mostly on the first sample, for any test to use.
 import ./paper { Paper }
 import ./sheet { Cell }
 import ./trail { Trail }
@@ -36,3 +37,32 @@ pub fn with_aside(paper: Paper, aside: Str) -> Paper {
   chosen.choose_lace(word => not aside.words().list().has(word.text))
   chosen
 }
+
+// These are trails on the first sample, as notation.stet writes them. SN and SNO aren't words.
+table written_trail(word: Str) -> Str? {
+  "snow"  => "iaibicid"
+  "flake" => "ieifigihii"
+  "area"  => "igjgkfkg"
+  "fleet" => "ieifjfkele"
+  "sn"    => "iaib"
+  "sno"   => "iaibic"
+  else    => none
+}
+
+// A paper as it's written in a save or a link. As there, a dot sets a word aside, so "snow .flake"
+// has SNOW in the lace and FLAKE out of it.
+pub fn written(words: Str, letters: Str = sample_letters) -> Text {
+  var text = Text(letters)
+  for word in words.words() {
+    trail = written_trail(word.strip_prefix(".") else word) else panic("no trail for {word}")
+    text.add(if word.starts_with(".") { "-.{trail}" } else { "-{trail}" })
+  }
+
+  text
+}
+
+expect written("snow .flake") == "snowflakewinterice-iaibicid-.ieifigihii"
+
+// This is the second sample with the one word GREEN, from the spine's fifth cell to the middle.
+pub const green_paper = "evergreencarolstea-ieifigihii"
+pub const green_card = "/?card=" + green_paper + "&greeting=Hello"

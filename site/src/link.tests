@@ -1,7 +1,7 @@
-import ./helpers { area, flake, paper_with, snow, with_aside }
+import ./helpers { area, flake, paper_with, snow, with_aside, written }
 
 expect gift_in("") is none and gift_in("card=snowflakewinterice") is none
-expect gift_in("card=snowflakewinterice-.iaibicid") is none
+expect gift_in("card={written(".snow")}") is none
 
 test "a link carries every word and the choice of lace, and is noticed if it's cut short" {
   paper = with_aside(paper_with([snow(), flake(), area()]), each("snow", "area", "flake area"))

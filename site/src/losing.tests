@@ -1,9 +1,9 @@
 // The notice of lost words, through random changes to the folded wedge.
-import json
 import random
 import test_tabs { BrowserTab, css, open_tab }
 import ./playing { shown, type_words }
-import ./progress { Saved }
+import ./progress
+import ./save_helpers { stored_paper }
 
 with test_tabs
 
@@ -11,8 +11,7 @@ with test_tabs
 const traced = ["SNOW", "FLAKE", "AREA", "WINTER"]
 
 fn saved_words(tab: BrowserTab) -> List<Text> {
-  saved = json.decode<Saved>(tab.stored(:local, "snowflake") else panic("nothing is saved"))
-  progress.paper_in(saved.paper).words.map(word => word.text.upper_ascii())
+  progress.paper_in(stored_paper(tab)).words.map(word => word.text.upper_ascii())
 }
 
 fn named_words(tab: BrowserTab) -> List<Text> {

@@ -1,4 +1,4 @@
-import ./helpers { flake, paper_with, sample_letters, snow, with_aside }
+import ./helpers { flake, paper_with, sample_letters, snow, with_aside, written }
 import ./search
 
 expect encode(paper_with([snow()])) == "snowflakewinterice-iaibicid"
@@ -11,12 +11,13 @@ expect decode("") is none and decode("snow-iaibicid") is none
 test "a word that breaks a rule is left out" {
   // These are SNOW again, AREA with one A, a SOW that jumps, an unlisted SNO, and some nonsense.
   forged = each("iqipioin", "igjgjfig", "iaicid", "iaibic", "iai", "zz", "é", "")
-  expect decode("{sample_letters}-iaibicid-{forged}") == paper_with([snow()])
+  expect decode("{written("snow")}-{forged}") == paper_with([snow()])
 }
 
 test "a dot before a word that's left out sets no other word aside" {
+  // These are SNOW again by two trails, an unlisted SNO, FLAKE with a stray dot, and some nonsense.
   forged = each(".iaibicid", ".iqipioin", ".iaibic", "..ieifigihii", "ieifigihii.", ".", ".é")
-  expect decode("{sample_letters}-iaibicid-{forged}") == paper_with([snow()])
+  expect decode("{written("snow")}-{forged}") == paper_with([snow()])
 }
 
 test "a paper reads back as it was written" (picks: List<u8>, blank: sheet.Slot) {

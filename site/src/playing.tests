@@ -1,5 +1,5 @@
 // Steps that several page tests take.
-import test_tabs { BrowserTab, css, open_blank_tab, open_tab }
+import test_tabs { BrowserTab, css, open_tab }
 import ./layout
 import ./sheet { Cell }
 import ./trail { Trail }
@@ -7,14 +7,6 @@ import ./trail { Trail }
 pub fn open_unfolded() -> BrowserTab {
   tab = open_tab("/")
   tab.click("Unfold the sheet")
-  tab
-}
-
-// The paper is in the form that notation.stet writes, so a wedge's letters alone will do.
-pub fn open_with_paper(paper: Str) -> BrowserTab {
-  tab = open_blank_tab()
-  tab.store(:local, "snowflake", "\{\"paper\":\"{paper}\",\"stage\":\"unfolded\"}")
-  tab.visit("/")
   tab
 }
 
@@ -63,6 +55,9 @@ pub fn drag(tab: BrowserTab, trail: Trail) {
 }
 
 pub fn shown(tab: BrowserTab, selector: Str) -> Text { tab.texts(css(selector)).join(" | ") }
+
+// The points for words, for reach and in all.
+pub fn points(tab: BrowserTab) -> Text { shown(tab, "#word-points, #reach-points, #total") }
 
 pub fn wedge_text(tab: BrowserTab) -> Text { tab.texts(css("#wedge text")).join("") }
 

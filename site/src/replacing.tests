@@ -1,17 +1,12 @@
 // The question that "Hunt on the same sheet" asks, while other tabs are saving.
-import json
 import test_tabs { BrowserTab, open_tab }
+import ./helpers { written }
 import ./playing { shown, type_keys, type_words }
-import ./progress { Saved }
+import ./save_helpers { miss_save, stored_paper }
 
 with test_tabs
 
-const first_sample_card =
-  "/?card=snowflakewinterice-iaibicid-ieifigihii&greeting=Hi&signed=&colors=midnight"
-
-fn saved_paper(tab: BrowserTab) -> Text {
-  json.decode<Saved>(tab.stored(:local, "snowflake") else panic("nothing is saved")).paper
-}
+const first_sample_card = "/?card={written("snow flake")}&greeting=Hi&signed=&colors=midnight"
 
 fn write_z() -> BrowserTab {
   tab = open_tab("/")
@@ -46,14 +41,14 @@ test "letters that are written while the question is up stay, until it's asked a
   if each(true, false) {
     type_keys(writer, "qq")
   } else {
-    tab.store(:local, "snowflake", `{"paper":"zqqwflakewinterice"}`, is_heard: false)
+    miss_save(tab, "zqqwflakewinterice", :folded)
     tab.click("Replace it")
   }
 
   expect_just_the_card(tab)
-  expect saved_paper(tab) == "zqqwflakewinterice"
+  expect stored_paper(tab) == "zqqwflakewinterice"
   for button in ["Hunt on the same sheet", "Replace it"] { tab.click(button) }
-  expect saved_paper(tab) == "snowflakewinterice" and tab.is_visible("Trace words")
+  expect stored_paper(tab) == "snowflakewinterice" and tab.is_visible("Trace words")
 }
 
 test "a yes to replacing still counts if another tab saved the same paper" {
@@ -61,5 +56,5 @@ test "a yes to replacing still counts if another tab saved the same paper" {
   tab = open_and_ask()
   writer.click("Trace")
   tab.click("Replace it")
-  expect saved_paper(tab) == "snowflakewinterice" and tab.is_visible("Trace words")
+  expect stored_paper(tab) == "snowflakewinterice" and tab.is_visible("Trace words")
 }

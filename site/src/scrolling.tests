@@ -1,8 +1,9 @@
 // What a finger or a mouse meets on a page that's been scrolled.
 import test_tabs { BoundingBox, BrowserTab, css, open_blank_tab }
-import ./helpers { at, flake, snow }
+import ./helpers { at, flake, snow, written }
 import ./layout { Point }
 import ./playing { shown }
+import ./save_helpers { store_paper }
 import ./sheet { Cell }
 import ./trail { Trail }
 
@@ -119,16 +120,14 @@ test "wherever the page is scrolled, a tap takes the cell that was aimed at, and
   }
 }
 
-// This has no words. Its trail spells nothing, so there's a notice until the paper changes.
-const damaged_save = `{"paper":"snowflakewinterice-iaib","stage":"unfolded"}`
-
 test "keeping a word doesn't move the sheet, whatever that changes above or below it" {
   set_time_limit(240s)
   (width, height) = screens[each(0..screens.size)]
   screen = open_screen(width, height)
   var traced = 0
   for top in [0.0, 150.0, 2000.0] {
-    screen.tab.store(:local, "snowflake", damaged_save)
+    // SN isn't a word, so there's a notice until the paper changes.
+    store_paper(screen.tab, written("sn"), :unfolded)
     screen.tab.reload()
     expect screen.tab.is_visible(css("#unread"))
     screen.scroll_to(top)
@@ -205,7 +204,7 @@ test "on any screen, and from wherever the button is pressed, all of a hint is s
     each((320, 454), (568, 320), (600, 800), (844, 390), (932, 430), (1280, 400), (1280, 720))
   screen = open_screen(width, height)
   for wedge in hint_wedges {
-    screen.tab.store(:local, "snowflake", "\{\"paper\":\"{wedge}\",\"stage\":\"unfolded\"}")
+    store_paper(screen.tab, wedge, :unfolded)
     screen.scroll_to_hint()
     screen.take_hint()
 

@@ -1,12 +1,10 @@
 import test_tabs { BrowserTab, css, open_tab }
-import ./helpers { flake, paper_with, snow }
+import ./helpers { flake, green_card, paper_with, snow, written }
 import ./lace { Lace }
 import ./playing { open_unfolded, open_with_four_words, shown, switch_words, type_words }
+import ./save_helpers { save_of, store_text, stored_text }
 
 with test_tabs
-
-// This card has the one word GREEN, from the spine's fifth cell to the middle.
-const green_card = "/?card=evergreencarolstea-ieifigihii&greeting=Hello"
 
 test "a friend who opens the link sees the same card, and can hunt on its sheet" {
   tab = open_tab("/")
@@ -104,6 +102,7 @@ test "the note about a copied link goes just when the lace changes, from any tab
 }
 
 test "a link from before words could be set aside opens as it did" {
+  // Its words are SNOW and FLAKE.
   tab = open_tab(
     "/?card=snowflakewinterice-iaibicid-ieifigihii&greeting=Hi&signed=&colors=midnight"
   )
@@ -140,20 +139,20 @@ const own_papers: List<(Text, Bool)> = [
   ("snowflakewinterica", true),
   ("snowflakewinteric_", true),
   ("________a_________", true),
-  ("snowflakewinterice-iaibicid", true),
-  ("snowflakewinterice-.iaibicid", true),
-  ("snowflakewinterica-iaibicid", true),
+  (written("snow"), true),
+  (written(".snow"), true),
+  (written("snow", letters: "snowflakewinterica"), true),
 ]
 
 test "taking on a card asks first just when the player has made something, in any tab" {
   (paper, is_their_own) = own_papers[each(0..own_papers.size)]
-  saved = "\{\"paper\":\"{paper}\"}"
+  saved = save_of(paper, :folded)
   tab = open_tab(green_card)
-  tab.store(:local, "snowflake", saved, is_heard: each(true, false))
+  store_text(tab, saved, is_heard: each(true, false))
   tab.click("Hunt on the same sheet")
   expect tab.is_visible("Replace it") == is_their_own
   if is_their_own {
-    expect tab.stored(:local, "snowflake") == saved
+    expect stored_text(tab) == saved
     tab.click("Replace it")
   }
 
@@ -163,7 +162,7 @@ test "taking on a card asks first just when the player has made something, in an
 test "a card on the player's own sheet leaves their words alone" {
   tab = open_unfolded()
   type_words(tab, "snow")
-  tab.visit("/?card=snowflakewinterice-ieifigihii")
+  tab.visit("/?card={written("flake")}")
   tab.click("Hunt on the same sheet")
   expect not tab.is_visible("Replace it") and shown(tab, ".words b") == "SNOW"
 }
@@ -190,7 +189,7 @@ test "a damaged link says so" {
 
 test "a card that has lost a word on the way says so" {
   // FLAKE is cut off inside a cell, cut off at FLA, or has a cell that's off the sheet.
-  tab = open_tab("/?card=snowflakewinterice-iaibicid-{each("ieifigihi", "ieifig", "ieifigihzz")}")
+  tab = open_tab("/?card={written("snow")}-{each("ieifigihi", "ieifig", "ieifigihzz")}")
   expect shown(tab, "#wording text:last-child") == "1 word · 6 pieces · 2 points"
   expect shown(tab, "#damaged")
     == "Part of its link couldn't be read, so this isn't the whole card."
@@ -198,7 +197,7 @@ test "a card that has lost a word on the way says so" {
 
 test "a link that's cut off after a listed word, or in the wording, says so" {
   // The card was SNOWFLAKE, with the greeting "Hello". The first cut leaves SNOW.
-  tab = open_tab("/?card=snowflakewinterice-iaibicid{each("", "ieifigihii&greeting=Hell")}")
+  tab = open_tab("/?card={written("snow")}{each("", "ieifigihii&greeting=Hell")}")
   expect shown(tab, "#damaged")
     == "Part of its link couldn't be read, so this isn't the whole card."
 }

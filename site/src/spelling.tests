@@ -1,6 +1,7 @@
 // Whether the words in the list are spelled rightly.
 import test_tabs { open_tab }
-import ./playing { open_with_paper, shown, type_words }
+import ./playing { shown, type_words }
+import ./save_helpers { open_with_paper }
 import ./vocabulary { irregular_verbs }
 import ./word_list
 

@@ -1,8 +1,11 @@
 // Setting words aside, and putting them back in the lace.
 import test_tabs { css, open_blank_tab, open_tab }
+import ./helpers { written }
 import ./playing {
-  cells_left, open_with_four_words, shown, switch_words, ticked_words, type_keys, type_words,
+  cells_left, open_with_four_words, points, shown, switch_words, ticked_words, type_keys,
+  type_words,
 }
+import ./save_helpers { miss_save, open_with_paper }
 
 with test_tabs
 
@@ -85,9 +88,7 @@ test "undoing a switch from the card doesn't show pieces without the warning" {
 }
 
 test "a typed word's trail goes by the words in the lace alone" {
-  tab = open_blank_tab()
-  tab.store(:local, "snowflake", `{"paper":"mistletoetinselfir","stage":"unfolded"}`)
-  tab.visit("/")
+  tab = open_with_paper("mistletoetinselfir")
   type_words(tab, "mistletoe")
   match each(0..3) {
     0 => {
@@ -106,7 +107,7 @@ test "a typed word's trail goes by the words in the lace alone" {
     }
   }
 
-  expect shown(tab, "#word-points, #reach-points, #total") == "18 | 20 | 38"
+  expect points(tab) == "18 | 20 | 38"
   expect cells_left(tab) == 36 and shown(tab, "#wholeness") == "It holds together in one piece."
 }
 
@@ -121,8 +122,7 @@ test "a switch reaches another tab, and takes away its warning" {
 
 test "a switch does what its box showed, even if a missed save has done that already" {
   tab = open_with_four_words()
-  saved = `{"paper":"snowflakewinterice-.iaibicid-ieifigihii","stage":"unfolded"}`
-  tab.store(:local, "snowflake", saved, is_heard: false)
+  miss_save(tab, written(".snow flake"), :unfolded)
   switch_words(tab, each("snow", "ice"))
   expect ticked_words(tab) == "FLAKE" and shown(tab, ".words b") == "FLAKE | SNOW"
 }

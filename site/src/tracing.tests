@@ -1,18 +1,12 @@
-import test_tabs { BrowserTab, css, open_blank_tab, open_tab }
+import test_tabs { css, open_tab }
 import ./helpers { area, at, snow, trail_through }
 import ./playing { open_unfolded, shown, start_drag, tap }
+import ./save_helpers { open_with_paper }
 
 with test_tabs
 
 const invitation = "Drag across a word, tap its letters in turn, or type it."
-
-// The word is TOO.
-fn open_with_one_word_hidden() -> BrowserTab {
-  tab = open_blank_tab()
-  tab.store(:local, "snowflake", `{"paper":"_______ot_________","stage":"unfolded"}`)
-  tab.visit("/")
-  tab
-}
+const hides_only_too = "_______ot_________"
 
 test "a drag lights its cells and their copies, and letting go keeps the word" {
   tab = open_unfolded()
@@ -138,7 +132,7 @@ test "a hint doesn't outlast its letters" {
 }
 
 test "the page stops saying that there are no more words once one is rubbed out" {
-  tab = open_with_one_word_hidden()
+  tab = open_with_paper(hides_only_too)
   playing.type_words(tab, "too")
   tab.click("Hint")
   expect shown(tab, "#remark") == "There are no more words on this sheet."
@@ -149,7 +143,7 @@ test "the page stops saying that there are no more words once one is rubbed out"
 type Prompt = praise | repeat | no_more | hint
 
 test "no remark about the words outlasts a change to them" {
-  tab = open_with_one_word_hidden()
+  tab = open_with_paper(hides_only_too)
   playing.type_words(tab, "too")
   prompt = each(Prompt.praise, Prompt.repeat, Prompt.no_more, Prompt.hint)
   if prompt == :repeat { playing.type_words(tab, "too") }

@@ -1,23 +1,20 @@
 // Which trail a word takes when some or all of it is typed.
-import test_tabs { BrowserTab, css, open_blank_tab, open_tab }
-import ./helpers { at, trail_through }
+import test_tabs { BrowserTab, css, open_tab }
+import ./helpers { at, trail_through, written }
 import ./layout
-import ./playing { open_unfolded, shown, tap, type_keys, type_words }
+import ./playing { open_unfolded, points, shown, tap, type_keys, type_words }
+import ./save_helpers { miss_save, open_with_paper }
 import ./trail { Trail }
 
 with test_tabs
 
-// The first of these meets no wedge letter twice, and the second meets an E twice.
+// The first of these meets no wedge letter twice, and is the one that `written` gives. The second
+// meets an E twice.
 fn plain_fleet() -> Trail { trail_through([(0, -4), (0, -3), (1, -3), (2, -4), (3, -4)]) }
 fn best_fleet() -> Trail { trail_through([(0, -4), (0, -3), (1, -3), (2, -3), (3, -4)]) }
 
 // Here SEER is worth 2 in one piece, or 4 in six pieces unless MISTLETOE is there to join them.
-fn open_mistletoe() -> BrowserTab {
-  tab = open_blank_tab()
-  tab.store(:local, "snowflake", `{"paper":"mistletoetinselfir","stage":"unfolded"}`)
-  tab.visit("/")
-  tab
-}
+const mistletoe = "mistletoetinselfir"
 
 fn offer(tab: BrowserTab) -> Text { shown(tab, "[aria-label='Keep word']") }
 
@@ -29,9 +26,6 @@ fn kept_line(tab: BrowserTab, word: Str) -> Text? {
   tab.focus("Rub out {word}")
   tab.attribute(css(".recalled"), "d")
 }
-
-// The points for words, for reach and in all.
-fn points(tab: BrowserTab) -> Text { shown(tab, "#word-points, #reach-points, #total") }
 
 test "a typed word lights its best trail, and is kept with it" {
   tab = open_unfolded()
@@ -56,7 +50,7 @@ test "the word that Backspace leaves takes its own best trail" {
 }
 
 test "fewer pieces come before more points" {
-  tab = open_mistletoe()
+  tab = open_with_paper(mistletoe)
   type_words(tab, "seer")
   expect points(tab) == "2 | 20 | 22"
   expect shown(tab, "#wholeness") == "It holds together in one piece."
@@ -112,7 +106,7 @@ test "a word is typed once Backspace has taken back the cells that were tapped" 
 }
 
 test "a typed word's trail follows the other words until it's kept" {
-  tab = open_mistletoe()
+  tab = open_with_paper(mistletoe)
   type_words(tab, "mistletoe")
   type_keys(tab, "seer")
   expect offer(tab) == "Keep +4"
@@ -129,25 +123,17 @@ test "a typed word's trail follows the other words until it's kept" {
 }
 
 test "a word that's already found keeps its trail, even if it's typed again" {
-  tab = open_blank_tab()
-  tab.store(:local, "snowflake", `{"paper":"snowflakewinterice-ieifjfkele","stage":"unfolded"}`)
-  tab.visit("/")
+  tab = open_with_paper(written("fleet"))
   type_words(tab, "fleet")
   expect shown(tab, "#remark") == "You have FLEET already, and a word scores only once."
   expect points(tab) == "4 | 20 | 24" and kept_line(tab, "fleet") == line_along(plain_fleet())
 }
 
-// Another tab saves this paper, and this one doesn't hear.
-fn miss_save(tab: BrowserTab, paper: Str) {
-  saved = "\{\"paper\":\"{paper}\",\"stage\":\"unfolded\"}"
-  tab.store(:local, "snowflake", saved, is_heard: false)
-}
-
 test "if a missed save has changed a word's best trail, that's shown before the word is kept" {
-  tab = open_mistletoe()
+  tab = open_with_paper(mistletoe)
   type_words(tab, each("mistletoe", "seer"))
   type_keys(tab, "seer")
-  miss_save(tab, "mistletoetinselfir")
+  miss_save(tab, mistletoe, :unfolded)
   tab.press("enter")
   expect shown(tab, "#remark").starts_with("Another tab has changed the sheet.")
   expect shown(tab, ".words b") == "" and offer(tab) == "Keep +2"
@@ -159,7 +145,7 @@ test "if a missed save has changed a word's best trail, that's shown before the 
 test "a missed save that changes a letter doesn't get another word kept for the one shown" {
   tab = open_unfolded()
   if each(true, false) { type_keys(tab, "snow") } else { tap(tab, helpers.snow().cells) }
-  miss_save(tab, "slowflakewinterice")
+  miss_save(tab, "slowflakewinterice", :unfolded)
   tab.click("Keep word")
   expect shown(tab, ".words b") == "" and shown(tab, "#spelled") == ""
 }
@@ -167,7 +153,7 @@ test "a missed save that changes a letter doesn't get another word kept for the 
 test "a word that another tab found unheard keeps that tab's trail" {
   tab = open_unfolded()
   type_keys(tab, "fleet")
-  miss_save(tab, "snowflakewinterice-ieifjfkele")
+  miss_save(tab, written("fleet"), :unfolded)
   tab.press("enter")
   expect shown(tab, "#remark") == "You have FLEET already, and a word scores only once."
   expect points(tab) == "4 | 20 | 24"

@@ -1,6 +1,7 @@
 // Whether the list has the words that a player would expect.
 import test_tabs
-import ./playing { open_with_paper, shown, type_words }
+import ./playing { shown, type_words }
+import ./save_helpers { open_with_paper }
 import ./word_list
 
 fn missing_from(words: Str) -> Text {

@@ -1,24 +1,27 @@
 // A tab that's frozen, or kept for the Back button, doesn't hear what other tabs save.
 import test_tabs { BrowserTab, open_tab }
+import ./helpers { written }
 import ./playing { type_words }
+import ./progress { Stage }
+import ./save_helpers { save_of, store_text, stored_text }
 
 with test_tabs
 
 // These are all the ways to change a paper or its wording, with the step that each is on.
-table Move | step: Str | stage: Str {
-  write    | "Letter"  | "folded"
-  erase    | "Letter"  | "folded"
-  blank    | "Letter"  | "folded"
-  trace    | "Trace"   | "unfolded"
-  rub_out  | "Trace"   | "unfolded"
-  switch   | "Trace"   | "unfolded"
-  set_all  | "Trace"   | "unfolded"
-  undo     | "Trace"   | "unfolded"
-  redo     | "Trace"   | "unfolded"
-  adjust   | "Snip"    | "snipped"
-  greet    | "Snip"    | "snipped"
-  sign     | "Snip"    | "snipped"
-  recolor  | "Snip"    | "snipped"
+table Move | step: Str | stage: Stage {
+  write    | "Letter"  | :folded
+  erase    | "Letter"  | :folded
+  blank    | "Letter"  | :folded
+  trace    | "Trace"   | :unfolded
+  rub_out  | "Trace"   | :unfolded
+  switch   | "Trace"   | :unfolded
+  set_all  | "Trace"   | :unfolded
+  undo     | "Trace"   | :unfolded
+  redo     | "Trace"   | :unfolded
+  adjust   | "Snip"    | :snipped
+  greet    | "Snip"    | :snipped
+  sign     | "Snip"    | :snipped
+  recolor  | "Snip"    | :snipped
 }
 
 fn make(move: Move, tab: BrowserTab) {
@@ -40,19 +43,18 @@ fn make(move: Move, tab: BrowserTab) {
 
 // What's saved after the move, and after Undo, when another tab has put AREA in place of LEE and
 // changed the wording.
-fn saved_after(move: Move, is_heard: Bool) -> List<Text?> {
+fn saved_after(move: Move, is_heard: Bool) -> List<Text> {
   tab = open_tab("/", browser: "{is_heard}")
   tab.click("Trace")
   type_words(tab, "flake lee snow")
   for button in ["Undo", move.step] { tab.click(button) }
 
-  paper = `"paper":"snowflakewinterice-ieifigihii-igjgkfkg"`
   look = `"look":{"greeting":"Noel","signature":"Ada","colors":"cranberry"}`
-  tab.store(:local, "snowflake", "\{{paper},\"stage\":\"{move.stage}\",{look}}", is_heard: is_heard)
+  store_text(tab, save_of(written("flake area"), move.stage, more: look), is_heard: is_heard)
   make(move, tab)
-  moved = tab.stored(:local, "snowflake")
+  moved = stored_text(tab)
   tab.press_in("Letter", "ctrl+z")
-  [moved, tab.stored(:local, "snowflake")]
+  [moved, stored_text(tab)]
 }
 
 test "a tab that missed a save goes on from it, just as one that heard it does" {

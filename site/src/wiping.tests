@@ -1,6 +1,8 @@
 // The question that "Other letters" and "Blank wedge" ask.
 import test_tabs { BrowserTab, css, open_tab }
+import ./helpers { written }
 import ./playing { open_unfolded, shown, type_words, wedge_text }
+import ./save_helpers { save_of, store_text, stored_text }
 
 with test_tabs
 
@@ -70,36 +72,36 @@ test "a question that's declined leaves Undo, Redo and the chosen cell, whatever
   tab = fold_with_three_words()
   tab.click("Undo")
   tab.click(css("#slot-5"))
-  saved = tab.stored(:local, "snowflake")
+  saved = stored_text(tab)
   tab.click(each("Other letters", "Blank wedge"))
   for key in ["y", "backspace", "ctrl+z"] { tab.press(key) }
   if each(true, false) { tab.click("Cancel") } else { tab.press("escape") }
-  expect tab.stored(:local, "snowflake") == saved and not tab.is_disabled("Undo")
+  expect stored_text(tab) == saved and not tab.is_disabled("Undo")
   expect tab.attribute(css("#wedge"), "aria-activedescendant") == "slot-5"
   tab.click("Redo")
   expect_three_words(tab)
 }
 
-// Each is a saved paper, and what's asked about it.
+// Each is a saved paper, and what's asked about it. `iaibicid` spells STAR here.
 const questions: List<(Text, Text)> = [
   ("starlightfrostyowl", ""),
   ("__________________", ""),
   ("snowflakewinteric_", "Wipe your own letters?"),
   ("________a_________", "Wipe your own letters?"),
   ("starlightfrostyowl-iaibicid", "Wipe these letters and your 1 word?"),
-  ("snowflakewinterica-iaibicid-ieifigihii", "Wipe your own letters and your 2 words?"),
+  (written("snow flake", letters: "snowflakewinterica"), "Wipe your own letters and your 2 words?"),
 ]
 
 test "each button asks just when the player has made something, in any tab, and says what" {
   (paper, asked) = questions[each(0..questions.size)]
   (button, letters) = each(("Other letters", first_sample), ("Blank wedge", ""))
-  saved = "\{\"paper\":\"{paper}\"}"
+  saved = save_of(paper, :folded)
   tab = open_tab("/")
-  tab.store(:local, "snowflake", saved, is_heard: each(true, false))
+  store_text(tab, saved, is_heard: each(true, false))
   tab.click(button)
   expect question(tab) == asked
   if asked != "" {
-    expect tab.stored(:local, "snowflake") == saved
+    expect stored_text(tab) == saved
     tab.click("Wipe")
   }
 
@@ -120,10 +122,10 @@ test "the question goes if another tab changes the paper that it was about" {
 test "agreeing doesn't wipe a paper that another tab saved unheard" {
   tab = fold_with_three_words()
   tab.click(each("Other letters", "Blank wedge"))
-  saved = each(`{"paper":"snowflakewinterice-igjgkfkg"}`, `{"paper":"starlightfrostyowl"}`)
-  tab.store(:local, "snowflake", saved, is_heard: false)
+  saved = save_of(each(written("area"), "starlightfrostyowl"), :folded)
+  store_text(tab, saved, is_heard: false)
   tab.click("Wipe")
-  expect tab.stored(:local, "snowflake") == saved
+  expect stored_text(tab) == saved
 }
 
 test "a yes still counts if another tab saved the same paper" {
