@@ -1,4 +1,7 @@
+// Adjusting the lace at the card. Undo there is in undo.tests, and what another tab's save does to
+// the warning is in asking.tests.
 import test_tabs { BrowserTab, css, open_blank_tab, open_tab, role }
+import ./card_helpers { on_card, open_card, uncut, without_flake, without_ice, without_winter }
 import ./helpers { paper_with, written }
 import ./notation
 import ./playing { open_with_four_words, points, shown, switch_words, ticked_words }
@@ -6,22 +9,6 @@ import ./save_helpers { miss_save, store_paper, store_text, stored_text }
 import ./search
 
 with test_tabs
-
-fn open_card() -> BrowserTab {
-  tab = open_with_four_words()
-  tab.click("Snip it out")
-  tab
-}
-
-// How many letters the card has, and its last line.
-fn on_card(tab: BrowserTab) -> Text {
-  "{tab.count(css("#lace-letters text"))}: {shown(tab, "#wording text:last-child")}"
-}
-
-const uncut = "133: 4 words · reach 8 · 54 points"
-const without_ice = "103: 3 of 4 words · reach 8 · 54 points"
-const without_flake = "108: 3 of 4 words · reach 8 · 54 points"
-const without_winter = "79: 3 of 4 words · 7 pieces · 14 points"
 
 test "Lacier and Fuller step through the laces at the card" {
   tab = open_card()
@@ -143,55 +130,6 @@ test "a lace that's changed while tracing has to be snipped, even if a missed sa
   miss_save(tab, written("snow flake"), :snipped)
   switch_words(tab, "snow")
   expect tab.count(css("#card")) == 0 and ticked_words(tab) == "FLAKE"
-}
-
-test "Undo and Redo stay at the card for a choice of lace, and leave it for a found word" {
-  tab = open_card()
-  switch_words(tab, "ice")
-  for (button, card) in [("Undo", uncut), ("Redo", without_ice), ("Undo", uncut)] {
-    tab.click(button)
-    expect on_card(tab) == card
-  }
-
-  tab.click("Undo")
-  expect tab.attribute("Trace", "aria-current") == "step" and tab.count(css("#card")) == 0
-  expect shown(tab, "#found, #total") == "3 of 52 found | 53"
-
-  // A choice that's redone at Trace is made while tracing.
-  for _ in 0..2 { tab.click("Redo") }
-  expect tab.count(css("#card")) == 0 and shown(tab, "#cell-count") == "103 of 145 cells"
-}
-
-test "undoing to an empty lace, or to other letters, goes to Trace" {
-  tab = open_with_four_words()
-  is_emptied = each(true, false)
-  if is_emptied {
-    for button in ["Set all aside", "Use all"] { tab.click(button) }
-  } else {
-    // This is the C of ICE, which is the only word to need it.
-    for button in ["Rub out ice", "Letter"] { tab.click(button) }
-    tab.click(css("#slot-16"))
-    tab.press("z")
-  }
-
-  for button in ["Snip", "Undo"] { tab.click(button) }
-  expect tab.count(css("#card")) == 0
-  expect shown(tab, "#cell-count") == "{if is_emptied { 0 } else { 103 }} of 145 cells"
-}
-
-test "a warning that's declined leaves Undo and Redo where they were" {
-  tab = open_card()
-  switch_words(tab, "winter")
-  for button in ["Snip anyway", "Fuller", "Undo", "Not yet"] { tab.click(button) }
-  expect on_card(tab) == without_ice and tab.is_disabled("Redo")
-  for button in ["Undo", "Snip anyway"] { tab.click(button) }
-  expect on_card(tab) == without_winter
-  for button in ["Undo", "Redo", "Not yet"] { tab.click(button) }
-  switch_words(tab, "winter")
-  tab.click("Not yet")
-  expect on_card(tab) == uncut
-  for button in ["Redo", "Snip anyway", "Redo"] { tab.click(button) }
-  expect on_card(tab) == without_ice and tab.is_disabled("Redo")
 }
 
 test "a yes undoes nothing once a missed save has ended Undo" {

@@ -1,6 +1,7 @@
 // Each question that the page asks is about one paper, and a yes does nothing to any other.
-import test_tabs { open_blank_tab }
+import test_tabs { open_blank_tab, open_tab }
 import ./helpers { green_card, green_paper, written }
+import ./playing { open_unfolded, shown, type_words }
 import ./progress { Stage }
 import ./save_helpers { store_paper, stored_paper }
 
@@ -43,4 +44,23 @@ test "a question goes when another paper is saved, and if it missed that, a yes 
     expect not tab.is_visible(question.yes) and tab.address() == question.address
     expect stored_paper(tab) == paper
   }
+}
+
+test "keys can't change the paper behind the warning" {
+  tab = open_unfolded()
+  type_words(tab, "snow area")
+  tab.click(each("Letter", "Trace"))
+  tab.click("Snip")
+  for key in ["y", "backspace", "ctrl+z"] { tab.press(key) }
+  tab.click("Snip anyway")
+  expect shown(tab, "#wording text:last-child") == "2 words · 7 pieces · 6 points"
+}
+
+test "a warning goes if another tab changes the snowflake that it was about" {
+  first = open_unfolded()
+  type_words(first, "snow")
+  first.click("Snip")
+  expect first.is_visible("Snip anyway")
+  open_tab("/").click("Rub out snow")
+  expect not first.is_visible("Snip anyway")
 }

@@ -1,13 +1,54 @@
-// The notice of lost words, through random changes to the folded wedge.
+// The notice of the words that new letters have cost.
 import random
 import test_tabs { BrowserTab, css, open_tab }
-import ./playing { shown, type_words }
+import ./playing { open_unfolded, shown, type_words }
 import ./progress
 import ./save_helpers { stored_paper }
 
 with test_tabs
 
-// There are few enough of these that the notice names them all.
+test "a new letter costs the words that used the old one, until it's undone" {
+  tab = open_unfolded()
+  type_words(tab, "snow flake area")
+  tab.click("Letter")
+  expect shown(tab, "#lost") == ""
+  tab.click(css("#slot-6"))
+  tab.press("u")
+  expect shown(tab, "#lost")
+    == "You lost 2 words: FLAKE, AREA. Undo brings back the old letters and words."
+  tab.click("Undo")
+  expect shown(tab, "#lost") == ""
+  tab.click("Redo")
+  tab.click("Trace")
+  expect shown(tab, ".words b") == "SNOW" and shown(tab, "#total") == "2"
+}
+
+test "a word that Undo took back isn't said to be one that Undo would bring back" {
+  tab = open_unfolded()
+  type_words(tab, "snow flake area")
+  for button in ["Letter", "Undo"] { tab.click(button) }
+  expect shown(tab, "#lost") == ""
+}
+
+test "a word that Undo brought back is named if a new letter costs it" {
+  tab = open_unfolded()
+  type_words(tab, "snow")
+  for button in ["Rub out snow", "Letter", "Undo"] { tab.click(button) }
+  tab.press("q")
+  expect shown(tab, "#lost") == "You lost 1 word: SNOW. Undo brings back the old letters and words."
+}
+
+test "the notice of lost words goes when the sheet is folded again, or another tab ends Undo" {
+  tab = open_unfolded()
+  type_words(tab, "snow flake area winter elf")
+  for button in ["Letter", "Blank wedge", "Wipe", "Letter"] { tab.click(button) }
+  expect shown(tab, "#lost").starts_with("You lost 5 words: SNOW, FLAKE, AREA, WINTER… Undo")
+  other = if each(true, false) { tab } else { open_tab("/") }
+  for button in ["Trace", "Letter"] { other.click(button) }
+  expect shown(tab, "#lost") == ""
+}
+
+// The random games below use these words. There are few enough that the notice names them all.
 const traced = ["SNOW", "FLAKE", "AREA", "WINTER"]
 
 fn saved_words(tab: BrowserTab) -> List<Text> {

@@ -75,18 +75,6 @@ test "a lace that has changed has to be cut again, with its warning" {
   expect tab.is_visible("It would fall into 7 pieces")
 }
 
-test "undoing a switch from the card doesn't show pieces without the warning" {
-  tab = open_with_four_words()
-  switch_words(tab, "winter winter")
-  tab.click("Snip")
-  expect tab.count(css("#card")) == 1
-  tab.click("Undo")
-  expect tab.is_visible("It would fall into 7 pieces")
-    and tab.count(css("#lace-letters text")) == 133
-  tab.click("Snip anyway")
-  expect tab.count(css("#lace-letters text")) == 79
-}
-
 test "a typed word's trail goes by the words in the lace alone" {
   tab = open_with_paper("mistletoetinselfir")
   type_words(tab, "mistletoe")

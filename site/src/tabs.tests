@@ -1,11 +1,29 @@
-// A tab that's frozen, or kept for the Back button, doesn't hear what other tabs save.
+// Keeping tabs in step. One that's frozen, or kept for the Back button, doesn't hear what the
+// others save. asking.tests has the saves that come while a question is up.
 import test_tabs { BrowserTab, open_tab }
 import ./helpers { written }
-import ./playing { type_words }
+import ./playing { open_unfolded, shown, type_words }
 import ./progress { Stage }
-import ./save_helpers { save_of, store_text, stored_text }
+import ./save_helpers { miss_save, save_of, store_text, stored_text }
 
 with test_tabs
+
+test "two tabs share one paper, and neither can undo the other's word" {
+  first = open_unfolded()
+  type_words(first, "snow")
+  second = open_tab("/")
+  type_words(second, "flake")
+  expect first.is_disabled("Undo")
+  type_words(first, "area")
+  expect shown(second, ".words b") == "AREA | FLAKE | SNOW"
+}
+
+test "a tab that was asleep keeps the word that another tab found meanwhile" {
+  tab = open_unfolded()
+  miss_save(tab, written("flake"), :unfolded)
+  type_words(tab, "snow")
+  expect shown(tab, ".words b") == "SNOW | FLAKE"
+}
 
 // These are all the ways to change a paper or its wording, with the step that each is on.
 table Move | step: Str | stage: Stage {
