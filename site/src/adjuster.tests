@@ -5,7 +5,7 @@ import ./card_helpers { on_card, open_card, uncut, without_flake, without_ice, w
 import ./helpers { paper_with, written }
 import ./notation
 import ./playing { open_with_four_words, points, shown, switch_words, ticked_words }
-import ./save_helpers { miss_save, store_paper, store_text, stored_text }
+import ./save_helpers { miss_save, store_paper, stored_text }
 import ./search
 
 with test_tabs
@@ -94,23 +94,6 @@ test "a card that's in pieces gets a new warning for other pieces, and none for 
   expect tab.count(role(:dialog)) == 0 and on_card(tab) == without_ice
 }
 
-test "another tab's adjustment takes away the warning" {
-  tab = open_card()
-  switch_words(tab, "winter")
-  expect tab.is_visible("Snip anyway")
-  switch_words(open_tab("/"), "ice")
-  expect not tab.is_visible("Snip anyway") and on_card(tab) == without_ice
-  expect ticked_words(tab) == "SNOW FLAKE WINTER"
-}
-
-test "a yes doesn't cut over a save that this tab missed while it was asking" {
-  tab = open_card()
-  switch_words(tab, "winter")
-  miss_save(tab, written("snow flake"), :snipped)
-  tab.click("Snip anyway")
-  expect on_card(tab) == "49: 2 words · reach 8 · 46 points" and tab.is_disabled("Undo")
-}
-
 test "a word stays ticked if a missed save has made it the card's last" {
   tab = open_card()
   miss_save(tab, written(".snow flake"), :snipped)
@@ -130,15 +113,6 @@ test "a lace that's changed while tracing has to be snipped, even if a missed sa
   miss_save(tab, written("snow flake"), :snipped)
   switch_words(tab, "snow")
   expect tab.count(css("#card")) == 0 and ticked_words(tab) == "FLAKE"
-}
-
-test "a yes undoes nothing once a missed save has ended Undo" {
-  tab = open_card()
-  switch_words(tab, "winter")
-  for button in ["Snip anyway", "Fuller", "Undo"] { tab.click(button) }
-  store_text(tab, stored_text(tab).replace("Warm winter wishes", "Noel"), is_heard: false)
-  tab.click("Snip anyway")
-  expect on_card(tab) == without_ice and shown(tab, "#wording text:first-child") == "Noel"
 }
 
 test "no scrap changes with the lace, so none falls again until the next snip" {

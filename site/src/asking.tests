@@ -1,9 +1,14 @@
-// Each question that the page asks is about one paper, and a yes does nothing to any other.
-import test_tabs { open_blank_tab, open_tab }
+// What becomes of a question when another tab saves. When each one is asked, and what it says, is
+// tested with its control, in wiping.tests, replacing.tests, finishing.tests and adjuster.tests.
+import test_tabs { BrowserTab, css, open_blank_tab, open_tab }
+import ./card_helpers { on_card, open_card, without_ice }
 import ./helpers { green_card, green_paper, written }
-import ./playing { open_unfolded, shown, type_words }
+import ./playing {
+  fold_with_three_words, open_unfolded, open_with_four_words, question_asked, shown, switch_words,
+  ticked_words, type_keys, type_words, wedge_text,
+}
 import ./progress { Stage }
-import ./save_helpers { store_paper, stored_paper }
+import ./save_helpers { miss_save, save_of, store_paper, store_text, stored_paper, stored_text }
 
 with test_tabs
 
@@ -16,13 +21,15 @@ table Question  | address: Str | stage: Stage | control: Str             | yes: 
   adjust        | "/"          | :snipped     | "Use flake in the lace"  | "Snip anyway"
 }
 
-// Each differs from the paper that was asked about: in a letter, by a word more or fewer, in its
-// lace, or in everything.
+// Each differs from the paper that was asked about: in a letter, in its words, in its lace, or in
+// everything.
 const other_papers: List<Text> = [
   written("snow .flake", letters: "snowflakewintericz"),
   written("snow .flake area"),
   written("snow"),
   written(".snow .flake"),
+  written("area"),
+  written(""),
   green_paper,
   "starlightfrostyowl",
 ]
@@ -42,8 +49,118 @@ test "a question goes when another paper is saved, and if it missed that, a yes 
     store_paper(tab, paper, question.stage, is_heard: is_heard)
     if not is_heard { tab.click(question.yes) }
     expect not tab.is_visible(question.yes) and tab.address() == question.address
-    expect stored_paper(tab) == paper
+    expect stored_text(tab) == save_of(paper, question.stage)
   }
+}
+
+// The tests from here on check what the player sees next, and can do, at each question.
+
+test "once the question before a wipe has gone, it's asked afresh about the newer paper" {
+  tab = fold_with_three_words()
+  tab.click(each("Other letters", "Blank wedge"))
+  other = open_tab("/")
+  other.click(css("#slot-17"))
+  other.press("z")
+  expect question_asked(tab) == "" and wedge_text(tab) == "SNOWFLAKEWINTERICZ"
+  tab.click("Blank wedge")
+  expect question_asked(tab) == "Wipe your own letters and your 3 words?"
+}
+
+test "a yes to a wipe still counts if another tab saved the same paper" {
+  tab = fold_with_three_words()
+  tab.click("Blank wedge")
+  other = open_tab("/")
+  for button in ["Trace", "Letter"] { other.click(button) }
+  tab.click("Wipe")
+  expect wedge_text(tab) == "" and wedge_text(other) == ""
+}
+
+const first_sample_card = "/?card={written("snow flake")}&greeting=Hi&signed=&colors=midnight"
+
+fn write_z() -> BrowserTab {
+  tab = open_tab("/")
+  tab.press("z")
+  tab
+}
+
+fn open_and_ask() -> BrowserTab {
+  tab = open_tab(first_sample_card)
+  tab.click("Hunt on the same sheet")
+  expect tab.is_visible("Replace it")
+  tab
+}
+
+fn expect_just_the_card(tab: BrowserTab) {
+  expect not tab.is_visible("Replace it") and tab.is_visible("A card for you")
+}
+
+test "a yes in one tab takes away the question in another, so the new words are safe" {
+  _ = write_z()
+  (first, second) = (open_and_ask(), open_and_ask())
+  first.click("Replace it")
+  expect_just_the_card(second)
+  type_words(first, "winter ice")
+  second.click("Hunt on the same sheet")
+  expect not second.is_visible("Replace it") and shown(second, ".words b") == "ICE | WINTER"
+}
+
+test "letters that are written while the question is up stay, until it's asked afresh" {
+  writer = write_z()
+  tab = open_and_ask()
+  if each(true, false) {
+    type_keys(writer, "qq")
+  } else {
+    miss_save(tab, "zqqwflakewinterice", :folded)
+    tab.click("Replace it")
+  }
+
+  expect_just_the_card(tab)
+  expect stored_paper(tab) == "zqqwflakewinterice"
+  for button in ["Hunt on the same sheet", "Replace it"] { tab.click(button) }
+  expect stored_paper(tab) == "snowflakewinterice" and tab.is_visible("Trace words")
+}
+
+test "a yes to replacing still counts if another tab saved the same paper" {
+  writer = write_z()
+  tab = open_and_ask()
+  writer.click("Trace")
+  tab.click("Replace it")
+  expect stored_paper(tab) == "snowflakewinterice" and tab.is_visible("Trace words")
+}
+
+test "a switch reaches another tab, and takes away its warning" {
+  first = open_with_four_words()
+  switch_words(first, "winter")
+  first.click("Snip")
+  expect first.is_visible("Snip anyway")
+  switch_words(open_tab("/"), "ice")
+  expect not first.is_visible("Snip anyway") and ticked_words(first) == "SNOW FLAKE"
+}
+
+test "another tab's adjustment takes away the warning" {
+  tab = open_card()
+  switch_words(tab, "winter")
+  expect tab.is_visible("Snip anyway")
+  switch_words(open_tab("/"), "ice")
+  expect not tab.is_visible("Snip anyway") and on_card(tab) == without_ice
+  expect ticked_words(tab) == "SNOW FLAKE WINTER"
+}
+
+test "a yes doesn't cut over a save that this tab missed while it was asking" {
+  tab = open_card()
+  switch_words(tab, "winter")
+  miss_save(tab, written("snow flake"), :snipped)
+  tab.click("Snip anyway")
+  expect on_card(tab) == "49: 2 words · reach 8 · 46 points" and tab.is_disabled("Undo")
+}
+
+test "a yes undoes nothing once a missed save has ended Undo" {
+  tab = open_card()
+  switch_words(tab, "winter")
+  for button in ["Snip anyway", "Fuller", "Undo"] { tab.click(button) }
+  store_text(tab, stored_text(tab).replace("Warm winter wishes", "Noel"), is_heard: false)
+  tab.click("Snip anyway")
+  expect on_card(tab) == without_ice and shown(tab, "#wording text:first-child") == "Noel"
 }
 
 test "keys can't change the paper behind the warning" {
@@ -54,13 +171,4 @@ test "keys can't change the paper behind the warning" {
   for key in ["y", "backspace", "ctrl+z"] { tab.press(key) }
   tab.click("Snip anyway")
   expect shown(tab, "#wording text:last-child") == "2 words · 7 pieces · 6 points"
-}
-
-test "a warning goes if another tab changes the snowflake that it was about" {
-  first = open_unfolded()
-  type_words(first, "snow")
-  first.click("Snip")
-  expect first.is_visible("Snip anyway")
-  open_tab("/").click("Rub out snow")
-  expect not first.is_visible("Snip anyway")
 }

@@ -17,6 +17,14 @@ pub fn open_with_four_words() -> BrowserTab {
   tab
 }
 
+pub fn fold_with_three_words() -> BrowserTab {
+  tab = open_unfolded()
+  type_words(tab, "snow flake winter")
+  expect shown(tab, "#total") == "53"
+  tab.click("Letter")
+  tab
+}
+
 // Sets each of these words aside, or puts it back in the lace.
 pub fn switch_words(tab: BrowserTab, words: Str) {
   for word in words.words() { tab.click("Use {word} in the lace") }
@@ -77,3 +85,6 @@ pub fn letter_on(tab: BrowserTab, selector: Str, cell: Cell) -> Text {
   center = layout.center(cell)
   shown(tab, "{selector} text[x='{center.x}'][y='{center.y}']")
 }
+
+// This is empty if nothing is being asked.
+pub fn question_asked(tab: BrowserTab) -> Text { shown(tab, "dialog h2") }

@@ -1,60 +1,65 @@
-// The question that "Hunt on the same sheet" asks, while other tabs are saving.
-import test_tabs { BrowserTab, open_tab }
-import ./helpers { written }
-import ./playing { shown, type_keys, type_words }
-import ./save_helpers { miss_save, stored_paper }
+// "Hunt on the same sheet", and the question that it asks before replacing the player's own work.
+// What another tab's save does to that question is in asking.tests.
+import test_tabs { open_tab }
+import ./helpers { green_card, written }
+import ./playing { open_unfolded, shown, type_words }
+import ./save_helpers { save_of, store_text, stored_text }
 
 with test_tabs
 
-const first_sample_card = "/?card={written("snow flake")}&greeting=Hi&signed=&colors=midnight"
-
-fn write_z() -> BrowserTab {
-  tab = open_tab("/")
-  tab.press("z")
-  tab
+test "someone's card replaces the player's words only if they agree" {
+  tab = open_unfolded()
+  type_words(tab, "snow")
+  tab.click("Letter")
+  tab.visit(green_card)
+  tab.press("x")
+  for button in ["Hunt on the same sheet", "Cancel", "Make my own", "Trace"] { tab.click(button) }
+  expect shown(tab, ".words b") == "SNOW"
+  tab.back()
+  for button in ["Hunt on the same sheet", "Replace it"] { tab.click(button) }
+  expect shown(tab, "#found") == "0 of 99 found"
 }
 
-fn open_and_ask() -> BrowserTab {
-  tab = open_tab(first_sample_card)
+test "someone's card doesn't replace the player's own lettering without asking" {
+  tab = open_tab("/")
+  playing.type_keys(tab, "grandmasbestcookie")
+  tab.visit(green_card)
   tab.click("Hunt on the same sheet")
   expect tab.is_visible("Replace it")
-  tab
 }
 
-fn expect_just_the_card(tab: BrowserTab) {
-  expect not tab.is_visible("Replace it") and tab.is_visible("A card for you")
-}
+// Each is a saved paper, and whether the player made any of it.
+const own_papers: List<(Text, Bool)> = [
+  ("snowflakewinterice", false),
+  ("starlightfrostyowl", false),
+  ("__________________", false),
+  ("snowflakewinterica", true),
+  ("snowflakewinteric_", true),
+  ("________a_________", true),
+  (written("snow"), true),
+  (written(".snow"), true),
+  (written("snow", letters: "snowflakewinterica"), true),
+]
 
-test "a yes in one tab takes away the question in another, so the new words are safe" {
-  _ = write_z()
-  (first, second) = (open_and_ask(), open_and_ask())
-  first.click("Replace it")
-  expect_just_the_card(second)
-  type_words(first, "winter ice")
-  second.click("Hunt on the same sheet")
-  expect not second.is_visible("Replace it") and shown(second, ".words b") == "ICE | WINTER"
-}
-
-test "letters that are written while the question is up stay, until it's asked afresh" {
-  writer = write_z()
-  tab = open_and_ask()
-  if each(true, false) {
-    type_keys(writer, "qq")
-  } else {
-    miss_save(tab, "zqqwflakewinterice", :folded)
+test "taking on a card asks first just when the player has made something, in any tab" {
+  (paper, is_their_own) = own_papers[each(0..own_papers.size)]
+  saved = save_of(paper, :folded)
+  tab = open_tab(green_card)
+  store_text(tab, saved, is_heard: each(true, false))
+  tab.click("Hunt on the same sheet")
+  expect tab.is_visible("Replace it") == is_their_own
+  if is_their_own {
+    expect stored_text(tab) == saved
     tab.click("Replace it")
   }
 
-  expect_just_the_card(tab)
-  expect stored_paper(tab) == "zqqwflakewinterice"
-  for button in ["Hunt on the same sheet", "Replace it"] { tab.click(button) }
-  expect stored_paper(tab) == "snowflakewinterice" and tab.is_visible("Trace words")
+  expect shown(tab, "#found") == "0 of 99 found"
 }
 
-test "a yes to replacing still counts if another tab saved the same paper" {
-  writer = write_z()
-  tab = open_and_ask()
-  writer.click("Trace")
-  tab.click("Replace it")
-  expect stored_paper(tab) == "snowflakewinterice" and tab.is_visible("Trace words")
+test "a card on the player's own sheet leaves their words alone" {
+  tab = open_unfolded()
+  type_words(tab, "snow")
+  tab.visit("/?card={written("flake")}")
+  tab.click("Hunt on the same sheet")
+  expect not tab.is_visible("Replace it") and shown(tab, ".words b") == "SNOW"
 }

@@ -1,8 +1,8 @@
+// That the link and the file have the card that's shown.
 import test_tabs { BrowserTab, css, open_tab }
-import ./helpers { flake, green_card, paper_with, snow, written }
+import ./helpers { flake, paper_with, snow }
 import ./lace { Lace }
 import ./playing { open_unfolded, open_with_four_words, shown, switch_words, type_words }
-import ./save_helpers { save_of, store_text, stored_text }
 
 with test_tabs
 
@@ -99,107 +99,6 @@ test "the note about a copied link goes just when the lace changes, from any tab
   expect shown(tab, "#copying") == "Copied. Paste it to a friend."
   if each(true, false) { tab.click("Redo") } else { open_tab("/").click("Lacier") }
   expect shown(tab, "#copying") == "The link holds the whole card."
-}
-
-test "a link from before words could be set aside opens as it did" {
-  // Its words are SNOW and FLAKE.
-  tab = open_tab(
-    "/?card=snowflakewinterice-iaibicid-ieifigihii&greeting=Hi&signed=&colors=midnight"
-  )
-  expect shown(tab, "#damaged") == "" and tab.count(css("#lace-letters text")) == 49
-  expect shown(tab, "#wording text:last-child") == "2 words · reach 8 · 46 points"
-}
-
-test "someone's card replaces the player's words only if they agree" {
-  tab = open_unfolded()
-  type_words(tab, "snow")
-  tab.click("Letter")
-  tab.visit(green_card)
-  tab.press("x")
-  for button in ["Hunt on the same sheet", "Cancel", "Make my own", "Trace"] { tab.click(button) }
-  expect shown(tab, ".words b") == "SNOW"
-  tab.back()
-  for button in ["Hunt on the same sheet", "Replace it"] { tab.click(button) }
-  expect shown(tab, "#found") == "0 of 99 found"
-}
-
-test "someone's card doesn't replace the player's own lettering without asking" {
-  tab = open_tab("/")
-  playing.type_keys(tab, "grandmasbestcookie")
-  tab.visit(green_card)
-  tab.click("Hunt on the same sheet")
-  expect tab.is_visible("Replace it")
-}
-
-// Each is a saved paper, and whether the player made any of it.
-const own_papers: List<(Text, Bool)> = [
-  ("snowflakewinterice", false),
-  ("starlightfrostyowl", false),
-  ("__________________", false),
-  ("snowflakewinterica", true),
-  ("snowflakewinteric_", true),
-  ("________a_________", true),
-  (written("snow"), true),
-  (written(".snow"), true),
-  (written("snow", letters: "snowflakewinterica"), true),
-]
-
-test "taking on a card asks first just when the player has made something, in any tab" {
-  (paper, is_their_own) = own_papers[each(0..own_papers.size)]
-  saved = save_of(paper, :folded)
-  tab = open_tab(green_card)
-  store_text(tab, saved, is_heard: each(true, false))
-  tab.click("Hunt on the same sheet")
-  expect tab.is_visible("Replace it") == is_their_own
-  if is_their_own {
-    expect stored_text(tab) == saved
-    tab.click("Replace it")
-  }
-
-  expect shown(tab, "#found") == "0 of 99 found"
-}
-
-test "a card on the player's own sheet leaves their words alone" {
-  tab = open_unfolded()
-  type_words(tab, "snow")
-  tab.visit("/?card={written("flake")}")
-  tab.click("Hunt on the same sheet")
-  expect not tab.is_visible("Replace it") and shown(tab, ".words b") == "SNOW"
-}
-
-test "a link that has gained a backslash still shows its card" {
-  tab = open_tab("{green_card}\\!")
-  expect shown(tab, "h2") == "A card for you"
-}
-
-test "nothing that's added after a link's own parts changes its card" {
-  printable = List.filled_by(95, i => "{Char(u8(32 + i))}").join("")
-  added = each("&x={printable.replace("#", "")}", "#{printable}", "&x=é☃%zz%")
-  tab = open_tab("{green_card}&signed=Jo&colors=spruce{added}")
-  expect shown(tab, "#wording text") == "Hello | Jo | GREEN | 1 word · reach 4 · 24 points"
-  expect shown(tab, "#damaged") == ""
-}
-
-test "a damaged link says so" {
-  tab = open_tab("/?card=evergre")
-  expect tab.is_visible("This card melted on the way")
-  tab.click("Make my own")
-  expect tab.is_visible("Letter the wedge")
-}
-
-test "a card that has lost a word on the way says so" {
-  // FLAKE is cut off inside a cell, cut off at FLA, or has a cell that's off the sheet.
-  tab = open_tab("/?card={written("snow")}-{each("ieifigihi", "ieifig", "ieifigihzz")}")
-  expect shown(tab, "#wording text:last-child") == "1 word · 6 pieces · 2 points"
-  expect shown(tab, "#damaged")
-    == "Part of its link couldn't be read, so this isn't the whole card."
-}
-
-test "a link that's cut off after a listed word, or in the wording, says so" {
-  // The card was SNOWFLAKE, with the greeting "Hello". The first cut leaves SNOW.
-  tab = open_tab("/?card={written("snow")}{each("", "ieifigihii&greeting=Hell")}")
-  expect shown(tab, "#damaged")
-    == "Part of its link couldn't be read, so this isn't the whole card."
 }
 
 test "the card is saved as an SVG file that stands by itself" {

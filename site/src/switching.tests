@@ -1,5 +1,5 @@
 // Setting words aside, and putting them back in the lace.
-import test_tabs { css, open_blank_tab, open_tab }
+import test_tabs { css, open_blank_tab }
 import ./helpers { written }
 import ./playing {
   cells_left, open_with_four_words, points, shown, switch_words, ticked_words, type_keys,
@@ -97,15 +97,6 @@ test "a typed word's trail goes by the words in the lace alone" {
 
   expect points(tab) == "18 | 20 | 38"
   expect cells_left(tab) == 36 and shown(tab, "#wholeness") == "It holds together in one piece."
-}
-
-test "a switch reaches another tab, and takes away its warning" {
-  first = open_with_four_words()
-  switch_words(first, "winter")
-  first.click("Snip")
-  expect first.is_visible("Snip anyway")
-  switch_words(open_tab("/"), "ice")
-  expect not first.is_visible("Snip anyway") and ticked_words(first) == "SNOW FLAKE"
 }
 
 test "a switch does what its box showed, even if a missed save has done that already" {

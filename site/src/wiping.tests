@@ -1,24 +1,14 @@
-// The question that "Other letters" and "Blank wedge" ask.
+// The question that "Other letters" and "Blank wedge" ask. What another tab's save does to it is
+// in asking.tests.
 import test_tabs { BrowserTab, css, open_tab }
 import ./helpers { written }
-import ./playing { open_unfolded, shown, type_words, wedge_text }
+import ./playing { fold_with_three_words, question_asked, shown, wedge_text }
 import ./save_helpers { save_of, store_text, stored_text }
 
 with test_tabs
 
 const first_sample = "SNOWFLAKEWINTERICE"
 const second_sample = "EVERGREENCAROLSTEA"
-
-// This is empty if nothing is being asked.
-fn question(tab: BrowserTab) -> Text { shown(tab, "dialog h2") }
-
-fn fold_with_three_words() -> BrowserTab {
-  tab = open_unfolded()
-  type_words(tab, "snow flake winter")
-  expect shown(tab, "#total") == "53"
-  tab.click("Letter")
-  tab
-}
 
 fn expect_three_words(tab: BrowserTab) {
   expect wedge_text(tab) == first_sample
@@ -34,14 +24,14 @@ test "someone who has made nothing leafs through the samples with no question" {
     ("Other letters", first_sample),
   ] {
     tab.click(button)
-    expect question(tab) == "" and wedge_text(tab) == letters
+    expect question_asked(tab) == "" and wedge_text(tab) == letters
   }
 }
 
 test "declining keeps the letters and the words, through a reload" {
   tab = fold_with_three_words()
   tab.click(each("Other letters", "Blank wedge"))
-  expect question(tab) == "Wipe these letters and your 3 words?"
+  expect question_asked(tab) == "Wipe these letters and your 3 words?"
   tab.click("Cancel")
   tab.reload()
   expect_three_words(tab)
@@ -61,11 +51,11 @@ test "agreeing wipes the hunt, and one Undo brings it back" {
 test "one letter of the player's own is asked about, and Escape keeps it" {
   tab = open_tab("/")
   tab.press("z")
-  expect question(tab) == ""
+  expect question_asked(tab) == ""
   tab.click("Other letters")
-  expect question(tab) == "Wipe your own letters?"
+  expect question_asked(tab) == "Wipe your own letters?"
   tab.press("escape")
-  expect question(tab) == "" and wedge_text(tab) == "ZNOWFLAKEWINTERICE"
+  expect question_asked(tab) == "" and wedge_text(tab) == "ZNOWFLAKEWINTERICE"
 }
 
 test "a question that's declined leaves Undo, Redo and the chosen cell, whatever keys were hit" {
@@ -99,40 +89,11 @@ test "each button asks just when the player has made something, in any tab, and 
   tab = open_tab("/")
   store_text(tab, saved, is_heard: each(true, false))
   tab.click(button)
-  expect question(tab) == asked
+  expect question_asked(tab) == asked
   if asked != "" {
     expect stored_text(tab) == saved
     tab.click("Wipe")
   }
 
   expect wedge_text(tab) == letters
-}
-
-test "the question goes if another tab changes the paper that it was about" {
-  tab = fold_with_three_words()
-  tab.click(each("Other letters", "Blank wedge"))
-  other = open_tab("/")
-  other.click(css("#slot-17"))
-  other.press("z")
-  expect question(tab) == "" and wedge_text(tab) == "SNOWFLAKEWINTERICZ"
-  tab.click("Blank wedge")
-  expect question(tab) == "Wipe your own letters and your 3 words?"
-}
-
-test "agreeing doesn't wipe a paper that another tab saved unheard" {
-  tab = fold_with_three_words()
-  tab.click(each("Other letters", "Blank wedge"))
-  saved = save_of(each(written("area"), "starlightfrostyowl"), :folded)
-  store_text(tab, saved, is_heard: false)
-  tab.click("Wipe")
-  expect stored_text(tab) == saved
-}
-
-test "a yes still counts if another tab saved the same paper" {
-  tab = fold_with_three_words()
-  tab.click("Blank wedge")
-  other = open_tab("/")
-  for button in ["Trace", "Letter"] { other.click(button) }
-  tab.click("Wipe")
-  expect wedge_text(tab) == "" and wedge_text(other) == ""
 }
