@@ -19,7 +19,8 @@ test "everyday words that can be traced on the samples score" with test_tabs {
   expect shown(tab, ".words b, .words small") == "{word.upper_ascii()} | {points}"
 }
 
-const asked_for = """
+// The list once lacked these common words.
+const once_missing = """
   activity attention beautiful brought budget business campaign church college community company
   computer country daughter decision defense development difference different director economy
   education evidence experience forgotten fought government heard heroic hospital husband important
@@ -28,10 +29,10 @@ const asked_for = """
   shelves situation soccer society subject taught technology tension thieves understood yesterday
   """
 
-expect missing_from(asked_for) == ""
+expect missing_from(once_missing) == ""
 expect missing_from("activities budgeted churches messing practiced questions researches") == ""
 
-// These are the words of everyday English whose forms don't follow the rules in spelling.tests.
+// These are the words of everyday English whose forms don't follow the rules in endings.tests.
 pub const irregular_verbs = """
   arise/arose/arisen awake/awoke/awoken are/was/were/been bear/bore/borne/born beat/beaten
   become/became begin/began/begun behold/beheld bend/bent bid/bade bind/bound bite/bit/bitten
