@@ -1,6 +1,7 @@
 import test_tabs { css, open_tab, wait }
 import ./helpers { snow }
 import ./playing { open_unfolded, shown, type_words }
+import ./screen_helpers { open_folded_screen }
 
 with test_tabs
 
@@ -18,6 +19,17 @@ test "a whole game fits a small phone, even with the widest wording" {
   expect not tab.overflows_horizontally(css("html"))
   greeting = tab.bounding_box(css("#wording text:first-child"))
   expect greeting.width < 0.9 * tab.bounding_box(css("#card")).width
+}
+
+test "each stage begins at the top of the page" {
+  screen = open_folded_screen(375, 553)
+  for (words, button) in [("", "Unfold the sheet"), ("flake", "Snip it out")] {
+    type_words(screen.tab, words)
+    screen.scroll_to(2000.0)
+    expect screen.scrolled() > 0.0
+    screen.tab.tap(button)
+    expect screen.scrolled() == 0.0
+  }
 }
 
 test "random play doesn't break the page" {

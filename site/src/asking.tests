@@ -1,7 +1,7 @@
 // What becomes of a question when another tab saves. When each one is asked, and what it says, is
 // tested with its control, in wiping.tests, replacing.tests, finishing.tests and adjuster.tests.
 import test_tabs { BrowserTab, css, open_blank_tab, open_tab }
-import ./card_helpers { on_card, open_card, without_ice }
+import ./card_helpers { on_card, open_card, uncut, without_ice, without_winter }
 import ./helpers { green_card, green_paper, written }
 import ./playing {
   fold_with_three_words, open_unfolded, open_with_four_words, question_asked, shown, switch_words,
@@ -154,11 +154,54 @@ test "a yes doesn't cut over a save that this tab missed while it was asking" {
   expect on_card(tab) == "49: 2 words · reach 8 · 46 points" and tab.is_disabled("Undo")
 }
 
+test "the warning before a snip goes at any save, even of the same paper" {
+  tab = open_unfolded()
+  type_words(tab, "snow")
+  other = open_tab("/")
+  tab.click("Snip it out")
+  expect question_asked(tab) == "It would fall into 6 pieces"
+  other.click("Letter")
+  expect question_asked(tab) == "" and tab.is_visible("Letter the wedge")
+}
+
+test "the warning at the card goes at any save, whether a tick box or Undo brought it" {
+  tab = open_card()
+  other = open_tab("/")
+  switch_words(tab, "winter")
+  if each(false, true) {
+    for button in ["Snip anyway", "Use winter in the lace", "Undo"] { tab.click(button) }
+  }
+
+  expect question_asked(tab) == "It would fall into 7 pieces"
+  other.click("Spruce")
+  expect question_asked(tab) == "" and on_card(tab) == uncut and tab.is_disabled("Undo")
+  expect ticked_words(tab) == "SNOW FLAKE WINTER ICE"
+  expect tab.attribute(css("stop:first-child"), "stop-color") == "#22755f"
+}
+
+fn miss_new_greeting(tab: BrowserTab) {
+  store_text(tab, stored_text(tab).replace("Warm winter wishes", "Noel"), is_heard: false)
+}
+
+test "a yes to the warning still cuts if this tab missed a save of the same paper" {
+  tab = open_with_four_words()
+  is_at_card = each(true, false)
+  if is_at_card { tab.click("Snip it out") }
+  switch_words(tab, "winter")
+  if not is_at_card { tab.click("Snip it out") }
+  miss_new_greeting(tab)
+  tab.click("Snip anyway")
+  expect on_card(tab) == without_winter and shown(tab, "#wording text:first-child") == "Noel"
+
+  // That save ended Undo, but an adjustment is a new step.
+  expect tab.is_disabled("Undo") != is_at_card
+}
+
 test "a yes undoes nothing once a missed save has ended Undo" {
   tab = open_card()
   switch_words(tab, "winter")
   for button in ["Snip anyway", "Fuller", "Undo"] { tab.click(button) }
-  store_text(tab, stored_text(tab).replace("Warm winter wishes", "Noel"), is_heard: false)
+  miss_new_greeting(tab)
   tab.click("Snip anyway")
   expect on_card(tab) == without_ice and shown(tab, "#wording text:first-child") == "Noel"
 }

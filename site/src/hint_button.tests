@@ -1,5 +1,6 @@
 // That a hint is always in view. What it gives away is tested in tracing.tests and hints.tests.
 import test_tabs { BoundingBox, css }
+import ./helpers { at }
 import ./layout { Point }
 import ./playing { shown }
 import ./save_helpers { store_paper }
@@ -47,6 +48,21 @@ test "on a short screen, each tap on Hint shows its letters and its ring with th
     take_hint(screen)
     expect shown(screen.tab, "#remark") == "Start from the green ring: {letters} · · · · · ·"
   }
+}
+
+test "a tap on the ring starts the word, and the button goes back to its row" {
+  screen = open_screen(844, 390)
+  tab = screen.tab
+  scroll_to_hint(screen)
+  take_hint(screen)
+  button = tab.bounding_box("Hint")
+  expect (button.y + button.height).round() == 390.0 and tab.bounding_box("Snip it out").y > 390.0
+
+  ringed = screen.place_of(at(0, -8))
+  screen.stroke(ringed, ringed)
+  expect shown(tab, "#spelled") == "S" and tab.count(css(".hinted")) == 1
+  expect tab.bounding_box("Hint").y == tab.bounding_box("Snip it out").y
+  expect tab.bounding_box("Hint").y > 390.0
 }
 
 test "Hint doesn't move a page that shows it all already" {

@@ -48,3 +48,11 @@ test "a link that's cut off after a listed word, or in the wording, says so" {
   expect shown(tab, "#damaged")
     == "Part of its link couldn't be read, so this isn't the whole card."
 }
+
+test "a link with colors that the page doesn't have is shown in Midnight, and says so" {
+  tab = open_tab("/?card={written("flake")}&greeting=Hi&signed=Jo&colors=plum")
+  expect tab.attribute(css("stop:first-child"), "stop-color") == "#2a5aa3"
+  expect shown(tab, "#wording text") == "Hi | Jo | FLAKE | 1 word · reach 4 · 24 points"
+  expect shown(tab, "#damaged")
+    == "Part of its link couldn't be read, so this isn't the whole card."
+}

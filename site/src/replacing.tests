@@ -1,7 +1,7 @@
 // "Hunt on the same sheet", and the question that it asks before replacing the player's own work.
 // What another tab's save does to that question is in asking.tests.
 import test_tabs { open_tab }
-import ./helpers { green_card, written }
+import ./helpers { green_card, green_paper, written }
 import ./playing { open_unfolded, shown, type_words }
 import ./save_helpers { save_of, store_text, stored_text }
 
@@ -62,4 +62,16 @@ test "a card on the player's own sheet leaves their words alone" {
   tab.visit("/?card={written("flake")}")
   tab.click("Hunt on the same sheet")
   expect not tab.is_visible("Replace it") and shown(tab, ".words b") == "SNOW"
+}
+
+test "one Undo brings back the paper that was replaced, in every tab" {
+  first = open_unfolded()
+  type_words(first, "snow flake")
+  second = open_tab("/?card={green_paper}&greeting=Hi&signed=&colors=midnight")
+  for button in ["Hunt on the same sheet", "Replace it"] { second.click(button) }
+  expect shown(second, "#found") == "0 of 99 found"
+  second.click("Undo")
+  for tab in [first, second] {
+    expect shown(tab, "#found, #total, .words b") == "2 of 52 found | 46 | FLAKE | SNOW"
+  }
 }

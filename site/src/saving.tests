@@ -3,7 +3,7 @@ import test_tabs { css, open_blank_tab }
 import ./helpers { written }
 import ./playing { open_unfolded, shown, type_words }
 import ./progress { Stage }
-import ./save_helpers { open_with_paper, open_with_text, save_of, store_text }
+import ./save_helpers { open_with_paper, open_with_text, save_of, store_text, stored_text }
 
 with test_tabs
 
@@ -87,4 +87,16 @@ test "once storage is full, looking for another tab's work doesn't bring back th
   type_words(tab, "flake area winter")
   tab.click("Undo")
   expect shown(tab, ".words b") == "AREA | FLAKE | SNOW"
+}
+
+test "a save is written in the form that people's browsers already hold" {
+  tab = open_unfolded()
+  type_words(tab, "flake")
+  tab.click("Snip")
+
+  // The trail is FLAKE.
+  expect stored_text(tab)
+    == `{"paper":"snowflakewinterice-ieifigihii","stage":"snipped",`
+      + `"look":{"greeting":"Warm winter wishes","signature":"","colors":"midnight"},`
+      + `"cut":"snowflakewinterice-ieifigihii"}`
 }

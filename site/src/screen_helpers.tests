@@ -8,11 +8,16 @@ pub data Screen { tab: BrowserTab, width: Int, height: Int }
 
 fn Screen.has_touch(self) -> Bool { @width < 1200 }
 
-pub fn open_screen(width: Int, height: Int) -> Screen {
+pub fn open_folded_screen(width: Int, height: Int) -> Screen {
   screen = Screen { tab: open_blank_tab(), width, height }
   if screen.has_touch() { screen.tab.add_touch_screen() }
   screen.tab.resize(width, height)
   screen.tab.visit("/")
+  screen
+}
+
+pub fn open_screen(width: Int, height: Int) -> Screen {
+  screen = open_folded_screen(width, height)
   screen.tab.click("Unfold the sheet")
   screen
 }

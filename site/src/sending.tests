@@ -6,6 +6,17 @@ import ./playing { open_unfolded, open_with_four_words, shown, switch_words, typ
 
 with test_tabs
 
+test "a first card is made, and its link is copied" {
+  tab = open_unfolded()
+  type_words(tab, "flake")
+  for button in ["Snip it out", "Parchment", "Copy link"] { tab.click(button) }
+  expect shown(tab, "#wording text:last-child") == "1 word · reach 4 · 24 points"
+
+  // README.md gives this link. Its trail is FLAKE.
+  expect tab.copied()?.cut('?').1
+    == "card=snowflakewinterice-ieifigihii&greeting=Warm+winter+wishes&signed=&colors=parchment"
+}
+
 test "a friend who opens the link sees the same card, and can hunt on its sheet" {
   tab = open_tab("/")
   for button in ["Other letters", "Trace"] { tab.click(button) }

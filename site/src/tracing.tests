@@ -97,6 +97,16 @@ test "typing traces a word, and a slip can be taken back" {
   expect shown(tab, "#spelled") == "" and shown(tab, ".words b") == "WINTER"
 }
 
+test "clearing the trail drops all that was typed, and no word that was kept" {
+  tab = open_unfolded()
+  playing.type_words(tab, "flake")
+  playing.type_keys(tab, "snowz")
+  expect tab.count(css(".tile.lit")) == 4 and tab.is_visible("Keep word")
+  tab.click("Clear the trail")
+  expect tab.count(css(".tile.lit")) == 0 and not tab.is_visible("Keep word")
+  expect shown(tab, "#total") == "24" and shown(tab, "#remark") == invitation
+}
+
 test "the arrows and the space bar choose a word's cells exactly" {
   tab = open_unfolded()
   tab.focus(css("#sheet"))
