@@ -6,6 +6,7 @@ import ./adjuster { Adjuster }
 import ./card { Card }
 import ./finishing { Finishing }
 import ./game
+import ./history
 import ./hunt { Hunt }
 import ./lettering { Lettering }
 import ./pieces { falls_apart }
@@ -50,8 +51,8 @@ var listener = shortcuts.Listener()
 fn press_key(event: KeyEvent) {
   if sending.has_card_address { return }
   match @listener.press(event, commands) {
-    some(:undo) => game.undo_change()
-    some(:redo) => game.redo_change()
+    some(:undo) => game.retrace(:back)
+    some(:redo) => game.retrace(:forward)
     none => type_on_paper(event)
   }
 }
@@ -113,8 +114,8 @@ view Toolbar() {
       class="ghost icon"
       aria-label="Undo"
       data-tip="Undo"
-      disabled={not game.can_undo}
-      on.click={game.undo_change()}
+      disabled={not history.can_step(:back)}
+      on.click={game.retrace(:back)}
     >
       <Icon name={icons.undo_2}/>
     </button>
@@ -122,8 +123,8 @@ view Toolbar() {
       class="ghost icon"
       aria-label="Redo"
       data-tip="Redo"
-      disabled={not game.can_redo}
-      on.click={game.redo_change()}
+      disabled={not history.can_step(:forward)}
+      on.click={game.retrace(:forward)}
     >
       <Icon name={icons.redo_2}/>
     </button>

@@ -1,9 +1,9 @@
 // The paper that the player is working on. Every change to it goes through this file.
 import storage
-import extra/undo { History }
 import widgets/dialog
 import ./choices { Choices }
 import ./design { Colors }
+import ./history { Direction }
 import ./paper { Paper, Word }
 import ./progress { Saved, Stage }
 import ./score { Score }
@@ -12,14 +12,6 @@ import ./sheet { Slot }
 import ./snowflake { Snowflake }
 import ./trail { Trail }
 import ./wedge { Letter, Wedge }
-
-// The lost words are undone along with the paper, so Undo can always bring back those it names.
-data Version { paper: Paper, lost_words: List<Text> = [] }
-
-var history = History<Version>.new()
-
-// These are the words that new letters have broken since the sheet was folded.
-pub var lost_words: List<Text> = []
 
 live saved = storage.slot("snowflake", Saved(), on.outside_change: follow_other_tab())
 live written = @saved.value.paper
@@ -37,70 +29,48 @@ pub live loose_cells = @flake.loose_cells()
 pub live points = Score(@current)
 pub live other_laces = Choices(@current)
 pub live hidden_words = search.hidden_words(@letters)
-pub live can_undo = @history.can_undo()
-pub live can_redo = @history.can_redo()
 
 // Call this in place of reading `stage` where a claim has to see the call.
 pub fn shown_stage() -> Stage { @saved.value.shown_stage() }
 
 fn follow_other_tab() {
-  @history.clear()
-  @lost_words.clear()
+  history.clear()
   ask_to_snip.stop()
   ask_to_adjust.stop()
+  ask_to_retrace.stop()
 }
 
-// A tab that was frozen, or kept for the Back button, hasn't heard what the others saved meanwhile.
-// So every change starts from this, and not from `current`.
-pub fn newest_paper() -> Paper {
-  @saved.read_again()
-  copy @current
-}
+// Takes in any save that this tab missed, so `current` and all that follows from it may change. A
+// tab that was frozen, or kept for the Back button, hasn't heard what the others saved meanwhile,
+// so every change starts with this.
+pub fn catch_up() { @saved.read_again() }
 
-fn put_down(version: Version) {
-  @lost_words = version.lost_words
-  @saved.change(it => it.put_down(version.paper))
-}
+fn put_down(next: Paper) { @saved.change(it => it.put_down(next)) }
 
-fn newest_version() -> Version {
-  paper = newest_paper()
-  Version { paper, lost_words: @lost_words }
-}
-
-fn change_to(next: Version) {
-  if next.paper == @current { return }
-  @history.record(Version { paper: @current, lost_words: @lost_words })
+// Makes one step of Undo.
+fn change_to(next: Paper, lost_words: [Text] = []) {
+  if next == @current { return }
+  history.record(@current, lost_words: lost_words)
   put_down(next)
 }
 
-type Direction = back | forward
-
-fn step(direction: Direction, edit version: Version) -> ignorable Bool {
-  if direction == :back { @history.undo(edit version) } else { @history.redo(edit version) }
+// Undo or Redo. A step that only changes the lace stays at the card.
+pub fn retrace(direction: Direction) {
+  catch_up()
+  next = history.peek(direction, @current) else return
+  if @saved.value.can_adjust_to(next) { return ask_to_retrace(direction, next) }
+  history.step(direction, @current)
+  put_down(next)
 }
-
-fn retrace(direction: Direction) {
-  var next = newest_version()
-  if not step(direction, edit next) { return }
-  if not @saved.value.can_adjust_to(next.paper) { return put_down(next) }
-
-  // The player may decline a warning, so the history goes back to wait until the card has changed.
-  var returned = copy next
-  step(if direction == :back { :forward } else { :back }, edit returned)
-  ask_to_adjust(next, retracing: direction)
-}
-
-pub fn undo_change() { retrace(:back) }
-
-pub fn redo_change() { retrace(:forward) }
 
 fn reletter(next: Paper) {
   broken = @current.words.map(word => word.text).filter(word => not next.has_found(word))
-  change_to(Version { paper: next, lost_words: @lost_words + broken })
+  change_to(next, lost_words: history.lost_words + broken)
 }
 
 pub fn write(slot: Slot, letter: Letter?) {
-  var next = newest_paper()
+  catch_up()
+  var next = copy @current
   next.write(slot, letter)
   reletter(next)
 }
@@ -108,22 +78,25 @@ pub fn write(slot: Slot, letter: Letter?) {
 // `seen` is the paper that the player chose to replace. This does nothing, and returns false, if
 // another tab has saved a different one since, even without this one hearing.
 pub fn start_over(seen: Paper, start: Wedge) -> Bool {
-  if newest_paper() != seen { return false }
+  catch_up()
+  if @current != seen { return false }
   reletter(Paper(start))
   true
 }
 
 pub fn trace(trail: Trail) -> Word {
-  var next = newest_paper()
+  catch_up()
+  var next = copy @current
   word = next.trace(trail)
-  change_to(Version { paper: next })
+  change_to(next)
   word
 }
 
 pub fn rub_out(word: Str) {
-  var next = newest_paper()
+  catch_up()
+  var next = copy @current
   next.rub_out(word)
-  change_to(Version { paper: next })
+  change_to(next)
 }
 
 // This is what a tick box, "Lacier" or "Fuller" asks for.
@@ -131,7 +104,8 @@ pub type Choice = switch(word: Text, is_in_lace: Bool) | lacier | fuller
 
 // This is none if the button has nothing to take.
 fn paper_after(choice: Choice) -> Paper? {
-  var next = newest_paper()
+  catch_up()
+  var next = copy @current
   match choice {
     :switch(word, is_in_lace) => {
       next.set_in_lace(word, is_in_lace)
@@ -143,7 +117,7 @@ fn paper_after(choice: Choice) -> Paper? {
 }
 
 pub fn choose(choice: Choice) {
-  if paper_after(choice) is some(next) { change_to(Version { paper: next }) }
+  if paper_after(choice) is some(next) { change_to(next) }
 }
 
 // Makes the same choice as `choose`, but stays at the card.
@@ -151,17 +125,18 @@ pub fn adjust(choice: Choice) {
   // `Saved.adjust` keeps the words, their trails and the card, whatever it's given.
   claim never uses Saved.put_down except [Saved.adjust]
 
-  if paper_after(choice) is some(next) { ask_to_adjust(Version { paper: next }) }
+  if paper_after(choice) is some(next) { ask_to_adjust(next) }
 }
 
 pub fn set_all_in_lace(is_in_lace: Bool) {
-  var next = newest_paper()
+  catch_up()
+  var next = copy @current
   next.choose_lace(_ => is_in_lace)
-  change_to(Version { paper: next })
+  change_to(next)
 }
 
 pub fn fold() {
-  if @stage != :folded { @lost_words.clear() }
+  if @stage != :folded { history.forget_lost_words() }
   @saved.change(it => it.fold())
 }
 
@@ -182,23 +157,31 @@ pub action ask_to_snip() {
 }
 
 // Adjusting the card cuts it again, so it needs the same warning as the first cut.
-action ask_to_adjust(next: Version, retracing: Direction? = none) {
+action ask_to_adjust(next: Paper) {
   skip if running
 
   seen = copy @current
-  if not @saved.value.can_adjust_to(next.paper) { return }
-  if not (Snowflake(next.paper).is_whole() or await accepts_pieces(next.paper)) { return }
+  if not @saved.value.can_adjust_to(next) { return }
+  if Snowflake(next).is_whole() or await accepts_pieces(next) { adjust_card(seen, next) }
+}
 
-  // This tab may have missed a save while it was asking.
-  var now = newest_version()
-  if now.paper != seen or @stage != :snipped { return }
-  match retracing {
-    some(direction) => if not step(direction, edit now) { return }
-    none => @history.record(now)
-  }
+action ask_to_retrace(direction: Direction, next: Paper) {
+  skip if running
 
-  @lost_words = next.lost_words
-  @saved.change(it => it.adjust(seen, next.paper))
+  seen = copy @current
+  if Snowflake(next).is_whole() or await accepts_pieces(next) { retrace_at_card(direction, seen, next) }
+}
+
+fn cut_again(seen: Paper, next: Paper) -> Bool { @saved.change(it => it.adjust(seen, next)) }
+
+fn adjust_card(seen: Paper, next: Paper) {
+  if cut_again(seen, next) { history.record(seen) }
+}
+
+fn retrace_at_card(direction: Direction, seen: Paper, next: Paper) {
+  // A save that this tab missed ends Undo, even if it left the paper as it was.
+  catch_up()
+  if history.can_step(direction) and cut_again(seen, next) { history.step(direction, seen) }
 }
 
 fn accepts_pieces(seen: Paper) -> Bool {

@@ -2,6 +2,7 @@
 import icons { Icon }
 import widgets/dialog
 import ./game
+import ./history
 import ./layout
 import ./paper { Paper }
 import ./progress { has_work_on, is_own_lettering }
@@ -33,10 +34,17 @@ fn erase() {
 action ask_to_start_over(letters: Wedge) {
   skip if running
 
-  seen = game.newest_paper()
+  game.catch_up()
+  seen = copy game.current
   @to_replace = seen
   if has_work_on(seen) and not await agrees_to_wipe(seen) { return }
   wipe(seen, letters)
+}
+
+// Which sample is next depends on the newest letters.
+fn offer_next_sample() {
+  game.catch_up()
+  ask_to_start_over(samples.after(game.letters))
 }
 
 task drop_stale_question {
@@ -96,7 +104,7 @@ pub view Lettering() {
     </hgroup>
     <Keys/>
     <div class="buttons">
-      <button on.click={ask_to_start_over(samples.after(game.newest_paper().wedge))}>
+      <button on.click={offer_next_sample()}>
         <Icon name={icons.shuffle}/>"Other letters"
       </button>
       <button on.click={ask_to_start_over(Wedge())}>
@@ -112,7 +120,7 @@ pub view Lettering() {
 
 view LostWords() {
   <p id="lost" role="status">
-    lost = game.lost_words
+    lost = history.lost_words
     if not lost.is_empty() {
       named = lost[..min(lost.size, 4)].join(", ").upper_ascii()
       "You lost {lost.size.with_noun("word", "words")}: {named}{if lost.size > 4 { "…" } else { "." }} "

@@ -113,8 +113,9 @@ pub fn Saved.can_adjust_to(self, next: Paper) -> Bool {
 }
 
 // Cuts the card again as `next`, in one change, so that no tab sees it leave the last stage. `seen`
-// is the paper that the player chose to adjust.
-pub fn Saved.adjust(edit self, seen: Paper, next: Paper) {
+// is the paper that the player chose to adjust. This returns false if it did nothing.
+pub fn Saved.adjust(edit self, seen: Paper, next: Paper) -> ignorable Bool {
+  claim result == (paper_in(old @paper) == seen and (old self).can_adjust_to(next))
   claim if paper_in(old @paper) == seen and (old self).can_adjust_to(next) {
     paper_in(@paper) == next and @cut == notation.encode(next)
   } else {
@@ -125,7 +126,8 @@ pub fn Saved.adjust(edit self, seen: Paper, next: Paper) {
   claim has_same_finds(paper_in(@paper), paper_in(old @paper))
   claim @look == old @look and @shown_stage() == (old self).shown_stage()
 
-  if paper_in(@paper) != seen or not @can_adjust_to(next) { return }
+  if paper_in(@paper) != seen or not @can_adjust_to(next) { return false }
   @put_down(next)
   @snip(next)
+  true
 }

@@ -86,7 +86,8 @@ var to_replace: Paper? = none
 action take_on(gift: Gift) {
   skip if running
 
-  own = game.newest_paper()
+  game.catch_up()
+  own = copy game.current
   @to_replace = own
   if own.wedge != gift.paper.wedge {
     if has_work_on(own) and not await agrees_to_replace() { return }

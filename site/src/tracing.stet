@@ -118,26 +118,22 @@ pub fn finish() {
     return
   }
 
-  (traced, text) = (copy @trail, copy @spelled)
-  if traced.cells.size <= 1 { return clear() }
-  if not is_still_as_shown() {
+  if @trail.cells.size <= 1 { return clear() }
+
+  // Catching up with a missed save may change what the trail spells, or which trail is best.
+  (shown_trail, shown_text, shown_best) = (copy @trail, copy @spelled, copy @best)
+  game.catch_up()
+  if @spelled != shown_text or (@best is not none and @best != shown_best) {
     say(Remark { text: "Another tab has changed the sheet. Look again, and then keep the word." })
     return
   }
 
   clear()
-  verdict = praise(game.trace(traced)) catch refusal {
-    Remark { text: explain(refusal, text.upper_ascii()), tone: :sorry }
+  verdict = praise(game.trace(shown_trail)) catch refusal {
+    Remark { text: explain(refusal, shown_text.upper_ascii()), tone: :sorry }
   }
 
   say(verdict)
-}
-
-// A save that this tab missed may have changed what the trail spells, or which trail is best.
-fn is_still_as_shown() -> Bool {
-  (text, shown) = (copy @spelled, copy @best)
-  _ = game.newest_paper()
-  @spelled == text and (@best is none or @best == shown)
 }
 
 fn praise(word: Word) -> Remark {
