@@ -2,7 +2,9 @@ import icons { Icon }
 import widgets/dialog
 import widgets/shortcuts
 import widgets/tooltips
+import ./address
 import ./adjuster { Adjuster }
+import ./asking
 import ./card { Card }
 import ./finishing { Finishing }
 import ./game
@@ -15,24 +17,25 @@ import ./samples
 import ./sending { ReceivedCard }
 import ./snowflake { Snowflake }
 import ./wedge { Wedge }
+import ./writing
 
 // No paper is cut into separate pieces unless the player was warned about that paper, and agreed.
 claim before Saved.snip(_, seen) {
-  not falls_apart(Snowflake(seen).cells) or dialog.confirm(game.warning_about(seen)) returned true
+  not falls_apart(Snowflake(seen).cells) or dialog.confirm(asking.warning_about(seen)) returned true
 }
 
 // Adjusting the card is a cut too.
 claim before Saved.adjust(_, _, next) {
-  not falls_apart(Snowflake(next).cells) or dialog.confirm(game.warning_about(next)) returned true
+  not falls_apart(Snowflake(next).cells) or dialog.confirm(asking.warning_about(next)) returned true
 }
 
 // The buttons on the wedge wipe nothing that the player made, unless they agreed for that paper.
-claim before lettering.wipe(seen, _) {
+claim before writing.wipe(seen, _) {
   (seen.words.is_empty() and (seen.wedge == Wedge() or samples.has(seen.wedge)))
-    or dialog.confirm(lettering.question_about(seen)) returned true
+    or dialog.confirm(asking.question_about(seen)) returned true
 }
 
-claim never uses game.start_over except [lettering.wipe, sending.take_on]
+claim never uses game.start_over except [writing.wipe, asking.ask_to_take_on]
 
 // A card is drawn only at the last stage, or from a link.
 claim before Finishing() { Saved.shown_stage returned :snipped }
@@ -49,10 +52,10 @@ const commands = [
 var listener = shortcuts.Listener()
 
 fn press_key(event: KeyEvent) {
-  if sending.has_card_address { return }
+  if address.has_card { return }
   match @listener.press(event, commands) {
-    some(:undo) => game.retrace(:back)
-    some(:redo) => game.retrace(:forward)
+    some(:undo) => asking.ask_to_retrace(:back)
+    some(:redo) => asking.ask_to_retrace(:forward)
     none => type_on_paper(event)
   }
 }
@@ -74,12 +77,12 @@ view Page() {
   <div class="page dark" on.keydown={press_key(event)}>
     <header>
       <h1><Icon name={icons.snowflake}/>"The Lettered Snowflake"</h1>
-      if not sending.has_card_address { <Toolbar/> }
+      if not address.has_card { <Toolbar/> }
     </header>
-    if not sending.has_card_address { <UnreadNotice key={game.stage}/> }
+    if not address.has_card { <UnreadNotice key={game.stage}/> }
     <main>
       match game.shown_stage() {
-        _ if sending.has_card_address => <ReceivedCard/>
+        _ if address.has_card => <ReceivedCard/>
         :folded => <Lettering/>
         :unfolded => <Hunt/>
         :snipped => <Finishing/>
@@ -107,7 +110,7 @@ view Toolbar() {
   <nav aria-label="Stages">
     <Step stage={:folded} label="Letter" on.choose={game.fold()}/>
     <Step stage={:unfolded} label="Trace" on.choose={game.unfold()}/>
-    <Step stage={:snipped} label="Snip" on.choose={game.ask_to_snip()}/>
+    <Step stage={:snipped} label="Snip" on.choose={asking.ask_to_snip()}/>
   </nav>
   <div class="history">
     <button
@@ -115,7 +118,7 @@ view Toolbar() {
       aria-label="Undo"
       data-tip="Undo"
       disabled={not history.can_step(:back)}
-      on.click={game.retrace(:back)}
+      on.click={asking.ask_to_retrace(:back)}
     >
       <Icon name={icons.undo_2}/>
     </button>
@@ -124,7 +127,7 @@ view Toolbar() {
       aria-label="Redo"
       data-tip="Redo"
       disabled={not history.can_step(:forward)}
-      on.click={game.retrace(:forward)}
+      on.click={asking.ask_to_retrace(:forward)}
     >
       <Icon name={icons.redo_2}/>
     </button>

@@ -1,6 +1,6 @@
-// The paper that the player is working on. Every change to it goes through this file.
+// The paper that the player is working on. Every change to it goes through this file. One that may
+// need a question first takes `seen`, the paper that was asked about, as asking.stet explains.
 import storage
-import widgets/dialog
 import ./choices { Choices }
 import ./design { Colors }
 import ./history { Direction }
@@ -12,6 +12,9 @@ import ./sheet { Slot }
 import ./snowflake { Snowflake }
 import ./trail { Trail }
 import ./wedge { Letter, Wedge }
+
+// This counts the saves by other tabs that this one has taken in.
+pub var outside_saves = 0
 
 live saved = storage.slot("snowflake", Saved(), on.outside_change: follow_other_tab())
 live written = @saved.value.paper
@@ -35,14 +38,12 @@ pub fn shown_stage() -> Stage { @saved.value.shown_stage() }
 
 fn follow_other_tab() {
   history.clear()
-  ask_to_snip.stop()
-  ask_to_adjust.stop()
-  ask_to_retrace.stop()
+  @outside_saves += 1
 }
 
 // Takes in any save that this tab missed, so `current` and all that follows from it may change. A
 // tab that was frozen, or kept for the Back button, hasn't heard what the others saved meanwhile,
-// so every change starts with this.
+// so a change starts with this, unless it's made wholly inside `@saved.change`.
 pub fn catch_up() { @saved.read_again() }
 
 fn put_down(next: Paper) { @saved.change(it => it.put_down(next)) }
@@ -54,13 +55,9 @@ fn change_to(next: Paper, lost_words: [Text] = []) {
   put_down(next)
 }
 
-// Undo or Redo. A step that only changes the lace stays at the card.
 pub fn retrace(direction: Direction) {
   catch_up()
-  next = history.peek(direction, @current) else return
-  if @saved.value.can_adjust_to(next) { return ask_to_retrace(direction, next) }
-  history.step(direction, @current)
-  put_down(next)
+  if history.step(direction, @current) is some(next) { put_down(next) }
 }
 
 fn reletter(next: Paper) {
@@ -75,11 +72,10 @@ pub fn write(slot: Slot, letter: Letter?) {
   reletter(next)
 }
 
-// `seen` is the paper that the player chose to replace. This does nothing, and returns false, if
-// another tab has saved a different one since, even without this one hearing.
+// This returns false if it did nothing.
 pub fn start_over(seen: Paper, start: Wedge) -> Bool {
   catch_up()
-  if @current != seen { return false }
+  if not @saved.value.holds(seen) { return false }
   reletter(Paper(start))
   true
 }
@@ -103,11 +99,10 @@ pub fn rub_out(word: Str) {
 pub type Choice = switch(word: Text, is_in_lace: Bool) | lacier | fuller
 
 // This is none if the button has nothing to take.
-fn paper_after(choice: Choice) -> Paper? {
-  catch_up()
-  var next = copy @current
+pub fn paper_after(choice: Choice) -> Paper? {
   match choice {
     :switch(word, is_in_lace) => {
+      var next = copy @current
       next.set_in_lace(word, is_in_lace)
       next
     }
@@ -117,15 +112,8 @@ fn paper_after(choice: Choice) -> Paper? {
 }
 
 pub fn choose(choice: Choice) {
+  catch_up()
   if paper_after(choice) is some(next) { change_to(next) }
-}
-
-// Makes the same choice as `choose`, but stays at the card.
-pub fn adjust(choice: Choice) {
-  // `Saved.adjust` keeps the words, their trails and the card, whatever it's given.
-  claim never uses Saved.put_down except [Saved.adjust]
-
-  if paper_after(choice) is some(next) { ask_to_adjust(next) }
 }
 
 pub fn set_all_in_lace(is_in_lace: Bool) {
@@ -148,56 +136,20 @@ pub fn set_signature(line: Str) { @saved.change(it => it.look.signature = line) 
 
 pub fn set_colors(colors: Colors) { @saved.change(it => it.look.colors = colors) }
 
-pub action ask_to_snip() {
-  skip if running
+// The claims in app.stet say when the paper may be cut, here or in `cut_again`.
+pub fn snip(seen: Paper) { @saved.change(it => it.snip(seen)) }
 
-  if @stage == :snipped or not @can_snip { return }
-  seen = copy @current
-  if Snowflake(seen).is_whole() or await accepts_pieces(seen) { snip(seen) }
-}
-
-// Adjusting the card cuts it again, so it needs the same warning as the first cut.
-action ask_to_adjust(next: Paper) {
-  skip if running
-
-  seen = copy @current
-  if not @saved.value.can_adjust_to(next) { return }
-  if Snowflake(next).is_whole() or await accepts_pieces(next) { adjust_card(seen, next) }
-}
-
-action ask_to_retrace(direction: Direction, next: Paper) {
-  skip if running
-
-  seen = copy @current
-  if Snowflake(next).is_whole() or await accepts_pieces(next) { retrace_at_card(direction, seen, next) }
-}
+pub fn can_adjust_to(next: Paper) -> Bool { @saved.value.can_adjust_to(next) }
 
 fn cut_again(seen: Paper, next: Paper) -> Bool { @saved.change(it => it.adjust(seen, next)) }
 
-fn adjust_card(seen: Paper, next: Paper) {
+pub fn adjust(seen: Paper, next: Paper) {
   if cut_again(seen, next) { history.record(seen) }
 }
 
-fn retrace_at_card(direction: Direction, seen: Paper, next: Paper) {
+// `next` is the paper that this step of Undo or Redo brings back.
+pub fn retrace_at_card(direction: Direction, seen: Paper, next: Paper) {
   // A save that this tab missed ends Undo, even if it left the paper as it was.
   catch_up()
   if history.can_step(direction) and cut_again(seen, next) { history.step(direction, seen) }
 }
-
-fn accepts_pieces(seen: Paper) -> Bool {
-  await dialog.confirm(
-    warning_about(seen),
-    detail: "A snowflake in pieces scores nothing for its reach. Trace a word that joins them, "
-      + "or set aside the words that are loose.",
-    accept: "Snip anyway",
-    decline: "Not yet",
-    is_destructive: true,
-  )
-}
-
-pub fn warning_about(paper: Paper) -> Text {
-  "It would fall into {Snowflake(paper).pieces().size} pieces"
-}
-
-// The claims in app.stet say when this may be called.
-fn snip(seen: Paper) { @saved.change(it => it.snip(seen)) }

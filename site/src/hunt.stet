@@ -1,6 +1,7 @@
 // The second stage, in which the player traces words.
 import icons { Icon }
 import page
+import ./asking
 import ./board { Board }
 import ./chooser { Chooser }
 import ./game
@@ -61,7 +62,7 @@ pub view Hunt() {
       <button class="onward" class.hinting={tracing.remark.tone == :hinting} on.click={show_hint()}>
         <Icon name={icons.lightbulb}/>"Hint"
       </button>
-      <button class="primary onward" disabled={not game.can_snip} on.click={game.ask_to_snip()}>
+      <button class="primary onward" disabled={not game.can_snip} on.click={asking.ask_to_snip()}>
         <Icon name={icons.scissors}/>"Snip it out"
       </button>
     </div>

@@ -1,87 +1,32 @@
 // The first stage, in which the player writes on the folded wedge.
 import icons { Icon }
-import widgets/dialog
+import ./asking
 import ./game
 import ./history
 import ./layout
-import ./paper { Paper }
-import ./progress { has_work_on, is_own_lettering }
 import ./samples
-import ./sheet { Slot, slot_count, wedge_cell }
+import ./sheet { slot_count, wedge_cell }
 import ./tiles { Capital, Folds, capital_at }
 import ./wedge { Letter, Wedge }
+import ./writing
 
 const key_rows = ["qwertyuiop", "asdfghjkl", "zxcvbnm"]
-
-var selected: Slot = 0
-
-// This is the paper that the player last chose to replace.
-var to_replace: Paper? = none
-
-fn move_by(slots: Int) { @selected = (@selected + slots).floor_mod(slot_count) }
-
-fn write(letter: Letter) {
-  game.write(@selected, letter)
-  move_by(1)
-}
-
-// As in a crossword, this clears the selected cell, or the one before it if that's already blank.
-fn erase() {
-  if game.letters.letter_at(wedge_cell(@selected)) is none { move_by(-1) }
-  game.write(@selected, none)
-}
-
-action ask_to_start_over(letters: Wedge) {
-  skip if running
-
-  game.catch_up()
-  seen = copy game.current
-  @to_replace = seen
-  if has_work_on(seen) and not await agrees_to_wipe(seen) { return }
-  wipe(seen, letters)
-}
 
 // Which sample is next depends on the newest letters.
 fn offer_next_sample() {
   game.catch_up()
-  ask_to_start_over(samples.after(game.letters))
-}
-
-task drop_stale_question {
-  restart on game.current
-
-  if @to_replace != game.current { ask_to_start_over.stop() }
-}
-
-fn agrees_to_wipe(seen: Paper) -> Bool {
-  await dialog.confirm(
-    question_about(seen),
-    detail: "The wedge will start afresh. Undo can take that back, until the page is reloaded or "
-      + "another tab saves.",
-    accept: "Wipe",
-    is_destructive: true,
-  )
-}
-
-pub fn question_about(paper: Paper) -> Text {
-  if paper.words.is_empty() { return "Wipe your own letters?" }
-  whose = if is_own_lettering(paper.wedge) { "your own" } else { "these" }
-  "Wipe {whose} letters and your {paper.words.size.with_noun("word", "words")}?"
-}
-
-fn wipe(seen: Paper, letters: Wedge) {
-  if game.start_over(seen, letters) { @selected = 0 }
+  asking.ask_to_wipe(samples.after(game.letters))
 }
 
 pub fn press_key(key: Str) {
   if wedge.letter_of(key) is some(letter) {
-    write(letter)
+    writing.write(letter)
 
     // Otherwise a space between two words would press whichever button was clicked last.
     Window.focus("wedge")
   }
 
-  if key is "Backspace" | "Delete" { erase() }
+  if key is "Backspace" | "Delete" { writing.erase() }
 }
 
 pub view Lettering() {
@@ -107,7 +52,7 @@ pub view Lettering() {
       <button on.click={offer_next_sample()}>
         <Icon name={icons.shuffle}/>"Other letters"
       </button>
-      <button on.click={ask_to_start_over(Wedge())}>
+      <button on.click={asking.ask_to_wipe(Wedge())}>
         <Icon name={icons.eraser}/>"Blank wedge"
       </button>
     </div>
@@ -135,12 +80,12 @@ view FoldedWedge() {
     viewBox="-34 -312 144 352"
     role="listbox"
     aria-label="The folded wedge"
-    aria-activedescendant="slot-{@selected}"
+    aria-activedescendant="slot-{writing.selected}"
     tabindex="0"
-    on.keydown.up.prevent={move_by(-1)}
-    on.keydown.left.prevent={move_by(-1)}
-    on.keydown.down.prevent={move_by(1)}
-    on.keydown.right.prevent={move_by(1)}
+    on.keydown.up.prevent={writing.move_by(-1)}
+    on.keydown.left.prevent={writing.move_by(-1)}
+    on.keydown.down.prevent={writing.move_by(1)}
+    on.keydown.right.prevent={writing.move_by(1)}
   >
     outline = List
       .filled_by(slot_count, slot => layout.hexagon(layout.center(wedge_cell(slot)), 21.0))
@@ -160,8 +105,8 @@ view FoldedWedge() {
         d={layout.tile(wedge_cell(slot))}
         role="option"
         aria-label="Cell {slot + 1}: {capital_at(game.letters, wedge_cell(slot)) else "blank"}"
-        aria-selected={slot == @selected}
-        on.click={@selected = slot}
+        aria-selected={slot == writing.selected}
+        on.click={writing.select(slot)}
       />
     }
     <g aria-hidden="true">
@@ -184,7 +129,7 @@ view Preview() {
       <path
         class="tile"
         class.kept={cell.is_on_wedge()}
-        class.lit={cell.slot() == @selected}
+        class.lit={cell.slot() == writing.selected}
         d={layout.tile(cell)}
       />
     }
@@ -193,7 +138,7 @@ view Preview() {
       <Capital
         letters={game.letters}
         cell={cell}
-        class.inked={cell.is_on_wedge() or cell.slot() == @selected}
+        class.inked={cell.is_on_wedge() or cell.slot() == writing.selected}
       />
     }
   </svg>
@@ -204,10 +149,10 @@ view Keys() {
     for row in key_rows {
       <div>
         for letter in row.bytes.filter_map(byte => Letter.of(byte)) {
-          <button on.click={write(letter)}>{"{Char(letter)}".upper_ascii()}</button>
+          <button on.click={writing.write(letter)}>{"{Char(letter)}".upper_ascii()}</button>
         }
         if row == key_rows[2] {
-          <button class="erase" aria-label="Erase" on.click={erase()}>
+          <button class="erase" aria-label="Erase" on.click={writing.erase()}>
             <Icon name={icons.delete}/>
           </button>
         }

@@ -83,7 +83,15 @@ pub fn Saved.fold(edit self) { @stage = :folded }
 
 pub fn Saved.unfold(edit self) { @stage = :unfolded }
 
-// `seen` is the paper that the player chose to cut. Another tab may have saved a different one.
+// Whether the paper that the player saw, and may have been asked about, is still the saved one.
+// Another tab may have saved a different one since.
+pub fn Saved.holds(self, seen: Paper) -> Bool {
+  claim result == (paper_in(@paper) == seen)
+
+  paper_in(@paper) == seen
+}
+
+// `seen` is the paper that the player chose to cut.
 pub fn Saved.snip(edit self, seen: Paper) {
   claim if paper_in(old @paper) == seen {
     @paper == old @paper
@@ -95,7 +103,7 @@ pub fn Saved.snip(edit self, seen: Paper) {
 
   claim @look == old @look
 
-  if paper_in(@paper) != seen { return }
+  if not @holds(seen) { return }
   @stage = :snipped
   @cut = notation.encode(seen)
 }
@@ -126,7 +134,7 @@ pub fn Saved.adjust(edit self, seen: Paper, next: Paper) -> ignorable Bool {
   claim has_same_finds(paper_in(@paper), paper_in(old @paper))
   claim @look == old @look and @shown_stage() == (old self).shown_stage()
 
-  if paper_in(@paper) != seen or not @can_adjust_to(next) { return false }
+  if not @holds(seen) or not @can_adjust_to(next) { return false }
   @put_down(next)
   @snip(next)
   true

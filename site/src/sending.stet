@@ -1,24 +1,12 @@
 // Sending a card, and opening one that was sent.
 import browser
 import icons { Icon }
-import router
-import url
-import widgets/dialog
+import ./address
+import ./asking
 import ./card { Card }
 import ./game
 import ./link { Gift }
-import ./paper { Paper }
-import ./progress { has_work_on }
 import ./score { Score }
-
-// url.parse would refuse some addresses that a browser opens, such as one with a backslash.
-live query = Text(router.url.cut('#').0.cut('?').1 else "")
-pub live has_card_address = url.find_param(@query, "card") is not none
-
-fn link_to_card() -> Text {
-  gift = Gift { paper: game.current, look: game.look }
-  "{window.location.origin}{window.location.pathname}?{gift.query()}"
-}
 
 fn download_card() {
   picture = document.query_selector("#card") else return
@@ -40,7 +28,7 @@ fn blank_out_controls(markup: Str) -> Text {
   clean
 }
 
-type Copying = idle | copied | refused(address: Text)
+type Copying = idle | copied | refused(link: Text)
 
 pub view SendButtons() {
   var copying = Copying.idle
@@ -56,8 +44,8 @@ pub view SendButtons() {
   action copy_link() {
     skip if running
 
-    address = link_to_card()
-    @copying = if await Clipboard.write(address) { :copied } else { :refused(address) }
+    to_copy = address.link_to(Gift { paper: game.current, look: game.look })
+    @copying = if await Clipboard.write(to_copy) { :copied } else { :refused(to_copy) }
   }
 
   <div class="buttons">
@@ -71,51 +59,16 @@ pub view SendButtons() {
     match @copying {
       :idle => "The link holds the whole card."
       :copied => "Copied. Paste it to a friend."
-      :refused(address) => <label>
-        "Your browser wouldn't copy it, so here it is." <input readonly value={address}/>
+      :refused(to_copy) => <label>
+        "Your browser wouldn't copy it, so here it is." <input readonly value={to_copy}/>
       </label>
     }
   </p>
 }
 
-fn close_card() { router.push("?") }
-
-// This is the paper that the player last chose to replace.
-var to_replace: Paper? = none
-
-action take_on(gift: Gift) {
-  skip if running
-
-  game.catch_up()
-  own = copy game.current
-  @to_replace = own
-  if own.wedge != gift.paper.wedge {
-    if has_work_on(own) and not await agrees_to_replace() { return }
-    if not game.start_over(own, gift.paper.wedge) { return }
-  }
-
-  game.unfold()
-  close_card()
-}
-
-task drop_stale_question {
-  restart on game.current
-
-  if @to_replace != game.current { take_on.stop() }
-}
-
-fn agrees_to_replace() -> Bool {
-  await dialog.confirm(
-    "Replace your own snowflake?",
-    detail: "These letters will take the place of yours, and of any words that you've found.",
-    accept: "Replace it",
-    is_destructive: true,
-  )
-}
-
 // Looking at someone's card leaves the player's own paper as it was.
 pub view ReceivedCard() {
-  if link.gift_in(@query) is some(gift) {
+  if link.gift_in(address.query) is some(gift) {
     <div class="workbench"><Card paper={gift.paper} look={gift.look}/></div>
     <aside class="panel">
       <hgroup>
@@ -127,17 +80,19 @@ pub view ReceivedCard() {
           ". Can you do better?"
         </p>
       </hgroup>
-      if not gift.is_all_of(@query) {
+      if not gift.is_all_of(address.query) {
         <p id="damaged">"Part of its link couldn't be read, so this isn't the whole card."</p>
       }
-      <button class="primary onward" on.click={take_on(gift)}>"Hunt on the same sheet"</button>
-      <button class="onward" on.click={close_card()}>"Make my own"</button>
+      <button class="primary onward" on.click={asking.ask_to_take_on(gift.paper.wedge)}>
+        "Hunt on the same sheet"
+      </button>
+      <button class="onward" on.click={address.close_card()}>"Make my own"</button>
     </aside>
   } else {
     <div class="workbench">
       <h2>"This card melted on the way"</h2>
       <p>"Part of its link is missing, so ask for it to be sent again."</p>
-      <button class="primary onward" on.click={close_card()}>"Make my own"</button>
+      <button class="primary onward" on.click={address.close_card()}>"Make my own"</button>
     </div>
   }
 }
