@@ -1,7 +1,6 @@
 // The controls beside the player's own card, which choose its lace again.
 import ./asking
-import ./chooser { LacierAndFuller }
-import ./tally { CardWords }
+import ./chooser { CardWords, LacierAndFuller }
 
 pub view Adjuster() {
   <section class="panel adjuster" aria-label="Adjust the lace">

@@ -1,3 +1,5 @@
+// The whole page: its header, its keys, and which stage or card it shows. The claims that every
+// control has to keep are here too.
 import icons { Icon }
 import widgets/dialog
 import widgets/shortcuts
@@ -13,8 +15,8 @@ import ./hunt { Hunt }
 import ./lettering { Lettering }
 import ./pieces { falls_apart }
 import ./progress { Saved, Stage }
+import ./receiving { ReceivedCard }
 import ./samples
-import ./sending { ReceivedCard }
 import ./snowflake { Snowflake }
 import ./wedge { Wedge }
 import ./writing

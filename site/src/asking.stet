@@ -7,7 +7,7 @@
 // that's made after a yes, and does nothing to any paper but `seen`.
 import widgets/dialog
 import ./address
-import ./game { Choice }
+import ./game { LaceClick }
 import ./history { Direction }
 import ./paper { Paper }
 import ./progress { Saved, has_work_on, is_own_lettering }
@@ -72,7 +72,7 @@ pub action ask_to_snip() {
 }
 
 // Adjusting the card cuts it again, so it needs the same warning as the first cut.
-pub action ask_to_adjust(choice: Choice) {
+pub action ask_to_adjust(click: LaceClick) {
   skip if running
 
   // `Saved.adjust` keeps the words, their trails and the card, whatever it's given.
@@ -80,7 +80,7 @@ pub action ask_to_adjust(choice: Choice) {
 
   game.catch_up()
   seen = copy game.current
-  next = game.paper_after(choice) else return
+  next = game.paper_after(click) else return
   if not game.can_adjust_to(next) { return }
   if Snowflake(next).is_whole() or await accepts_pieces(next) { game.adjust(seen, next) }
 }

@@ -98,6 +98,17 @@ test "Lacier and Fuller choose from the words of a save that this tab missed" {
   expect shown(tab, ".words b") == "AREA | FLAKE | SNOW"
 }
 
+test "pointing at a word shows its trail, and rubbing it out frees its cells" {
+  tab = open_unfolded()
+  playing.drag(tab, snow())
+  playing.drag(tab, flake())
+  tab.hover(css(".words b", text: "SNOW"))
+  expect tab.attribute(css(".recalled"), "d") == "M0.0 -277.1L0.0 -242.5L0.0 -207.8L0.0 -173.2"
+  tab.click("Rub out snow")
+  expect shown(tab, ".words b") == "FLAKE" and shown(tab, "#total") == "24"
+  expect tab.count(css(".tile.kept")) == 25 and tab.count(css(".recalled")) == 0
+}
+
 test "on a phone, the preview is in view with Lacier and Fuller, and a switch moves nothing" {
   tab = open_with_four_words()
   tab.resize(each(320, 390), 568)

@@ -1,9 +1,9 @@
 // The paper that the player is working on. Every change to it goes through this file. One that may
 // need a question first takes `seen`, the paper that was asked about, as asking.stet explains.
 import storage
-import ./choices { Choices }
 import ./design { Colors }
 import ./history { Direction }
+import ./offers { Offers }
 import ./paper { Paper, Word }
 import ./progress { Saved, Stage }
 import ./score { Score }
@@ -30,7 +30,7 @@ pub live flake = Snowflake(@current)
 pub live is_whole = @flake.is_whole()
 pub live loose_cells = @flake.loose_cells()
 pub live points = Score(@current)
-pub live other_laces = Choices(@current)
+pub live lace_offers = Offers(@current)
 pub live hidden_words = search.hidden_words(@letters)
 
 // Call this in place of reading `stage` where a claim has to see the call.
@@ -96,24 +96,24 @@ pub fn rub_out(word: Str) {
 }
 
 // This is what a tick box, "Lacier" or "Fuller" asks for.
-pub type Choice = switch(word: Text, is_in_lace: Bool) | lacier | fuller
+pub type LaceClick = switch(word: Text, is_in_lace: Bool) | lacier | fuller
 
 // This is none if the button has nothing to take.
-pub fn paper_after(choice: Choice) -> Paper? {
-  match choice {
+pub fn paper_after(click: LaceClick) -> Paper? {
+  match click {
     :switch(word, is_in_lace) => {
       var next = copy @current
       next.set_in_lace(word, is_in_lace)
       next
     }
-    :lacier => @other_laces.lacier
-    :fuller => @other_laces.fuller
+    :lacier => @lace_offers.lacier
+    :fuller => @lace_offers.fuller
   }
 }
 
-pub fn choose(choice: Choice) {
+pub fn choose(click: LaceClick) {
   catch_up()
-  if paper_after(choice) is some(next) { change_to(next) }
+  if paper_after(click) is some(next) { change_to(next) }
 }
 
 pub fn set_all_in_lace(is_in_lace: Bool) {

@@ -3,10 +3,10 @@ import icons { Icon }
 import page
 import ./asking
 import ./board { Board }
-import ./chooser { Chooser }
+import ./chooser { Chooser, FoundWords, Wholeness }
 import ./game
 import ./score
-import ./tally { FoundWords, Scoring, Tally, Wholeness }
+import ./tally { Scoring, Tally }
 import ./tracing
 import ./wedge
 

@@ -1,7 +1,5 @@
-// The score so far, and the words that earned it.
-import icons { Icon }
-import ./game { Choice }
-import ./paper { Word }
+// The score so far, and how it's worked out.
+import ./game
 import ./score
 
 pub view Tally() {
@@ -28,80 +26,6 @@ pub view Tally() {
       <dd id="rank">{score.rank(game.points.total())}</dd>
     </div>
   </dl>
-}
-
-pub view Wholeness() {
-  <p id="wholeness" role="status" class.apart={not game.is_whole or not game.can_snip}>
-    if not game.is_whole {
-      <Icon name={icons.unlink}/>
-      "In {game.flake.pieces().size} pieces so far. The pink cells are loose."
-    } else if game.current.has_lace() {
-      <Icon name={icons.link}/>
-      "It holds together in one piece."
-    } else if not game.current.words.is_empty() {
-      <Icon name={icons.info}/>
-      "Nothing to snip: no word is in the lace."
-    }
-  </p>
-}
-
-// `pointed_at` is the word that the pointer or the focus is on.
-pub view FoundWords(edit pointed_at: Text?) {
-  <ul class="words" aria-label="Your words" tabindex="-1">
-    for word in game.current.words.reversed() {
-      <li
-        class.aside={not word.is_in_lace}
-        on.pointerenter={@pointed_at = word.text}
-        on.pointerleave={@pointed_at = none}
-      >
-        <TickBox word={word} on.choose={game.choose(value)}/>
-        <button
-          class="ghost"
-          aria-label="Rub out {word.text}"
-          data-tip="Rub out"
-          on.focus={@pointed_at = word.text}
-          on.blur={@pointed_at = none}
-          on.click={
-            @pointed_at = none
-            game.rub_out(word.text)
-          }
-        >
-          <Icon name={icons.eraser}/>
-        </button>
-      </li>
-    }
-  </ul>
-}
-
-// A card needs a word, so the last one that's ticked is locked.
-pub view CardWords(on.choose: Choice) {
-  live is_down_to_one = game.current.lace_words().size == 1
-
-  <ul class="words" aria-label="Your words">
-    for word in game.current.words.reversed() {
-      <li class.aside={not word.is_in_lace}>
-        <TickBox
-          word={word}
-          is_locked={word.is_in_lace and @is_down_to_one}
-          on.choose={on.choose(value)}
-        />
-      </li>
-    }
-  </ul>
-}
-
-view TickBox(word: Word, is_locked: Bool = false, on.choose: Choice) {
-  <label>
-    <input
-      type="checkbox"
-      aria-label="Use {word.text} in the lace"
-      checked={word.is_in_lace}
-      disabled={is_locked}
-      on.change={on.choose(:switch(word.text, checked))}
-    />
-    <b>{word.text.upper_ascii()}</b>
-    <small>"{score.word_points(word.trail)}"</small>
-  </label>
 }
 
 pub view Scoring() {

@@ -32,17 +32,6 @@ test "a word that's traced twice scores once" {
   expect shown(tab, "#total") == "24"
 }
 
-test "pointing at a word shows its trail, and rubbing it out frees its cells" {
-  tab = open_unfolded()
-  drag(tab, snow())
-  drag(tab, flake())
-  tab.hover(css(".words b", text: "SNOW"))
-  expect tab.attribute(css(".recalled"), "d") == "M0.0 -277.1L0.0 -242.5L0.0 -207.8L0.0 -173.2"
-  tab.click("Rub out snow")
-  expect shown(tab, ".words b") == "FLAKE" and shown(tab, "#total") == "24"
-  expect tab.count(css(".tile.kept")) == 25 and tab.count(css(".recalled")) == 0
-}
-
 test "the page explains the points that are given" {
   tab = open_unfolded()
   tab.click("How it's scored")

@@ -4,37 +4,37 @@ import ./samples
 import ./search
 import ./wedge { Wedge }
 
-const nothing = Choices { lacier: none, fuller: none }
+const nothing = Offers { lacier: none, fuller: none }
 
-expect Choices(paper_with([])) == nothing
+expect Offers(paper_with([])) == nothing
 
 test "when no choice makes one piece there's nothing to take, not even an empty lace" {
-  expect Choices(with_aside(paper_with([snow()]), each("", "snow"))) == nothing
+  expect Offers(with_aside(paper_with([snow()]), each("", "snow"))) == nothing
 }
 
 test "reach that can't be joined up doesn't count" {
   paper = paper_with([snow(), area()])
   wreath = with_aside(paper, "snow")
-  expect Choices(paper) == Choices { lacier: wreath, fuller: none }
-  expect Choices(with_aside(paper, "snow area")) == Choices { lacier: none, fuller: wreath }
+  expect Offers(paper) == Offers { lacier: wreath, fuller: none }
+  expect Offers(with_aside(paper, "snow area")) == Offers { lacier: none, fuller: wreath }
 }
 
 test "a lace with as many cells as now is neither lacier nor fuller" {
   // SNOW's six tips and AREA's wreath are 24 cells each.
-  expect Choices(with_aside(paper_with([snow(), area()]), "area")) == nothing
+  expect Offers(with_aside(paper_with([snow(), area()]), "area")) == nothing
 }
 
 test "Fuller passes over a nearer choice that has less reach" {
   paper = paper_with([snow(), flake(), area()])
-  expect Choices(with_aside(paper, "snow flake"))
-    == Choices { lacier: none, fuller: with_aside(paper, "area") }
+  expect Offers(with_aside(paper, "snow flake"))
+    == Offers { lacier: none, fuller: with_aside(paper, "area") }
 }
 
 // The reach and the cells of a lace.
 fn measure(paper: Paper) -> (Int, Int) { (Snowflake(paper).reach(), Snowflake(paper).cells.size) }
 
-// This follows the ticket's words, and tries every choice on a paper that has only those words.
-fn slow_choices(paper: Paper) -> ((Int, Int)?, (Int, Int)?) {
+// This follows README.md's words, and tries every choice on a paper that has only those words.
+fn slow_offers(paper: Paper) -> ((Int, Int)?, (Int, Int)?) {
   var whole = List<(Int, Int)>()
   for choice in 0..1 << paper.words.size {
     var only = Paper(paper.wedge)
@@ -62,7 +62,7 @@ test "the buttons take what trying every choice of words would" {
   number = each(0..9)
   var chance = random.new(u64(number))
   trails = search.hidden_words(sample(number)).values()
-  var offers = 0
+  var times_both = 0
   for _ in 0..60 {
     var paper = Paper(sample(number))
     for _ in 0..=chance.below(8) {
@@ -71,12 +71,12 @@ test "the buttons take what trying every choice of words would" {
       paper.set_in_lace(word.text, chance.below(2) == 0)
     }
 
-    choices = Choices(paper)
-    expect (choices.lacier.map(measure), choices.fuller.map(measure)) == slow_choices(paper)
-    if choices.lacier is not none and choices.fuller is not none { offers += 1 }
+    offered = Offers(paper)
+    expect (offered.lacier.map(measure), offered.fuller.map(measure)) == slow_offers(paper)
+    if offered.lacier is not none and offered.fuller is not none { times_both += 1 }
   }
 
-  expect offers > 0
+  expect times_both > 0
 }
 
 test "with all of a sample's words, Fuller climbs back through the laces that Lacier came down" {
@@ -85,7 +85,7 @@ test "with all of a sample's words, Fuller climbs back through the laces that La
   for _, trails in search.hidden_words(paper.wedge) { paper.trace(trails[0]) }
   best = Score(paper)
   var sizes = List<Int>()
-  while Choices(paper).lacier is some(next) {
+  while Offers(paper).lacier is some(next) {
     expect measure(next).1 < measure(paper).1 and Score(next) == best
     sizes.push(measure(paper).1)
     paper = next
@@ -93,9 +93,9 @@ test "with all of a sample's words, Fuller climbs back through the laces that La
 
   expect sizes.size > 10
   for size in sizes.reversed() {
-    paper = Choices(paper).fuller else panic("nothing is fuller")
+    paper = Offers(paper).fuller else panic("nothing is fuller")
     expect measure(paper).1 == size and Score(paper) == best
   }
 
-  expect Choices(paper).fuller is none
+  expect Offers(paper).fuller is none
 }

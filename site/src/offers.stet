@@ -1,4 +1,4 @@
-// The papers that "Lacier" and "Fuller" would leave. patches.stet proposes them, and each is then
+// The papers that "Lacier" and "Fuller" offer. patches.stet proposes them, and each is then
 // checked by the proved rules.
 import ./paper { Paper, has_same_finds }
 import ./patches { Patch, cell_count }
@@ -7,9 +7,9 @@ import ./score { Score }
 import ./snowflake { Snowflake }
 
 // Each is none if that button has nothing to take.
-pub data Choices { lacier: Paper?, fuller: Paper? }
+pub data Offers { lacier: Paper?, fuller: Paper? }
 
-pub fn Choices.new(paper: Paper) -> Choices {
+pub fn Offers.new(paper: Paper) -> Offers {
   claim if result.lacier is some(next) { does_no_harm(next, paper) }
   claim if result.fuller is some(next) { does_no_harm(next, paper) }
 
@@ -19,7 +19,7 @@ pub fn Choices.new(paper: Paper) -> Choices {
   // A tie goes by the patch's number, so it doesn't depend on the order that words were found in.
   below = sized.filter(((cells, _)) => cells < now).max()
   above = sized.filter(((cells, _)) => cells > now).min()
-  Choices {
+  Offers {
     lacier: below.map(((_, patch)) => cut_to(patch, paper)),
     fuller: above.map(((_, patch)) => cut_to(patch, paper)),
   }
