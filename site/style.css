@@ -41,9 +41,10 @@ h1 { display: flex; align-items: center; gap: 0.5rem; font-size: 1.45rem; white-
 h1 svg { color: var(--candle) }
 h2 { font-size: 1.9rem }
 
-#unread, #unread-room { margin: 0; color: var(--berry); text-align: center }
-#unread-room { visibility: hidden }
+/* src/stillness.css keeps this much room once the notice has gone. */
+#unread { margin: 0; color: var(--berry); text-align: center }
 
+/* At the card, src/adjuster.css changes these columns. */
 main {
   display: grid;
   grid-template-columns: minmax(0, 1fr) 23rem;
@@ -51,9 +52,6 @@ main {
   gap: 1rem 3rem;
   min-height: calc(100dvh - 5.25rem);
 }
-
-/* A scrolled browser holds one thing still. That must be the sheet, and nothing that tracing moves. */
-.word-bar, #sheet > * { overflow-anchor: none }
 
 .workbench { display: grid; justify-items: center; gap: 0.5rem }
 .panel { display: flex; flex-direction: column; gap: 1rem; min-width: 0 }
@@ -109,24 +107,6 @@ nav { display: flex; justify-content: center; gap: 0.25rem }
   h1 { font-size: 1.2rem }
   h2 { font-size: 1.5rem }
   main { grid-template-columns: minmax(0, 36rem); place-content: start center; min-height: 0 }
-}
-
-/* The card stays in view beside its controls, even on a phone that's held sideways. */
-@media screen and (width > 56rem), screen and (width >= 34rem) and (height <= 34rem) {
-  main:has(.adjuster) { grid-template-columns: minmax(0, 1fr) min(23rem, 50%); column-gap: 3vw }
-  main:has(.adjuster) .workbench { grid-row: span 2; align-self: start; position: sticky; top: 0.5rem }
-}
-
-/* The words get a column of their own where that leaves the card its full size. */
-@media screen and (width >= 78rem) and (aspect-ratio >= 3 / 2) {
-  main:has(.adjuster) {
-    grid-template-columns: 17rem minmax(0, 1fr) 23rem;
-    column-gap: 2rem;
-    max-width: max(80rem, 40rem + 72dvh);
-  }
-
-  main:has(.adjuster) .workbench { grid-row: auto; align-self: center; position: static }
-  main > .adjuster { order: -1 }
 }
 
 @media (prefers-reduced-motion: reduce) {

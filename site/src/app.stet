@@ -18,6 +18,7 @@ import ./progress { Saved, Stage }
 import ./receiving { ReceivedCard }
 import ./samples
 import ./snowflake { Snowflake }
+import ./stillness { KeptRoom }
 import ./wedge { Wedge }
 import ./writing
 
@@ -95,17 +96,12 @@ view Page() {
   </div>
 }
 
-// Keeping a word ends the notice. It leaves its room until the next stage, or the sheet would jump.
+// Keeping a word ends the notice, so its room is kept, or the sheet would jump.
 view UnreadNotice() {
-  var keeps_room = game.has_unread_work and game.stage == :unfolded
-
   notice = "Part of your saved snowflake couldn't be read, and has been left out."
 
-  if game.has_unread_work {
-    <p id="unread" role="status">{notice}</p>
-  } else if @keeps_room {
-    <p id="unread-room">{notice}</p>
-  }
+  if game.has_unread_work { <p id="unread" role="status">{notice}</p> }
+  <KeptRoom notice={notice} is_showing={game.has_unread_work}/>
 }
 
 view Toolbar() {

@@ -21,7 +21,7 @@
 .cursor { fill: none; stroke-width: 3 }
 #sheet:focus-visible { outline: none }
 #sheet:focus-visible .cursor { stroke: #ee9d2b }
-.hinted { fill: none; stroke: #2fc98a; stroke-width: 3.5; pointer-events: none; animation: appear 0.4s 3; scroll-margin: 0.5rem }
+.hinted { fill: none; stroke: #2fc98a; stroke-width: 3.5; pointer-events: none; animation: appear 0.4s 3 }
 .recalled { stroke: #6fb1f7 }
 .folds { animation: appear 0.7s 1s backwards }
 

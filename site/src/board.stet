@@ -1,5 +1,6 @@
-// The unfolded sheet that words are traced on.
+// The unfolded sheet that words are traced on. stillness.stet says what holds it still.
 import ./game
+import ./hint_button { first_ring_id }
 import ./layout { Leaf, Point, sheet_height, sheet_width }
 import ./sheet { Cell }
 import ./tiles { Capital, Folds, capital_at }
@@ -72,7 +73,7 @@ pub view Board(recalled: Text?) {
       if tracing.hint is some(hint) {
         for i, cell in hint.word.trail.cells[..hint.letters_shown] key i {
           center = layout.center(cell)
-          <circle id="ring-{i}" class="hinted" cx={center.x} cy={center.y} r="15"/>
+          <circle id={if i == 0 { some(first_ring_id) } else { none }} class="hinted" cx={center.x} cy={center.y} r="15"/>
         }
       }
       <path class="cursor" d={layout.tile(tracing.cursor)}/>

@@ -1,4 +1,5 @@
-/* The height is fixed so that the sheet never moves under a finger. */
+/* The layout of the hunt. stillness.css sets the height of .word-bar, and the least for .finds. */
+
 .word-bar {
   display: flex;
   flex-wrap: wrap;
@@ -7,7 +8,6 @@
   gap: 0 0.75rem;
   width: 100%;
   min-width: 0;
-  height: 3.9rem;
 }
 
 .word-bar p { margin: 0 }
@@ -22,24 +22,13 @@
 }
 
 #spelled s { color: var(--berry) }
-#remark { flex-basis: 100%; color: var(--frost); line-height: 1.3; text-align: center; scroll-margin: 0.5rem }
+#remark { flex-basis: 100%; color: var(--frost); line-height: 1.3; text-align: center }
 #remark.glad { color: var(--pine) }
 #remark.sorry { color: var(--berry) }
-
-/* While its answer shows, "Hint" stays at the foot of the screen, to the left of any first ring.
-   The margin takes no room, and lets it rise out of its row. */
-.buttons > button.hinting, .buttons > button.hinting:hover {
-  position: sticky;
-  bottom: 0;
-  align-self: end;
-  margin-top: -100rem;
-  background: var(--ink);
-}
 
 .finds { display: grid; align-content: start; gap: 0.6rem; height: clamp(7rem, 100dvh - 38rem, 20rem); overflow-y: auto }
 
 @media (max-width: 56rem) {
-  /* The first word mustn't shorten the page, which would move one that's scrolled to its end. */
-  .finds { order: 1; height: auto; min-height: 7.5rem }
+  .finds { order: 1; height: auto }
   hgroup { order: 2 }
 }

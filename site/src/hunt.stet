@@ -1,10 +1,11 @@
-// The second stage, in which the player traces words.
+// The second stage, in which the player traces words. Before changing its layout, read
+// stillness.stet and hint_button.stet, which have rules about what moves and what stays in view.
 import icons { Icon }
-import page
 import ./asking
 import ./board { Board }
 import ./chooser { Chooser, FoundWords, Wholeness }
 import ./game
+import ./hint_button { HintButton }
 import ./score
 import ./tally { Scoring, Tally }
 import ./tracing
@@ -20,21 +21,6 @@ pub fn press_key(key: Str) {
 
   if key == "Backspace" { tracing.step_back() }
   if key == "Escape" { tracing.clear() }
-}
-
-fn is_out_of_view(id: Str) -> Bool {
-  page.rect("#{id}") is some(box) and (box.y < 0.0 or box.y + box.height > F64(Window.size().1))
-}
-
-// On a short screen, the button is far below the hint. hunt.css brings it along when this scrolls.
-action show_hint() {
-  restart if running
-
-  tracing.give_hint()
-  await next_draw()
-  for id in ["ring-0", "remark"] {
-    if is_out_of_view(id) { Window.scroll_into_view(id) }
-  }
 }
 
 pub view Hunt() {
@@ -59,9 +45,7 @@ pub view Hunt() {
       <FoundWords pointed_at={edit @pointed_at}/>
     </div>
     <div class="buttons">
-      <button class="onward" class.hinting={tracing.remark.tone == :hinting} on.click={show_hint()}>
-        <Icon name={icons.lightbulb}/>"Hint"
-      </button>
+      <HintButton/>
       <button class="primary onward" disabled={not game.can_snip} on.click={asking.ask_to_snip()}>
         <Icon name={icons.scissors}/>"Snip it out"
       </button>
@@ -88,7 +72,7 @@ view WordBar() {
         if tracing.is_new_word { " +{score.word_points(tracing.trail)}" }
       </button>
     }
-    <p id="remark" class={tracing.remark.tone.name} role="status">
+    <p id={hint_button.remark_id} class={tracing.remark.tone.name} role="status">
       if not tracing.remark.text.is_empty() {
         {tracing.remark.text}
       } else if not @has_begun {

@@ -85,11 +85,7 @@ pub fn Saved.unfold(edit self) { @stage = :unfolded }
 
 // Whether the paper that the player saw, and may have been asked about, is still the saved one.
 // Another tab may have saved a different one since.
-pub fn Saved.holds(self, seen: Paper) -> Bool {
-  claim result == (paper_in(@paper) == seen)
-
-  paper_in(@paper) == seen
-}
+pub fn Saved.holds(self, seen: Paper) -> Bool { paper_in(@paper) == seen }
 
 // `seen` is the paper that the player chose to cut.
 pub fn Saved.snip(edit self, seen: Paper) {

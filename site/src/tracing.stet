@@ -10,9 +10,11 @@ import ./sheet { Cell }
 import ./wedge { Letter }
 import ./word_list
 
-pub type Tone = calm | glad | sorry | hinting
+// This is a remark's color.
+pub type Tone = calm | glad | sorry
 
-pub data Remark { text: Text = "", tone: Tone = :calm }
+// While a remark that answers "Hint" shows, hint_button.stet keeps that button on the screen.
+pub data Remark { text: Text = "", tone: Tone = :calm, answers_hint: Bool = false }
 
 // This is the pointer that's tracing. Any other finger is ignored until it lifts.
 data Hold { pointer: Int, at: Point }
@@ -199,13 +201,13 @@ pub fn tap_cursor() {
 // Each call gives away one more letter of the same word, until that word is found.
 pub fn give_hint() {
   word = @hint?.word else hints.best_word(game.current, game.hidden_words) else {
-    say(Remark { text: "There are no more words on this sheet.", tone: :hinting })
+    say(Remark { text: "There are no more words on this sheet.", answers_hint: true })
     return
   }
 
   next = Hint { word, letters_shown: min((@hint?.letters_shown else 0) + 1, word.text.size) }
   clear()
-  say(Remark { text: "Start from the green ring: {next.pattern()}", tone: :hinting })
+  say(Remark { text: "Start from the green ring: {next.pattern()}", answers_hint: true })
   @last_hint = next
 }
 
