@@ -12,7 +12,8 @@ import ./save_helpers { miss_save, save_of, store_paper, store_text, stored_pape
 
 with test_tabs
 
-// These are all the controls that ask. Without FLAKE in the lace, SNOW is in six pieces.
+// There's a row for each way of asking, apart from Undo and Redo, which are tested below.
+// Without FLAKE in the lace, SNOW is in six pieces.
 table Question  | address: Str | stage: Stage | control: Str             | yes: Str {
   other_letters | "/"          | :folded      | "Other letters"          | "Wipe"
   blank_wedge   | "/"          | :folded      | "Blank wedge"            | "Wipe"
@@ -53,7 +54,8 @@ test "a question goes when another paper is saved, and if it missed that, a yes 
   }
 }
 
-// The tests from here on check what the player sees next, and can do, at each question.
+// The rest of this file goes through the questions in turn, for what that table leaves out: what
+// the player sees next, and saves of the same paper. First comes the question before a wipe.
 
 test "once the question before a wipe has gone, it's asked afresh about the newer paper" {
   tab = fold_with_three_words()
@@ -75,6 +77,8 @@ test "a yes to a wipe still counts if another tab saved the same paper" {
   expect wedge_text(tab) == "" and wedge_text(other) == ""
 }
 
+// Next comes the question before a friend's sheet replaces the player's.
+
 const first_sample_card = "/?card={written("snow flake")}&greeting=Hi&signed=&colors=midnight"
 
 fn write_z() -> BrowserTab {
@@ -83,7 +87,7 @@ fn write_z() -> BrowserTab {
   tab
 }
 
-fn open_and_ask() -> BrowserTab {
+fn ask_to_replace() -> BrowserTab {
   tab = open_tab(first_sample_card)
   tab.click("Hunt on the same sheet")
   expect tab.is_visible("Replace it")
@@ -96,7 +100,7 @@ fn expect_just_the_card(tab: BrowserTab) {
 
 test "a yes in one tab takes away the question in another, so the new words are safe" {
   _ = write_z()
-  (first, second) = (open_and_ask(), open_and_ask())
+  (first, second) = (ask_to_replace(), ask_to_replace())
   first.click("Replace it")
   expect_just_the_card(second)
   type_words(first, "winter ice")
@@ -106,7 +110,7 @@ test "a yes in one tab takes away the question in another, so the new words are 
 
 test "letters that are written while the question is up stay, until it's asked afresh" {
   writer = write_z()
-  tab = open_and_ask()
+  tab = ask_to_replace()
   if each(true, false) {
     type_keys(writer, "qq")
   } else {
@@ -122,11 +126,13 @@ test "letters that are written while the question is up stay, until it's asked a
 
 test "a yes to replacing still counts if another tab saved the same paper" {
   writer = write_z()
-  tab = open_and_ask()
+  tab = ask_to_replace()
   writer.click("Trace")
   tab.click("Replace it")
   expect stored_paper(tab) == "snowflakewinterice" and tab.is_visible("Trace words")
 }
+
+// Last comes the warning about pieces.
 
 test "a switch reaches another tab, and takes away its warning" {
   first = open_with_four_words()
@@ -204,14 +210,4 @@ test "a yes undoes nothing once a missed save has ended Undo" {
   miss_new_greeting(tab)
   tab.click("Snip anyway")
   expect on_card(tab) == without_ice and shown(tab, "#wording text:first-child") == "Noel"
-}
-
-test "keys can't change the paper behind the warning" {
-  tab = open_unfolded()
-  type_words(tab, "snow area")
-  tab.click(each("Letter", "Trace"))
-  tab.click("Snip")
-  for key in ["y", "backspace", "ctrl+z"] { tab.press(key) }
-  tab.click("Snip anyway")
-  expect shown(tab, "#wording text:last-child") == "2 words · 7 pieces · 6 points"
 }

@@ -57,6 +57,16 @@ test "either way of snipping warns about separate pieces, every time" {
   expect shown(tab, "#wording text:last-child") == "2 words · 7 pieces · 6 points"
 }
 
+test "keys can't change the paper behind the warning" {
+  tab = open_unfolded()
+  type_words(tab, "snow area")
+  tab.click(each("Letter", "Trace"))
+  tab.click("Snip")
+  for key in ["y", "backspace", "ctrl+z"] { tab.press(key) }
+  tab.click("Snip anyway")
+  expect shown(tab, "#wording text:last-child") == "2 words · 7 pieces · 6 points"
+}
+
 test "the card's wording and colors survive more tracing" {
   tab = open_unfolded()
   type_words(tab, "flake")

@@ -1,6 +1,5 @@
 // The Hint button, which keeps a hint in view. It scrolls to the hint's first ring and its letters,
-// and hint_button.css brings the button along. Nothing else may scroll the sheet: see
-// stillness.stet.
+// and hint_button.css brings the button along. Otherwise the sheet stays still (stillness.stet).
 import icons { Icon }
 import page
 import ./tracing
