@@ -73,7 +73,13 @@ pub view Board(recalled: Text?) {
       if tracing.hint is some(hint) {
         for i, cell in hint.word.trail.cells[..hint.letters_shown] key i {
           center = layout.center(cell)
-          <circle id={if i == 0 { some(first_ring_id) } else { none }} class="hinted" cx={center.x} cy={center.y} r="15"/>
+          <circle
+            id={if i == 0 { some(first_ring_id) } else { none }}
+            class="hinted"
+            cx={center.x}
+            cy={center.y}
+            r="15"
+          />
         }
       }
       <path class="cursor" d={layout.tile(tracing.cursor)}/>

@@ -29,8 +29,17 @@ pub fn record(before: Paper, lost_words: [Text] = []) {
   @lost_words = lost_words
 }
 
-fn moved(edit through: Steps, direction: Direction, take version: Frozen<Version>) -> Frozen<Version>? {
-  has_moved = if direction == :back { through.undo(edit version) } else { through.redo(edit version) }
+fn moved(
+  edit through: Steps,
+  direction: Direction,
+  take version: Frozen<Version>,
+) -> Frozen<Version>? {
+  has_moved = if direction == :back {
+    through.undo(edit version)
+  } else {
+    through.redo(edit version)
+  }
+
   if has_moved { version } else { none }
 }
 
